@@ -1,0 +1,32 @@
+// These tests break each rule in `State.rules` on purpose. The routes never do, so nothing else
+// would notice if a rule were weakened or removed.
+
+// Returns whether the rules let `user_id` make this edit, when Ann owns the restaurant "cafe".
+fn is_allowed(user_id: Str, make_edit: fn(edit State)) -> Bool {
+  var before = State {}
+  add_restaurant(edit before, "cafe", "ann")
+  var after = copy before, tx = saved_state.fake_tx(user_id, Moment.epoch())
+  make_edit(edit after)
+  saved_state.run_rules(before, after, edit tx)
+  tx.broken_rule is none
+}
+
+fn add_restaurant(edit state: State, id: Str, owner: Str) {
+  state.restaurants.put(id, Restaurant { owner, name: Private<RestaurantName>(id, "Cafe") })
+}
+
+test "only its owner adds, changes or removes a restaurant" {
+  expect is_allowed("ann", state => state.restaurants.remove("cafe"))
+  expect is_allowed("bo", state => add_restaurant(edit state, "diner", "bo"))
+  expect not is_allowed("bo", state => state.restaurants.remove("cafe"))
+  expect not is_allowed("bo", state => add_restaurant(edit state, "cafe", "bo"))
+  expect not is_allowed("bo", state => add_restaurant(edit state, "diner", "ann"))
+}
+
+test "a member owns at most 200 restaurants" {
+  expect is_allowed("ann", state => for i in 1..200 { add_restaurant(edit state, "{i}", "ann") })
+  expect not is_allowed(
+    "ann",
+    state => for i in 1..201 { add_restaurant(edit state, "{i}", "ann") },
+  )
+}
