@@ -8,10 +8,15 @@ import server/auth
 import server/config
 import server/http
 import server/members
+import server/private_rows
 import server/saved_state
+import ./access
 import ./accounts
 import ./restaurants
 import ./state { database }
+
+// A restaurant's rows can only be read through `admit`, which looks up the caller's role there.
+claim never uses private_rows.read_as except [access.admit]
 
 fn add_routes(edit router: http.Router<Text>) {
   accounts.add_routes(edit router)

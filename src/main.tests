@@ -2,17 +2,30 @@
 import server/access_test { Customer }
 import server/request_search
 import server/scenarios
-import ./scenes { log_in, open_restaurant, sign_up, with_server }
+import ./scenes { hire, log_in, open_restaurant, sign_up, with_server }
 
 fn set_up_customer(name: Str) -> Customer {
   (owner, spare) = (sign_up(name), log_in(name))
-  _ = open_restaurant(owner)
-  Customer { people: [owner], leavers: [(spare, spare.new_request("POST", "/logout", ""))] }
+  (manager, installer) = (sign_up("{name}-manager"), sign_up("{name}-installer"))
+  cafe = open_restaurant(owner)
+  _ = hire(owner, cafe, manager, "manager")
+  installer_id = hire(owner, cafe, installer, "installer")
+  Customer {
+    people: [owner, manager],
+    leavers: [
+      (spare, spare.new_request("POST", "/logout", "")),
+      (installer, owner.new_request("DELETE", "{cafe}/people/{installer_id}", "")),
+    ],
+  }
 }
 
 test "each route keeps customers apart" with scenarios {
   set_time_limit(5m)
-  access_test.run(with_server, set_up_customer)
+
+  // An installer works for many restaurants, so an owner may add any account by its name.
+  access_test.run(with_server, set_up_customer, [
+    :shared_input("POST /restaurants/:id/people", "name"),
+  ])
 }
 
 // This fails if a generated request breaks a rule in state.stet, causes a panic or gets a 500.

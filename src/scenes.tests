@@ -18,3 +18,9 @@ pub fn open_restaurant(owner: TestClient) -> Text {
   reply = owner.post("/restaurants", json.object().put("name", "{owner.name}'s cafe").finish())
   "/restaurants/{reply.text_at("id")}"
 }
+
+// Returns the person's id.
+pub fn hire(owner: TestClient, restaurant: Str, person: TestClient, role: Str) -> Text {
+  body = json.object().put("name", person.name).put("role", role).finish()
+  owner.post("{restaurant}/people", body).text_at("id")
+}

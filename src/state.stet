@@ -1,9 +1,11 @@
 // The stored data, and the rules that every change to it follows.
+import json { Json }
 import server/private_rows { Private }
 import server/saved_state { Tx }
 import server/store
 
 pub const max_restaurants = 200  // for each owner
+pub const max_people = 50        // in each restaurant
 
 pub type RestaurantName = Text where 1 <= it.size <= 200
 
@@ -16,13 +18,36 @@ pub RestaurantIndexes is store.Indexes<Text, Restaurant> {
   fn add_keys(edit self, _id: Text, restaurant: Restaurant) { @owner.add(restaurant.owner) }
 }
 
+pub type Role = owner | installer | manager
+pub Role is Json
+
+pub data RoleIndexes { member: store.Index<Text> }
+
+pub RoleIndexes is store.Indexes<(Text, Text), Role> {
+  fn add_keys(edit self, key: (Text, Text), _role: Role) { @member.add(key.1) }
+}
+
 pub type State {
   pub restaurants: store.Table<Text, Restaurant, store.InMemory, RestaurantIndexes> = store.Table(),
+  // By restaurant and member.
+  pub roles: store.Table<(Text, Text), Role, store.InMemory, RoleIndexes> = store.Table(),
 }
 
 pub State is store.Tables
 
 pub const database = saved_state.Database<State>.new()
+
+pub fn State.role(self, restaurant: Str, member: Str) -> Role? { @roles.get((restaurant, member)) }
+
+pub fn State.remove_restaurant(edit self, id: Str) {
+  State { restaurants: _, roles: _ } = self  // A new table won't compile until it's listed here.
+  @restaurants.remove(id)
+  _ = @roles.remove_range(:under(id))
+}
+
+fn State.is_owner(self, restaurant: Str, member: Str) -> Bool {
+  @restaurants.get(restaurant)?.owner == member
+}
 
 pub State is saved_state.Stored {
   keeps_members = true
@@ -30,11 +55,24 @@ pub State is saved_state.Stored {
   // This runs after every change. If a rule is broken, nothing is saved.
   fn rules(before: State, after: State, edit tx: Tx) {
     // A new table won't compile until it's listed here.
-    State { restaurants } = after
+    State { restaurants, roles } = after
 
     by_owner = restaurants.all_old_rows(before.restaurants, row => row.owner == tx.user_id)
       and restaurants.all_new_values(before.restaurants, row => row.owner, id => id == tx.user_id)
     tx.guard_rule("only its owner adds, changes or removes a restaurant", by_owner)
+
+    given_by_owner = roles.all_changes(before.roles, ((id, member), _, role) => {
+      is_leaving = member == tx.user_id and role is none
+      is_leaving or before.is_owner(id, tx.user_id) or after.is_owner(id, tx.user_id)
+    })
+
+    tx.guard_rule("only the owner gives a role, or takes another's away", given_by_owner)
+
+    tx.guard_rule(
+      "a restaurant has a limited number of people",
+      roles.all_changes(before.roles, ((id, _), _, _) => roles.count_under(id) <= max_people),
+      message: "This restaurant has too many people.",
+    )
 
     tx.guard_rule(
       "a member owns a limited number of restaurants",

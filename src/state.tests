@@ -1,10 +1,12 @@
 // These tests break each rule in `State.rules` on purpose. The routes never do, so nothing else
 // would notice if a rule were weakened or removed.
 
-// Returns whether the rules let `user_id` make this edit, when Ann owns the restaurant "cafe".
+// Returns whether the rules let `user_id` make this edit, when Ann owns the restaurant "cafe",
+// which Max manages.
 fn is_allowed(user_id: Str, make_edit: fn(edit State)) -> Bool {
   var before = State {}
   add_restaurant(edit before, "cafe", "ann")
+  before.roles.put(("cafe", "max"), :manager)
   var after = copy before, tx = saved_state.fake_tx(user_id, Moment.epoch())
   make_edit(edit after)
   saved_state.run_rules(before, after, edit tx)
@@ -13,6 +15,7 @@ fn is_allowed(user_id: Str, make_edit: fn(edit State)) -> Bool {
 
 fn add_restaurant(edit state: State, id: Str, owner: Str) {
   state.restaurants.put(id, Restaurant { owner, name: Private<RestaurantName>(id, "Cafe") })
+  state.roles.put((id, owner), :owner)
 }
 
 test "only its owner adds, changes or removes a restaurant" {
@@ -28,5 +31,21 @@ test "a member owns at most 200 restaurants" {
   expect not is_allowed(
     "ann",
     state => for i in 1..201 { add_restaurant(edit state, "{i}", "ann") },
+  )
+}
+
+test "only the owner gives a role, or takes another's away" {
+  expect is_allowed("ann", state => state.roles.put(("cafe", "max"), :installer))
+  expect is_allowed("max", state => state.roles.remove(("cafe", "max")))
+  expect not is_allowed("max", state => state.roles.put(("cafe", "max"), :installer))
+  expect not is_allowed("max", state => state.roles.remove(("cafe", "ann")))
+  expect not is_allowed("bo", state => state.roles.put(("cafe", "bo"), :manager))
+}
+
+test "a restaurant has at most 50 people" {
+  expect is_allowed("ann", state => for i in 2..50 { state.roles.put(("cafe", "{i}"), :manager) })
+  expect not is_allowed(
+    "ann",
+    state => for i in 2..51 { state.roles.put(("cafe", "{i}"), :manager) },
   )
 }

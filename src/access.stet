@@ -1,0 +1,42 @@
+// Who may do what. Handlers look inside rows only through a Viewer, and don't test the caller
+// themselves.
+import error
+import server/private_rows { Reader }
+import ./state { Role, State }
+
+pub type Action = see | report_move | edit_plan | report_drive | administer
+
+table may(role: Role, action: Action) -> Bool {
+  :owner     | _                    => true
+  :installer | :see or :report_move or :edit_plan or :report_drive => true
+  :manager   | :see or :report_move => true
+  _          | _                    => false
+}
+
+// One of a restaurant's people. It can't be saved, so each read or change makes its own.
+pub check Viewer { reader: Reader, pub readonly role: Role }
+
+// An outsider gets 404, as if the restaurant didn't exist.
+pub fn admit(state: State, member: Str, restaurant: Str, action: Action) -> Viewer {
+  claim if succeeds {
+    result.reader.owner == restaurant and state.role(restaurant, member) == result.role
+  }
+
+  claim if succeeds and result.role is :manager { action is :see | :report_move }
+
+  role = error.found(state.role(restaurant, member))
+  if not may(role, action) {
+    fail error.forbidden("your role doesn't allow that", "not_allowed")
+  }
+
+  Viewer { reader: private_rows.read_as(restaurant), role }
+}
+
+pub fn permit_removal(state: State, member: Str, restaurant: Str, leaver: Str) {
+  _ = admit(state, member, restaurant, if leaver == member { :see } else { :administer })
+}
+
+pub fn Viewer.restaurant_name(self, state: State) -> Text {
+  restaurant = state.restaurants.get(@reader.owner) else panic("a viewer's restaurant exists")
+  restaurant.name.read(@reader) else panic("a name belongs to its restaurant")
+}
