@@ -2,6 +2,7 @@
 // themselves.
 import error
 import server/private_rows { Reader }
+import ./floor { Floor }
 import ./state { Role, State }
 
 pub type Action = see | report_move | edit_plan | report_drive | administer
@@ -39,4 +40,10 @@ pub fn permit_removal(state: State, member: Str, restaurant: Str, leaver: Str) {
 pub fn Viewer.restaurant_name(self, state: State) -> Text {
   restaurant = state.restaurants.get(@reader.owner) else panic("a viewer's restaurant exists")
   restaurant.name.read(@reader) else panic("a name belongs to its restaurant")
+}
+
+// Returns none until a plan has been entered.
+pub fn Viewer.floor(self, state: State) -> Floor? {
+  stored = try state.floors.get(@reader.owner)
+  stored.read(@reader) else panic("a floor belongs to its restaurant")
 }

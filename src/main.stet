@@ -13,6 +13,7 @@ import server/saved_state
 import ./access
 import ./accounts
 import ./restaurants
+import ./setup
 import ./state { database }
 
 // A restaurant's rows can only be read through `admit`, which looks up the caller's role there.
@@ -21,6 +22,7 @@ claim never uses private_rows.read_as except [access.admit]
 fn add_routes(edit router: http.Router<Text>) {
   accounts.add_routes(edit router)
   restaurants.add_routes(edit router)
+  setup.add_routes(edit router)
   router.health("/healthz", () => true)
 }
 

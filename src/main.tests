@@ -1,7 +1,9 @@
 // These tests find each route by themselves, including any that's added later.
+import json
 import server/access_test { Customer }
 import server/request_search
 import server/scenarios
+import ./samples { sketch }
 import ./scenes { hire, log_in, open_restaurant, sign_up, with_server }
 
 fn set_up_customer(name: Str) -> Customer {
@@ -10,6 +12,7 @@ fn set_up_customer(name: Str) -> Customer {
   cafe = open_restaurant(owner)
   _ = hire(owner, cafe, manager, "manager")
   installer_id = hire(owner, cafe, installer, "installer")
+  _ = owner.put("{cafe}/plan", json.encode(sketch("K-{name} {name}-T1 {name}-T2")))
   Customer {
     people: [owner, manager],
     leavers: [

@@ -3,6 +3,7 @@ import json { Json }
 import server/private_rows { Private }
 import server/saved_state { Tx }
 import server/store
+import ./floor { Floor }
 
 pub const max_restaurants = 200  // for each owner
 pub const max_people = 50        // in each restaurant
@@ -31,6 +32,7 @@ pub type State {
   pub restaurants: store.Table<Text, Restaurant, store.InMemory, RestaurantIndexes> = store.Table(),
   // By restaurant and member.
   pub roles: store.Table<(Text, Text), Role, store.InMemory, RoleIndexes> = store.Table(),
+  pub floors: store.Table<Text, Private<Floor>> = store.Table(),
 }
 
 pub State is store.Tables
@@ -40,9 +42,11 @@ pub const database = saved_state.Database<State>.new()
 pub fn State.role(self, restaurant: Str, member: Str) -> Role? { @roles.get((restaurant, member)) }
 
 pub fn State.remove_restaurant(edit self, id: Str) {
-  State { restaurants: _, roles: _ } = self  // A new table won't compile until it's listed here.
+  // A new table won't compile until it's listed here.
+  State { restaurants: _, roles: _, floors: _ } = self
   @restaurants.remove(id)
   _ = @roles.remove_range(:under(id))
+  @floors.remove(id)
 }
 
 fn State.is_owner(self, restaurant: Str, member: Str) -> Bool {
@@ -55,7 +59,7 @@ pub State is saved_state.Stored {
   // This runs after every change. If a rule is broken, nothing is saved.
   fn rules(before: State, after: State, edit tx: Tx) {
     // A new table won't compile until it's listed here.
-    State { restaurants, roles } = after
+    State { restaurants, roles, floors } = after
 
     by_owner = restaurants.all_old_rows(before.restaurants, row => row.owner == tx.user_id)
       and restaurants.all_new_values(before.restaurants, row => row.owner, id => id == tx.user_id)
@@ -73,6 +77,12 @@ pub State is saved_state.Stored {
       roles.all_changes(before.roles, ((id, _), _, _) => roles.count_under(id) <= max_people),
       message: "This restaurant has too many people.",
     )
+
+    by_its_people = floors.all_changes(before.floors, (id, _, row) => {
+      before.role(id, tx.user_id) is not none and (row is none or row?.owner == id)
+    })
+
+    tx.guard_rule("only a restaurant's people change its floor", by_its_people)
 
     tx.guard_rule(
       "a member owns a limited number of restaurants",

@@ -1,9 +1,10 @@
 // These tests break each rule in `State.rules` on purpose. The routes never do, so nothing else
 // would notice if a rule were weakened or removed.
+import ./samples { sketch }
 
 // Returns whether the rules let `user_id` make this edit, when Ann owns the restaurant "cafe",
 // which Max manages.
-fn is_allowed(user_id: Str, make_edit: fn(edit State)) -> Bool {
+fn is_allowed<E>(user_id: Str, make_edit: fn(edit State) fails E) -> Bool {
   var before = State {}
   add_restaurant(edit before, "cafe", "ann")
   before.roles.put(("cafe", "max"), :manager)
@@ -48,4 +49,14 @@ test "a restaurant has at most 50 people" {
     "ann",
     state => for i in 2..51 { state.roles.put(("cafe", "{i}"), :manager) },
   )
+}
+
+fn add_floor(edit state: State, id: Str, owner: Str) {
+  state.floors.put(id, Private(owner, Floor(sketch("K-T1"))))
+}
+
+test "only a restaurant's people change its floor" {
+  expect is_allowed("max", state => add_floor(edit state, "cafe", "cafe"))
+  expect not is_allowed("bo", state => add_floor(edit state, "cafe", "cafe"))
+  expect not is_allowed("max", state => add_floor(edit state, "cafe", "diner"))
 }

@@ -1,0 +1,63 @@
+// A restaurant's plan: its places, and the aisles between them.
+import json { Json }
+
+pub const max_places = 400
+pub const max_aisles = 800
+pub const max_turns = 20_000
+
+// A place is the kitchen, a table or a waiting spot, and is known by its name.
+pub type Place = Text where 1 <= it.size <= 64
+
+pub type Length = Int where 1 <= it <= 100_000
+
+// An aisle can be driven both ways. Two places share at most one, so its ends name it.
+pub data Aisle is Json { from: Place, to: Place, length_cm: Length }
+
+pub data Plan is Json {
+  kitchen: Place,
+  tables: List<Place>,
+  waiting_spots: List<Place> = [],
+  aisles: List<Aisle>,
+}
+
+// Each position is in the list that was sent.
+pub type Flaw =
+  | too_many_places
+  | too_many_aisles
+  | too_many_turns
+  | repeated_table(Int)
+  | repeated_waiting_spot(Int)
+  | unknown_end(Int)
+  | same_ends(Int)
+  | repeated_aisle(Int)
+
+// A table that no aisle leads to isn't a flaw. It's reported as unreachable.
+pub fn Plan.validate(self) {
+  if 1 + @tables.size + @waiting_spots.size > max_places { fail Flaw.too_many_places }
+  if @aisles.size > max_aisles { fail Flaw.too_many_aisles }
+
+  var neighbors = Map<Text, Set<Text>>()
+  neighbors[@kitchen] = Set()
+  for at, name in @tables {
+    if neighbors.has(name) { fail Flaw.repeated_table(at) }
+    neighbors[name] = Set()
+  }
+
+  for at, name in @waiting_spots {
+    if neighbors.has(name) { fail Flaw.repeated_waiting_spot(at) }
+    neighbors[name] = Set()
+  }
+
+  for at, aisle in @aisles {
+    if aisle.from == aisle.to { fail Flaw.same_ends(at) }
+    for (here, there) in [(aisle.from[..], aisle.to[..]), (aisle.to[..], aisle.from[..])] {
+      edit others = neighbors.get(here) else fail Flaw.unknown_end(at)
+      if others.has(there) { fail Flaw.repeated_aisle(at) }
+      others.add(there)
+    }
+  }
+
+  // A robot can arrive by any of a place's aisles, and leave by any.
+  turn_count = neighbors.values().sum(others => others.size * others.size)
+  if turn_count > max_turns { fail Flaw.too_many_turns }
+}

@@ -1,0 +1,26 @@
+// Small plans for the tests.
+import ./plan { Aisle, Place, Plan }
+
+// Builds a plan from aisles such as "K-a a-T1", each a meter long. K is the kitchen, a name that
+// begins with T is a table, and any other is a waiting spot.
+pub fn sketch(aisles: Str) -> Plan {
+  var drawn = Plan { kitchen: "K", tables: [], aisles: [] }
+  for word in aisles.words() {
+    ends = path(word)
+    drawn.aisles.push(Aisle { from: ends[0], to: ends[1], length_cm: 100 })
+    for name in ends {
+      if name.starts_with("T") {
+        drawn.tables.push_unique(name)
+      } else if name != "K" {
+        drawn.waiting_spots.push_unique(name)
+      }
+    }
+  }
+
+  drawn
+}
+
+// Reads places such as "K-a-T1".
+pub fn path(places: Str) -> List<Place> {
+  places.split('-').map(name => Place.of(name) else panic("a place needs a name"))
+}
