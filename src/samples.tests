@@ -1,4 +1,5 @@
 // Small plans for the tests.
+import ./drive { Drive, Load, Outcome }
 import ./plan { Aisle, Place, Plan }
 
 // Builds a plan from aisles such as "K-a a-T1", each a meter long. K is the kitchen, a name that
@@ -23,4 +24,8 @@ pub fn sketch(aisles: Str) -> Plan {
 // Reads places such as "K-a-T1".
 pub fn path(places: Str) -> List<Place> {
   places.split('-').map(name => Place.of(name) else panic("a place needs a name"))
+}
+
+pub fn driven(places: Str, load: Load, outcome: Outcome) -> Drive {
+  Drive { path: path(places), load, outcome }
 }

@@ -1,0 +1,49 @@
+// A drive, and the aisles and turns that it's made of.
+import json { Json }
+import ./plan { Place }
+
+pub const max_drive_aisles = 50
+
+pub type Load = empty | soup
+pub Load is Json
+
+pub type Outcome = clean | blocked | spilled
+pub Outcome is Json
+
+// The places that a drive visits, in order.
+pub type Path = List<Place> where 2 <= it.size <= max_drive_aisles + 1
+
+pub data Drive is Json { path: Path, load: Load, outcome: Outcome }
+  where load is :soup or outcome is not :spilled, "an empty tray can't spill"
+
+// What has to be proven: an aisle in one direction, or the turn from one aisle into the next at the
+// place between them. Going straight on and turning round are turns too.
+pub type Part = aisle(Place, Place) | turn(Place, Place, Place)
+pub Part is Json
+
+// Whether a robot that follows the path drives this part, in this direction.
+pub spec fn crosses(path: [Place], part: Part) -> Bool {
+  match part {
+    :aisle(from, to) => any i in 1..path.size { path[i - 1] == from and path[i] == to }
+    :turn(from, at, to) => any i in 2..path.size {
+      path[i - 2] == from and path[i - 1] == at and path[i] == to
+    }
+  }
+}
+
+// The path's parts in the order that they're driven: an aisle, a turn, an aisle and so on.
+pub fn parts_of(path: [Place]) -> List<Part> {
+  claim every part: Part { result.has(part) == crosses(path, part) }
+
+  var parts = List<Part>()
+  for i in 1..path.size {
+    invariant every part: Part { parts.has(part) == crosses(path[..min(i, path.size)], part) }
+
+    if i >= 2 { parts.push(:turn(path[i - 2], path[i - 1], path[i])) }
+    parts.push(:aisle(path[i - 1], path[i]))
+  }
+
+  parts
+}
+
+expect parts_of(["K", "a", "K"]) == [:aisle("K", "a"), :turn("K", "a", "K"), :aisle("a", "K")]

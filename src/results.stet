@@ -1,0 +1,68 @@
+// What the drives so far have shown about each aisle and turn, for each load.
+import server/store
+import ./drive { crosses, Drive, Load, Part, parts_of }
+
+// Each number is the revision that led to the standing.
+pub type Standing =
+  | untested
+  | passed(Int)
+  | doubted(Int)  // It was part of a drive that failed, and hasn't passed since.
+
+pub type Results { standings: Map<(Load, Part), Standing> = Map() }
+pub Results is store.Row
+
+pub fn Results.standing(self, load: Load, part: Part) -> Standing {
+  @standings.get((load, part)) else :untested
+}
+
+pub fn Results.has_passed(self, load: Load, part: Part) -> Bool {
+  @standing(load, part) is :passed(_)
+}
+
+// Whether a drive says anything about its parts for this load.
+table bears_on(carried: Load, outcome: drive.Outcome, load: Load) -> Bool {
+  :empty | :clean   | :soup  => false
+  _      | :spilled | :empty => false
+  _      | _        | _      => true
+}
+
+pub fn Results.record(edit self, driven: Drive, revision: Int) {
+  // A drive changes only its own aisles and turns, in its own direction.
+  claim every load: Load, part: Part {
+    crosses(driven.path, part) or @standing(load, part) == (old self).standing(load, part)
+  }
+
+  // Its parts pass for an empty tray if it was clean, and stop passing if it was blocked.
+  claim every part: Part {
+    if crosses(driven.path, part) {
+      @has_passed(:empty, part) == match driven.outcome {
+        :clean => true
+        :blocked => false
+        :spilled => (old self).has_passed(:empty, part)
+      }
+    }
+  }
+
+  // They pass for soup only by carrying it, and stop passing after any failure.
+  claim every part: Part {
+    if crosses(driven.path, part) {
+      @has_passed(:soup, part)
+        == (driven.outcome is :clean
+          and (driven.load is :soup or (old self).has_passed(:soup, part)))
+    }
+  }
+
+  parts = parts_of(driven.path)
+  standing: Standing = if driven.outcome is :clean { :passed(revision) } else { :doubted(revision) }
+  if bears_on(driven.load, driven.outcome, :empty) { @mark(:empty, parts, standing) }
+  if bears_on(driven.load, driven.outcome, :soup) { @mark(:soup, parts, standing) }
+}
+
+fn Results.mark(edit self, load: Load, parts: [Part], standing: Standing) {
+  claim every other: Load, part: Part {
+    @standing(other, part)
+      == if other == load and parts.has(part) { standing } else { (old self).standing(other, part) }
+  }
+
+  for part in parts { @standings[(load, part)] = standing }
+}
