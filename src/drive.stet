@@ -1,6 +1,6 @@
 // A drive, and the aisles and turns that it's made of.
 import json { Json }
-import ./plan { Place }
+import ./plan { Ends, Place }
 
 pub const max_drive_aisles = 50
 
@@ -20,6 +20,14 @@ pub data Drive is Json { path: Path, load: Load, outcome: Outcome }
 // place between them. Going straight on and turning round are turns too.
 pub type Part = aisle(Place, Place) | turn(Place, Place, Place)
 pub Part is Json
+
+// Whether the part is one of these aisles, or a turn into or out of one.
+pub fn Part.uses_any(self, aisles: Set<Ends>) -> Bool {
+  match self {
+    :aisle(from, to) => aisles.has(Ends { from, to })
+    :turn(from, at, to) => aisles.has(Ends { from, to: at }) or aisles.has(Ends { from: at, to })
+  }
+}
 
 // Whether a robot that follows the path drives this part, in this direction.
 pub spec fn crosses(path: [Place], part: Part) -> Bool {

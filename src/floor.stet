@@ -1,18 +1,164 @@
-// All that's known about one restaurant's floor.
+// All that's known about one restaurant's floor, and the three things that change it: a drive, a
+// move of furniture and a new plan.
+import json { Json }
 import server/store
-import ./plan { Plan }
+import ./drive { crosses, Drive, Load, Part }
+import ./plan { Ends, Place, Plan }
+import ./results { Results }
 
-// `revision` counts the changes so far.
-pub type Floor { pub readonly plan: Plan, pub readonly revision: Int }
-pub Floor is store.Row
-
-pub fn Floor.new(take first: Plan) -> Floor {
-  first.validate()
-  Floor { plan: first, revision: 1 }
+pub type Floor {
+  pub readonly plan: Plan,
+  pub readonly revision: Int,  // The number of changes so far.
+  pub readonly results: Results,
+  // For each aisle of the plan, in both directions, the revision that last added or touched it.
+  unchanged_since: Map<Ends, Int>,
 }
 
-pub fn Floor.replan(edit self, take next: Plan) {
-  next.validate()
+pub Floor is store.Row
+
+// Each position is in the list that was sent.
+pub type Refusal =
+  | no_aisle_after(Int)
+  | changed_after(Int)
+  | future_revision
+  | unknown_aisle(Int)
+  | unknown_place(Int)
+  | nothing_touched
+
+pub fn Floor.new(take first: Plan) -> Floor {
+  var fresh = Floor {
+    plan: Plan { ..first, aisles: [] },
+    revision: 0,
+    results: Results(),
+    unchanged_since: Map(),
+  }
+
+  fresh.replan(first)
+  fresh
+}
+
+// `seen` is the floor's revision when the drive began. If one of its aisles has changed since, the
+// drive says nothing about the floor as it is now.
+pub fn Floor.record(edit self, driven: Drive, seen: Int) {
+  claim if fails { identical(self, old self) }
+  claim if succeeds {
+    every i in 1..driven.path.size {
+      (old @unchanged_since).get(Ends { from: driven.path[i - 1], to: driven.path[i] })
+          is some(since)
+        and since <= seen
+    }
+  }
+
+  // Nothing starts to pass but by a clean drive over it, and for soup, one that carried soup.
+  claim every load: Load, part: Part {
+    if @results.has_passed(load, part) and not (old @results).has_passed(load, part) {
+      crosses(driven.path, part)
+        and driven.outcome is :clean
+        and (load is :empty or driven.load is :soup)
+    }
+  }
+
+  // Nothing on a failed drive still passes for the load that it carried.
+  claim every part: Part {
+    if succeeds and driven.outcome is not :clean and crosses(driven.path, part) {
+      not @results.has_passed(driven.load, part)
+    }
+  }
+
+  if seen > @revision { fail Refusal.future_revision }
+  for i in 1..driven.path.size {
+    ends = Ends { from: driven.path[i - 1], to: driven.path[i] }
+    since = @unchanged_since.get(ends) else fail Refusal.no_aisle_after(i - 1)
+    if since > seen { fail Refusal.changed_after(i - 1) }
+  }
+
   @revision += 1
+  @results.record(driven, @revision)
+}
+
+pub type Note = Text where it.size <= 500
+
+// A move touches the aisles that it lists, and every aisle that ends at one of its places.
+pub data Move is Json { aisles: List<Ends> = [], places: List<Place> = [], note: Note = "" }
+
+spec fn touches_aisle(moved: Move, a: Place, b: Place) -> Bool {
+  moved.places.has(a)
+    or moved.places.has(b)
+    or moved.aisles.has(Ends { from: a, to: b })
+    or moved.aisles.has(Ends { from: b, to: a })
+}
+
+// Whether the move touches an aisle of this floor, driven from `from` to `to`.
+spec fn Floor.is_touched(self, moved: Move, from: Place, to: Place) -> Bool {
+  @unchanged_since.has(Ends { from, to }) and touches_aisle(moved, from, to)
+}
+
+pub fn Floor.move_furniture(edit self, moved: Move) {
+  claim if fails { identical(self, old self) }
+  claim every load: Load, part: Part {
+    is_touched = match part {
+      :aisle(from, to) => (old self).is_touched(moved, from, to)
+      :turn(from, at, to) =>
+        (old self).is_touched(moved, from, at) or (old self).is_touched(moved, at, to)
+    }
+
+    if succeeds and is_touched {
+      @results.standing(load, part) is :untested | :withdrawn(_)
+    } else {
+      @results.standing(load, part) == (old @results).standing(load, part)
+    }
+  }
+
+  // With `record`'s claim, this keeps a drive from before the move off those aisles.
+  claim every from: Place, to: Place {
+    if succeeds and (old self).is_touched(moved, from, to) {
+      @unchanged_since.get(Ends { from, to }) == old @revision + 1
+    }
+  }
+
+  if moved.aisles.find_where(ends => not @unchanged_since.has(ends)) is some(at) {
+    fail Refusal.unknown_aisle(at)
+  }
+
+  if moved.places.find_where(name => not @plan.has_place(name)) is some(at) {
+    fail Refusal.unknown_place(at)
+  }
+
+  if moved.aisles.is_empty() and moved.places.is_empty() { fail Refusal.nothing_touched }
+
+  @touch(@aisles_touched_by(moved))
+}
+
+fn Floor.aisles_touched_by(self, moved: Move) -> Set<Ends> {
+  claim every ends: Ends { result.has(ends) == @is_touched(moved, ends.from, ends.to) }
+
+  (aisles, places) = (Set.of(moved.aisles), Set.of(moved.places))
+  touched = @unchanged_since.keys().filter(ends => {
+    back = Ends { from: ends.to, to: ends.from }
+    aisles.has(ends) or aisles.has(back) or places.has(ends.from) or places.has(ends.to)
+  })
+
+  Set.of(touched)
+}
+
+// Results stay for the aisles that keep their ends and their length.
+pub fn Floor.replan(edit self, take next: Plan) {
+  claim every load: Load, part: Part {
+    if @results.has_passed(load, part) { (old @results).has_passed(load, part) }
+  }
+
+  next.validate()
+  (before, after) = (@plan.lengths(), next.lengths())
+  @results.forget(Set.of(before.keys().filter(ends => not after.has(ends))))
+  @unchanged_since.retain((ends, _) => after.has(ends))
+  @touch(Set.of(after.keys().filter(ends => before.get(ends) != after.get(ends))))
   @plan = next
+}
+
+fn Floor.touch(edit self, aisles: Set<Ends>) {
+  claim every ends in aisles { @unchanged_since.get(ends) == old @revision + 1 }
+
+  @revision += 1
+  for ends in aisles { @unchanged_since[ends] = @revision }
+  @results.withdraw(aisles, @revision)
 }

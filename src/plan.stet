@@ -13,11 +13,28 @@ pub type Length = Int where 1 <= it <= 100_000
 // An aisle can be driven both ways. Two places share at most one, so its ends name it.
 pub data Aisle is Json { from: Place, to: Place, length_cm: Length }
 
+pub data Ends is Json { from: Place, to: Place }
+
 pub data Plan is Json {
   kitchen: Place,
   tables: List<Place>,
   waiting_spots: List<Place> = [],
   aisles: List<Aisle>,
+}
+
+// The length of each aisle, in both directions.
+pub fn Plan.lengths(self) -> Map<Ends, Length> {
+  var found = Map<Ends, Length>()
+  for aisle in @aisles {
+    found[Ends { from: aisle.from, to: aisle.to }] = aisle.length_cm
+    found[Ends { from: aisle.to, to: aisle.from }] = aisle.length_cm
+  }
+
+  found
+}
+
+pub fn Plan.has_place(self, name: Place) -> Bool {
+  name == @kitchen or @tables.has(name) or @waiting_spots.has(name)
 }
 
 // Each position is in the list that was sent.

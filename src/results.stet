@@ -1,15 +1,23 @@
 // What the drives so far have shown about each aisle and turn, for each load.
 import server/store
 import ./drive { crosses, Drive, Load, Part, parts_of }
+import ./plan { Ends }
 
 // Each number is the revision that led to the standing.
 pub type Standing =
   | untested
   | passed(Int)
-  | doubted(Int)  // It was part of a drive that failed, and hasn't passed since.
+  | doubted(Int)    // It was part of a drive that failed, and hasn't passed since.
+  | withdrawn(Int)  // It had a result, and then its aisle changed.
 
-pub type Results { standings: Map<(Load, Part), Standing> = Map() }
+pub type Results { standings: Map<(Load, Part), Standing> }
 pub Results is store.Row
+
+pub fn Results.new() -> Results {
+  claim every load: Load, part: Part { result.standing(load, part) is :untested }
+
+  Results { standings: Map() }
+}
 
 pub fn Results.standing(self, load: Load, part: Part) -> Standing {
   @standings.get((load, part)) else :untested
@@ -65,4 +73,36 @@ fn Results.mark(edit self, load: Load, parts: [Part], standing: Standing) {
   }
 
   for part in parts { @standings[(load, part)] = standing }
+}
+
+// Withdraws passes and failures alike, since a move may clear an aisle as well as block it.
+pub fn Results.withdraw(edit self, aisles: Set<Ends>, revision: Int) {
+  claim every load: Load, part: Part {
+    if part.uses_any(aisles) {
+      @standing(load, part) is :untested | :withdrawn(_)
+    } else {
+      @standing(load, part) == (old self).standing(load, part)
+    }
+  }
+
+  keys = @standings.keys()
+  for done, key in keys {
+    invariant every load: Load, part: Part {
+      is_withdrawn = part.uses_any(aisles) and keys[..done].has((load, part))
+      @standing(load, part)
+        == if is_withdrawn { :withdrawn(revision) } else { (old self).standing(load, part) }
+    }
+
+    if key.1.uses_any(aisles) { @standings[key] = :withdrawn(revision) }
+  }
+}
+
+// For aisles that have left the plan.
+pub fn Results.forget(edit self, aisles: Set<Ends>) {
+  claim every load: Load, part: Part {
+    @standing(load, part)
+      == if part.uses_any(aisles) { :untested } else { (old self).standing(load, part) }
+  }
+
+  @standings.retain((key, _) => not key.1.uses_any(aisles))
 }

@@ -1,6 +1,7 @@
 // Small plans for the tests.
 import ./drive { Drive, Load, Outcome }
-import ./plan { Aisle, Place, Plan }
+import ./floor { Floor, Move }
+import ./plan { Aisle, Ends, Place, Plan }
 
 // Builds a plan from aisles such as "K-a a-T1", each a meter long. K is the kitchen, a name that
 // begins with T is a table, and any other is a waiting spot.
@@ -28,4 +29,15 @@ pub fn path(places: Str) -> List<Place> {
 
 pub fn driven(places: Str, load: Load, outcome: Outcome) -> Drive {
   Drive { path: path(places), load, outcome }
+}
+
+// Records a drive that began at the floor's latest revision.
+pub fn report(edit current: Floor, places: Str, load: Load, outcome: Outcome) {
+  current.record(driven(places, load, outcome), current.revision)
+}
+
+// A move that touches one aisle, such as "a-b".
+pub fn move_in(aisle: Str) -> Move {
+  ends = path(aisle)
+  Move { aisles: [Ends { from: ends[0], to: ends[1] }] }
 }

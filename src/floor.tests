@@ -1,0 +1,63 @@
+import ./samples { driven, move_in, report, sketch }
+
+fn proven_cafe() -> Floor {
+  var cafe = Floor(sketch("K-a a-b b-T1"))
+  report(edit cafe, "K-a-b-T1-b-a-K", :soup, :clean)
+  cafe
+}
+
+// The parts of the trip to T1 and back, as + for each that has passed and - for the others.
+fn passes(cafe: Floor, load: Load) -> Text {
+  parts = drive.parts_of(samples.path("K-a-b-T1-b-a-K"))
+  parts.map(part => if cafe.results.has_passed(load, part) { "+" } else { "-" }).join("")
+}
+
+test "a move withdraws its aisle both ways, with the turns at its ends, and nothing else" {
+  var cafe = proven_cafe()
+  cafe.move_furniture(move_in(each("a-b", "b-a")))
+  expect passes(cafe, each(Load.all)) == "+---+++---+"
+}
+
+test "moving a table touches the aisles that end at it" {
+  var cafe = proven_cafe()
+  cafe.move_furniture(Move { places: ["T1"] })
+  expect passes(cafe, each(Load.all)) == "+++-----+++"
+}
+
+test "a move has to name something in the plan" {
+  var cafe = proven_cafe()
+  expect cafe.move_furniture(move_in("K-b")) fails :unknown_aisle(0)
+  expect cafe.move_furniture(Move { places: ["T1", "T9"] }) fails :unknown_place(1)
+  expect cafe.move_furniture(Move {}) fails :nothing_touched
+}
+
+test "a drive from before a move is refused only if the move touched it" {
+  var cafe = proven_cafe()
+  seen = cafe.revision
+  cafe.move_furniture(move_in("a-b"))
+  expect cafe.record(driven("T1-b-a", :soup, :clean), seen) fails :changed_after(1)
+  cafe.record(driven("T1-b", :soup, :clean), seen)
+  expect cafe.record(driven("a-b", :soup, :clean), cafe.revision + 1) fails :future_revision
+  expect report(edit cafe, "K-a-T1", :soup, :clean) fails :no_aisle_after(1)
+}
+
+test "a new plan keeps the results of the aisles that it leaves alone" {
+  var cafe = proven_cafe(), wider = sketch("T1-b b-a a-K a-T2")
+  cafe.replan(wider)
+  expect passes(cafe, :soup) == "+++++++++++"
+
+  wider.aisles[0].length_cm = 150
+  cafe.replan(wider)
+  expect passes(cafe, :soup) == "+++-----+++"
+}
+
+test "an aisle that's taken out and put back starts untested" {
+  var cafe = proven_cafe()
+  seen = cafe.revision
+  cafe.replan(sketch("K-a b-T1"))
+  expect report(edit cafe, "a-b", :soup, :clean) fails :no_aisle_after(0)
+
+  cafe.replan(sketch("K-a a-b b-T1"))
+  expect passes(cafe, each(Load.all)) == "+---+++---+"
+  expect cafe.record(driven("a-b", :soup, :clean), seen) fails :changed_after(0)
+}
