@@ -1,9 +1,9 @@
 // Who may do what. Handlers look inside rows only through a Viewer, and don't test the caller
 // themselves.
 import error
-import server/private_rows { Reader }
+import server/private_rows { Private, Reader }
 import ./floor { Floor }
-import ./state { Role, State }
+import ./state { Entry, Role, State }
 
 pub type Action = see | report_move | edit_plan | report_drive | administer
 
@@ -46,4 +46,8 @@ pub fn Viewer.restaurant_name(self, state: State) -> Text {
 pub fn Viewer.floor(self, state: State) -> Floor? {
   stored = try state.floors.get(@reader.owner)
   stored.read(@reader) else panic("a floor belongs to its restaurant")
+}
+
+pub fn Viewer.entry(self, stored: Private<Entry>) -> Entry {
+  stored.read(@reader) else panic("an entry belongs to its restaurant")
 }

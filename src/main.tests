@@ -3,8 +3,8 @@ import json
 import server/access_test { Customer }
 import server/request_search
 import server/scenarios
-import ./samples { sketch }
-import ./scenes { hire, log_in, open_restaurant, sign_up, with_server }
+import ./samples { move_in, sketch }
+import ./scenes { hire, log_in, open_restaurant, post_drive, sign_up, with_server }
 
 fn set_up_customer(name: Str) -> Customer {
   (owner, spare) = (sign_up(name), log_in(name))
@@ -13,7 +13,13 @@ fn set_up_customer(name: Str) -> Customer {
   _ = hire(owner, cafe, manager, "manager")
   installer_id = hire(owner, cafe, installer, "installer")
   _ = owner.put("{cafe}/plan", json.encode(sketch("K-{name} {name}-T1 {name}-T2")))
+  _ = post_drive(owner, cafe, "K-{name}-T1-{name}-K", "soup", "clean", 1)
+  _ = post_drive(owner, cafe, "K-{name}-T2-{name}", "empty", "blocked", 2)
+  _ = post_drive(owner, cafe, "{name}-T1", "soup", "spilled", 3)
+  _ = owner.post("{cafe}/moves", json.encode(move_in("K-{name}")))
+  _ = manager.post("{cafe}/moves", json.object().put("places", ["T1"]).put("note", name).finish())
   Customer {
+    refused: [(manager, "PUT /restaurants/:id/plan"), (manager, "POST /restaurants/:id/drives")],
     people: [owner, manager],
     leavers: [
       (spare, spare.new_request("POST", "/logout", "")),

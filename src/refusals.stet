@@ -1,5 +1,6 @@
 // What a client is told when the floor refuses its request.
 import error { Error, Sentence }
+import ./floor { Refusal }
 import ./plan { Flaw, max_aisles, max_places, max_turns }
 
 pub fn of_flaw(flaw: Flaw) -> Error {
@@ -15,6 +16,21 @@ pub fn of_flaw(flaw: Flaw) -> Error {
   }
 
   error.new(422, reason, "bad_plan")
+}
+
+pub fn of_refusal(refusal: Refusal) -> Error {
+  match refusal {
+    :no_aisle_after(at) =>
+      error.new(422, "no aisle leads from path[{at}] to the next place", "bad_path")
+    :changed_after(at) => error.conflict(
+      "the aisle after path[{at}] has changed since that revision, so drive it again",
+      "stale_drive",
+    )
+    :future_revision => error.new(422, "the floor hasn't reached that revision", "bad_revision")
+    :unknown_aisle(at) => error.new(422, "aisles[{at}] isn't in the plan", "bad_move")
+    :unknown_place(at) => error.new(422, "places[{at}] isn't in the plan", "bad_move")
+    :nothing_touched => error.new(422, "a move has to name an aisle or a place", "bad_move")
+  }
 }
 
 pub fn no_plan() -> Error {

@@ -1,7 +1,8 @@
 // Helpers for the tests that run the real server on a simulated network, disk and clock.
 import json
-import server/scenarios { TestClient, anonymous, as_user }
+import server/scenarios { Reply, TestClient, anonymous, as_user }
 import ./main
+import ./samples { path, sketch }
 
 pub fn with_server(scene: fn()) { scenarios.run(main.main, scene) }
 
@@ -23,4 +24,23 @@ pub fn open_restaurant(owner: TestClient) -> Text {
 pub fn hire(owner: TestClient, restaurant: Str, person: TestClient, role: Str) -> Text {
   body = json.object().put("name", person.name).put("role", role).finish()
   owner.post("{restaurant}/people", body).text_at("id")
+}
+
+// Opens a restaurant whose plan is a `sketch` of these aisles, at revision 1.
+pub fn open_with_plan(owner: TestClient, aisles: Str) -> Text {
+  restaurant = open_restaurant(owner)
+  expect owner.put("{restaurant}/plan", json.encode(sketch(aisles))).status() == 200
+  restaurant
+}
+
+pub fn post_drive(
+  installer: TestClient,
+  restaurant: Str,
+  places: Str,
+  load: Str,
+  outcome: Str,
+  revision: Int,
+) -> Reply {
+  body = json.object().put("path", path(places)).put("load", load).put("outcome", outcome)
+  installer.post("{restaurant}/drives", body.put("revision", revision).finish())
 }

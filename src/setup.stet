@@ -1,27 +1,45 @@
 // The routes for setting up a restaurant's floor.
+import error
 import json { Json }
-import server/http { Request, Response, SignedIn }
+import server/http { Created, Reply, Request, Response, SignedIn }
 import server/private_rows { Private }
+import server/saved_state { Tx }
 import server/verbs { Verbs }
 import ./access
-import ./floor { Floor }
+import ./drive { Drive, Load, Outcome, Path }
+import ./floor { Floor, Move, Refusal }
+import ./paging { Wanted }
 import ./plan { Flaw, Plan }
 import ./refusals
-import ./state { database, State }
+import ./state { database, Entry, Event, State }
 
 pub fn add_routes(edit router: http.Router<Text>) {
   router.read("GET /restaurants/:id/plan", show_plan)
   router.with(http.Options { max_body: 1 << 20 }, group => {
     group.write("PUT /restaurants/:id/plan", enter_plan)
   })
+
+  router.write("POST /restaurants/:id/drives", report_drive)
+
+  // allow(mass-assignment): every field of a Move is for its sender to choose.
+  router.write("POST /restaurants/:id/moves", report_move)
+  router.read("GET /restaurants/:id/history", list_history)
 }
 
 fn floor_for(state: State, member: Str, id: Str, action: access.Action) -> Floor {
   access.admit(state, member, id, action).floor(state) else fail refusals.no_plan()
 }
 
-data PlanView is Json { revision: Int, plan: Plan }
 data Saved is Json { revision: Int }
+
+fn save(edit state: State, tx: Tx, id: Str, take changed: Floor, take event: Event) -> Saved {
+  revision = changed.revision
+  state.floors.put(id, Private(id, changed))
+  state.history.insert((id, revision), Private(id, Entry { by: tx.user_id, at: tx.now, event }))
+  Saved { revision }
+}
+
+data PlanView is Json { revision: Int, plan: Plan }
 
 fn show_plan(caller: SignedIn<Text>, request: Request, id: Str) -> PlanView {
   database.read(request, state => {
@@ -34,8 +52,7 @@ fn enter_plan(caller: SignedIn<Text>, request: Request, id: Str, new: Plan) -> R
   database.write(request, caller, (state, tx) => {
     current = access.admit(state, tx.user_id, id, :edit_plan).floor(state)
     changed = with_plan(current, new) catch Flaw(flaw) { fail refusals.of_flaw(flaw) }
-    state.floors.put(id, Private(id, changed))
-    http.json_of(200, Saved { revision: changed.revision })
+    http.json_of(200, save(edit state, tx, id, changed, :plan))
   })
 }
 
@@ -43,4 +60,45 @@ fn with_plan(take current: Floor?, new: Plan) -> Floor {
   var changed = current else return Floor(new)
   changed.replan(new)
   changed
+}
+
+// `revision` is the floor's revision when the drive began.
+data DriveReport is Json { path: Path, load: Load, outcome: Outcome, revision: Size }
+
+fn report_drive(caller: SignedIn<Text>, request: Request, id: Str, new: DriveReport) -> Response {
+  database.write(request, caller, (state, tx) => {
+    var changed = floor_for(state, tx.user_id, id, :report_drive)
+    if new.load is :empty and new.outcome is :spilled {
+      fail error.new(422, "an empty tray can't spill", "bad_outcome")
+    }
+
+    driven = Drive { path: new.path, load: new.load, outcome: new.outcome }
+    changed.record(driven, new.revision) catch Refusal(why) { fail refusals.of_refusal(why) }
+    Created(save(edit state, tx, id, changed, :drive(driven))).respond()
+  })
+}
+
+fn report_move(caller: SignedIn<Text>, request: Request, id: Str, moved: Move) -> Response {
+  database.write(request, caller, (state, tx) => {
+    var changed = floor_for(state, tx.user_id, id, :report_move)
+    changed.move_furniture(moved) catch Refusal(why) { fail refusals.of_refusal(why) }
+    Created(save(edit state, tx, id, changed, :move(moved))).respond()
+  })
+}
+
+data EntryView is Json { revision: Int, by: Text, at: Moment, event: Event }
+data HistoryPage is Json { entries: List<EntryView>, next: Text? }
+
+// The newest entry comes first.
+fn list_history(caller: SignedIn<Text>, request: Request, id: Str, wanted: Wanted) -> HistoryPage {
+  database.read(request, state => {
+    viewer = access.admit(state, caller.id, id, :see)
+    rows = state.history.all().under(id).reversed()
+    page = rows.page(wanted.from, wanted.limit, ((_, revision), stored) => {
+      Entry { by, at, event } = viewer.entry(stored)
+      EntryView { revision, by, at, event }
+    })
+
+    HistoryPage { entries: page.items, next: page.next }
+  })
 }

@@ -1,6 +1,7 @@
+import tasks
 import server/scenarios
 import ./samples { sketch }
-import ./scenes { hire, open_restaurant, sign_up, with_server }
+import ./scenes { hire, open_restaurant, open_with_plan, post_drive, sign_up, with_server }
 
 test "an installer enters the plan, and a manager can only read it" with scenarios {
   with_server(() => {
@@ -17,4 +18,51 @@ test "an installer enters the plan, and a manager can only read it" with scenari
     expect refused.status() == 422 and refused.contains("aisles[1]")
     expect max.get("{cafe}/plan").json_at("plan") == drawn
   })
+}
+
+test "drives and moves go in the history, and refused ones don't" with scenarios {
+  with_server(() => {
+    (ann, max) = (sign_up("ann"), sign_up("max"))
+    cafe = open_with_plan(ann, "K-a a-T1")
+    _ = hire(ann, cafe, max, "manager")
+    expect post_drive(ann, cafe, "K-a-T1", "empty", "clean", 1).int_at("revision") == 2
+    expect max.post("{cafe}/moves", `{"aisles":[{"from":"T1","to":"a"}]}`).int_at("revision") == 3
+
+    expect post_drive(max, cafe, "K-a", "empty", "clean", 3).status() == 403
+    expect post_drive(ann, cafe, "a-T1", "empty", "clean", 2).text_at("error") == "stale_drive"
+    expect post_drive(ann, cafe, "K-T1", "empty", "clean", 3).text_at("error") == "bad_path"
+    expect post_drive(ann, cafe, "K-a", "empty", "spilled", 3).text_at("error") == "bad_outcome"
+    expect post_drive(ann, cafe, "K-a", "empty", "clean", 4).text_at("error") == "bad_revision"
+    expect post_drive(ann, cafe, "K", "empty", "clean", 3).status() == 400
+    expect max.post("{cafe}/moves", `{"places":["T2"]}`).text_at("error") == "bad_move"
+
+    newest = max.get("{cafe}/history?limit=2")
+    expect newest.text_at("entries.0.event.type") == "move"
+    expect newest.json_at("entries.1.event")
+      == `{"type":"drive","path":["K","a","T1"],"load":"empty","outcome":"clean"}`
+    rest = max.get("{cafe}/history?from={newest.text_at("next")}")
+    expect rest.int_at("entries.size") == 1 and rest.text_at("entries.0.event.type") == "plan"
+  })
+}
+
+// This runs with a crash, a power loss, a full disk or a failed sync at each write in turn.
+test "whatever fails, an accepted report is kept and a retry doesn't count twice" with scenarios {
+  with_server(() => {
+    ann = sign_up("ann")
+    cafe = open_with_plan(ann, "K-T0 K-T1 K-T2")
+    replies = simulate(() => tasks.map_index(3, i => drive_to_table(ann, cafe, i)))
+
+    saved = ann.get("{cafe}/history")
+    for i, reply in replies {
+      if reply.end is :status(201) { expect saved.contains("T{i}") }
+    }
+
+    expect tasks.map_index(3, i => drive_to_table(ann, cafe, i)).all(reply => reply.status() == 201)
+    expect ann.get("{cafe}/history").int_at("entries.size") == 4
+  })
+}
+
+fn drive_to_table(installer: scenarios.TestClient, cafe: Str, number: Int) -> scenarios.Reply {
+  keyed = installer.with_header("idempotency-key", "key-{number}")
+  post_drive(keyed, cafe, "K-T{number}-K", "soup", "clean", 1)
 }

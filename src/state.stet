@@ -3,10 +3,12 @@ import json { Json }
 import server/private_rows { Private }
 import server/saved_state { Tx }
 import server/store
-import ./floor { Floor }
+import ./drive { Drive }
+import ./floor { Floor, Move }
 
 pub const max_restaurants = 200  // for each owner
 pub const max_people = 50        // in each restaurant
+pub const max_history = 20_000   // entries for each restaurant
 
 pub type RestaurantName = Text where 1 <= it.size <= 200
 
@@ -28,11 +30,19 @@ pub RoleIndexes is store.Indexes<(Text, Text), Role> {
   fn add_keys(edit self, key: (Text, Text), _role: Role) { @member.add(key.1) }
 }
 
+pub type Event = plan | drive(Drive) | move(Move)
+pub Event is Json { tag = :member("type") }
+
+// `by` is a member's id.
+pub data Entry { by: Text, at: Moment, event: Event }
+
 pub type State {
   pub restaurants: store.Table<Text, Restaurant, store.InMemory, RestaurantIndexes> = store.Table(),
   // By restaurant and member.
   pub roles: store.Table<(Text, Text), Role, store.InMemory, RoleIndexes> = store.Table(),
   pub floors: store.Table<Text, Private<Floor>> = store.Table(),
+  // By restaurant, and the revision of its floor that the entry led to.
+  pub history: store.Table<(Text, Int), Private<Entry>> = store.Table(),
 }
 
 pub State is store.Tables
@@ -43,10 +53,11 @@ pub fn State.role(self, restaurant: Str, member: Str) -> Role? { @roles.get((res
 
 pub fn State.remove_restaurant(edit self, id: Str) {
   // A new table won't compile until it's listed here.
-  State { restaurants: _, roles: _, floors: _ } = self
+  State { restaurants: _, roles: _, floors: _, history: _ } = self
   @restaurants.remove(id)
   _ = @roles.remove_range(:under(id))
   @floors.remove(id)
+  _ = @history.remove_range(:under(id))
 }
 
 fn State.is_owner(self, restaurant: Str, member: Str) -> Bool {
@@ -59,7 +70,7 @@ pub State is saved_state.Stored {
   // This runs after every change. If a rule is broken, nothing is saved.
   fn rules(before: State, after: State, edit tx: Tx) {
     // A new table won't compile until it's listed here.
-    State { restaurants, roles, floors } = after
+    State { restaurants, roles, floors, history } = after
 
     by_owner = restaurants.all_old_rows(before.restaurants, row => row.owner == tx.user_id)
       and restaurants.all_new_values(before.restaurants, row => row.owner, id => id == tx.user_id)
@@ -83,6 +94,28 @@ pub State is saved_state.Stored {
     })
 
     tx.guard_rule("only a restaurant's people change its floor", by_its_people)
+
+    is_recorded = floors.all_changes(before.floors, (id, _, _) => {
+      not restaurants.has(id) or history.count_under(id) > before.history.count_under(id)
+    })
+
+    tx.guard_rule("each change to a floor is in its history", is_recorded)
+
+    only_grows = history.all_changes(before.history, ((id, _), old_row, row) => {
+      if restaurants.has(id) {
+        old_row is none and row?.owner == id and before.role(id, tx.user_id) is not none
+      } else {
+        row is none
+      }
+    })
+
+    tx.guard_rule("its people add to a restaurant's history, and nobody rewrites it", only_grows)
+
+    tx.guard_rule(
+      "a restaurant's history has a limited size",
+      history.all_changes(before.history, ((_, revision), _, _) => revision <= max_history),
+      message: "This restaurant's history is full.",
+    )
 
     tx.guard_rule(
       "a member owns a limited number of restaurants",

@@ -8,6 +8,7 @@ fn is_allowed<E>(user_id: Str, make_edit: fn(edit State) fails E) -> Bool {
   var before = State {}
   add_restaurant(edit before, "cafe", "ann")
   before.roles.put(("cafe", "max"), :manager)
+  add_entry(edit before, "cafe", 1)
   var after = copy before, tx = saved_state.fake_tx(user_id, Moment.epoch())
   make_edit(edit after)
   saved_state.run_rules(before, after, edit tx)
@@ -53,10 +54,35 @@ test "a restaurant has at most 50 people" {
 
 fn add_floor(edit state: State, id: Str, owner: Str) {
   state.floors.put(id, Private(owner, Floor(sketch("K-T1"))))
+  add_entry(edit state, id, 2)
 }
 
 test "only a restaurant's people change its floor" {
   expect is_allowed("max", state => add_floor(edit state, "cafe", "cafe"))
   expect not is_allowed("bo", state => add_floor(edit state, "cafe", "cafe"))
   expect not is_allowed("max", state => add_floor(edit state, "cafe", "diner"))
+}
+
+fn add_entry(edit state: State, id: Str, revision: Int, by: Str = "ann") {
+  state.history.put((id, revision), Private(id, Entry { by, at: Moment.epoch(), event: :plan }))
+}
+
+test "each change to a floor is in its history" {
+  expect not is_allowed(
+    "ann",
+    state => state.floors.put("cafe", Private("cafe", Floor(sketch("K-T1")))),
+  )
+}
+
+test "its people add to a restaurant's history, and nobody rewrites it" {
+  expect is_allowed("max", state => add_entry(edit state, "cafe", 2))
+  expect is_allowed("ann", state => state.remove_restaurant("cafe"))
+  expect not is_allowed("bo", state => add_entry(edit state, "cafe", 2))
+  expect not is_allowed("ann", state => add_entry(edit state, "cafe", 1, "max"))
+  expect not is_allowed("ann", state => state.history.remove(("cafe", 1)))
+}
+
+test "a history has at most 20,000 entries" {
+  expect is_allowed("ann", state => add_entry(edit state, "cafe", 20_000))
+  expect not is_allowed("ann", state => add_entry(edit state, "cafe", 20_001))
 }
