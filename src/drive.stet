@@ -54,4 +54,11 @@ pub fn parts_of(path: [Place]) -> List<Part> {
   parts
 }
 
+// The shortest piece of the path that drives `parts_of(path)[first..=last]`.
+pub fn stretch(path: [Place], first: Size, last: Size) -> List<Place> {
+  path[first / 2..(last + 1) / 2 + 2]
+}
+
+expect stretch(["K", "a", "b", "c"], 2, 2) == ["a", "b"]
+expect stretch(["K", "a", "b", "c"], 3, 3) == ["a", "b", "c"]
 expect parts_of(["K", "a", "K"]) == [:aisle("K", "a"), :turn("K", "a", "K"), :aisle("a", "K")]

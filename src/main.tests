@@ -17,7 +17,10 @@ fn set_up_customer(name: Str) -> Customer {
   _ = post_drive(owner, cafe, "K-{name}-T2-{name}", "empty", "blocked", 2)
   _ = post_drive(owner, cafe, "{name}-T1", "soup", "spilled", 3)
   _ = owner.post("{cafe}/moves", json.encode(move_in("K-{name}")))
-  _ = manager.post("{cafe}/moves", json.object().put("places", ["T1", "T2"]).put("note", name).finish())
+  _ = manager.post(
+    "{cafe}/moves",
+    json.object().put("places", ["T1", "T2"]).put("note", name).finish(),
+  )
   Customer {
     refused: [(manager, "PUT /restaurants/:id/plan"), (manager, "POST /restaurants/:id/drives")],
     people: [owner, manager],

@@ -1,7 +1,7 @@
 // What the drives so far have shown about each aisle and turn, for each load.
 import server/store
 import ./drive { crosses, Drive, Load, Part, parts_of }
-import ./plan { Ends }
+import ./plan { Ends, Place }
 
 // Each number is the revision that led to the standing.
 pub type Standing =
@@ -25,6 +25,11 @@ pub fn Results.standing(self, load: Load, part: Part) -> Standing {
 
 pub fn Results.has_passed(self, load: Load, part: Part) -> Bool {
   @standing(load, part) is :passed(_)
+}
+
+// The parts of a path that haven't passed, once each.
+pub fn Results.unproven(self, load: Load, path: [Place]) -> List<Part> {
+  Set.of(parts_of(path).filter(part => not @has_passed(load, part))).keys()
 }
 
 // Whether a drive says anything about its parts for this load.

@@ -10,6 +10,7 @@ import ./drive { Drive, Load, Outcome, Path }
 import ./floor { Floor, Move, Refusal }
 import ./paging { Wanted }
 import ./plan { Flaw, Plan }
+import ./proposals { Proposal }
 import ./refusals
 import ./state { database, Entry, Event, State }
 
@@ -19,6 +20,7 @@ pub fn add_routes(edit router: http.Router<Text>) {
     group.write("PUT /restaurants/:id/plan", enter_plan)
   })
 
+  router.read("GET /restaurants/:id/next-drive", propose_drive)
   router.write("POST /restaurants/:id/drives", report_drive)
 
   // allow(mass-assignment): every field of a Move is for its sender to choose.
@@ -60,6 +62,17 @@ fn with_plan(take current: Floor?, new: Plan) -> Floor {
   var changed = current else return Floor(new)
   changed.replan(new)
   changed
+}
+
+data NextDrive { revision: Int, drive: Proposal? }
+NextDrive is Json { writes_null = true }
+
+// Nothing is saved, so the answer stays the same until the floor changes.
+fn propose_drive(caller: SignedIn<Text>, request: Request, id: Str) -> NextDrive {
+  database.read(request, state => {
+    current = floor_for(state, caller.id, id, :see)
+    NextDrive { revision: current.revision, drive: proposals.next(current) }
+  })
 }
 
 // `revision` is the floor's revision when the drive began.

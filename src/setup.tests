@@ -66,3 +66,19 @@ fn drive_to_table(installer: scenarios.TestClient, cafe: Str, number: Int) -> sc
   keyed = installer.with_header("idempotency-key", "key-{number}")
   post_drive(keyed, cafe, "K-T{number}-K", "soup", "clean", 1)
 }
+
+test "the next drive stays the same until it's reported" with scenarios {
+  with_server(() => {
+    ann = sign_up("ann")
+    cafe = open_with_plan(ann, "K-T1")
+    for at, load in ["empty", "soup"] {
+      proposed = ann.get("{cafe}/next-drive")
+      expect proposed.body == ann.get("{cafe}/next-drive").body
+      expect proposed.int_at("revision") == at + 1 and proposed.text_at("drive.load") == load
+      expect proposed.json_at("drive.path") == `["K","T1","K"]`
+      expect post_drive(ann, cafe, "K-T1-K", load, "clean", at + 1).status() == 201
+    }
+
+    expect ann.get("{cafe}/next-drive").body == `{"revision":3,"drive":null}`
+  })
+}

@@ -1,0 +1,53 @@
+// Chooses the trial drive that the installer should do next.
+import json { Json }
+import ./approval { Candidate }
+import ./drive { Load, max_drive_aisles, Part, parts_of, Path }
+import ./floor { Floor }
+
+// `tests` is the parts of the path that haven't passed for the load.
+pub data Proposal is Json { path: Path, load: Load, tests: List<Part> }
+
+// Returns none when no table is waiting. Soup goes out once the empty tray is done with, since a
+// blocked aisle is better found without it.
+pub fn next(current: Floor) -> Proposal? {
+  for load in [Load.empty, Load.soup] {
+    waiting = approval.survey(current, load).waiting
+    if not waiting.is_empty() {
+      return propose(current, most_useful(current, load, waiting), load)
+    }
+  }
+
+  none
+}
+
+fn propose(current: Floor, path: Path, load: Load) -> Proposal {
+  Proposal { path, load, tests: current.results.unproven(load, path) }
+}
+
+// A part is worth one point for each table that's waiting for it. The drive with the most points
+// wins, then the one with the fewest aisles, and then the one for the earliest table.
+fn most_useful(current: Floor, load: Load, waiting: [Candidate]) -> Path {
+  var points = Map<Part, Int>()
+  for candidate in waiting {
+    for part in current.results.unproven(load, candidate.trip.path()) { points.increment(part) }
+  }
+
+  trials = waiting.map(candidate => trial_along(current, load, candidate))
+  trials.min_by(path => {
+    (-current.results.unproven(load, path).sum(part => points[part]), path.size)
+  }) else panic("a table is waiting")
+}
+
+// The piece of a table's way from its first unproven part to the last that fits in one drive.
+fn trial_along(current: Floor, load: Load, candidate: Candidate) -> Path {
+  path = candidate.trip.path()
+  parts = parts_of(path)
+  first = parts.find_where(part => not current.results.has_passed(load, part))
+    else panic("a way that has all passed is approved")
+
+  // A drive of n aisles has 2n - 1 parts, and begins with an aisle.
+  in_reach = parts.first_items(first - first % 2 + 2 * max_drive_aisles - 1)
+  last = in_reach.find_last_where(part => not current.results.has_passed(load, part))
+    else panic("the first unproven part is in reach")
+  drive.stretch(path, first, last)
+}
