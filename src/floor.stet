@@ -2,14 +2,20 @@
 // move of furniture and a new plan.
 import json { Json }
 import server/store
-import ./drive { crosses, Drive, Load, Part }
+import ./drive { crosses, Drive, Load, Part, parts_of }
+import ./hunts
 import ./plan { Ends, Place, Plan }
 import ./results { Results }
+
+// Beyond this, the oldest hunt is given up. Its parts stay in doubt, and are tried again if needed.
+const max_hunts = 64
 
 pub type Floor {
   pub readonly plan: Plan,
   pub readonly revision: Int,  // The number of changes so far.
   pub readonly results: Results,
+  // The failed drives whose trouble hasn't been located yet, oldest first.
+  pub readonly open_hunts: List<Drive>,
   // For each aisle of the plan, in both directions, the revision that last added or touched it.
   unchanged_since: Map<Ends, Int>,
 }
@@ -30,6 +36,7 @@ pub fn Floor.new(take first: Plan) -> Floor {
     plan: Plan { ..first, aisles: [] },
     revision: 0,
     results: Results(),
+    open_hunts: [],
     unchanged_since: Map(),
   }
 
@@ -74,6 +81,23 @@ pub fn Floor.record(edit self, driven: Drive, seen: Int) {
 
   @revision += 1
   @results.record(driven, @revision)
+  if driven.outcome is not :clean { @open_hunts.push(driven) }
+  @advance_hunts()
+}
+
+fn Floor.advance_hunts(edit self) {
+  claim every load: Load, part: Part {
+    if @results.has_passed(load, part) { (old @results).has_passed(load, part) }
+  }
+
+  for failure in @open_hunts {
+    if hunts.is_open(failure, @results) and hunts.culprit(failure, @results) is some(part) {
+      @results.blame(failure, part, @revision)
+    }
+  }
+
+  @open_hunts =
+    @open_hunts.filter(failure => hunts.is_open(failure, @results)).last_items(max_hunts)
 }
 
 pub type Note = Text where it.size <= 500
@@ -149,7 +173,9 @@ pub fn Floor.replan(edit self, take next: Plan) {
 
   next.validate()
   (before, after) = (@plan.lengths(), next.lengths())
-  @results.forget(Set.of(before.keys().filter(ends => not after.has(ends))))
+  removed = Set.of(before.keys().filter(ends => not after.has(ends)))
+  @results.forget(removed)
+  @end_hunts_in(removed)
   @unchanged_since.retain((ends, _) => after.has(ends))
   @touch(Set.of(after.keys().filter(ends => before.get(ends) != after.get(ends))))
   @plan = next
@@ -161,4 +187,10 @@ fn Floor.touch(edit self, aisles: Set<Ends>) {
   @revision += 1
   for ends in aisles { @unchanged_since[ends] = @revision }
   @results.withdraw(aisles, @revision)
+  @end_hunts_in(aisles)
+}
+
+// Such a failure can't be repeated, since the floor that it happened on is gone.
+fn Floor.end_hunts_in(edit self, aisles: Set<Ends>) {
+  @open_hunts.retain(failure => not parts_of(failure.path).any(part => part.uses_any(aisles)))
 }

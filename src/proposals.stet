@@ -3,25 +3,37 @@ import json { Json }
 import ./approval { Candidate }
 import ./drive { Load, max_drive_aisles, Part, parts_of, Path }
 import ./floor { Floor }
+import ./hunts
+
+pub type Purpose = prove_route | locate_trouble
 
 // `tests` is the parts of the path that haven't passed for the load.
-pub data Proposal is Json { path: Path, load: Load, tests: List<Part> }
+pub data Proposal is Json { path: Path, load: Load, purpose: Purpose, tests: List<Part> }
 
-// Returns none when no table is waiting. Soup goes out once the empty tray is done with, since a
-// blocked aisle is better found without it.
+// Returns none when no trouble is left to locate and no table is waiting.
 pub fn next(current: Floor) -> Proposal? {
+  if current.open_hunts.last() is some(failure) {
+    return propose(
+      current,
+      hunts.shorter_drive(failure, current.results),
+      failure.load,
+      :locate_trouble,
+    )
+  }
+
+  // Soup goes last, since a blocked aisle is better found without it.
   for load in [Load.empty, Load.soup] {
     waiting = approval.survey(current, load).waiting
     if not waiting.is_empty() {
-      return propose(current, most_useful(current, load, waiting), load)
+      return propose(current, most_useful(current, load, waiting), load, :prove_route)
     }
   }
 
   none
 }
 
-fn propose(current: Floor, path: Path, load: Load) -> Proposal {
-  Proposal { path, load, tests: current.results.unproven(load, path) }
+fn propose(current: Floor, path: Path, load: Load, purpose: Purpose) -> Proposal {
+  Proposal { path, load, purpose, tests: current.results.unproven(load, path) }
 }
 
 // A part is worth one point for each table that's waiting for it. The drive with the most points

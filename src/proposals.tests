@@ -28,8 +28,12 @@ test "an aisle that many tables need beats a longer way to one" {
 test "a drive leaves out what has passed at its ends, and says what it tests" {
   var cafe = Floor(sketch("K-a a-b b-T1"))
   for places in ["K-a-b-T1", "T1-b-a-K"] { report(edit cafe, places, :empty, :clean) }
-  expect next(cafe)
-    == Proposal { path: ["b", "T1", "b"], load: :empty, tests: [:turn("b", "T1", "b")] }
+  expect next(cafe) == Proposal {
+    path: ["b", "T1", "b"],
+    load: :empty,
+    purpose: :prove_route,
+    tests: [:turn("b", "T1", "b")],
+  }
 }
 
 test "after a move, only the ways that it touched are driven again" {

@@ -1,14 +1,15 @@
 // What the drives so far have shown about each aisle and turn, for each load.
 import server/store
-import ./drive { crosses, Drive, Load, Part, parts_of }
+import ./drive { crosses, Drive, Load, Outcome, Part, parts_of }
 import ./plan { Ends, Place }
 
 // Each number is the revision that led to the standing.
 pub type Standing =
   | untested
   | passed(Int)
-  | doubted(Int)    // It was part of a drive that failed, and hasn't passed since.
-  | withdrawn(Int)  // It had a result, and then its aisle changed.
+  | doubted(Int)          // It was part of a drive that failed, and hasn't passed since.
+  | failed(Int, Outcome)  // A failure was located here.
+  | withdrawn(Int)        // It had a result, and then its aisle changed.
 
 pub type Results { standings: Map<(Load, Part), Standing> }
 pub Results is store.Row
@@ -27,13 +28,18 @@ pub fn Results.has_passed(self, load: Load, part: Part) -> Bool {
   @standing(load, part) is :passed(_)
 }
 
+// Soup isn't tried where an empty tray couldn't get through.
+pub fn Results.is_ruled_out(self, load: Load, part: Part) -> Bool {
+  @standing(load, part) is :failed(..) or @standing(:empty, part) is :failed(..)
+}
+
 // The parts of a path that haven't passed, once each.
 pub fn Results.unproven(self, load: Load, path: [Place]) -> List<Part> {
   Set.of(parts_of(path).filter(part => not @has_passed(load, part))).keys()
 }
 
 // Whether a drive says anything about its parts for this load.
-table bears_on(carried: Load, outcome: drive.Outcome, load: Load) -> Bool {
+table bears_on(carried: Load, outcome: Outcome, load: Load) -> Bool {
   :empty | :clean   | :soup  => false
   _      | :spilled | :empty => false
   _      | _        | _      => true
@@ -73,11 +79,32 @@ pub fn Results.record(edit self, driven: Drive, revision: Int) {
 
 fn Results.mark(edit self, load: Load, parts: [Part], standing: Standing) {
   claim every other: Load, part: Part {
+    was = (old self).standing(other, part)
     @standing(other, part)
-      == if other == load and parts.has(part) { standing } else { (old self).standing(other, part) }
+      == if other == load and parts.has(part) { was.then(standing) } else { was }
   }
 
-  for part in parts { @standings[(load, part)] = standing }
+  for part in parts {
+    @standings[(load, part)] = @standing(load, part).then(standing)
+  }
+}
+
+// Trouble that has been located doesn't turn back into a doubt.
+fn Standing.then(self, next: Standing) -> Standing {
+  if self is :failed(..) and next is :doubted(_) { self } else { next }
+}
+
+pub fn Results.blame(edit self, failure: Drive, culprit: Part, revision: Int) {
+  claim every load: Load, part: Part {
+    @standing(load, part)
+      == if load == failure.load and part == culprit {
+        :failed(revision, failure.outcome)
+      } else {
+        (old self).standing(load, part)
+      }
+  }
+
+  @standings[(failure.load, culprit)] = :failed(revision, failure.outcome)
 }
 
 // Withdraws passes and failures alike, since a move may clear an aisle as well as block it.

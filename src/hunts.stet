@@ -1,0 +1,40 @@
+// Locating the trouble after a failed drive, by shorter and shorter drives with the same load.
+//
+// A part is blamed only once it has failed a drive of its own, so a guest who stood in the way of a
+// long drive doesn't close an aisle for good.
+import ./drive { Drive, Part, parts_of, Path }
+import ./results { Results }
+
+// A hunt is over once its drive has a part that explains the failure, or has passed everywhere.
+pub fn is_open(failure: Drive, known: Results) -> Bool {
+  parts = parts_of(failure.path)
+  not parts.any(part => known.is_ruled_out(failure.load, part))
+    and parts.any(part => not known.has_passed(failure.load, part))
+}
+
+// A turn can't be driven without its two aisles, so it's blamed when they have passed since.
+pub fn culprit(failure: Drive, known: Results) -> Part? {
+  claim if result is some(part) { failure.path.size <= 3 and drive.crosses(failure.path, part) }
+
+  match parts_of(failure.path) {
+    [aisle] => aisle
+    [into, turn, onward]
+      if known.has_passed(failure.load, into) and known.has_passed(failure.load, onward) => turn
+    else => none
+  }
+}
+
+// For an open hunt that has no culprit yet, a shorter drive over the first half of what's in doubt.
+pub fn shorter_drive(failure: Drive, known: Results) -> Path {
+  parts = parts_of(failure.path)
+  in_doubt =
+    List.filled_by(parts.size, at => at).filter(at => not known.has_passed(failure.load, parts[at]))
+
+  half = drive.stretch(failure.path, in_doubt[0], in_doubt[(in_doubt.size - 1) / 2])
+  if half.size < failure.path.size { return half }
+
+  // A turn in doubt stretched that to the whole drive, so try one part, and an aisle if there is
+  // one.
+  single = in_doubt.first_where(at => parts[at] is :aisle(..)) else in_doubt[0]
+  drive.stretch(failure.path, single, single)
+}

@@ -1,0 +1,76 @@
+import ./drive { Outcome }
+import ./floor { Floor }
+import ./proposals { Proposal }
+import ./samples { move_in, report, sketch }
+
+fn failed_cafe(load: drive.Load, outcome: Outcome) -> Floor {
+  var cafe = Floor(sketch("K-a a-b b-c c-T1"))
+  report(edit cafe, "K-a-b-c-T1-c-b-a-K", load, outcome)
+  cafe
+}
+
+// Does the drives that locate trouble, where those over `trouble` end in `outcome`, and returns
+// them.
+fn hunt(edit cafe: Floor, trouble: Str, outcome: Outcome) -> List<Text> {
+  var done = List<Text>()
+  while proposals.next(cafe) is some(Proposal { path, load, purpose: :locate_trouble, .. }) {
+    places = path.join("-")
+    report(edit cafe, places, load, if places.contains(trouble) { outcome } else { :clean })
+    done.push(places)
+  }
+
+  done
+}
+
+test "a blocked aisle is found by halves, in its own direction" {
+  var cafe = failed_cafe(:empty, :blocked)
+
+  // a-b is driven again because a-b-c puts it back in doubt.
+  expect hunt(edit cafe, "b-c", :blocked)
+    == ["K-a-b-c-T1-c", "K-a-b-c", "K-a-b", "a-b-c", "a-b", "b-c"]
+  expect cafe.results.standing(:empty, :aisle("b", "c")) == :failed(cafe.revision, :blocked)
+  expect cafe.results.is_ruled_out(:soup, :aisle("b", "c"))
+  expect not cafe.results.is_ruled_out(:empty, :aisle("c", "b"))
+}
+
+test "a turn that spills is blamed once both of its aisles have passed" {
+  var cafe = failed_cafe(:soup, :spilled)
+  expect hunt(edit cafe, "c-b-a", :spilled).last_items(3) == ["c-b-a", "c-b", "b-a"]
+  expect cafe.results.standing(:soup, :turn("c", "b", "a")) is :failed(_, :spilled)
+  expect not cafe.results.is_ruled_out(:empty, :turn("c", "b", "a"))
+}
+
+test "a failure that doesn't happen again blames nothing" {
+  var cafe = failed_cafe(:empty, :blocked)
+  _ = hunt(edit cafe, "nowhere", :blocked)
+  expect parts_of(samples.path("K-a-b-c-T1-c-b-a-K"))
+    .all(part => cafe.results.has_passed(:empty, part))
+}
+
+test "a failure over known trouble starts no hunt, and a clean drive clears the trouble" {
+  var cafe = Floor(sketch("K-a a-T1"))
+  report(edit cafe, "K-a", :empty, :blocked)
+  report(edit cafe, "K-a-T1", each(drive.Load.all), :blocked)
+  expect proposals.next(cafe) is none
+
+  report(edit cafe, "K-a", :empty, :clean)
+  expect proposals.next(cafe)?.purpose == :prove_route
+}
+
+test "a hunt ends when its drive is touched by a move or leaves the plan, and not otherwise" {
+  var moved = failed_cafe(:empty, :blocked), cut = failed_cafe(:empty, :blocked)
+  moved.replan(sketch("K-a a-b b-c c-T1 K-T2"))
+  moved.move_furniture(move_in("K-T2"))
+  expect moved.open_hunts.size == 1
+
+  moved.move_furniture(move_in("c-b"))
+  cut.replan(sketch("K-a a-b c-T1"))
+  expect moved.open_hunts.is_empty() and cut.open_hunts.is_empty()
+}
+
+test "the same failure, reported again and again, takes limited room" {
+  var cafe = Floor(sketch("K-a a-T1"))
+  for _ in 0..100 { report(edit cafe, "K-a-T1", :empty, :blocked) }
+  expect cafe.open_hunts.size == 64
+  expect hunt(edit cafe, "a-T1", :blocked) == ["K-a", "a-T1"]
+}
