@@ -11,7 +11,7 @@ pub type Standing =
   | failed(Int, Outcome)  // A failure was located here.
   | withdrawn(Int)        // It had a result, and then its aisle changed.
 
-pub type Results { standings: Map<(Load, Part), Standing> }
+pub type Results { pub readonly standings: Map<(Load, Part), Standing> }
 pub Results is store.Row
 
 pub fn Results.new() -> Results {

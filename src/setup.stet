@@ -8,6 +8,7 @@ import server/verbs { Verbs }
 import ./access
 import ./drive { Drive, Load, Outcome, Path }
 import ./floor { Floor, Move, Refusal }
+import ./overview { Report }
 import ./paging { Wanted }
 import ./plan { Flaw, Plan }
 import ./proposals { Proposal }
@@ -25,6 +26,7 @@ pub fn add_routes(edit router: http.Router<Text>) {
 
   // allow(mass-assignment): every field of a Move is for its sender to choose.
   router.write("POST /restaurants/:id/moves", report_move)
+  router.read("GET /restaurants/:id/report", show_report)
   router.read("GET /restaurants/:id/history", list_history)
 }
 
@@ -97,6 +99,10 @@ fn report_move(caller: SignedIn<Text>, request: Request, id: Str, moved: Move) -
     changed.move_furniture(moved) catch Refusal(why) { fail refusals.of_refusal(why) }
     Created(save(edit state, tx, id, changed, :move(moved))).respond()
   })
+}
+
+fn show_report(caller: SignedIn<Text>, request: Request, id: Str) -> Report {
+  database.read(request, state => overview.of(floor_for(state, caller.id, id, :see)))
 }
 
 data EntryView is Json { revision: Int, by: Text, at: Moment, event: Event }

@@ -82,3 +82,39 @@ test "the next drive stays the same until it's reported" with scenarios {
     expect ann.get("{cafe}/next-drive").body == `{"revision":3,"drive":null}`
   })
 }
+
+test "the manager gets the routes, and the retests after a move" with scenarios {
+  with_server(() => {
+    (ann, max) = (sign_up("ann"), sign_up("max"))
+    cafe = open_with_plan(ann, "K-T1 K-T2")
+    _ = hire(ann, cafe, max, "manager")
+    _ = post_drive(ann, cafe, "K-T1-K-T2-K", "empty", "clean", 1)
+    _ = post_drive(ann, cafe, "K-T1", "soup", "spilled", 2)
+    _ = max.post("{cafe}/moves", `{"places":["T2"]}`)
+    scenarios.power_loss()
+    scenarios.start([])
+
+    shown = max.get("{cafe}/report")
+    expect shown.json_at("approved_routes")
+      == `[{"table":"T1","load":"empty","out":["K","T1"],"back":["T1","K"],"length_cm":200}]`
+    expect shown.json_at("unsuitable_for_soup") == `["T1"]`
+    expect shown.json_at("retests.0")
+      == `{"part":{"aisle":["K","T2"]},"load":"empty","revision":4,"tables_waiting":1}`
+  })
+}
+
+test "a drive that races with a move never leaves its aisle approved" with scenarios {
+  with_server(() => {
+    (ann, max) = (sign_up("ann"), sign_up("max"))
+    cafe = open_with_plan(ann, "K-T1 K-T2")
+    _ = hire(ann, cafe, max, "manager")
+    statuses = simulate(only: [], () => tasks.map_index(3, i => match i {
+      0 => max.post("{cafe}/moves", `{"places":["T1"]}`).status()
+      else => post_drive(ann, cafe, "K-T{i}-K", "soup", "clean", 1).status()
+    }))
+
+    expect statuses[0] == 201 and statuses[1] is 201 | 409 and statuses[2] == 201
+    routes = max.get("{cafe}/report").json_at("approved_routes")
+    expect routes.contains("T2") and not routes.contains("T1")
+  })
+}

@@ -1,0 +1,65 @@
+// The manager's report on a floor.
+import json { Json }
+import ./approval { is_proven, Route }
+import ./drive { Load, Outcome, Part }
+import ./floor { Floor }
+import ./plan { Place }
+
+pub data Report is Json {
+  revision: Int,
+  is_finished: Bool,  // No drive is left to propose.
+  approved_routes: List<Route>,
+  waiting: List<Waiting>,
+  unreachable: List<Place>,
+  unsuitable_for_soup: List<Place>,  // This includes the unreachable tables.
+  trouble: List<Trouble>,
+  retests: List<Retest>,
+}
+
+// A table that may yet be approved for a load.
+pub data Waiting { table: Place, load: Load, tests_left: Int }
+
+pub data Trouble { part: Part, load: Load, outcome: Outcome, revision: Int }
+
+// A part whose result was withdrawn at `revision`, and that a waiting table's way needs.
+pub data Retest { part: Part, load: Load, revision: Int, tables_waiting: Int }
+
+pub fn of(current: Floor) -> Report {
+  claim every route in result.approved_routes { is_proven(current, route) }
+
+  (empty, soup) = (approval.survey(current, :empty), approval.survey(current, :soup))
+  var waiting = List<Waiting>(), retests = Map<(Load, Part), Retest>()
+  for (load, candidates) in [(Load.empty, empty.waiting[..]), (Load.soup, soup.waiting[..])] {
+    for candidate in candidates {
+      unproven = current.results.unproven(load, candidate.trip.path())
+      waiting.push(Waiting { table: candidate.table, load, tests_left: unproven.size })
+      for part in unproven {
+        :withdrawn(revision) = current.results.standing(load, part) else continue
+        edit retest =
+          retests.get_or_insert((load, part), Retest { part, load, revision, tables_waiting: 0 })
+        retest.tables_waiting += 1
+      }
+    }
+  }
+
+  Report {
+    revision: current.revision,
+    is_finished: waiting.is_empty() and current.open_hunts.is_empty(),
+    approved_routes: empty.approved + soup.approved,
+    waiting,
+    unreachable: empty.no_way,
+    unsuitable_for_soup: soup.no_way,
+    trouble: trouble_on(current),
+    retests: retests.values(),
+  }
+}
+
+// In the order that it was found.
+fn trouble_on(current: Floor) -> List<Trouble> {
+  found = current.results.standings.filter_map(((load, part), standing) => {
+    :failed(revision, outcome) = standing else return none
+    Trouble { part, load, outcome, revision }
+  })
+
+  found.sorted_by(trouble => trouble.revision)
+}
