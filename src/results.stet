@@ -1,5 +1,4 @@
 // What the drives so far have shown about each aisle and turn, for each load.
-import server/store
 import ./drive { crosses, Drive, Load, Outcome, Part, parts_of }
 import ./plan { Ends, Place }
 
@@ -12,7 +11,6 @@ pub type Standing =
   | withdrawn(Int)        // It had a result, and then its aisle changed.
 
 pub type Results { pub readonly standings: Map<(Load, Part), Standing> }
-pub Results is store.Row
 
 pub fn Results.new() -> Results {
   claim every load: Load, part: Part { result.standing(load, part) is :untested }
@@ -137,4 +135,48 @@ pub fn Results.forget(edit self, aisles: Set<Ends>) {
   }
 
   @standings.retain((key, _) => not key.1.uses_any(aisles))
+}
+
+// A floor is saved whole after each drive, and may have 43,000 results. With each place's name
+// written once, and its position in `places` used after that, they take under a tenth of the room.
+pub data Packed { places: List<Place>, standings: List<(Load, PackedPart, Standing)> }
+pub type PackedPart = aisle(Size, Size) | turn(Size, Size, Size)
+
+pub Results is StandIn {
+  fn stand_in(self) -> Packed {
+    var positions = Map<Place, Size>(), standings = List<(Load, PackedPart, Standing)>()
+    for (load, part), standing in @standings {
+      packed: PackedPart = match part {
+        :aisle(from, to) => :aisle(position(edit positions, from), position(edit positions, to))
+        :turn(from, at, to) => :turn(
+          position(edit positions, from),
+          position(edit positions, at),
+          position(edit positions, to),
+        )
+      }
+
+      standings.push((load, packed, standing))
+    }
+
+    Packed { places: positions.keys(), standings }
+  }
+
+  fn from_stand_in(take saved: Packed) -> Results? {
+    places = saved.places
+    var standings = Map<(Load, Part), Standing>()
+    for (load, packed, standing) in saved.standings {
+      part: Part = match packed {
+        :aisle(from, to) => :aisle(try places.get(from), try places.get(to))
+        :turn(from, at, to) => :turn(try places.get(from), try places.get(at), try places.get(to))
+      }
+
+      standings[(load, part)] = standing
+    }
+
+    Results { standings }
+  }
+}
+
+fn position(edit positions: Map<Place, Size>, name: Place) -> Size {
+  positions.get_or_insert(name, positions.size)
 }

@@ -28,3 +28,8 @@ test "a spill takes back the pass for soup, and a block takes back both" {
   blocked = after([clean, driven("K-a", each(Load.all), :blocked)])
   expect Load.all.all(load => not blocked.has_passed(load, :aisle("K", "a")))
 }
+
+test "results are the same after they're saved and read" (results: Results) {
+  expect Results.from_stand_in(results.stand_in())?.standings.entry_list()
+    == results.standings.entry_list()
+}
