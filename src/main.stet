@@ -38,6 +38,7 @@ fn main() {
 
   http_config = http.Config {
     max_body: 65_536,
+    calls_per_tenant: 32,   // So that one account's large reports can't crowd out the others.
     logged_params: ["id"],  // The log shows each write's :id, so it mustn't be a secret.
   }
 
