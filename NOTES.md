@@ -5,12 +5,29 @@
 - **Does a pass with soup count for an empty tray?** We say yes: the robot got through.
 - **Does an earlier pass survive a failed drive over the same aisle?** We say no. Nobody knows yet where the drive failed, so all of it has to pass again, and other tables may lose their approval until it does.
 - **Where can a trial drive begin and end?** We say at any place, so a crossing of aisles is entered as a waiting spot.
+- **Is any proven way good enough?** We say yes, and propose nothing more for a table that has one. So a route may run on past its table and turn round further along. If the installer drives a shorter way herself, that replaces it.
 
 ## Rules that must always hold
 1. A table is approved only when every aisle and turn to it and back has passed in that direction.
 2. A pass with an empty tray never approves soup.
 3. Moving furniture withdraws the results for the aisles it touches, and no others. A drive from before the move can't bring them back.
-4. No robot is sent where the last drive failed.
+4. No route stays approved for a load where the last drive with that load failed.
 5. A failure leads to shorter drives until the trouble is found, and the proposals end with every table either approved or shown to have no way.
 6. Only a restaurant's own people see it, and only its installers say what has passed.
 7. A report that was accepted is never lost.
+
+## Other rules
+- An aisle can be driven both ways, and two places share at most one. Names are compared exactly.
+- A route may pass any place, and turn round at any. Going straight on, turning round and the turn at the table all have to pass. Setting off from the kitchen and arriving there aren't turns.
+- A spill takes back the passes for soup, and a block takes back those for both loads. An empty tray can't be reported as spilled.
+- Trouble is located first, newest failure first and with the load that failed. Then come the drives with an empty tray, and then those with soup.
+- The way to prove for a table is its shortest, counting 3 m more for each test that it still needs. A drive's usefulness is the sum, over its unproven aisles and turns, of the tables that wait for each.
+- An aisle is blamed only when it fails a drive of its own. A turn is blamed when a drive of just its two aisles fails, and each then passes alone.
+- What's blamed for an empty tray is avoided for soup too. What's blamed for soup, even for a block, is avoided only for soup. A move there clears the blame, and so does a clean drive with that load.
+- A table is unreachable, or unsuitable for soup, only when every way is ruled out. An unreachable table is in both lists.
+- Moving a place touches every aisle that ends at it. A new plan touches the aisles that it adds, removes or gives another length. A renamed place is a new one.
+- A move or a plan that touches a failed drive ends the search for its trouble. So does being older than 64 other open searches. What was in doubt stays unproven.
+- A withdrawn result is listed as a retest only while a waiting table's way needs it.
+- An owner can add any account by its name, and that person can leave. The owner can't be changed, and an account can't be deleted.
+- A plan has at most 400 places, 800 aisles and 20,000 turns. A place's name has at most 64 bytes, an aisle is 1 cm to 1 km long, and a drive has at most 50 aisles.
+- An account owns at most 200 restaurants. Each has at most 50 people and 20,000 revisions, after which its plans, drives and moves get 409.
