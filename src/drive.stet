@@ -45,6 +45,7 @@ pub fn parts_of(path: [Place]) -> List<Part> {
 
   var parts = List<Part>()
   for i in 1..path.size {
+    // So far, these are the parts of the path up to the place before `i`.
     invariant every part: Part { parts.has(part) == crosses(path[..min(i, path.size)], part) }
 
     if i >= 2 { parts.push(:turn(path[i - 2], path[i - 1], path[i])) }
