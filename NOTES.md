@@ -11,7 +11,7 @@
 1. A table is approved only when every aisle and turn to it and back has passed in that direction.
 2. A pass with an empty tray never approves soup.
 3. Moving furniture withdraws the results for the aisles it touches, and no others. A drive from before the move can't bring them back.
-4. No route stays approved for a load where the last drive with that load failed.
+4. No route stays approved for a load where the last drive with that load failed, even if an older clean drive is reported afterward.
 5. A failure leads to shorter drives until the trouble is found, and the proposals end with every table either approved or shown to have no way.
 6. Only a restaurant's own people see it, and only its installers say what has passed.
 7. A report that was accepted is never lost.

@@ -51,7 +51,7 @@ api $CAFE/report      # Retests for the aisle to t1, and none for the one to the
 
 - A `load` is `empty` or `soup`, and an `outcome` is `clean`, `blocked` or `spilled`. A `purpose` is `prove_route` or `locate_trouble`.
 - An aisle in one direction is written `{"aisle":["bar","t1"]}`, and a turn `{"turn":["kitchen","bar","t1"]}`.
-- Each plan, drive and move adds 1 to the `revision`. Report a drive with the revision that you saw **before driving it**. If one of its aisles has changed since, it gets 409 `stale_drive`.
+- Each plan, drive and move adds 1 to the `revision`. Report a drive with the revision that you saw **before driving it**. If one of its aisles has changed since, or it's clean where another has failed since, it gets 409 `stale_drive`.
 - The lists of restaurants and history take `?limit=` and `?from=`, which is the last page's `next`.
 - Send an `Idempotency-Key` header to make a retry safe. An error is `{error, message}`.
 
@@ -74,5 +74,5 @@ NOTES.md has the limits, and what we decided where SPEC.md is silent.
 - Every table that has a proven way is approved. A slow model checks that on generated floors, drives, moves and plans, along with which results a new plan keeps.
 - The proposals end, failures lead to shorter drives, and the final report matches floors with hidden hazards.
 - The choice of the most useful drive and the shortest route, the list of retests, and the checks on a plan.
-- Accepted reports survive crashes, power failures and a full disk, and a drive that races with a move doesn't undo it.
+- Accepted reports survive crashes, power failures and a full disk, and a late report undoes neither a move nor a failure.
 - test/run.stet sets up two restaurants of 400 places on the built server.

@@ -26,6 +26,7 @@ pub Floor is store.Row
 pub type Refusal =
   | no_aisle_after(Int)
   | changed_after(Int)
+  | failed_since
   | future_revision
   | unknown_aisle(Int)
   | unknown_place(Int)
@@ -72,12 +73,23 @@ pub fn Floor.record(edit self, driven: Drive, seen: Int) {
     }
   }
 
+  // A clean drive that's reported late, or twice, doesn't undo a failure that came after it.
+  claim every part: Part {
+    if (old @results).has_failed_after(driven.load, part, seen) {
+      not @results.has_passed(driven.load, part)
+    }
+  }
+
   if seen > @revision { fail Refusal.future_revision }
   for i in 1..driven.path.size {
     ends = Ends { from: driven.path[i - 1], to: driven.path[i] }
     since = @unchanged_since.get(ends) else fail Refusal.no_aisle_after(i - 1)
     if since > seen { fail Refusal.changed_after(i - 1) }
   }
+
+  is_overtaken =
+    parts_of(driven.path).any(part => @results.has_failed_after(driven.load, part, seen))
+  if is_overtaken and driven.outcome is :clean { fail Refusal.failed_since }
 
   @revision += 1
   @results.record(driven, @revision)

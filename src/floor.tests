@@ -61,3 +61,18 @@ test "an aisle that's taken out and put back starts untested" {
   expect passes(cafe, each(Load.all)) == "+---+++---+"
   expect cafe.record(driven("a-b", :soup, :clean), seen) fails :changed_after(0)
 }
+
+test "a clean drive that's reported late doesn't undo a failure" {
+  var cafe = proven_cafe()
+  if each(false, true) { report(edit cafe, "a-b", :soup, :spilled) }  // It may be known already.
+  seen = cafe.revision
+  report(edit cafe, "a-b-T1", :soup, :spilled)
+  expect cafe.record(driven("a-b", :soup, :clean), seen) fails :failed_since
+
+  // A spill says nothing against an empty tray, and a late failure is still taken.
+  cafe.record(driven("a-b", :empty, :clean), seen)
+  cafe.record(driven("a-b", :empty, :blocked), seen)
+  expect cafe.record(driven("a-b", :empty, :clean), seen) fails :failed_since
+  report(edit cafe, "a-b", :soup, :clean)
+  expect cafe.results.has_passed(:soup, :aisle("a", "b"))
+}

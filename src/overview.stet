@@ -54,7 +54,7 @@ pub fn of(current: Floor) -> Report {
   }
 }
 
-// In the order that it was found.
+// The trouble that was met most recently comes last.
 fn trouble_on(current: Floor) -> List<Trouble> {
   found = current.results.standings.filter_map(((load, part), standing) => {
     :failed(revision, outcome) = standing else return none

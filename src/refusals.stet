@@ -26,6 +26,10 @@ pub fn of_refusal(refusal: Refusal) -> Error {
       "the aisle after path[{at}] has changed since that revision, so drive it again",
       "stale_drive",
     )
+    :failed_since => error.conflict(
+      "another drive has failed there since that revision, so drive it again",
+      "stale_drive",
+    )
     :future_revision => error.new(422, "the floor hasn't reached that revision", "bad_revision")
     :unknown_aisle(at) => error.new(422, "aisles[{at}] isn't in the plan", "bad_move")
     :unknown_place(at) => error.new(422, "places[{at}] isn't in the plan", "bad_move")

@@ -2,7 +2,7 @@
 import ./drive { crosses, Drive, Load, Outcome, Part, parts_of }
 import ./plan { Ends, Place }
 
-// Each number is the revision that led to the standing.
+// Each number is the latest revision that led to the standing.
 pub type Standing =
   | untested
   | passed(Int)
@@ -24,6 +24,13 @@ pub fn Results.standing(self, load: Load, part: Part) -> Standing {
 
 pub fn Results.has_passed(self, load: Load, part: Part) -> Bool {
   @standing(load, part) is :passed(_)
+}
+
+pub fn Results.has_failed_after(self, load: Load, part: Part, seen: Int) -> Bool {
+  match @standing(load, part) {
+    :doubted(revision) | :failed(revision, _) => revision > seen
+    :untested | :passed(_) | :withdrawn(_) => false
+  }
 }
 
 // Soup isn't tried where an empty tray couldn't get through.
@@ -89,7 +96,10 @@ fn Results.mark(edit self, load: Load, parts: [Part], standing: Standing) {
 
 // Trouble that has been located doesn't turn back into a doubt.
 fn Standing.then(self, next: Standing) -> Standing {
-  if self is :failed(..) and next is :doubted(_) { self } else { next }
+  match (self, next) {
+    (:failed(_, outcome), :doubted(revision)) => :failed(revision, outcome)
+    else => next
+  }
 }
 
 pub fn Results.blame(edit self, failure: Drive, culprit: Part, revision: Int) {
