@@ -4,13 +4,20 @@
 import ./drive { Drive, Load, Outcome, Part }
 import ./floor { Floor, Move }
 import ./overview
-import ./plan { Plan }
+import ./plan { Aisle, Length, Place, Plan }
 import ./proposals
-import ./samples { move_in, path, sketch }
+import ./samples { move_in, path }
 
 const possible_aisles: List<Text> = [
   "K-a", "a-T1", "T1-T2", "a-b", "b-T2", "K-b", "b-T3", "K-T1", "a-T3",
 ]
+
+const tables: List<Text> = ["T1", "T2", "T3"]
+const other_places: List<Text> = ["K", "a", "b"]
+
+// Few enough for ties, and far enough apart that the way with the fewest aisles often isn't the
+// shortest.
+const possible_lengths: List<Length> = [100, 100, 1, 250, 400, 900, 100_000]
 
 type Choice = Int where 0 <= it < 360
 
@@ -35,36 +42,47 @@ fn all_parts(aisles: [Text]) -> List<Text> {
   legs + legs.flat_map(leg => onward(aisles, ends_of(leg)[1]).map(to => "{leg}-{to}"))
 }
 
-// Whether a robot can leave the kitchen, visit the table and come back, on usable parts alone.
-fn has_way(aisles: [Text], name: Str, usable: [Text]) -> Bool {
-  var reached =
-    onward(aisles, "K").filter(to => usable.has("K-{to}")).map(to => ("K-{to}", to == name))
-  var at = 0
-  while at < reached.size {
-    (leg, has_served) = copy reached[at]
-    here = ends_of(leg)[1]
-    if here == "K" and has_served { return true }
-    for to in onward(aisles, here) {
-      if usable.has("{leg}-{to}") and usable.has("{here}-{to}") {
-        reached.push_unique(("{here}-{to}", has_served or to == name))
-      }
-    }
-
-    at += 1
-  }
-
-  false
+// The aisles and turns of a drive such as "K-a-b", as often as it drives them.
+fn parts_along(places: Str) -> List<Text> {
+  names = ends_of(places)
+  List.filled_by(names.size - 1, i => names[i..i + 2].join("-"))
+    + List.filled_by(names.size - 2, i => names[i..i + 3].join("-"))
 }
 
-type Happening = drove(Text, Load, Outcome) | changed(Text)
+fn is_on_any(part: Str, aisles: [Text]) -> Bool {
+  aisles.any(aisle => contains(part, aisle) or contains(part, reverse_of(aisle)))
+}
+
+// The least that it costs to leave the kitchen, visit the table and come back, if the only parts
+// that can be used are those that have a cost.
+fn least_cost(costs: Map<Text, Int>, kitchen: Text, name: Str) -> Int? {
+  places = other_places + tables
+  var best = Map<(Text, Text, Bool), Int>(), queue = Deque<(Text, Text, Bool, Int)>()
+  for to in places {
+    queue.push_back((kitchen, to, to == name, costs.get("{kitchen}-{to}") else continue))
+  }
+
+  while queue.pop_front() is some((from, here, has_served, cost)) {
+    if best.get((from, here, has_served)) is some(known) and known <= cost { continue }
+    best[(from, here, has_served)] = cost
+    for to in places {
+      aisle = costs.get("{here}-{to}") else continue
+      turn = costs.get("{from}-{here}-{to}") else continue
+      queue.push_back((here, to, has_served or to == name, cost + turn + aisle))
+    }
+  }
+
+  places.filter_map(from => best.get((from, kitchen, true))).min()
+}
+
+// There's one for each revision.
+type Happening = drove(Text, Load, Outcome) | changed(List<Text>)
 
 // The latest thing that bears on the part decides.
 fn has_passed(log: [Happening], load: Load, part: Str) -> Bool {
   for happening in reverse log {
     match happening {
-      :changed(aisle) => if contains(part, aisle) or contains(part, reverse_of(aisle)) {
-        return false
-      }
+      :changed(aisles) => if is_on_any(part, aisles) { return false }
       :drove(places, carried, outcome) => if contains(places, part) {
         if outcome is :blocked or (outcome is :spilled and load is :soup) { return false }
         if outcome is :clean and (carried is :soup or load is :empty) { return true }
@@ -75,18 +93,58 @@ fn has_passed(log: [Happening], load: Load, part: Str) -> Bool {
   false
 }
 
+type Layout { kitchen: Text, lengths: Map<Text, Length> }
+
+fn Layout.aisles(self) -> List<Text> { @lengths.keys() }
+
+// A turn has no length.
+fn Layout.length_of(self, part: Str) -> Int {
+  @lengths.get(part) else @lengths.get(reverse_of(part)) else 0
+}
+
+// The same plan can be written in either direction.
+fn Layout.plan(self, is_backward: Bool = false) -> Plan {
+  aisles = @lengths.map((aisle, length_cm) => {
+    ends = path(if is_backward { reverse_of(aisle) } else { aisle })
+    Aisle { from: ends[0], to: ends[1], length_cm }
+  })
+
+  Plan {
+    kitchen: @kitchen,
+    tables: tables.map(name => name),
+    waiting_spots: other_places.filter(name => name != @kitchen).map(name => name),
+    aisles: if is_backward { aisles.reversed() } else { aisles },
+  }
+}
+
+type Edit = remove_aisle(Choice) | set_length(Choice, Choice) | move_kitchen(Choice)
+
+// Giving a length to an aisle that's missing adds it.
+fn Layout.apply(edit self, change: Edit) {
+  match change {
+    :remove_aisle(choice) => if @lengths.size > 1 {
+      _ = @lengths.swap_remove(pick(@aisles(), choice))
+    }
+    :set_length(choice, length) =>
+      @lengths[pick(possible_aisles, choice)] = possible_lengths[length % possible_lengths.size]
+    :move_kitchen(choice) => @kitchen = pick(other_places, choice)
+  }
+}
+
+// What the first plan is drawn from.
+data Opening { lengths: [Choice; 9], missing: List<Choice>, kitchen: Choice }
+
 // The program's floor, and the model's account of the same.
-type Setup { cafe: Floor, aisles: List<Text>, log: List<Happening> = [] }
+type Setup { cafe: Floor, layout: Layout, log: List<Happening> }
 
-fn plan_of(aisles: [Text]) -> Plan {
-  Plan { ..sketch(aisles.join(" ")), tables: ["T1", "T2", "T3"], waiting_spots: ["a", "b"] }
+fn Setup.new(opening: Opening) -> Setup {
+  var layout = Layout { kitchen: pick(other_places, opening.kitchen), lengths: Map() }
+  for at, length in opening.lengths { layout.apply(:set_length(at, length)) }
+  for choice in opening.missing.first_items(5) { layout.apply(:remove_aisle(choice)) }
+  Setup { cafe: Floor(layout.plan()), layout, log: [:changed(layout.aisles())] }
 }
 
-fn Setup.new(missing: [Choice]) -> Setup {
-  left_out = missing.first_items(5).map(choice => pick(possible_aisles, choice))
-  aisles = possible_aisles.filter(aisle => not left_out.has(aisle))
-  Setup { cafe: Floor(plan_of(aisles)), aisles }
-}
+fn Setup.aisles(self) -> List<Text> { @layout.aisles() }
 
 fn Setup.drive(edit self, places: Str, load: Load, outcome: Outcome) {
   @cafe.record(Drive { path: path(places), load, outcome }, @cafe.revision)
@@ -99,7 +157,7 @@ type Step =
   | wander(Choice, List<Choice>, Load, Outcome)
   | move_aisle(Choice)
   | move_place(Choice)
-  | add_or_remove_aisle(Choice)
+  | redraw(List<Edit>, Bool)
 
 fn possible(load: Load, outcome: Outcome) -> Outcome {
   if load is :empty and outcome is :spilled { :clean } else { outcome }
@@ -112,28 +170,27 @@ fn Setup.take_step(edit self, step: Step) {
     }
     :follow_cleanly => @take_step(:follow(:clean))
     :wander(start, turns, load, outcome) => {
-      var places = ends_of(pick(@aisles, start))
+      var places = ends_of(pick(@aisles(), start))
       for choice in turns.first_items(8) {
-        places.push(pick(onward(@aisles, places[places.size - 1]), choice))
+        places.push(pick(onward(@aisles(), places[places.size - 1]), choice))
       }
 
       @drive(places.join("-"), load, possible(load, outcome))
     }
     :move_aisle(choice) => {
-      @cafe.move_furniture(move_in(pick(@aisles, choice)))
-      @log.push(:changed(pick(@aisles, choice)))
+      @cafe.move_furniture(move_in(pick(@aisles(), choice)))
+      @log.push(:changed([pick(@aisles(), choice)]))
     }
     :move_place(choice) => {
-      name = pick(["K", "a", "b", "T1", "T2", "T3"], choice)
+      name = pick(other_places + tables, choice)
       @cafe.move_furniture(Move { places: [name] })
-      for to in onward(@aisles, name) { @log.push(:changed("{name}-{to}")) }
+      @log.push(:changed(onward(@aisles(), name).map(to => "{name}-{to}")))
     }
-    :add_or_remove_aisle(choice) => {
-      aisle = pick(possible_aisles, choice)
-      if @aisles == [aisle] { return }
-      if @aisles.find(aisle) is some(at) { _ = @aisles.remove(at) } else { @aisles.push(aisle) }
-      @cafe.replan(plan_of(@aisles))
-      @log.push(:changed(aisle))
+    :redraw(edits, is_backward) => {
+      before = copy @layout.lengths
+      for change in edits.first_items(3) { @layout.apply(change) }
+      @cafe.replan(@layout.plan(is_backward))
+      @log.push(:changed(possible_aisles.filter(it => before.get(it) != @layout.lengths.get(it))))
     }
   }
 }
@@ -145,34 +202,66 @@ fn name_of(part: Part) -> Text {
   }
 }
 
-// Expects that the tables with a way over the usable parts are approved, by such a way, and no
-// others.
+fn Setup.lengths_of(self, usable: [Text]) -> Map<Text, Int> {
+  Map.of(usable, part => (part, @layout.length_of(part)))
+}
+
+fn Setup.has_way(self, name: Str, usable: [Text]) -> Bool {
+  least_cost(@lengths_of(usable), @layout.kitchen, name) is not none
+}
+
+// Expects that this leads to the table and back, as cheaply as can be, and returns its parts.
+fn Setup.expect_cheapest(
+  self,
+  costs: Map<Text, Int>,
+  name: Str,
+  out: [Place],
+  back: [Place],
+) -> List<Text> {
+  expect out.first() == @layout.kitchen and out.last() == name
+  expect back.first() == name and back.last() == @layout.kitchen
+  parts = parts_along((out + back[1..]).join("-"))
+  expect parts.all(part => costs.has(part))
+  expect parts.sum(part => costs[part]) == least_cost(costs, @layout.kitchen, name)
+  parts
+}
+
+// Expects that the tables with a way over the usable parts are approved, by the shortest such way,
+// and no others.
 fn Setup.expect_approved(self, load: Load, usable: [Text]) {
   routes = overview.of(@cafe).approved_routes.filter(route => route.load == load)
-  expect routes.map(route => route.table)
-    == @cafe.plan.tables.filter(name => has_way(@aisles, name, usable))
+  expect routes.map(route => "{route.table}") == tables.filter(name => @has_way(name, usable))
   for route in routes {
-    places = route.out + route.back[1..]
-    expect route.length_cm == 100 * (places.size - 1)
-    for i in 1..places.size {
-      expect usable.has(places[i - 1..i + 1].join("-"))
-        and usable.has(places[max(i - 2, 0)..i + 1].join("-"))
-    }
+    parts = @expect_cheapest(@lengths_of(usable), route.table, route.out, route.back)
+    expect route.length_cm == parts.sum(part => @layout.length_of(part))
   }
 }
 
+fn Setup.passed(self, load: Load) -> List<Text> {
+  all_parts(@aisles()).filter(part => has_passed(@log, load, part))
+}
+
 test "a table is approved just when the log shows a way that has passed" (
-  missing: List<Choice>,
+  opening: Opening,
   steps: List<Step>,
 ) {
-  var setup = Setup(missing)
+  var setup = Setup(opening)
   for step in steps.first_items(30) {
     setup.take_step(step)
-    for load in Load.all {
-      passed = all_parts(setup.aisles).filter(part => has_passed(setup.log, load, part))
-      setup.expect_approved(load, passed)
-    }
+    for load in Load.all { setup.expect_approved(load, setup.passed(load)) }
   }
+}
+
+// Generated steps seldom prove two ways to one table, so here nearly every turn is driven.
+test "the shortest of many proven ways is approved" (opening: Opening, skipped: List<Choice>) {
+  var setup = Setup(opening)
+  turns = all_parts(setup.aisles()).filter(part => ends_of(part).size == 3)
+  left_out = skipped.first_items(20).map(choice => pick(turns, choice))
+  for turn in turns {
+    if not left_out.has(turn) { setup.drive(turn, :empty, :clean) }
+  }
+
+  setup.expect_approved(:empty, setup.passed(:empty))
 }
 
 // A heavy tray may get stuck where an empty one gets through.
@@ -218,9 +307,12 @@ fn Setup.expect_truth(self, hazards: [(Text, Hazard)]) {
     (Load.empty, shown.unreachable[..]),
     (Load.soup, shown.unsuitable_for_soup[..]),
   ] {
-    usable = all_parts(@aisles).filter(part => true_outcome(hazards, part, load) is :clean)
-    @expect_approved(load, usable)
-    expect no_way == @cafe.plan.tables.filter(name => not has_way(@aisles, name, usable))
+    usable = all_parts(@aisles()).filter(part => true_outcome(hazards, part, load) is :clean)
+    passed = @passed(load)
+    expect passed.all(part => usable.has(part))
+    expect tables.all(name => @has_way(name, passed) == @has_way(name, usable))
+    @expect_approved(load, passed)
+    expect no_way == @cafe.plan.tables.filter(name => not @has_way(name, usable))
   }
 
   for trouble in shown.trouble {
@@ -229,20 +321,20 @@ fn Setup.expect_truth(self, hazards: [(Text, Hazard)]) {
 }
 
 test "the proposals end at the truth about a floor, and again after a move" (
-  missing: List<Choice>,
+  opening: Opening,
   drawn: List<(Choice, Hazard)>,
   moved: Choice,
   added: List<(Choice, Hazard)>,
 ) {
-  var setup = Setup(missing)
-  parts = all_parts(setup.aisles)
+  var setup = Setup(opening)
+  parts = all_parts(setup.aisles())
   var hazards = drawn.first_items(12).map(((choice, hazard)) => (pick(parts, choice), hazard))
   setup.finish(hazards)
   setup.expect_truth(hazards)
 
   // The move clears the hazards in one aisle, and brings others.
-  aisle = pick(setup.aisles, moved)
-  touched = parts.filter(part => contains(part, aisle) or contains(part, reverse_of(aisle)))
+  aisle = pick(setup.aisles(), moved)
+  touched = parts.filter(part => is_on_any(part, [aisle]))
   hazards.retain(((part, _)) => not touched.has(part))
   hazards += added.first_items(2).map(((choice, hazard)) => (pick(touched, choice), hazard))
   setup.take_step(:move_aisle(moved))
@@ -251,13 +343,13 @@ test "the proposals end at the truth about a floor, and again after a move" (
 }
 
 test "whatever was reported before, the proposals end" (
-  missing: List<Choice>,
+  opening: Opening,
   steps: List<Step>,
   drawn: List<(Choice, Hazard)>,
 ) {
-  var setup = Setup(missing)
+  var setup = Setup(opening)
   for step in steps.first_items(30) { setup.take_step(step) }
-  parts = all_parts(setup.aisles)
+  parts = all_parts(setup.aisles())
   setup.finish(drawn.first_items(12).map(((choice, hazard)) => (pick(parts, choice), hazard)))
   expect overview.of(setup.cafe).is_finished
 }
