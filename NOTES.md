@@ -22,7 +22,7 @@
 - A spill takes back the passes for soup, and a block takes back those for both loads. An empty tray can't be reported as spilled.
 - Trouble is located first, newest failure first and with the load that failed. Then come the drives with an empty tray, and then those with soup.
 - The way to prove for a table is its shortest, counting 3 m more for each test that it still needs. A drive's usefulness is the sum, over its unproven aisles and turns, of the tables that wait for each.
-- An aisle is blamed only when it fails a drive of its own. A turn is blamed when a drive of just its two aisles fails, and each then passes alone.
+- An aisle is blamed only when it fails a drive of its own. A turn is blamed when a drive of just its two aisles fails, and each then passes alone. A clean drive with that load that began before the blame is refused, as if the turn had failed then.
 - What's blamed for an empty tray is avoided for soup too. What's blamed for soup, even for a block, is avoided only for soup. A move there clears the blame, and so does a clean drive with that load.
 - A table is unreachable, or unsuitable for soup, only when every way is ruled out. An unreachable table is in both lists.
 - Moving a place touches every aisle that ends at it. A new plan touches the aisles that it adds, removes or gives another length. A renamed place is a new one.

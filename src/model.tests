@@ -78,19 +78,26 @@ fn least_cost(costs: Map<Text, Int>, kitchen: Text, name: Str) -> Int? {
 // There's one for each revision.
 type Happening = drove(Text, Load, Outcome) | changed(List<Text>)
 
+// What the log says about a part, with the revision that decided it.
+type Verdict = unknown | passed | failed(Int) | changed(Int)
+
 // The latest thing that bears on the part decides.
-fn has_passed(log: [Happening], load: Load, part: Str) -> Bool {
-  for happening in reverse log {
+fn verdict(log: [Happening], load: Load, part: Str) -> Verdict {
+  for at, happening in reverse log {
     match happening {
-      :changed(aisles) => if is_on_any(part, aisles) { return false }
+      :changed(aisles) => if is_on_any(part, aisles) { return :changed(at + 1) }
       :drove(places, carried, outcome) => if contains(places, part) {
-        if outcome is :blocked or (outcome is :spilled and load is :soup) { return false }
-        if outcome is :clean and (carried is :soup or load is :empty) { return true }
+        if outcome is :blocked or (outcome is :spilled and load is :soup) { return :failed(at + 1) }
+        if outcome is :clean and (carried is :soup or load is :empty) { return :passed }
       }
     }
   }
 
-  false
+  :unknown
+}
+
+fn has_passed(log: [Happening], load: Load, part: Str) -> Bool {
+  verdict(log, load, part) is :passed
 }
 
 type Layout { kitchen: Text, lengths: Map<Text, Length> }
@@ -151,10 +158,33 @@ fn Setup.drive(edit self, places: Str, load: Load, outcome: Outcome) {
   @log.push(:drove(places, load, outcome))
 }
 
+// Reports a drive that began at revision `seen`. It has to be refused if one of its aisles has
+// changed since, or if it's clean where another has failed or been blamed since, and not otherwise.
+fn Setup.drive_late(edit self, places: Str, load: Load, outcome: Outcome, seen: Int) {
+  (parts, possible_parts) = (parts_along(places), all_parts(@aisles()))
+  has_changed = parts.any(part => not possible_parts.has(part))
+    or @log[seen..].any(it => it is :changed(aisles) and is_on_any(places, aisles))
+  has_failed = parts.any(part => verdict(@log, load, part) is :failed(at) and at > seen)
+    or overview.of(@cafe).trouble.any(found => {
+      found.load == load and parts.has(name_of(found.part)) and found.revision > seen
+    })
+
+  late = Drive { path: path(places), load, outcome }
+  if has_changed {
+    expect @cafe.record(late, seen) fails :changed_after(_) | :no_aisle_after(_)
+  } else if has_failed and outcome is :clean {
+    expect @cafe.record(late, seen) fails :failed_since
+  } else {
+    @cafe.record(late, seen)
+    @log.push(:drove(places, load, outcome))
+  }
+}
+
 type Step =
   | follow(Outcome)
   | follow_cleanly
   | wander(Choice, List<Choice>, Load, Outcome)
+  | drive_again_late(Choice, Choice, Load, Outcome)
   | move_aisle(Choice)
   | move_place(Choice)
   | redraw(List<Edit>, Bool)
@@ -176,6 +206,11 @@ fn Setup.take_step(edit self, step: Step) {
       }
 
       @drive(places.join("-"), load, possible(load, outcome))
+    }
+    :drive_again_late(choice, delay, load, outcome) => {
+      driven = @log.filter_map(it => if it is :drove(places, ..) { copy places } else { none })
+      places = pick(driven.last_items(4) + [pick(@aisles(), choice)], choice)
+      @drive_late(places, load, possible(load, outcome), max(@log.size - delay % 6, 0))
     }
     :move_aisle(choice) => {
       @cafe.move_furniture(move_in(pick(@aisles(), choice)))
@@ -241,6 +276,12 @@ fn Setup.passed(self, load: Load) -> List<Text> {
   all_parts(@aisles()).filter(part => has_passed(@log, load, part))
 }
 
+fn passes_in(cafe: Floor, load: Load) -> List<Text> {
+  cafe.results.standings.filter_map(((its_load, part), standing) => {
+    if its_load == load and standing is :passed(_) { name_of(part) } else { none }
+  })
+}
+
 test "a table is approved just when the log shows a way that has passed" (
   opening: Opening,
   steps: List<Step>,
@@ -248,7 +289,12 @@ test "a table is approved just when the log shows a way that has passed" (
   var setup = Setup(opening)
   for step in steps.first_items(30) {
     setup.take_step(step)
-    for load in Load.all { setup.expect_approved(load, setup.passed(load)) }
+    expect setup.cafe.revision == setup.log.size
+    for load in Load.all {
+      passed = setup.passed(load)
+      expect passes_in(setup.cafe, load).sorted() == passed.sorted()
+      setup.expect_approved(load, passed)
+    }
   }
 }
 
