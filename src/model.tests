@@ -1,9 +1,10 @@
 // Whole setups on generated floors, compared with a slow model that's written from the spec's
 // words. The model names a part by its places, as in "K-a" or "K-a-b", and calls nothing of the
 // program's.
+import ./approval
 import ./drive { Drive, Load, Outcome, Part }
 import ./floor { Floor, Move }
-import ./overview
+import ./overview { Report, Trouble }
 import ./plan { Aisle, Length, Place, Plan }
 import ./proposals
 import ./samples { move_in, path }
@@ -75,8 +76,9 @@ fn least_cost(costs: Map<Text, Int>, kitchen: Text, name: Str) -> Int? {
   places.filter_map(from => best.get((from, kitchen, true))).min()
 }
 
-// There's one for each revision.
-type Happening = drove(Text, Load, Outcome) | changed(List<Text>)
+// There's one for each revision. A change lists the aisles that it touched, and then those of them
+// that left the plan.
+type Happening = drove(Text, Load, Outcome) | changed(List<Text>, List<Text>)
 
 // What the log says about a part, with the revision that decided it.
 type Verdict = unknown | passed | failed(Int) | changed(Int)
@@ -85,7 +87,7 @@ type Verdict = unknown | passed | failed(Int) | changed(Int)
 fn verdict(log: [Happening], load: Load, part: Str) -> Verdict {
   for at, happening in reverse log {
     match happening {
-      :changed(aisles) => if is_on_any(part, aisles) { return :changed(at + 1) }
+      :changed(aisles, _) => if is_on_any(part, aisles) { return :changed(at + 1) }
       :drove(places, carried, outcome) => if contains(places, part) {
         if outcome is :blocked or (outcome is :spilled and load is :soup) { return :failed(at + 1) }
         if outcome is :clean and (carried is :soup or load is :empty) { return :passed }
@@ -98,6 +100,13 @@ fn verdict(log: [Happening], load: Load, part: Str) -> Verdict {
 
 fn has_passed(log: [Happening], load: Load, part: Str) -> Bool {
   verdict(log, load, part) is :passed
+}
+
+// Whether a drive has said anything about the part since its aisles were put in the plan.
+fn has_had_result(log: [Happening], load: Load, part: Str) -> Bool {
+  removal = log.find_last_where(it => it is :changed(_, removed) and is_on_any(part, removed))
+  drives = log[removal else 0..].filter(it => it is :drove(..))
+  verdict(drives, load, part) is not :unknown
 }
 
 type Layout { kitchen: Text, lengths: Map<Text, Length> }
@@ -148,7 +157,7 @@ fn Setup.new(opening: Opening) -> Setup {
   var layout = Layout { kitchen: pick(other_places, opening.kitchen), lengths: Map() }
   for at, length in opening.lengths { layout.apply(:set_length(at, length)) }
   for choice in opening.missing.first_items(5) { layout.apply(:remove_aisle(choice)) }
-  Setup { cafe: Floor(layout.plan()), layout, log: [:changed(layout.aisles())] }
+  Setup { cafe: Floor(layout.plan()), layout, log: [:changed(layout.aisles(), [])] }
 }
 
 fn Setup.aisles(self) -> List<Text> { @layout.aisles() }
@@ -163,7 +172,7 @@ fn Setup.drive(edit self, places: Str, load: Load, outcome: Outcome) {
 fn Setup.drive_late(edit self, places: Str, load: Load, outcome: Outcome, seen: Int) {
   (parts, possible_parts) = (parts_along(places), all_parts(@aisles()))
   has_changed = parts.any(part => not possible_parts.has(part))
-    or @log[seen..].any(it => it is :changed(aisles) and is_on_any(places, aisles))
+    or @log[seen..].any(it => it is :changed(aisles, _) and is_on_any(places, aisles))
   has_failed = parts.any(part => verdict(@log, load, part) is :failed(at) and at > seen)
     or overview.of(@cafe).trouble.any(found => {
       found.load == load and parts.has(name_of(found.part)) and found.revision > seen
@@ -214,18 +223,19 @@ fn Setup.take_step(edit self, step: Step) {
     }
     :move_aisle(choice) => {
       @cafe.move_furniture(move_in(pick(@aisles(), choice)))
-      @log.push(:changed([pick(@aisles(), choice)]))
+      @log.push(:changed([pick(@aisles(), choice)], []))
     }
     :move_place(choice) => {
       name = pick(other_places + tables, choice)
       @cafe.move_furniture(Move { places: [name] })
-      @log.push(:changed(onward(@aisles(), name).map(to => "{name}-{to}")))
+      @log.push(:changed(onward(@aisles(), name).map(to => "{name}-{to}"), []))
     }
     :redraw(edits, is_backward) => {
       before = copy @layout.lengths
       for change in edits.first_items(3) { @layout.apply(change) }
       @cafe.replan(@layout.plan(is_backward))
-      @log.push(:changed(possible_aisles.filter(it => before.get(it) != @layout.lengths.get(it))))
+      touched = possible_aisles.filter(aisle => before.get(aisle) != @layout.lengths.get(aisle))
+      @log.push(:changed(touched, touched.filter(aisle => not @layout.lengths.has(aisle))))
     }
   }
 }
@@ -294,6 +304,99 @@ test "a table is approved just when the log shows a way that has passed" (
       passed = setup.passed(load)
       expect passes_in(setup.cafe, load).sorted() == passed.sorted()
       setup.expect_approved(load, passed)
+    }
+  }
+}
+
+// What it costs to prove each part that isn't ruled out: its length, and 3 m for each test.
+fn Setup.costs_to_prove(self, load: Load, trouble: [Trouble]) -> Map<Text, Int> {
+  avoided = trouble.filter(it => it.load == load or it.load is :empty).map(it => name_of(it.part))
+  loads: List<Load> = if load is :soup { [:empty, :soup] } else { [:empty] }
+  Map.of(all_parts(@aisles()).filter(part => not avoided.has(part)), part => {
+    (part, @layout.length_of(part) + 300 * loads.count(it => not has_passed(@log, it, part)))
+  })
+}
+
+// Expects that the report's waiting tables, tables with no way and retests follow from the log and
+// the trouble. Returns the unproven parts of each waiting table's way.
+fn Setup.expect_outlook(self, shown: Report, load: Load) -> List<Set<Text>> {
+  (passed, costs) = (@passed(load), @costs_to_prove(load, shown.trouble))
+  no_way = tables.filter(name => least_cost(costs, @layout.kitchen, name) is none)
+  listed = if load is :soup { shown.unsuitable_for_soup } else { shown.unreachable }
+  expect listed.map(name => "{name}") == no_way
+
+  // Several ways may tie, so the program says which it chose.
+  chosen = approval.survey(@cafe, load).waiting
+  waiting = tables.filter(name => not no_way.has(name) and not @has_way(name, passed))
+  expect chosen.map(candidate => "{candidate.table}") == waiting
+  needs = chosen.map(candidate => {
+    parts = @expect_cheapest(costs, candidate.table, candidate.trip.out, candidate.trip.back)
+    Set.of(parts.filter(part => not passed.has(part)))
+  })
+
+  expect shown.waiting.filter(it => it.load == load).map(it => ("{it.table}", it.tests_left))
+    == List.filled_by(waiting.size, i => (waiting[i], Int(needs[i].size)))
+
+  retests = all_parts(@aisles()).filter_map(part => {
+    :changed(revision) = verdict(@log, load, part) else return none
+    table_count: Int = needs.count(parts => parts.has(part))
+    if table_count > 0 and has_had_result(@log, load, part) {
+      (part, revision, table_count)
+    } else {
+      none
+    }
+  })
+
+  expect shown.retests
+      .filter(it => it.load == load)
+      .map(it => (name_of(it.part), it.revision, it.tables_waiting))
+      .sorted()
+    == retests.sorted()
+  needs
+}
+
+// Expects that the part failed a drive of its own with that load, and hasn't passed or changed
+// since.
+fn Setup.expect_deserved(self, trouble: Trouble) {
+  part = name_of(trouble.part)
+  own_failure = @log.find_last_where(it => {
+    it is :drove(places, load, :blocked | :spilled) and places == part and load == trouble.load
+  })
+
+  expect own_failure is some(at)
+    and every end in at + 1..=@log.size { verdict(@log[..end], trouble.load, part) is :failed(_) }
+}
+
+// A part counts once for each table that needs it.
+fn usefulness(parts: Set<Text>, needs: [Set<Text>]) -> Int {
+  needs.sum(needed => needed.count(part => parts.has(part)))
+}
+
+test "while tables wait, the report and the next drive follow from the log" (
+  opening: Opening,
+  head_start: Choice,
+  steps: List<Step>,
+) {
+  var setup = Setup(opening)
+  for _ in 0..head_start % 7 { setup.take_step(:follow_cleanly) }  // So there's more to withdraw.
+  for step in steps.first_items(20) {
+    setup.take_step(step)
+    (shown, next) = (overview.of(setup.cafe), proposals.next(setup.cafe))
+    for trouble in shown.trouble { setup.expect_deserved(trouble) }
+    (empty, soup) = (setup.expect_outlook(shown, :empty), setup.expect_outlook(shown, :soup))
+    expect shown.is_finished == (next is none)
+    if shown.is_finished { expect shown.waiting.is_empty() }
+
+    proposal = next else continue
+    tests = Set.of(
+      parts_along(proposal.path.join("-"))
+        .filter(part => not has_passed(setup.log, proposal.load, part))
+    )
+    expect proposal.tests.map(part => name_of(part)).sorted() == tests.keys().sorted()
+    if proposal.purpose is :prove_route {
+      (load, needs) = if empty.is_empty() { (Load.soup, soup) } else { (Load.empty, empty) }
+      expect proposal.load == load
+      expect usefulness(tests, needs) == needs.map(parts => usefulness(parts, needs)).max()
     }
   }
 }
