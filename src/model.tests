@@ -356,15 +356,25 @@ fn Setup.expect_outlook(self, shown: Report, load: Load) -> List<Set<Text>> {
 }
 
 // Expects that the part failed a drive of its own with that load, and hasn't passed or changed
-// since.
+// since. For a turn, both of its aisles have to have passed in the meantime.
 fn Setup.expect_deserved(self, trouble: Trouble) {
-  part = name_of(trouble.part)
-  own_failure = @log.find_last_where(it => {
-    it is :drove(places, load, :blocked | :spilled) and places == part and load == trouble.load
-  })
+  (part, load) = (name_of(trouble.part), trouble.load)
+  aisles = if trouble.part is :turn(..) { parts_along(part).first_items(2) } else { [] }
+  var has_failed_alone = false, is_deserved = false
+  for at, happening in @log {
+    so_far = @log[..at + 1]
+    if verdict(so_far, load, part) is not :failed(_) {
+      (has_failed_alone, is_deserved) = (false, false)
+    } else if happening is :drove(places, carried, _) and places == part and carried == load {
+      has_failed_alone = true
+    }
 
-  expect own_failure is some(at)
-    and every end in at + 1..=@log.size { verdict(@log[..end], trouble.load, part) is :failed(_) }
+    if has_failed_alone and aisles.all(aisle => has_passed(so_far, load, aisle)) {
+      is_deserved = true
+    }
+  }
+
+  expect is_deserved
 }
 
 // A part counts once for each table that needs it.
