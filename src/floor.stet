@@ -32,7 +32,27 @@ pub type Refusal =
   | unknown_place(Int)
   | nothing_touched
 
+// Whether the floor has this aisle, and nothing has touched it since revision `seen`.
+pub spec fn Floor.is_unchanged(self, from: Place, to: Place, seen: Int) -> Bool {
+  @unchanged_since.get(Ends { from, to }) is some(since) and since <= seen
+}
+
 pub fn Floor.new(take first: Plan) -> Floor {
+  claim fails == (first.validate() fails _)
+  claim if succeeds {
+    identical(result.plan, first) and result.revision == 1 and result.open_hunts.is_empty()
+  }
+
+  claim every load: Load, part: Part {
+    if succeeds { result.results.standing(load, part) is :untested }
+  }
+
+  claim every from: Place, to: Place, seen: Int {
+    if succeeds {
+      result.is_unchanged(from, to, seen) == (first.has_aisle(from, to) and seen >= 1)
+    }
+  }
+
   var fresh = Floor {
     plan: Plan { ..first, aisles: [] },
     revision: 0,
@@ -177,24 +197,88 @@ fn Floor.aisles_touched_by(self, moved: Move) -> Set<Ends> {
   Set.of(touched)
 }
 
+// Whether the new plan adds the aisle, removes it or gives it another length.
+pub spec fn redraws_aisle(before: Plan, after: Plan, from: Place, to: Place) -> Bool {
+  before.length(from, to) != after.length(from, to)
+}
+
+pub spec fn redraws(before: Plan, after: Plan, part: Part) -> Bool {
+  match part {
+    :aisle(from, to) => redraws_aisle(before, after, from, to)
+    :turn(from, at, to) =>
+      redraws_aisle(before, after, from, at) or redraws_aisle(before, after, at, to)
+  }
+}
+
 // Results stay for the aisles that keep their ends and their length.
 pub fn Floor.replan(edit self, take next: Plan) {
+  claim fails == (next.validate() fails _)
+  claim if fails {
+    identical(self, old self)
+  } else {
+    identical(@plan, next) and @revision == old @revision + 1
+  }
+
   claim every load: Load, part: Part {
     if @results.has_passed(load, part) { (old @results).has_passed(load, part) }
+  }
+
+  claim every load: Load, part: Part {
+    if succeeds and redraws(old @plan, next, part) {
+      @results.standing(load, part) is :untested | :withdrawn(_)
+    } else {
+      @results.standing(load, part) == (old @results).standing(load, part)
+    }
+  }
+
+  // With `record`'s claim, this keeps an older drive off the aisles that changed, and no others.
+  claim every from: Place, to: Place, seen: Int {
+    if succeeds {
+      @is_unchanged(from, to, seen)
+        == (next.has_aisle(from, to)
+          and if redraws_aisle(old @plan, next, from, to) {
+            seen >= @revision
+          } else {
+            (old self).is_unchanged(from, to, seen)
+          })
+    }
   }
 
   next.validate()
   (before, after) = (@plan.lengths(), next.lengths())
   removed = Set.of(before.keys().filter(ends => not after.has(ends)))
+  changed = Set.of(after.keys().filter(ends => before.get(ends) != after.get(ends)))
+
+  // These two sets are the aisles that it redraws.
+  prove every ends: Ends {
+    (removed.has(ends) or changed.has(ends)) == redraws_aisle(@plan, next, ends.from, ends.to)
+  }
+
+  prove every part: Part {
+    (part.uses_any(removed) or part.uses_any(changed)) == redraws(@plan, next, part)
+  }
+
   @results.forget(removed)
   @end_hunts_in(removed)
   @unchanged_since.retain((ends, _) => after.has(ends))
-  @touch(Set.of(after.keys().filter(ends => before.get(ends) != after.get(ends))))
+  @touch(changed)
   @plan = next
 }
 
 fn Floor.touch(edit self, aisles: Set<Ends>) {
-  claim every ends in aisles { @unchanged_since.get(ends) == old @revision + 1 }
+  claim @revision == old @revision + 1 and identical(@plan, old @plan)
+  claim every ends: Ends {
+    @unchanged_since.get(ends)
+      == if aisles.has(ends) { some(@revision) } else { (old @unchanged_since).get(ends) }
+  }
+
+  claim every load: Load, part: Part {
+    if part.uses_any(aisles) {
+      @results.standing(load, part) is :untested | :withdrawn(_)
+    } else {
+      @results.standing(load, part) == (old @results).standing(load, part)
+    }
+  }
 
   @revision += 1
   for ends in aisles { @unchanged_since[ends] = @revision }

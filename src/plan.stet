@@ -22,10 +22,30 @@ pub data Plan is Json {
   aisles: List<Aisle>,
 }
 
+// The length of the aisle that joins two places, if there is one.
+pub spec fn Plan.length(self, a: Place, b: Place) -> Length? { length_among(@aisles, a, b) }
+
+spec fn length_among(aisles: [Aisle], a: Place, b: Place) -> Length? {
+  last = aisles.last() else return none
+  if (last.from == a and last.to == b) or (last.from == b and last.to == a) {
+    return last.length_cm
+  }
+
+  length_among(aisles[..aisles.size - 1], a, b)
+}
+
+pub spec fn Plan.has_aisle(self, a: Place, b: Place) -> Bool { @length(a, b) is not none }
+
 // The length of each aisle, in both directions.
 pub fn Plan.lengths(self) -> Map<Ends, Length> {
+  claim every ends: Ends { result.get(ends) == @length(ends.from, ends.to) }
+
   var found = Map<Ends, Length>()
-  for aisle in @aisles {
+  for at, aisle in @aisles {
+    invariant every ends: Ends {
+      found.get(ends) == length_among(@aisles[..at], ends.from, ends.to)
+    }
+
     found[Ends { from: aisle.from, to: aisle.to }] = aisle.length_cm
     found[Ends { from: aisle.to, to: aisle.from }] = aisle.length_cm
   }
