@@ -1,6 +1,6 @@
 // A drive, and the aisles and turns that it's made of.
 import json { Json }
-import ./plan { Ends, Place }
+import ./plan { Ends, Place, Plan }
 
 pub const max_drive_aisles = 50
 
@@ -16,6 +16,16 @@ pub type Path = List<Place> where 2 <= it.size <= max_drive_aisles + 1
 pub data Drive is Json { path: Path, load: Load, outcome: Outcome }
   where load is :soup or outcome is not :spilled, "an empty tray can't spill"
 
+// Whether the drive shows that its aisles and turns are fit for this load.
+pub spec fn Drive.speaks_for(self, load: Load) -> Bool {
+  @outcome is :clean and (load is :empty or @load is :soup)
+}
+
+// Whether it puts them in doubt for this load.
+pub spec fn Drive.speaks_against(self, load: Load) -> Bool {
+  @outcome is :blocked or (@outcome is :spilled and load is :soup)
+}
+
 // What has to be proven: an aisle in one direction, or the turn from one aisle into the next at the
 // place between them. Going straight on and turning round are turns too.
 pub type Part = aisle(Place, Place) | turn(Place, Place, Place)
@@ -26,6 +36,13 @@ pub fn Part.uses_any(self, aisles: Set<Ends>) -> Bool {
   match self {
     :aisle(from, to) => aisles.has(Ends { from, to })
     :turn(from, at, to) => aisles.has(Ends { from, to: at }) or aisles.has(Ends { from: at, to })
+  }
+}
+
+pub spec fn Part.is_in(self, drawn: Plan) -> Bool {
+  match self {
+    :aisle(from, to) => drawn.has_aisle(from, to)
+    :turn(from, at, to) => drawn.has_aisle(from, at) and drawn.has_aisle(at, to)
   }
 }
 

@@ -37,7 +37,21 @@ pub spec fn Floor.is_unchanged(self, from: Place, to: Place, seen: Int) -> Bool 
   @unchanged_since.get(Ends { from, to }) is some(since) and since <= seen
 }
 
+// The floor's aisles are its plan's, only those have passed, and nothing is marked with a revision
+// that's still to come. A new floor is like this, and each change keeps it so.
+pub spec fn Floor.is_consistent(self) -> Bool {
+  (every from: Place, to: Place {
+    @unchanged_since.has(Ends { from, to }) == @plan.has_aisle(from, to)
+      and @is_unchanged(from, to, @revision) == @plan.has_aisle(from, to)
+  })
+    and every load: Load, part: Part {
+      (part.is_in(@plan) or not @results.has_passed(load, part))
+        and not @results.has_failed_after(load, part, @revision)
+    }
+}
+
 pub fn Floor.new(take first: Plan) -> Floor {
+  claim if succeeds { result.is_consistent() }
   claim fails == (first.validate() fails _)
   claim if succeeds {
     identical(result.plan, first) and result.revision == 1 and result.open_hunts.is_empty()
@@ -68,13 +82,38 @@ pub fn Floor.new(take first: Plan) -> Floor {
 // `seen` is the floor's revision when the drive began. If one of its aisles has changed since, the
 // drive says nothing about the floor as it is now.
 pub fn Floor.record(edit self, driven: Drive, seen: Int) {
-  claim if fails { identical(self, old self) }
-  claim if succeeds {
-    every i in 1..driven.path.size {
-      (old @unchanged_since).get(Ends { from: driven.path[i - 1], to: driven.path[i] })
-          is some(since)
-        and since <= seen
-    }
+  claim if (old self).is_consistent() { @is_consistent() }
+  claim if fails { identical(self, old self) } else { @revision == old @revision + 1 }
+  claim identical(@plan, old @plan) and identical(@unchanged_since, old @unchanged_since)
+
+  // It's refused for these three reasons, and no others.
+  claim succeeds
+    == (seen <= old @revision
+      and (every i in 1..driven.path.size {
+        (old self).is_unchanged(driven.path[i - 1], driven.path[i], seen)
+      })
+      and (driven.outcome is not :clean or every part: Part {
+        not (crosses(driven.path, part)
+          and (old @results).has_failed_after(driven.load, part, seen))
+      }))
+
+  // So any drive along the plan's aisles is accepted, if nothing else was reported meanwhile.
+  claim if (old self).is_consistent() and seen == old @revision {
+    succeeds
+      == every i in 1..driven.path.size { @plan.has_aisle(driven.path[i - 1], driven.path[i]) }
+  }
+
+  // An accepted drive counts in full, and nothing else starts or stops passing.
+  claim every load: Load, part: Part {
+    is_driven = succeeds and crosses(driven.path, part)
+    @results.has_passed(load, part)
+      == if is_driven and driven.speaks_for(load) {
+        true
+      } else if is_driven and driven.speaks_against(load) {
+        false
+      } else {
+        (old @results).has_passed(load, part)
+      }
   }
 
   // Nothing starts to pass but by a clean drive over it, and for soup, one that carried soup.
@@ -100,6 +139,15 @@ pub fn Floor.record(edit self, driven: Drive, seen: Int) {
     }
   }
 
+  // A failure is remembered, for that purpose, until its part passes again.
+  claim every load: Load, part: Part, earlier: Int {
+    is_new = succeeds and crosses(driven.path, part) and driven.speaks_against(load)
+    if earlier <= old @revision
+        and (is_new or (old @results).has_failed_after(load, part, earlier)) {
+      @results.has_failed_after(load, part, earlier) or @results.has_passed(load, part)
+    }
+  }
+
   if seen > @revision { fail Refusal.future_revision }
   for i in 1..driven.path.size {
     ends = Ends { from: driven.path[i - 1], to: driven.path[i] }
@@ -117,12 +165,23 @@ pub fn Floor.record(edit self, driven: Drive, seen: Int) {
   @advance_hunts()
 }
 
-fn Floor.advance_hunts(edit self) {
-  claim every load: Load, part: Part {
-    if @results.has_passed(load, part) { (old @results).has_passed(load, part) }
+// Each result is as it was, unless it hadn't passed and is now blamed.
+spec fn only_blames(before: Results, after: Results, revision: Int) -> Bool {
+  every load: Load, part: Part {
+    after.standing(load, part) == before.standing(load, part)
+      or (not before.has_passed(load, part)
+        and after.standing(load, part) is :failed(at, _)
+        and at == revision)
   }
+}
+
+fn Floor.advance_hunts(edit self) {
+  claim identical(self, Floor { ..old self, results: @results, open_hunts: @open_hunts })
+  claim only_blames(old @results, @results, @revision)
 
   for failure in @open_hunts {
+    invariant only_blames(old @results, @results, @revision)
+
     if hunts.is_open(failure, @results) and hunts.culprit(failure, @results) is some(part) {
       @results.blame(failure, part, @revision)
     }
@@ -150,7 +209,18 @@ spec fn Floor.is_touched(self, moved: Move, from: Place, to: Place) -> Bool {
 }
 
 pub fn Floor.move_furniture(edit self, moved: Move) {
-  claim if fails { identical(self, old self) }
+  claim if (old self).is_consistent() { @is_consistent() }
+  claim if fails { identical(self, old self) } else { @revision == old @revision + 1 }
+  claim identical(@plan, old @plan)
+
+  // It's accepted just when it names something, and all that it names is in the plan.
+  claim if (old self).is_consistent() {
+    succeeds
+      == (moved.aisles.size + moved.places.size > 0
+        and (every ends in moved.aisles { @plan.has_aisle(ends.from, ends.to) })
+        and every name in moved.places { @plan.places().has(name) })
+  }
+
   claim every load: Load, part: Part {
     is_touched = match part {
       :aisle(from, to) => (old self).is_touched(moved, from, to)
@@ -165,11 +235,14 @@ pub fn Floor.move_furniture(edit self, moved: Move) {
     }
   }
 
-  // With `record`'s claim, this keeps a drive from before the move off those aisles.
-  claim every from: Place, to: Place {
-    if succeeds and (old self).is_touched(moved, from, to) {
-      @unchanged_since.get(Ends { from, to }) == old @revision + 1
-    }
+  // With `record`'s claim, this keeps a drive from before the move off those aisles, and no others.
+  claim every from: Place, to: Place, seen: Int {
+    @is_unchanged(from, to, seen)
+      == if succeeds and (old self).is_touched(moved, from, to) {
+        seen > old @revision
+      } else {
+        (old self).is_unchanged(from, to, seen)
+      }
   }
 
   if moved.aisles.find_where(ends => not @unchanged_since.has(ends)) is some(at) {
@@ -212,6 +285,7 @@ pub spec fn redraws(before: Plan, after: Plan, part: Part) -> Bool {
 
 // Results stay for the aisles that keep their ends and their length.
 pub fn Floor.replan(edit self, take next: Plan) {
+  claim if (old self).is_consistent() { @is_consistent() }
   claim fails == (next.validate() fails _)
   claim if fails {
     identical(self, old self)

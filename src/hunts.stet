@@ -2,11 +2,17 @@
 //
 // A part is blamed only once it has failed a drive of its own, so a guest who stood in the way of a
 // long drive doesn't close an aisle for good.
-import ./drive { Drive, Part, parts_of, Path }
+import ./drive { crosses, Drive, Part, parts_of, Path }
 import ./results { Results }
 
 // A hunt is over once its drive has a part that explains the failure, or has passed everywhere.
 pub fn is_open(failure: Drive, known: Results) -> Bool {
+  claim if result {
+    any part: Part {
+      crosses(failure.path, part) and not known.has_passed(failure.load, part)
+    }
+  }
+
   parts = parts_of(failure.path)
   not parts.any(part => known.is_ruled_out(failure.load, part))
     and parts.any(part => not known.has_passed(failure.load, part))
@@ -14,7 +20,14 @@ pub fn is_open(failure: Drive, known: Results) -> Bool {
 
 // A turn can't be driven without its two aisles, so it's blamed when they have passed since.
 pub fn culprit(failure: Drive, known: Results) -> Part? {
-  claim if result is some(part) { failure.path.size <= 3 and drive.crosses(failure.path, part) }
+  claim if result is some(part) { failure.path.size <= 3 and crosses(failure.path, part) }
+
+  // The rest of the drive has passed.
+  claim every other: Part {
+    if result is some(part) and other != part and crosses(failure.path, other) {
+      known.has_passed(failure.load, other)
+    }
+  }
 
   match parts_of(failure.path) {
     [aisle] => aisle

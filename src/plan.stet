@@ -53,6 +53,8 @@ pub fn Plan.lengths(self) -> Map<Ends, Length> {
   found
 }
 
+pub spec fn Plan.places(self) -> [Place] { [@kitchen] + @tables + @waiting_spots }
+
 pub fn Plan.has_place(self, name: Place) -> Bool {
   name == @kitchen or @tables.has(name) or @waiting_spots.has(name)
 }

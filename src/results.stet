@@ -76,6 +76,18 @@ pub fn Results.record(edit self, driven: Drive, revision: Int) {
     }
   }
 
+  // Each failure is marked with its revision.
+  claim every load: Load, part: Part, seen: Int {
+    is_driven = crosses(driven.path, part)
+    @has_failed_after(load, part, seen)
+      == if is_driven and driven.speaks_against(load) {
+        revision > seen
+      } else {
+        (old self).has_failed_after(load, part, seen)
+          and not (is_driven and driven.speaks_for(load))
+      }
+  }
+
   parts = parts_of(driven.path)
   standing: Standing = if driven.outcome is :clean { :passed(revision) } else { :doubted(revision) }
   if bears_on(driven.load, driven.outcome, :empty) { @mark(:empty, parts, standing) }
