@@ -164,10 +164,45 @@ pub fn Results.forget(edit self, aisles: Set<Ends>) {
 pub data Packed { places: List<Place>, standings: List<(Load, PackedPart, Standing)> }
 pub type PackedPart = aisle(Size, Size) | turn(Size, Size, Size)
 
+// Whether the packed part is this one.
+spec fn stands_for(packed: PackedPart, places: [Place], part: Part) -> Bool {
+  match (packed, part) {
+    (:aisle(i, j), :aisle(from, to)) => places.get(i) == from and places.get(j) == to
+    (:turn(i, j, k), :turn(from, at, to)) =>
+      places.get(i) == from and places.get(j) == at and places.get(k) == to
+    else => false
+  }
+}
+
+// Whether these are the first of the results, in order.
+spec fn packs(rows: [(Load, PackedPart, Standing)], places: [Place], known: Results) -> Bool {
+  entries = known.standings.entry_list()
+  rows.size <= entries.size and every i in 0..rows.size {
+    rows[i].0 == entries[i].key.0
+      and stands_for(rows[i].1, places, entries[i].key.1)
+      and rows[i].2 == entries[i].value
+  }
+}
+
+spec fn Packed.holds(self, known: Results) -> Bool {
+  @standings.size == known.standings.size and packs(@standings, @places, known)
+}
+
+// Every result reads back as it was saved, in the same order, and no other appears.
+pub proof fn reads_back(known: Results) {
+  claim Results.from_stand_in(known.stand_in()) is some(read_back) and identical(read_back, known)
+}
+
 pub Results is StandIn {
   fn stand_in(self) -> Packed {
+    claim result.holds(self)
+
     var positions = Map<Place, Size>(), standings = List<(Load, PackedPart, Standing)>()
     for (load, part), standing in @standings {
+      invariant is_numbered(positions)
+      invariant standings.size + _rest.size() == @standings.size
+      invariant packs(standings, positions.keys(), self)
+
       packed: PackedPart = match part {
         :aisle(from, to) => :aisle(position(edit positions, from), position(edit positions, to))
         :turn(from, at, to) => :turn(
@@ -184,21 +219,42 @@ pub Results is StandIn {
   }
 
   fn from_stand_in(take saved: Packed) -> Results? {
+    claim every known: Results {
+      if saved.holds(known) { result is some(read_back) and identical(read_back, known) }
+    }
+
+    proof maps_go_by_entries()
     places = saved.places
     var standings = Map<(Load, Part), Standing>()
+    spec var done = 0
     for (load, packed, standing) in saved.standings {
+      invariant every known: Results {
+        if saved.holds(known) {
+          standings.entry_list() == known.standings.entry_list()[..done]
+        }
+      }
+
       part: Part = match packed {
         :aisle(from, to) => :aisle(try places.get(from), try places.get(to))
         :turn(from, at, to) => :turn(try places.get(from), try places.get(at), try places.get(to))
       }
 
       standings[(load, part)] = standing
+      spec done += 1
     }
 
     Results { standings }
   }
 }
 
+spec fn is_numbered(positions: Map<Place, Size>) -> Bool {
+  every i, entry in positions.entry_list() { entry.value == i }
+}
+
 fn position(edit positions: Map<Place, Size>, name: Place) -> Size {
+  proved require is_numbered(positions)
+  claim is_numbered(positions) and positions.keys().get(result) == name
+  claim (old positions).keys().is_prefix_of(positions.keys())
+
   positions.get_or_insert(name, positions.size)
 }
