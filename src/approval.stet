@@ -3,7 +3,7 @@ import json { Json }
 import ./drive { crosses, Load, Part, parts_of }
 import ./floor { Floor }
 import ./plan { Place }
-import ./trips { Trip }
+import ./trips { is_way, Trip }
 
 pub data Route is Json {
   table: Place,
@@ -27,6 +27,29 @@ pub spec fn is_proven(current: Floor, route: Route) -> Bool {
     and every part: Part {
       if crosses(out, part) or crosses(back, part) { current.results.has_passed(route.load, part) }
     }
+}
+
+// Some way to the table and back has passed for the load, in every aisle and turn.
+pub spec fn has_proven_way(current: Floor, name: Place, load: Load) -> Bool {
+  any path: List<Place> {
+    is_way(current.plan, name, path) and every part: Part {
+      if crosses(path, part) { current.results.has_passed(load, part) }
+    }
+  }
+}
+
+// Every way to the table and back has an aisle or a turn that was blamed for a failure, with this
+// load or an empty tray.
+pub spec fn has_no_way(current: Floor, name: Place, load: Load) -> Bool {
+  every path: List<Place> {
+    if is_way(current.plan, name, path) {
+      any part: Part {
+        crosses(path, part)
+          and (current.results.standing(load, part) is :failed(..)
+            or current.results.standing(:empty, part) is :failed(..))
+      }
+    }
+  }
 }
 
 fn approve(current: Floor, name: Place, load: Load, trip: Trip) -> Route? {
@@ -57,6 +80,17 @@ pub data Survey {
 
 pub fn survey(current: Floor, load: Load) -> Survey {
   claim every route in result.approved { route.load == load and is_proven(current, route) }
+  claim every name in result.no_way { has_no_way(current, name, load) }
+  claim every name in current.plan.tables {
+    is_approved = result.approved.any(route => route.table == name)
+    if has_proven_way(current, name, load) {
+      is_approved
+    } else {
+      is_approved
+        or result.waiting.any(candidate => candidate.table == name)
+        or result.no_way.has(name)
+    }
+  }
 
   proven = trips.cheapest(current.plan, part => if current.results.has_passed(load, part) {
     0

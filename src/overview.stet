@@ -1,7 +1,7 @@
 // The manager's report on a floor.
 import json { Json }
-import ./approval { is_proven, Route }
-import ./drive { Load, Outcome, Part }
+import ./approval { has_no_way, has_proven_way, is_proven, Route }
+import ./drive { crosses, Load, Outcome, Part }
 import ./floor { Floor }
 import ./plan { Place }
 
@@ -24,8 +24,38 @@ pub data Trouble { part: Part, load: Load, outcome: Outcome, revision: Int }
 // A part whose result was withdrawn at `revision`, and that a waiting table's way needs.
 pub data Retest { part: Part, load: Load, revision: Int, tables_waiting: Int }
 
+spec fn Report.approves(self, name: Place, load: Load) -> Bool {
+  any route in @approved_routes { route.table == name and route.load == load }
+}
+
 pub fn of(current: Floor) -> Report {
   claim every route in result.approved_routes { is_proven(current, route) }
+
+  // No route runs through an aisle that has left the plan.
+  claim every route in result.approved_routes {
+    every part: Part {
+      if current.is_consistent() and (crosses(route.out, part) or crosses(route.back, part)) {
+        part.is_in(current.plan)
+      }
+    }
+  }
+
+  claim every name in current.plan.tables {
+    every load: Load {
+      if has_proven_way(current, name, load) { result.approves(name, load) }
+    }
+  }
+
+  claim every name in result.unreachable { has_no_way(current, name, :empty) }
+  claim every name in result.unsuitable_for_soup { has_no_way(current, name, :soup) }
+
+  // A finished report leaves no table out.
+  claim every name in current.plan.tables {
+    if result.is_finished {
+      (result.approves(name, :empty) or result.unreachable.has(name))
+        and (result.approves(name, :soup) or result.unsuitable_for_soup.has(name))
+    }
+  }
 
   (empty, soup) = (approval.survey(current, :empty), approval.survey(current, :soup))
   var waiting = List<Waiting>(), retests = Map<(Load, Part), Retest>()
