@@ -56,14 +56,25 @@ pub spec fn crosses(path: [Place], part: Part) -> Bool {
   }
 }
 
+spec fn part_at(path: [Place], at: Int) -> Part {
+  require 0 <= at < 2 * path.size - 3
+
+  i = at / 2
+  if at % 2 == 0 { :aisle(path[i], path[i + 1]) } else { :turn(path[i], path[i + 1], path[i + 2]) }
+}
+
 // The path's parts in the order that they're driven: an aisle, a turn, an aisle and so on.
 pub fn parts_of(path: [Place]) -> List<Part> {
   claim every part: Part { result.has(part) == crosses(path, part) }
+  claim result.size == max(2 * path.size - 3, 0)
+  claim every at, part in result { part == part_at(path, at) }
 
   var parts = List<Part>()
   for i in 1..path.size {
     // So far, these are the parts of the path up to the place before `i`.
     invariant every part: Part { parts.has(part) == crosses(path[..min(i, path.size)], part) }
+    invariant parts.size == max(2 * min(i, path.size) - 3, 0)
+      and every at, part in parts { part == part_at(path, at) }
 
     if i >= 2 { parts.push(:turn(path[i - 2], path[i - 1], path[i])) }
     parts.push(:aisle(path[i - 1], path[i]))

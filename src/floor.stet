@@ -37,13 +37,15 @@ pub spec fn Floor.is_unchanged(self, from: Place, to: Place, seen: Int) -> Bool 
   @unchanged_since.get(Ends { from, to }) is some(since) and since <= seen
 }
 
-// The floor's aisles are its plan's, only those have passed, and nothing is marked with a revision
-// that's still to come. A new floor is like this, and each change keeps it so.
+// The floor's aisles are its plan's, only those have passed, nothing is marked with a revision
+// that's still to come, and each open hunt has a shorter drive to try. A new floor is like this,
+// and each change keeps it so.
 pub spec fn Floor.is_consistent(self) -> Bool {
   (every from: Place, to: Place {
     @unchanged_since.has(Ends { from, to }) == @plan.has_aisle(from, to)
       and @is_unchanged(from, to, @revision) == @plan.has_aisle(from, to)
   })
+    and (every failure in @open_hunts { hunts.can_narrow(failure, @results) })
     and every load: Load, part: Part {
       (part.is_in(@plan) or not @results.has_passed(load, part))
         and not @results.has_failed_after(load, part, @revision)
@@ -178,9 +180,13 @@ spec fn only_blames(before: Results, after: Results, revision: Int) -> Bool {
 fn Floor.advance_hunts(edit self) {
   claim identical(self, Floor { ..old self, results: @results, open_hunts: @open_hunts })
   claim only_blames(old @results, @results, @revision)
+  claim every failure in @open_hunts { hunts.can_narrow(failure, @results) }
 
-  for failure in @open_hunts {
+  for done, failure in @open_hunts {
     invariant only_blames(old @results, @results, @revision)
+    invariant every earlier in @open_hunts[..done] {
+      hunts.can_narrow(earlier, @results) or not hunts.is_unexplained(earlier, @results)
+    }
 
     if hunts.is_open(failure, @results) and hunts.culprit(failure, @results) is some(part) {
       @results.blame(failure, part, @revision)
@@ -336,6 +342,19 @@ pub fn Floor.replan(edit self, take next: Plan) {
   @end_hunts_in(removed)
   @unchanged_since.retain((ends, _) => after.has(ends))
   @touch(changed)
+
+  // Only the changed aisles get a new mark.
+  prove every ends: Ends {
+    @unchanged_since.get(ends)
+      == if not next.has_aisle(ends.from, ends.to) {
+        none
+      } else if redraws_aisle(@plan, next, ends.from, ends.to) {
+        some(@revision)
+      } else {
+        (old @unchanged_since).get(ends)
+      }
+  }
+
   @plan = next
 }
 
@@ -354,6 +373,8 @@ fn Floor.touch(edit self, aisles: Set<Ends>) {
     }
   }
 
+  claim every failure in @open_hunts { (old @open_hunts).has(failure) }
+
   @revision += 1
   for ends in aisles { @unchanged_since[ends] = @revision }
   @results.withdraw(aisles, @revision)
@@ -362,5 +383,8 @@ fn Floor.touch(edit self, aisles: Set<Ends>) {
 
 // Such a failure can't be repeated, since the floor that it happened on is gone.
 fn Floor.end_hunts_in(edit self, aisles: Set<Ends>) {
+  claim identical(self, Floor { ..old self, open_hunts: @open_hunts })
+  claim every failure in @open_hunts { (old @open_hunts).has(failure) }
+
   @open_hunts.retain(failure => not parts_of(failure.path).any(part => part.uses_any(aisles)))
 }

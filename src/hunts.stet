@@ -3,24 +3,42 @@
 // A part is blamed only once it has failed a drive of its own, so a guest who stood in the way of a
 // long drive doesn't close an aisle for good.
 import ./drive { crosses, Drive, Part, parts_of, Path }
+import ./plan { Place }
 import ./results { Results }
+
+// Some of the drive hasn't passed since, and none of it is ruled out.
+pub spec fn is_unexplained(failure: Drive, known: Results) -> Bool {
+  (any part: Part {
+    crosses(failure.path, part) and not known.has_passed(failure.load, part)
+  })
+    and every part: Part {
+      not (crosses(failure.path, part) and known.is_ruled_out(failure.load, part))
+    }
+}
 
 // A hunt is over once its drive has a part that explains the failure, or has passed everywhere.
 pub fn is_open(failure: Drive, known: Results) -> Bool {
-  claim if result {
-    any part: Part {
-      crosses(failure.path, part) and not known.has_passed(failure.load, part)
-    }
-  }
+  claim result == is_unexplained(failure, known)
 
   parts = parts_of(failure.path)
   not parts.any(part => known.is_ruled_out(failure.load, part))
     and parts.any(part => not known.has_passed(failure.load, part))
 }
 
+// There's more than one part that the failure could be in, so a shorter drive can narrow it down.
+pub spec fn can_narrow(failure: Drive, known: Results) -> Bool {
+  path = failure.path
+  path.size > 3
+    or (path.size == 3 and any i in 1..3 {
+      not known.has_passed(failure.load, :aisle(path[i - 1], path[i]))
+    })
+}
+
 // A turn can't be driven without its two aisles, so it's blamed when they have passed since.
 pub fn culprit(failure: Drive, known: Results) -> Part? {
   claim if result is some(part) { failure.path.size <= 3 and crosses(failure.path, part) }
+
+  claim (result is none) == can_narrow(failure, known)
 
   // The rest of the drive has passed.
   claim every other: Part {
@@ -37,8 +55,15 @@ pub fn culprit(failure: Drive, known: Results) -> Part? {
   }
 }
 
+pub spec fn is_piece_of(piece: [Place], path: [Place]) -> Bool {
+  any from in 0..=path.size - piece.size { piece == path[from..from + piece.size] }
+}
+
 // For an open hunt that has no culprit yet, a shorter drive over the first half of what's in doubt.
 pub fn shorter_drive(failure: Drive, known: Results) -> Path {
+  claim is_piece_of(result, failure.path)
+  claim if can_narrow(failure, known) { result.size < failure.path.size }
+
   parts = parts_of(failure.path)
   in_doubt =
     List.filled_by(parts.size, at => at).filter(at => not known.has_passed(failure.load, parts[at]))

@@ -1,6 +1,6 @@
 // Chooses the trial drive that the installer should do next.
 import json { Json }
-import ./approval { Candidate }
+import ./approval { Candidate, has_no_way, is_proven, Route }
 import ./drive { Load, max_drive_aisles, Part, parts_of, Path }
 import ./floor { Floor }
 import ./hunts
@@ -12,6 +12,26 @@ pub data Proposal is Json { path: Path, load: Load, purpose: Purpose, tests: Lis
 
 // Returns none when no trouble is left to locate and no table is waiting.
 pub fn next(current: Floor) -> Proposal? {
+  // While a failure's trouble is being located, the next drive is a shorter piece of that one.
+  claim if current.is_consistent() and current.open_hunts.last() is some(failure) {
+    result is some(proposal)
+      and proposal.load == failure.load
+      and proposal.path.size < failure.path.size
+      and hunts.is_piece_of(proposal.path, failure.path)
+  }
+
+  // The proposals don't stop while a table has neither a proven route nor been shown to have no
+  // way.
+  claim every name in current.plan.tables {
+    every load: Load {
+      if result is none {
+        has_no_way(current, name, load) or any route: Route {
+          route.table == name and route.load == load and is_proven(current, route)
+        }
+      }
+    }
+  }
+
   if current.open_hunts.last() is some(failure) {
     return propose(
       current,
