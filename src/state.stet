@@ -5,6 +5,7 @@ import server/saved_state { Tx }
 import server/store
 import ./drive { Drive }
 import ./floor { Floor, Move }
+import ./floor_rules
 
 pub const max_restaurants = 200  // for each owner
 pub const max_people = 50        // in each restaurant
@@ -93,13 +94,39 @@ pub State is saved_state.Stored {
       before.role(id, tx.user_id) is not none and (row is none or row?.owner == id)
     })
 
-    tx.guard_rule("only a restaurant's people change its floor", by_its_people)
+    kept_people = tx.keeps_rule("only a restaurant's people change its floor", by_its_people)
+    proved require kept_people
 
-    is_recorded = floors.all_changes(before.floors, (id, _, _) => {
-      not restaurants.has(id) or history.count_under(id) > before.history.count_under(id)
+    is_recorded = floors.all_changes(before.floors, (id, old_row, row) => {
+      stored = row else return not restaurants.has(id)
+      reader = private_rows.read_as(id)
+      now = stored.read(reader) else return false
+      key = (id, now.revision)
+      now.revision == (old_row?.read(reader)?.revision else 0) + 1
+        and not before.history.has(key)
+        and history.get(key)?.read(reader)?.by == tx.user_id
     })
 
-    tx.guard_rule("each change to a floor is in its history", is_recorded)
+    kept_recorded = tx.keeps_rule("each change to a floor is in its history", is_recorded)
+    proved require kept_recorded
+
+    by_installer = history.all_changes(before.history, ((id, _), _, row) => {
+      entry = row?.read(private_rows.read_as(id)) else return true
+      entry.event is :move(_) or before.role(id, tx.user_id) is some(:owner | :installer)
+    })
+
+    kept_installer = tx.keeps_rule("only an installer reports a plan or a drive", by_installer)
+    proved require kept_installer
+
+    is_earned = floors.all_changes(before.floors, (id, old_row, row) => {
+      reader = private_rows.read_as(id)
+      now = row?.read(reader) else return true
+      entry = history.get((id, now.revision))?.read(reader) else return false
+      floor_rules.has_only_earned_passes(old_row?.read(reader), now, entry.event)
+    })
+
+    kept_earned = tx.keeps_rule("a floor gains a pass only by a clean drive over it", is_earned)
+    proved require kept_earned
 
     only_grows = history.all_changes(before.history, ((id, _), old_row, row) => {
       if restaurants.has(id) {

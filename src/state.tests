@@ -1,18 +1,35 @@
 // These tests break each rule in `State.rules` on purpose. The routes never do, so nothing else
 // would notice if a rule were weakened or removed.
-import ./samples { sketch }
+import ./samples { driven, move_in, report, sketch }
 
-// Returns whether the rules let `user_id` make this edit, when Ann owns the restaurant "cafe",
-// which Max manages.
-fn is_allowed<E>(user_id: Str, make_edit: fn(edit State) fails E) -> Bool {
+// Returns the rule that `user_id` breaks by this edit, or "" if there's none. Ann owns the
+// restaurant "cafe", which Max manages and Ida installs, and its floor is at its first plan.
+fn broken_by<E>(user_id: Str, make_edit: fn(edit State) fails E) -> Text {
   var before = State {}
   add_restaurant(edit before, "cafe", "ann")
   before.roles.put(("cafe", "max"), :manager)
-  add_entry(edit before, "cafe", 1)
+  before.roles.put(("cafe", "ida"), :installer)
+  save(edit before, first_floor(), "ann", :plan)
   var after = copy before, tx = saved_state.fake_tx(user_id, Moment.epoch())
   make_edit(edit after)
   saved_state.run_rules(before, after, edit tx)
-  tx.broken_rule is none
+  if tx.broken_rule is some(name) { "{name}" } else { "" }
+}
+
+fn is_allowed<E>(user_id: Str, make_edit: fn(edit State) fails E) -> Bool {
+  broken_by(user_id, make_edit) == ""
+}
+
+fn first_floor() -> Floor { Floor(sketch("K-T1 K-T2")) }
+
+fn save(edit state: State, take changed: Floor, by: Str, take event: Event) {
+  state.history.put(("cafe", changed.revision), Private("cafe", Entry {
+    by,
+    at: Moment.epoch(),
+    event,
+  }))
+
+  state.floors.put("cafe", Private("cafe", changed))
 }
 
 fn add_restaurant(edit state: State, id: Str, owner: Str) {
@@ -45,33 +62,88 @@ test "only the owner gives a role, or takes another's away" {
 }
 
 test "a restaurant has at most 50 people" {
-  expect is_allowed("ann", state => for i in 2..50 { state.roles.put(("cafe", "{i}"), :manager) })
+  expect is_allowed("ann", state => for i in 3..50 { state.roles.put(("cafe", "{i}"), :manager) })
   expect not is_allowed(
     "ann",
-    state => for i in 2..51 { state.roles.put(("cafe", "{i}"), :manager) },
+    state => for i in 3..51 { state.roles.put(("cafe", "{i}"), :manager) },
   )
 }
 
-fn add_floor(edit state: State, id: Str, owner: Str) {
-  state.floors.put(id, Private(owner, Floor(sketch("K-T1"))))
-  add_entry(edit state, id, 2)
+fn moved_floor() -> Floor {
+  var changed = first_floor()
+  changed.move_furniture(move_in("K-T1"))
+  changed
+}
+
+fn save_move(edit state: State, by: Str) {
+  save(edit state, moved_floor(), by, :move(move_in("K-T1")))
 }
 
 test "only a restaurant's people change its floor" {
-  expect is_allowed("max", state => add_floor(edit state, "cafe", "cafe"))
-  expect not is_allowed("bo", state => add_floor(edit state, "cafe", "cafe"))
-  expect not is_allowed("max", state => add_floor(edit state, "cafe", "diner"))
+  rule = "only a restaurant's people change its floor"
+  expect is_allowed("max", state => save_move(edit state, "max"))
+  expect broken_by("bo", state => save_move(edit state, "bo")) == rule
+  expect broken_by("max", state => {
+    save_move(edit state, "max")
+    state.floors.put("cafe", Private("diner", moved_floor()))
+  }) == rule
 }
 
 fn add_entry(edit state: State, id: Str, revision: Int, by: Str = "ann") {
-  state.history.put((id, revision), Private(id, Entry { by, at: Moment.epoch(), event: :plan }))
+  state.history.put((id, revision), Private(id, Entry {
+    by,
+    at: Moment.epoch(),
+    event: :move(move_in("K-T1")),
+  }))
 }
 
 test "each change to a floor is in its history" {
-  expect not is_allowed(
-    "ann",
-    state => state.floors.put("cafe", Private("cafe", Floor(sketch("K-T1")))),
-  )
+  rule = "each change to a floor is in its history"
+  expect broken_by("ann", state => state.floors.put("cafe", Private("cafe", moved_floor()))) == rule
+  expect broken_by("ann", state => save_move(edit state, "max")) == rule
+
+  // Nor may a floor skip a revision, start again or go without its restaurant.
+  var twice = moved_floor()
+  twice.move_furniture(move_in("K-T2"))
+  expect broken_by("ann", state => save(edit state, twice, "ann", :move(move_in("K-T2")))) == rule
+  expect broken_by("ann", state => {
+    add_entry(edit state, "cafe", 2)
+    if each(true, false) {
+      state.floors.remove("cafe")
+    } else {
+      state.floors.put("cafe", Private("cafe", Floor(sketch("K-T3"))))
+    }
+  }) == rule
+}
+
+// Saves a floor on which soup has passed to T1 and back, whatever the event says.
+fn broken_by_pass(user_id: Str, event: Event) -> Text {
+  var changed = first_floor()
+  report(edit changed, "K-T1-K", :soup, :clean)
+  broken_by(user_id, state => save(edit state, changed, user_id, event))
+}
+
+test "only an installer reports a plan or a drive" {
+  rule = "only an installer reports a plan or a drive"
+  event: Event = :drive(driven("K-T1-K", :soup, :clean))
+  expect broken_by_pass(each("ann", "ida"), event) == ""
+  expect broken_by_pass("max", event) == rule
+  expect broken_by("max", state => save(edit state, moved_floor(), "max", :plan)) == rule
+}
+
+test "a floor gains a pass only by a clean drive over it" {
+  rule = "a floor gains a pass only by a clean drive over it"
+  false_events: List<Event> = [
+    :plan,
+    :move(move_in("K-T1")),
+    :drive(driven("K-T1-K", :empty, :clean)),
+    :drive(driven("K-T1-K", :soup, :spilled)),
+    :drive(driven("K-T1", :soup, :clean)),
+    :drive(driven("T1-K-T1", :soup, :clean)),
+    :drive(driven("K-T2-K", :soup, :clean)),
+  ]
+
+  for event in false_events { expect broken_by_pass("ida", event) == rule }
 }
 
 test "its people add to a restaurant's history, and nobody rewrites it" {
