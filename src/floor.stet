@@ -202,7 +202,7 @@ pub type Note = Text where it.size <= 500
 // A move touches the aisles that it lists, and every aisle that ends at one of its places.
 pub data Move is Json { aisles: List<Ends> = [], places: List<Place> = [], note: Note = "" }
 
-spec fn touches_aisle(moved: Move, a: Place, b: Place) -> Bool {
+pub spec fn touches_aisle(moved: Move, a: Place, b: Place) -> Bool {
   moved.places.has(a)
     or moved.places.has(b)
     or moved.aisles.has(Ends { from: a, to: b })

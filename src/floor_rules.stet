@@ -1,7 +1,8 @@
 // How a saved floor may change, given the event that its history records. `State.rules` holds every
 // route to these. They call none of the methods that make the changes.
 import ./drive { crosses, Drive, Load, Part }
-import ./floor { Floor }
+import ./floor { Floor, redraws, touches_aisle }
+import ./plan { Place }
 import ./state { Event }
 
 // `was` is none for a restaurant's first plan.
@@ -29,5 +30,38 @@ fn earns(driven: Drive, load: Load, part: Part) -> Bool {
     :turn(from, at, to) => any i in 2..path.size {
       path[i - 2] == from and path[i - 1] == at and path[i] == to
     }
+  }
+}
+
+// The floor is just what this event makes of it. Only proofs use this.
+pub spec fn is_effect(event: Event, was: Floor, now: Floor) -> Bool {
+  (event is :plan or identical(now.plan, was.plan))
+    and (every load: Load, part: Part {
+      now.results.has_passed(load, part)
+        == if touches(event, was, now, part) {
+          false
+        } else if event is :drive(driven) and crosses(driven.path, part) {
+          driven.speaks_for(load)
+            or (was.results.has_passed(load, part) and not driven.speaks_against(load))
+        } else {
+          was.results.has_passed(load, part)
+        }
+    })
+    // Once an aisle is touched, it's never again unchanged since an earlier revision.
+    and every from: Place, to: Place, seen: Int {
+      if seen <= was.revision {
+        now.is_unchanged(from, to, seen)
+          == (was.is_unchanged(from, to, seen) and not touches(event, was, now, :aisle(from, to)))
+      }
+    }
+}
+
+spec fn touches(event: Event, was: Floor, now: Floor, part: Part) -> Bool {
+  match (event, part) {
+    (:drive(_), _) => false
+    (:plan, _) => redraws(was.plan, now.plan, part)
+    (:move(moved), :aisle(from, to)) => touches_aisle(moved, from, to)
+    (:move(moved), :turn(from, at, to)) =>
+      touches_aisle(moved, from, at) or touches_aisle(moved, at, to)
   }
 }

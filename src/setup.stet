@@ -6,8 +6,9 @@ import server/private_rows { Private }
 import server/saved_state { Tx }
 import server/verbs { Verbs }
 import ./access
-import ./drive { Drive, Load, Outcome, Path }
+import ./drive { Drive, Load, Outcome, Part, Path }
 import ./floor { Floor, Move, Refusal }
+import ./floor_rules { is_effect }
 import ./overview { Report }
 import ./paging { Wanted }
 import ./plan { Flaw, Plan }
@@ -61,6 +62,10 @@ fn enter_plan(caller: SignedIn<Text>, request: Request, id: Str, new: Plan) -> R
 }
 
 fn with_plan(take current: Floor?, new: Plan) -> Floor {
+  claim if succeeds and current is some(was) and was.is_consistent() {
+    is_effect(:plan, was, result)
+  }
+
   var changed = current else return Floor(new)
   changed.replan(new)
   changed
@@ -95,10 +100,21 @@ fn report_drive(caller: SignedIn<Text>, request: Request, id: Str, new: DriveRep
 
 fn report_move(caller: SignedIn<Text>, request: Request, id: Str, moved: Move) -> Response {
   database.write(request, caller, (state, tx) => {
-    var changed = floor_for(state, tx.user_id, id, :report_move)
-    changed.move_furniture(moved) catch Refusal(why) { fail refusals.of_refusal(why) }
+    current = floor_for(state, tx.user_id, id, :report_move)
+    changed = with_move(current, moved) catch Refusal(why) { fail refusals.of_refusal(why) }
     Created(save(edit state, tx, id, changed, :move(moved))).respond()
   })
+}
+
+fn with_move(take current: Floor, moved: Move) -> Floor {
+  claim if succeeds and current.is_consistent() { is_effect(:move(moved), current, result) }
+  claim every load: Load, part: Part {
+    if succeeds and result.results.has_passed(load, part) { current.results.has_passed(load, part) }
+  }
+
+  var changed = current
+  changed.move_furniture(moved)
+  changed
 }
 
 fn show_report(caller: SignedIn<Text>, request: Request, id: Str) -> Report {

@@ -65,6 +65,36 @@ fn State.is_owner(self, restaurant: Str, member: Str) -> Bool {
   @restaurants.get(restaurant)?.owner == member
 }
 
+// Each restaurant has one owner, nobody has a role where there's no restaurant, and each floor is
+// consistent. Nothing tests this as the server runs.
+spec fn State.is_valid(self) -> Bool {
+  (every id: Text, member: Text {
+    role = @roles.row((id, member))
+    (role is none or @restaurants.row(id) is not none)
+      and (role is some(:owner)) == (@restaurants.row(id)?.owner == member)
+  })
+    and every id: Text {
+      if @saved_floor(id) is some(saved) { saved.is_consistent() }
+    }
+}
+
+pub proof fn new_state_is_valid() { claim State {}.is_valid() }
+
+spec fn State.saved_floor(self, id: Text) -> Floor? {
+  @floors.row(id)?.read(private_rows.read_as(id))
+}
+
+// Each floor that was there is as it was, or is what the newest entry in its history makes of it.
+spec fn floors_follow_history(before: State, after: State) -> Bool {
+  every id: Text {
+    if before.saved_floor(id) is some(was) and after.saved_floor(id) is some(now) {
+      identical(now, was)
+        or (after.history.row((id, now.revision))?.read(private_rows.read_as(id)) is some(entry)
+          and floor_rules.is_effect(entry.event, was, now))
+    }
+  }
+}
+
 pub State is saved_state.Stored {
   keeps_members = true
 
@@ -149,5 +179,12 @@ pub State is saved_state.Stored {
       restaurants.count_by(it => it.owner, tx.user_id) <= max_restaurants,
       message: "You own too many restaurants.",
     )
+
+    // These are proved for every route, starting from the empty State.
+    if not tx.skips_proof {
+      proved require if before.is_valid() { after.is_valid() }
+      proved require if before.is_valid() { by_owner and given_by_owner and only_grows }
+      proved require if before.is_valid() { floors_follow_history(before, after) }
+    }
   }
 }
