@@ -25,6 +25,14 @@ pub fn admit(state: State, member: Str, restaurant: Str, action: Action) -> View
 
   claim if succeeds and result.role is :manager { action is :see | :report_move }
 
+  // Each of its people may do all that their role is for.
+  claim succeeds == match state.roles.row((restaurant, member)) {
+    some(:owner) => true
+    some(:installer) => action is not :administer
+    some(:manager) => action is :see | :report_move
+    none => false
+  }
+
   role = error.found(state.role(restaurant, member))
   if not may(role, action) {
     fail error.forbidden("your role doesn't allow that", "not_allowed")

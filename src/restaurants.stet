@@ -6,7 +6,7 @@ import server/private_rows { Private }
 import server/verbs { Verbs }
 import ./access
 import ./paging { Wanted }
-import ./state { database, Restaurant, RestaurantName, Role }
+import ./state { database, Restaurant, RestaurantName, Role, State }
 
 pub fn add_routes(edit router: http.Router<Text>) {
   router.write("POST /restaurants", create)
@@ -55,11 +55,7 @@ data Person is Json { id: Text, name: Text, role: Role }
 data People is Json { people: List<Person> }
 
 fn list_people(caller: SignedIn<Text>, request: Request, id: Str) -> People {
-  roles = database.read(request, state => {
-    _ = access.admit(state, caller.id, id, :see)
-    state.roles.all().under(id).to_list()
-  })
-
+  roles = database.read(request, state => roles_at(state, caller, id))
   accounts = database.members()
   People {
     people: roles.filter_map((((_, member), role)) => {
@@ -67,6 +63,11 @@ fn list_people(caller: SignedIn<Text>, request: Request, id: Str) -> People {
       Person { id: member, name: account.name, role }
     }),
   }
+}
+
+pub fn roles_at(state: State, caller: SignedIn<Text>, id: Str) -> List<((Text, Text), Role)> {
+  _ = access.admit(state, caller.id, id, :see)
+  state.roles.all().under(id).to_list()
 }
 
 // Adding someone who is already there changes their role.

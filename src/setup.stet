@@ -1,4 +1,5 @@
-// The routes for setting up a restaurant's floor.
+// The routes for setting up a restaurant's floor. Each GET's handler only passes its inputs to a
+// function that privacy.stet covers, so put any new logic there.
 import error
 import json { Json }
 import server/http { Created, Reply, Request, Response, SignedIn }
@@ -44,13 +45,15 @@ fn save(edit state: State, tx: Tx, id: Str, take changed: Floor, take event: Eve
   Saved { revision }
 }
 
-data PlanView is Json { revision: Int, plan: Plan }
+pub data PlanView is Json { revision: Int, plan: Plan }
 
 fn show_plan(caller: SignedIn<Text>, request: Request, id: Str) -> PlanView {
-  database.read(request, state => {
-    current = floor_for(state, caller.id, id, :see)
-    PlanView { revision: current.revision, plan: current.plan }
-  })
+  database.read(request, state => plan_view(state, caller, id))
+}
+
+pub fn plan_view(state: State, caller: SignedIn<Text>, id: Str) -> PlanView {
+  current = floor_for(state, caller.id, id, :see)
+  PlanView { revision: current.revision, plan: current.plan }
 }
 
 fn enter_plan(caller: SignedIn<Text>, request: Request, id: Str, new: Plan) -> Response {
@@ -71,15 +74,17 @@ fn with_plan(take current: Floor?, new: Plan) -> Floor {
   changed
 }
 
-data NextDrive { revision: Int, drive: Proposal? }
+pub data NextDrive { revision: Int, drive: Proposal? }
 NextDrive is Json { writes_null = true }
 
 // Nothing is saved, so the answer stays the same until the floor changes.
 fn propose_drive(caller: SignedIn<Text>, request: Request, id: Str) -> NextDrive {
-  database.read(request, state => {
-    current = floor_for(state, caller.id, id, :see)
-    NextDrive { revision: current.revision, drive: proposals.next(current) }
-  })
+  database.read(request, state => next_drive(state, caller, id))
+}
+
+pub fn next_drive(state: State, caller: SignedIn<Text>, id: Str) -> NextDrive {
+  current = floor_for(state, caller.id, id, :see)
+  NextDrive { revision: current.revision, drive: proposals.next(current) }
 }
 
 // `revision` is the floor's revision when the drive began.
@@ -118,22 +123,28 @@ fn with_move(take current: Floor, moved: Move) -> Floor {
 }
 
 fn show_report(caller: SignedIn<Text>, request: Request, id: Str) -> Report {
-  database.read(request, state => overview.of(floor_for(state, caller.id, id, :see)))
+  database.read(request, state => report(state, caller, id))
 }
 
-data EntryView is Json { revision: Int, by: Text, at: Moment, event: Event }
-data HistoryPage is Json { entries: List<EntryView>, next: Text? }
+pub fn report(state: State, caller: SignedIn<Text>, id: Str) -> Report {
+  overview.of(floor_for(state, caller.id, id, :see))
+}
+
+pub data EntryView is Json { revision: Int, by: Text, at: Moment, event: Event }
+pub data HistoryPage is Json { entries: List<EntryView>, next: Text? }
+
+fn list_history(caller: SignedIn<Text>, request: Request, id: Str, wanted: Wanted) -> HistoryPage {
+  database.read(request, state => history_page(state, caller, id, wanted))
+}
 
 // The newest entry comes first.
-fn list_history(caller: SignedIn<Text>, request: Request, id: Str, wanted: Wanted) -> HistoryPage {
-  database.read(request, state => {
-    viewer = access.admit(state, caller.id, id, :see)
-    rows = state.history.all().under(id).reversed()
-    page = rows.page(wanted.from, wanted.limit, ((_, revision), stored) => {
-      Entry { by, at, event } = viewer.entry(stored)
-      EntryView { revision, by, at, event }
-    })
-
-    HistoryPage { entries: page.items, next: page.next }
+pub fn history_page(state: State, caller: SignedIn<Text>, id: Str, wanted: Wanted) -> HistoryPage {
+  viewer = access.admit(state, caller.id, id, :see)
+  rows = state.history.all().under(id).reversed()
+  page = rows.page(wanted.from, wanted.limit, ((_, revision), stored) => {
+    Entry { by, at, event } = viewer.entry(stored)
+    EntryView { revision, by, at, event }
   })
+
+  HistoryPage { entries: page.items, next: page.next }
 }
