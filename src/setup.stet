@@ -57,6 +57,8 @@ pub fn plan_view(state: State, caller: SignedIn<Text>, id: Str) -> PlanView {
 }
 
 fn enter_plan(caller: SignedIn<Text>, request: Request, id: Str, new: Plan) -> Response {
+  claim before save(_, _, saved_id, changed, _) { saved_id == id and changed.plan == new }
+
   database.write(request, caller, (state, tx) => {
     current = access.admit(state, tx.user_id, id, :edit_plan).floor(state)
     changed = with_plan(current, new) catch Flaw(flaw) { fail refusals.of_flaw(flaw) }
@@ -91,6 +93,15 @@ pub fn next_drive(state: State, caller: SignedIn<Text>, id: Str) -> NextDrive {
 data DriveReport is Json { path: Path, load: Load, outcome: Outcome, revision: Size }
 
 fn report_drive(caller: SignedIn<Text>, request: Request, id: Str, new: DriveReport) -> Response {
+  // What's saved is the drive that was sent, and it's judged by the revision that it quotes.
+  claim before Floor.record(_, _, seen) { seen == new.revision }
+  claim before save(_, _, saved_id, _, event) {
+    saved_id == id
+      and event is :drive(sent)
+      and (sent.path, sent.load, sent.outcome) == (new.path, new.load, new.outcome)
+      and Floor.record returned _
+  }
+
   database.write(request, caller, (state, tx) => {
     var changed = floor_for(state, tx.user_id, id, :report_drive)
     if new.load is :empty and new.outcome is :spilled {
@@ -104,6 +115,8 @@ fn report_drive(caller: SignedIn<Text>, request: Request, id: Str, new: DriveRep
 }
 
 fn report_move(caller: SignedIn<Text>, request: Request, id: Str, moved: Move) -> Response {
+  claim before save(_, _, saved_id, _, event) { saved_id == id and event == :move(moved) }
+
   database.write(request, caller, (state, tx) => {
     current = floor_for(state, tx.user_id, id, :report_move)
     changed = with_move(current, moved) catch Refusal(why) { fail refusals.of_refusal(why) }

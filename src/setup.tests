@@ -118,3 +118,47 @@ test "a drive that races with a move never leaves its aisle approved" with scena
     expect routes.contains("T2") and not routes.contains("T1")
   })
 }
+
+test "a clean drive that races with a failure never leaves its aisle approved" with scenarios {
+  with_server(() => {
+    (ann, ida) = (sign_up("ann"), sign_up("ida"))
+    cafe = open_with_plan(ann, "K-T1 K-T2")
+    _ = hire(ann, cafe, ida, "installer")
+    statuses = simulate(only: [], () => tasks.map_index(3, i => match i {
+      0 => post_drive(ida, cafe, "T1-K", "empty", "blocked", 1).status()
+      else => post_drive(ann, cafe, "K-T{i}-K", "soup", "clean", 1).status()
+    }))
+
+    expect statuses[0] == 201 and statuses[1] is 201 | 409 and statuses[2] == 201
+    routes = ann.get("{cafe}/report").json_at("approved_routes")
+    expect routes.contains("T2") and not routes.contains("T1")
+  })
+}
+
+test "after a power failure, older drives are still shut out and a hunt goes on" with scenarios {
+  with_server(() => {
+    ann = sign_up("ann")
+    cafe = open_with_plan(ann, "K-T1 K-T2 K-T3 K-T4")
+    var longer = sketch("K-T1 K-T2 K-T3 K-T4")
+    longer.aisles[0].length_cm = 150
+    expect ann.put("{cafe}/plan", json.encode(longer)).status() == 200
+    expect ann.post("{cafe}/moves", `{"places":["T2"]}`).status() == 201
+    expect post_drive(ann, cafe, "K-T3-K", "soup", "spilled", 3).status() == 201
+    (shown, proposed) = (ann.get("{cafe}/report"), ann.get("{cafe}/next-drive"))
+    expect proposed.text_at("drive.purpose") == "locate_trouble"
+
+    scenarios.power_loss()
+    scenarios.start([])
+    expect ann.get("{cafe}/report").body == shown.body
+    expect ann.get("{cafe}/next-drive").body == proposed.body
+
+    // The plan, the move and the spill each came just after the revision that's quoted here.
+    for i in 1..=3 {
+      expect post_drive(ann, cafe, "K-T{i}-K", "soup", "clean", i).text_at("error") == "stale_drive"
+      expect post_drive(ann, cafe, "K-T{i}-K", "soup", "clean", i + 1).status() == 201
+    }
+
+    expect post_drive(ann, cafe, "K-T4-K", "soup", "clean", 1).status() == 201
+    expect ann.get("{cafe}/report").int_at("approved_routes.size") == 8
+  })
+}
