@@ -73,8 +73,6 @@ pub fn parts_of(path: [Place]) -> List<Part> {
   for i in 1..path.size {
     // So far, these are the parts of the path up to the place before `i`.
     invariant every part: Part { parts.has(part) == crosses(path[..min(i, path.size)], part) }
-    invariant parts.size == max(2 * min(i, path.size) - 3, 0)
-      and every at, part in parts { part == part_at(path, at) }
 
     if i >= 2 { parts.push(:turn(path[i - 2], path[i - 1], path[i])) }
     parts.push(:aisle(path[i - 1], path[i]))

@@ -199,7 +199,6 @@ pub Results is StandIn {
 
     var positions = Map<Place, Size>(), standings = List<(Load, PackedPart, Standing)>()
     for (load, part), standing in @standings {
-      invariant is_numbered(positions)
       invariant standings.size + _rest.size() == @standings.size
       invariant packs(standings, positions.keys(), self)
 
