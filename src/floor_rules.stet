@@ -5,12 +5,17 @@ import ./floor { Floor, redraws, touches_aisle }
 import ./plan { Place }
 import ./state { Event }
 
+// Whether the event is a clean drive over this part, with a load that counts for this one.
+pub spec fn is_earned(event: Event, load: Load, part: Part) -> Bool {
+  event is :drive(driven) and driven.speaks_for(load) and crosses(driven.path, part)
+}
+
 // `was` is none for a restaurant's first plan.
 pub fn has_only_earned_passes(was: read Floor?, now: Floor, event: Event) -> Bool {
   claim result == every load: Load, part: Part {
     if now.results.has_passed(load, part)
         and not (was is some(earlier) and earlier.results.has_passed(load, part)) {
-      event is :drive(driven) and driven.speaks_for(load) and crosses(driven.path, part)
+      is_earned(event, load, part)
     }
   }
 

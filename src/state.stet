@@ -3,7 +3,7 @@ import json { Json }
 import server/private_rows { Private }
 import server/saved_state { Tx }
 import server/store
-import ./drive { Drive }
+import ./drive { Drive, Load, Part }
 import ./floor { Floor, Move }
 import ./floor_rules
 
@@ -84,13 +84,28 @@ spec fn State.saved_floor(self, id: Text) -> Floor? {
   @floors.row(id)?.read(private_rows.read_as(id))
 }
 
+spec fn State.saved_event(self, id: Text, revision: Int) -> Event? {
+  @history.row((id, revision))?.read(private_rows.read_as(id))?.event
+}
+
+// Each pass on each floor was there before, or comes from the newest drive in its history.
+spec fn passes_are_earned(before: State, after: State) -> Bool {
+  every id: Text, load: Load, part: Part {
+    if after.saved_floor(id) is some(now) and now.results.has_passed(load, part) {
+      (before.saved_floor(id) is some(was) and was.results.has_passed(load, part))
+        or (after.saved_event(id, now.revision) is some(event)
+          and floor_rules.is_earned(event, load, part))
+    }
+  }
+}
+
 // Each floor that was there is as it was, or is what the newest entry in its history makes of it.
 spec fn floors_follow_history(before: State, after: State) -> Bool {
   every id: Text {
     if before.saved_floor(id) is some(was) and after.saved_floor(id) is some(now) {
       identical(now, was)
-        or (after.history.row((id, now.revision))?.read(private_rows.read_as(id)) is some(entry)
-          and floor_rules.is_effect(entry.event, was, now))
+        or (after.saved_event(id, now.revision) is some(event)
+          and floor_rules.is_effect(event, was, now))
     }
   }
 }
@@ -148,15 +163,20 @@ pub State is saved_state.Stored {
     kept_installer = tx.keeps_rule("only an installer reports a plan or a drive", by_installer)
     proved require kept_installer
 
-    is_earned = floors.all_changes(before.floors, (id, old_row, row) => {
-      reader = private_rows.read_as(id)
-      now = row?.read(reader) else return true
-      entry = history.get((id, now.revision))?.read(reader) else return false
-      floor_rules.has_only_earned_passes(old_row?.read(reader), now, entry.event)
-    })
+    // Checking this would add a third to the time of the largest floor's writes, so that's only
+    // done for a change that skips the proof, as those in state.tests do.
+    if tx.skips_proof {
+      is_earned = floors.all_changes(before.floors, (id, old_row, row) => {
+        reader = private_rows.read_as(id)
+        now = row?.read(reader) else return true
+        entry = history.get((id, now.revision))?.read(reader) else return false
+        floor_rules.has_only_earned_passes(old_row?.read(reader), now, entry.event)
+      })
 
-    kept_earned = tx.keeps_rule("a floor gains a pass only by a clean drive over it", is_earned)
-    proved require kept_earned
+      tx.guard_rule("a floor gains a pass only by a clean drive over it", is_earned)
+    } else {
+      proved require passes_are_earned(before, after)
+    }
 
     only_grows = history.all_changes(before.history, ((id, _), old_row, row) => {
       if restaurants.has(id) {

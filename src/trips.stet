@@ -162,6 +162,8 @@ fn search(node_count: Size, edges: [(Int, Int)], costs: [u32], from: Size) -> gr
   claim is_within(result, from, 0) and spreads(result, edges)
 
   network = graph.Network.from_edges(node_count, edges) else panic("each edge joins two nodes")
+
+  // allow(slow-guard): the list that it checks has one node.
   network.shortest_paths([from], costs)
 }
 
