@@ -59,20 +59,42 @@ NOTES.md has the limits, and what we decided where SPEC.md is silent.
 
 ## What's proved, and what's tested
 
-**Proved**
-- A drive makes an aisle or turn pass only if it was clean and went over it in that direction, and makes it pass for soup only if it carried soup.
-- Once a failed drive is accepted, nothing on it still passes for the load that it carried.
-- An accepted move withdraws the results of the aisles that it touches, both ways and with their turns, and leaves every other result as it was. A new plan makes nothing pass.
-- A move marks those aisles with its revision, and a drive is refused if it quotes a revision below the mark on one of its aisles.
-- A restaurant's name, floor and history can only be read after a role there was found, and that check lets a manager do nothing but read and report moves. That each route passes it the right person and action is only tested.
+A proof covers the calls that return, and assumes that Stet's libraries do what they claim. Here an installer may also be the owner.
+
+**Proved of every route that saves, including any that's added later** (src/state.stet and src/floor_rules.stet)
+- A saved floor gains a pass only by an installer's clean drive over that aisle or turn, in that direction, and gains one for soup only if the drive carried soup.
+- Each change to a floor is its next revision, and has a new entry in the history under the caller's id. Only its people make one, and a manager's can only be a move. A floor is only removed with its restaurant.
+- The floor's passes are then just what that entry makes of them. A clean drive counts in full, a failed one takes back the passes on its path, and a move or a plan takes back those of the aisles that it touches and no others. Only a plan changes the plan.
+- Only its owner deletes a restaurant or gives roles, it keeps its one owner, and its history is never rewritten.
+
+The last two start from an empty store. They rely on facts that every route is proved to keep, but that nothing checks of data that's already saved.
+
+**Proved of drives, moves and plans** (src/floor.stet)
+- A new floor has the plan that was given, and no results.
+- A drive is refused just when it quotes a future revision, leaves the plan's aisles, uses one that has changed since its revision, or is clean where a failure or a blame with a later revision still stands. So one along the plan's aisles that quotes the latest revision is always accepted.
+- A move is accepted just when it names something, and all that it names is in the plan. A plan is accepted just when it passes the checks on a plan, which are only tested. What's refused changes nothing.
+- A move or a plan withdraws the results of the aisles that it touches, both ways and with their turns, and leaves every other result as it was. It shuts older drives out of those aisles for good, and out of no others.
+- The routes save the drive, move or plan that was sent, and judge a drive by the revision that it quotes.
+- Packing a floor's results for saving, and unpacking them, gives the same results in the same order.
+
+**Proved of the report and the next drive** (src/overview.stet and src/proposals.stet)
+- A table that has a proven way for a load is approved for it.
+- A table is called unreachable, or unsuitable for soup, only when every way to it and back has an aisle or a turn that was blamed. Whether the blame is deserved is only tested. A way here has at most a million places.
+- A finished report approves or rules out every table, for both loads, and the proposals don't stop before that. That they do stop is only tested.
+- While a failure's trouble is being located, the next drive is a shorter piece of the failed one, with the same load. That a failure starts such a search is only tested.
+
+**Proved of who sees what** (src/access.stet and src/privacy.stet)
+- The check of a role lets in just those whose role allows the action. Only that check and the store's rules can open a restaurant's name, floor or history.
+- The five GETs under /restaurants/:id give an outsider the same refusal whatever is stored, even if there's no such restaurant, and none of them depends on another restaurant's name or floor. This covers the functions that make those replies. It leaves out the signing in and the handlers around them, the list of restaurants, the replies to writes, and timing.
 
 **Checked on every call**
 - Each approved route leads from the kitchen to its table and back, and every aisle and turn on it has passed for its load. It's proved that no route gets into a report without that check.
-- Only a restaurant's people change it, only its owner gives roles, and its history is never rewritten.
+- The limits on an account's restaurants, and on a restaurant's people and history.
 
 **Only tested**
-- Every table that has a proven way is approved. A slow model checks that on generated floors, drives, moves and plans, along with which results a new plan keeps.
-- The proposals end, failures lead to shorter drives, and the final report matches floors with hidden hazards.
-- The choice of the most useful drive and the shortest route, the list of retests, and the checks on a plan.
-- Accepted reports survive crashes, power failures and a full disk, and a late report undoes neither a move nor a failure.
+- A slow model follows generated drives, late reports, moves and plans, with aisles of different lengths and a kitchen that moves. It checks that each approved route is the shortest, that a table with no way left is listed, that each blame is deserved, and what's waiting, what's to be retested and which drive is the most useful.
+- The proposals end, a failure starts a search for its trouble, and the final report matches floors with hidden hazards.
+- The checks on a plan, and the JSON of each request and reply.
+- No route's reply tells an outsider, or someone who has left, that a restaurant exists or what happens there.
+- Accepted reports survive crashes, power failures and a full disk. A late drive undoes neither a move nor a failure, even in a race or after a restart.
 - test/run.stet sets up two restaurants of 400 places on the built server.
