@@ -77,6 +77,8 @@ The last two start from an empty store. They rely on facts that every route is p
 - The routes save the drive, move or plan that was sent, and judge a drive by the revision that it quotes.
 - Packing a floor's results for saving, and unpacking them, gives the same results in the same order.
 
+"Accepted" there means by the floor. A route also refuses the wrong role, a spill with an empty tray, and any change once the history is full. That it takes the rest is only tested.
+
 **Proved of the report and the next drive** (src/overview.stet and src/proposals.stet)
 - A table that has a proven way for a load is approved for it.
 - A table is called unreachable, or unsuitable for soup, only when every way to it and back has an aisle or a turn that was blamed. Whether the blame is deserved is only tested. A way here has at most a million places.
