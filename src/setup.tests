@@ -162,3 +162,26 @@ test "after a power failure, older drives are still shut out and a hunt goes on"
     expect ann.get("{cafe}/report").int_at("approved_routes.size") == 8
   })
 }
+
+test "a spill still counts if furniture has since moved further along its path" with scenarios {
+  is_removed = each(false, true)
+  with_server(() => {
+    ann = sign_up("ann")
+    cafe = open_with_plan(ann, "K-T1 T1-T2")
+    expect post_drive(ann, cafe, "K-T1-K", "soup", "clean", 1).status() == 201
+    changed = if is_removed {
+      ann.put("{cafe}/plan", json.encode(sketch("K-T1")))
+    } else {
+      ann.post("{cafe}/moves", `{"places":["T2"]}`)
+    }
+
+    expect changed.int_at("revision") == 3
+    scenarios.power_loss()
+    scenarios.start([])
+
+    spill = post_drive(ann, cafe, "K-T1-T2-T1-K", "soup", "spilled", 2)
+    expect ann.get("{cafe}/report").json_at("approved_routes")
+      == `[{"table":"T1","load":"empty","out":["K","T1"],"back":["T1","K"],"length_cm":200}]`
+    expect spill.status() == 201
+  })
+}
