@@ -37,6 +37,14 @@ pub spec fn Floor.is_unchanged(self, from: Place, to: Place, seen: Int) -> Bool 
   @unchanged_since.get(Ends { from, to }) is some(since) and since <= seen
 }
 
+// The same for an aisle or a turn.
+pub spec fn Floor.is_as_seen(self, part: Part, seen: Int) -> Bool {
+  match part {
+    :aisle(from, to) => @is_unchanged(from, to, seen)
+    :turn(from, at, to) => @is_unchanged(from, at, seen) and @is_unchanged(at, to, seen)
+  }
+}
+
 // The floor's aisles are its plan's, only those have passed, nothing is marked with a revision
 // that's still to come, and each open hunt has a shorter drive to try. A new floor is like this,
 // and each change keeps it so.
@@ -130,6 +138,19 @@ pub fn Floor.record(edit self, driven: Drive, seen: Int) {
   // Nothing on a failed drive still passes for the load that it carried.
   claim every part: Part {
     if succeeds and driven.outcome is not :clean and crosses(driven.path, part) {
+      not @results.has_passed(driven.load, part)
+    }
+  }
+
+  // A change to one aisle never hides a failure from the rest of the drive.
+  claim every part: Part {
+    if driven.outcome is not :clean
+        and seen <= old @revision
+        and (every i in 1..driven.path.size {
+          @unchanged_since.has(Ends { from: driven.path[i - 1], to: driven.path[i] })
+        })
+        and crosses(driven.path, part)
+        and @is_as_seen(part, seen) {
       not @results.has_passed(driven.load, part)
     }
   }

@@ -202,20 +202,23 @@ fn possible(load: Load, outcome: Outcome) -> Outcome {
   if load is :empty and outcome is :spilled { :clean } else { outcome }
 }
 
+fn Setup.walk(self, start: Choice, turns: [Choice]) -> Text {
+  var places = ends_of(pick(@aisles(), start))
+  for choice in turns.first_items(8) {
+    places.push(pick(onward(@aisles(), places[places.size - 1]), choice))
+  }
+
+  places.join("-")
+}
+
 fn Setup.take_step(edit self, step: Step) {
   match step {
     :follow(outcome) => if proposals.next(@cafe) is some(next) {
       @drive(next.path.join("-"), next.load, possible(next.load, outcome))
     }
     :follow_cleanly => @take_step(:follow(:clean))
-    :wander(start, turns, load, outcome) => {
-      var places = ends_of(pick(@aisles(), start))
-      for choice in turns.first_items(8) {
-        places.push(pick(onward(@aisles(), places[places.size - 1]), choice))
-      }
-
-      @drive(places.join("-"), load, possible(load, outcome))
-    }
+    :wander(start, turns, load, outcome) =>
+      @drive(@walk(start, turns), load, possible(load, outcome))
     :drive_again_late(choice, delay, load, outcome) => {
       driven = @log.filter_map(it => if it is :drove(places, ..) { copy places } else { none })
       places = pick(driven.last_items(4) + [pick(@aisles(), choice)], choice)
@@ -305,6 +308,42 @@ test "a table is approved just when the log shows a way that has passed" (
       expect passes_in(setup.cafe, load).sorted() == passed.sorted()
       setup.expect_approved(load, passed)
     }
+  }
+}
+
+type Upheaval = aisle(Choice) | place(Choice) | plan(List<Edit>)
+
+fn Setup.rearrange(edit self, upheavals: [Upheaval]) {
+  for upheaval in upheavals {
+    @take_step(match upheaval {
+      :aisle(choice) => :move_aisle(choice)
+      :place(choice) => :move_place(choice)
+      :plan(edits) => :redraw(edits, false)
+    })
+  }
+}
+
+test "a failure takes back the same passes, whether it's reported before a move or after" (
+  opening: Opening,
+  start: Choice,
+  turns: List<Choice>,
+  upheavals: List<Upheaval>,
+  is_spill: Bool,
+) {
+  var early = Setup(opening)
+  for part in all_parts(early.aisles()) { early.drive(part, :soup, :clean) }
+  var late = copy early
+  (places, seen) = (early.walk(start, turns), early.log.size)
+  outcome: Outcome = if is_spill { :spilled } else { :blocked }
+
+  early.drive(places, :soup, outcome)
+  early.rearrange(upheavals.first_items(3))
+
+  // It may be refused, so long as that loses nothing.
+  late.rearrange(upheavals.first_items(3))
+  late.cafe.record(Drive { path: path(places), load: :soup, outcome }, seen) catch _ {}
+  for load in Load.all {
+    expect passes_in(late.cafe, load) == passes_in(early.cafe, load)
   }
 }
 
