@@ -1,5 +1,6 @@
 // A drive, and the aisles and turns that it's made of.
 import json { Json }
+import server/store
 import ./plan { Ends, Place, Plan }
 
 pub const max_drive_aisles = 50
@@ -13,8 +14,12 @@ pub Outcome is Json
 // The places that a drive visits, in order.
 pub type Path = List<Place> where 2 <= it.size <= max_drive_aisles + 1
 
-pub data Drive is Json { path: Path, load: Load, outcome: Outcome }
+// `seen` is the floor's revision when the drive began. It's 0 if that wasn't saved.
+pub data Drive { path: Path, load: Load, outcome: Outcome, seen: Int = 0 }
   where load is :soup or outcome is not :spilled, "an empty tray can't spill"
+
+pub Drive is Json { skip seen }
+pub Drive is store.Row
 
 // Whether the drive shows that its aisles and turns are fit for this load.
 pub spec fn Drive.speaks_for(self, load: Load) -> Bool {

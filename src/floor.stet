@@ -89,26 +89,25 @@ pub fn Floor.new(take first: Plan) -> Floor {
   fresh
 }
 
-// `seen` is the floor's revision when the drive began. If one of its aisles has changed since, the
-// drive says nothing about the floor as it is now.
-pub fn Floor.record(edit self, driven: Drive, seen: Int) {
+// If one of its aisles has changed since it began, a drive says nothing about the floor as it is.
+pub fn Floor.record(edit self, driven: Drive) {
   claim if (old self).is_consistent() { @is_consistent() }
   claim if fails { identical(self, old self) } else { @revision == old @revision + 1 }
   claim identical(@plan, old @plan) and identical(@unchanged_since, old @unchanged_since)
 
   // It's refused for these three reasons, and no others.
   claim succeeds
-    == (seen <= old @revision
+    == (driven.seen <= old @revision
       and (every i in 1..driven.path.size {
-        (old self).is_unchanged(driven.path[i - 1], driven.path[i], seen)
+        (old self).is_unchanged(driven.path[i - 1], driven.path[i], driven.seen)
       })
       and (driven.outcome is not :clean or every part: Part {
         not (crosses(driven.path, part)
-          and (old @results).has_failed_after(driven.load, part, seen))
+          and (old @results).has_failed_after(driven.load, part, driven.seen))
       }))
 
   // So any drive along the plan's aisles is accepted, if nothing else was reported meanwhile.
-  claim if (old self).is_consistent() and seen == old @revision {
+  claim if (old self).is_consistent() and driven.seen == old @revision {
     succeeds
       == every i in 1..driven.path.size { @plan.has_aisle(driven.path[i - 1], driven.path[i]) }
   }
@@ -145,19 +144,19 @@ pub fn Floor.record(edit self, driven: Drive, seen: Int) {
   // A change to one aisle never hides a failure from the rest of the drive.
   claim every part: Part {
     if driven.outcome is not :clean
-        and seen <= old @revision
+        and driven.seen <= old @revision
         and (every i in 1..driven.path.size {
           @unchanged_since.has(Ends { from: driven.path[i - 1], to: driven.path[i] })
         })
         and crosses(driven.path, part)
-        and @is_as_seen(part, seen) {
+        and @is_as_seen(part, driven.seen) {
       not @results.has_passed(driven.load, part)
     }
   }
 
   // A clean drive that's reported late, or twice, doesn't undo a failure that came after it.
   claim every part: Part {
-    if (old @results).has_failed_after(driven.load, part, seen) {
+    if (old @results).has_failed_after(driven.load, part, driven.seen) {
       not @results.has_passed(driven.load, part)
     }
   }
@@ -171,15 +170,15 @@ pub fn Floor.record(edit self, driven: Drive, seen: Int) {
     }
   }
 
-  if seen > @revision { fail Refusal.future_revision }
+  if driven.seen > @revision { fail Refusal.future_revision }
   for i in 1..driven.path.size {
     ends = Ends { from: driven.path[i - 1], to: driven.path[i] }
     since = @unchanged_since.get(ends) else fail Refusal.no_aisle_after(i - 1)
-    if since > seen { fail Refusal.changed_after(i - 1) }
+    if since > driven.seen { fail Refusal.changed_after(i - 1) }
   }
 
   is_overtaken =
-    parts_of(driven.path).any(part => @results.has_failed_after(driven.load, part, seen))
+    parts_of(driven.path).any(part => @results.has_failed_after(driven.load, part, driven.seen))
   if is_overtaken and driven.outcome is :clean { fail Refusal.failed_since }
 
   @revision += 1

@@ -35,9 +35,9 @@ test "a drive from before a move is refused only if the move touched it" {
   var cafe = proven_cafe()
   seen = cafe.revision
   cafe.move_furniture(move_in("a-b"))
-  expect cafe.record(driven("T1-b-a", :soup, :clean), seen) fails :changed_after(1)
-  cafe.record(driven("T1-b", :soup, :clean), seen)
-  expect cafe.record(driven("a-b", :soup, :clean), cafe.revision + 1) fails :future_revision
+  expect cafe.record(driven("T1-b-a", :soup, :clean, seen)) fails :changed_after(1)
+  cafe.record(driven("T1-b", :soup, :clean, seen))
+  expect cafe.record(driven("a-b", :soup, :clean, cafe.revision + 1)) fails :future_revision
   expect report(edit cafe, "K-a-T1", :soup, :clean) fails :no_aisle_after(1)
 }
 
@@ -59,7 +59,7 @@ test "an aisle that's taken out and put back starts untested" {
 
   cafe.replan(sketch("K-a a-b b-T1"))
   expect passes(cafe, each(Load.all)) == "+---+++---+"
-  expect cafe.record(driven("a-b", :soup, :clean), seen) fails :changed_after(0)
+  expect cafe.record(driven("a-b", :soup, :clean, seen)) fails :changed_after(0)
 }
 
 test "a clean drive that's reported late doesn't undo a failure" {
@@ -67,12 +67,12 @@ test "a clean drive that's reported late doesn't undo a failure" {
   if each(false, true) { report(edit cafe, "a-b", :soup, :spilled) }  // It may be known already.
   seen = cafe.revision
   report(edit cafe, "a-b-T1", :soup, :spilled)
-  expect cafe.record(driven("a-b", :soup, :clean), seen) fails :failed_since
+  expect cafe.record(driven("a-b", :soup, :clean, seen)) fails :failed_since
 
   // A spill says nothing against an empty tray, and a late failure is still taken.
-  cafe.record(driven("a-b", :empty, :clean), seen)
-  cafe.record(driven("a-b", :empty, :blocked), seen)
-  expect cafe.record(driven("a-b", :empty, :clean), seen) fails :failed_since
+  cafe.record(driven("a-b", :empty, :clean, seen))
+  cafe.record(driven("a-b", :empty, :blocked, seen))
+  expect cafe.record(driven("a-b", :empty, :clean, seen)) fails :failed_since
   report(edit cafe, "a-b", :soup, :clean)
   expect cafe.results.has_passed(:soup, :aisle("a", "b"))
 }

@@ -163,7 +163,7 @@ fn Setup.new(opening: Opening) -> Setup {
 fn Setup.aisles(self) -> List<Text> { @layout.aisles() }
 
 fn Setup.drive(edit self, places: Str, load: Load, outcome: Outcome) {
-  @cafe.record(Drive { path: path(places), load, outcome }, @cafe.revision)
+  @cafe.record(Drive { path: path(places), load, outcome, seen: @cafe.revision })
   @log.push(:drove(places, load, outcome))
 }
 
@@ -178,13 +178,13 @@ fn Setup.drive_late(edit self, places: Str, load: Load, outcome: Outcome, seen: 
       found.load == load and parts.has(name_of(found.part)) and found.revision > seen
     })
 
-  late = Drive { path: path(places), load, outcome }
+  late = Drive { path: path(places), load, outcome, seen }
   if has_changed {
-    expect @cafe.record(late, seen) fails :changed_after(_) | :no_aisle_after(_)
+    expect @cafe.record(late) fails :changed_after(_) | :no_aisle_after(_)
   } else if has_failed and outcome is :clean {
-    expect @cafe.record(late, seen) fails :failed_since
+    expect @cafe.record(late) fails :failed_since
   } else {
-    @cafe.record(late, seen)
+    @cafe.record(late)
     @log.push(:drove(places, load, outcome))
   }
 }
@@ -341,7 +341,7 @@ test "a failure takes back the same passes, whether it's reported before a move 
 
   // It may be refused, so long as that loses nothing.
   late.rearrange(upheavals.first_items(3))
-  late.cafe.record(Drive { path: path(places), load: :soup, outcome }, seen) catch _ {}
+  late.cafe.record(Drive { path: path(places), load: :soup, outcome, seen }) catch _ {}
   for load in Load.all {
     expect passes_in(late.cafe, load) == passes_in(early.cafe, load)
   }

@@ -27,13 +27,13 @@ pub fn path(places: Str) -> List<Place> {
   places.split('-').map(name => Place.of(name) else panic("a place needs a name"))
 }
 
-pub fn driven(places: Str, load: Load, outcome: Outcome) -> Drive {
-  Drive { path: path(places), load, outcome }
+pub fn driven(places: Str, load: Load, outcome: Outcome, seen: Int = 1) -> Drive {
+  Drive { path: path(places), load, outcome, seen }
 }
 
 // Records a drive that began at the floor's latest revision.
 pub fn report(edit current: Floor, places: Str, load: Load, outcome: Outcome) {
-  current.record(driven(places, load, outcome), current.revision)
+  current.record(driven(places, load, outcome, current.revision))
 }
 
 // A move that touches one aisle, such as "a-b".

@@ -94,7 +94,7 @@ data DriveReport is Json { path: Path, load: Load, outcome: Outcome, revision: S
 
 fn report_drive(caller: SignedIn<Text>, request: Request, id: Str, new: DriveReport) -> Response {
   // What's saved is the drive that was sent, and it's judged by the revision that it quotes.
-  claim before Floor.record(_, _, seen) { seen == new.revision }
+  claim before Floor.record(_, driven) { driven.seen == new.revision }
   claim before save(_, _, saved_id, _, event) {
     saved_id == id
       and event is :drive(sent)
@@ -108,8 +108,8 @@ fn report_drive(caller: SignedIn<Text>, request: Request, id: Str, new: DriveRep
       fail error.new(422, "an empty tray can't spill", "bad_outcome")
     }
 
-    driven = Drive { path: new.path, load: new.load, outcome: new.outcome }
-    changed.record(driven, new.revision) catch Refusal(why) { fail refusals.of_refusal(why) }
+    driven = Drive { path: new.path, load: new.load, outcome: new.outcome, seen: new.revision }
+    changed.record(driven) catch Refusal(why) { fail refusals.of_refusal(why) }
     Created(save(edit state, tx, id, changed, :drive(driven))).respond()
   })
 }
