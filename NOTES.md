@@ -11,7 +11,7 @@
 1. A table is approved only when every aisle and turn to it and back has passed in that direction.
 2. A pass with an empty tray never approves soup.
 3. Moving furniture withdraws the results for the aisles it touches, and no others. A drive from before the move can't bring them back.
-4. No route stays approved for a load where the last drive with that load failed, even if an older clean drive is reported afterward.
+4. No route stays approved for a load where the last drive with that load failed, even if an older clean drive is reported afterward, or furniture has moved elsewhere on the failed drive's path.
 5. A failure leads to shorter drives until the trouble is found, and the proposals end with every table either approved or shown to have no way.
 6. Only a restaurant's own people see it, and only its installers say what has passed.
 7. A report that was accepted is never lost.
@@ -27,6 +27,7 @@
 - A table is unreachable, or unsuitable for soup, only when every way is ruled out. An unreachable table is in both lists.
 - Moving a place touches every aisle that ends at it. A new plan touches the aisles that it adds, removes or gives another length. A renamed place is a new one.
 - A move or a plan that touches a failed drive ends the search for its trouble. So does being older than 64 other open searches. What was in doubt stays unproven.
+- A failure that's reported after some of its aisles have changed takes back the passes of the others, and starts no search. If a plan has removed any aisle since a drive began, each aisle of the drive that isn't in the plan counts as changed.
 - A withdrawn result is listed as a retest only while a waiting table's way needs it.
 - An owner can add any account by its name, and that person can leave. The owner can't be changed, and an account can't be deleted.
 - A plan has at most 400 places, 800 aisles and 20,000 turns. A place's name has at most 64 bytes, an aisle is 1 cm to 1 km long, and a drive has at most 50 aisles.

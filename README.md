@@ -51,7 +51,7 @@ api $CAFE/report      # Retests for the aisle to t1, and none for the one to the
 
 - A `load` is `empty` or `soup`, and an `outcome` is `clean`, `blocked` or `spilled`. A `purpose` is `prove_route` or `locate_trouble`.
 - An aisle in one direction is written `{"aisle":["bar","t1"]}`, and a turn `{"turn":["kitchen","bar","t1"]}`.
-- Each plan, drive and move adds 1 to the `revision`. Report a drive with the revision that you saw **before driving it**. If one of its aisles has changed since, or it's clean where another has failed since, it gets 409 `stale_drive`.
+- Each plan, drive and move adds 1 to the `revision`. Report a drive with the revision that you saw **before driving it**. A clean one gets 409 `stale_drive` if one of its aisles has changed since, or another drive has failed there. A failed one still counts against the aisles that haven't changed, and gets that only if they all have.
 - The lists of restaurants and history take `?limit=` and `?from=`, which is the last page's `next`.
 - Send an `Idempotency-Key` header to make a retry safe. An error is `{error, message}`.
 
@@ -64,14 +64,14 @@ A proof covers the calls that return, and assumes that Stet's libraries do what 
 **Proved of every route that saves, including any that's added later** (src/state.stet and src/floor_rules.stet)
 - A saved floor gains a pass only by an installer's clean drive over that aisle or turn, in that direction, and gains one for soup only if the drive carried soup.
 - Each change to a floor is its next revision, and has a new entry in the history under the caller's id. Only its people make one, and a manager's can only be a move. A floor is only removed with its restaurant.
-- The floor's passes are then just what that entry makes of them. A clean drive counts in full, a failed one takes back the passes on its path, and a move or a plan takes back those of the aisles that it touches and no others. Only a plan changes the plan.
+- The floor's passes are then just what that entry makes of them. A clean drive counts in full, a failed one takes back the passes on its path, except where an aisle has changed since it began, and a move or a plan takes back those of the aisles that it touches and no others. Only a plan changes the plan.
 - Only its owner deletes a restaurant or gives roles, it keeps its one owner, and its history is never rewritten.
 
 The last two start from an empty store. They rely on facts that every route is proved to keep, but that nothing checks of data that's already saved.
 
 **Proved of drives, moves and plans** (src/floor.stet)
 - A new floor has the plan that was given, and no results.
-- A drive is refused just when it quotes a future revision, leaves the plan's aisles, uses one that has changed since its revision, or is clean where a failure or a blame with a later revision still stands. So one along the plan's aisles that quotes the latest revision is always accepted.
+- A drive that quotes a future revision is refused. Otherwise a clean one is refused just when it leaves the plan's aisles, uses one that has changed since its revision, or runs where a failure or a blame with a later revision still stands against its load. A failed one is refused just when none of its aisles is unchanged, or it leaves the plan's aisles though no aisle has been removed since it began. So a drive along the plan's aisles that quotes the latest revision is always accepted.
 - A move is accepted just when it names something, and all that it names is in the plan. A plan is accepted just when it passes the checks on a plan, which are only tested. What's refused changes nothing.
 - A move or a plan withdraws the results of the aisles that it touches, both ways and with their turns, and leaves every other result as it was. It shuts older drives out of those aisles for good, and out of no others.
 - The routes save the drive, move or plan that was sent, and judge a drive by the revision that it quotes.

@@ -18,6 +18,8 @@ pub type Floor {
   pub readonly open_hunts: List<Drive>,
   // For each aisle of the plan, in both directions, the revision that last added or touched it.
   unchanged_since: Map<Ends, Int>,
+  // The revision of the last plan that removed an aisle. An older drive may have used that aisle.
+  last_removal: Int = 0,
 }
 
 pub Floor is store.Row
@@ -37,9 +39,10 @@ pub spec fn Floor.is_unchanged(self, from: Place, to: Place, seen: Int) -> Bool 
   @unchanged_since.get(Ends { from, to }) is some(since) and since <= seen
 }
 
-// The same for an aisle or a turn.
-pub spec fn Floor.is_as_seen(self, part: Part, seen: Int) -> Bool {
-  match part {
+// Whether the drive went over this part, and nothing has touched the part since the drive began.
+pub spec fn Floor.is_tested_by(self, driven: Drive, part: Part) -> Bool {
+  seen = driven.seen
+  crosses(driven.path, part) and match part {
     :aisle(from, to) => @is_unchanged(from, to, seen)
     :turn(from, at, to) => @is_unchanged(from, at, seen) and @is_unchanged(at, to, seen)
   }
@@ -53,6 +56,7 @@ pub spec fn Floor.is_consistent(self) -> Bool {
     @unchanged_since.has(Ends { from, to }) == @plan.has_aisle(from, to)
       and @is_unchanged(from, to, @revision) == @plan.has_aisle(from, to)
   })
+    and @last_removal <= @revision
     and (every failure in @open_hunts { hunts.can_narrow(failure, @results) })
     and every load: Load, part: Part {
       (part.is_in(@plan) or not @results.has_passed(load, part))
@@ -89,22 +93,31 @@ pub fn Floor.new(take first: Plan) -> Floor {
   fresh
 }
 
-// If one of its aisles has changed since it began, a drive says nothing about the floor as it is.
+// If one of its aisles has changed since it began, a clean drive is refused. A failed one still
+// counts against its other aisles, since the trouble may be in any of them.
 pub fn Floor.record(edit self, driven: Drive) {
   claim if (old self).is_consistent() { @is_consistent() }
   claim if fails { identical(self, old self) } else { @revision == old @revision + 1 }
   claim identical(@plan, old @plan) and identical(@unchanged_since, old @unchanged_since)
+  claim @last_removal == old @last_removal
 
-  // It's refused for these three reasons, and no others.
+  // It's refused for these reasons, and no others.
   claim succeeds
     == (driven.seen <= old @revision
-      and (every i in 1..driven.path.size {
-        (old self).is_unchanged(driven.path[i - 1], driven.path[i], driven.seen)
+      and if driven.outcome is :clean {
+        (every i in 1..driven.path.size {
+          @is_unchanged(driven.path[i - 1], driven.path[i], driven.seen)
+        })
+          and every part: Part {
+            not (crosses(driven.path, part)
+              and (old @results).has_failed_after(driven.load, part, driven.seen))
+          }
+      } else {
+        (driven.seen < @last_removal or @has_aisles_of(driven.path))
+          and any i in 1..driven.path.size {
+            @is_unchanged(driven.path[i - 1], driven.path[i], driven.seen)
+          }
       })
-      and (driven.outcome is not :clean or every part: Part {
-        not (crosses(driven.path, part)
-          and (old @results).has_failed_after(driven.load, part, driven.seen))
-      }))
 
   // So any drive along the plan's aisles is accepted, if nothing else was reported meanwhile.
   claim if (old self).is_consistent() and driven.seen == old @revision {
@@ -112,9 +125,10 @@ pub fn Floor.record(edit self, driven: Drive) {
       == every i in 1..driven.path.size { @plan.has_aisle(driven.path[i - 1], driven.path[i]) }
   }
 
-  // An accepted drive counts in full, and nothing else starts or stops passing.
+  // An accepted drive counts wherever the floor is as it was, and nothing else starts or stops
+  // passing.
   claim every load: Load, part: Part {
-    is_driven = succeeds and crosses(driven.path, part)
+    is_driven = succeeds and @is_tested_by(driven, part)
     @results.has_passed(load, part)
       == if is_driven and driven.speaks_for(load) {
         true
@@ -134,22 +148,12 @@ pub fn Floor.record(edit self, driven: Drive) {
     }
   }
 
-  // Nothing on a failed drive still passes for the load that it carried.
-  claim every part: Part {
-    if succeeds and driven.outcome is not :clean and crosses(driven.path, part) {
-      not @results.has_passed(driven.load, part)
-    }
-  }
-
-  // A change to one aisle never hides a failure from the rest of the drive.
+  // Nothing that a failed drive tested still passes for its load, whatever has changed elsewhere.
   claim every part: Part {
     if driven.outcome is not :clean
         and driven.seen <= old @revision
-        and (every i in 1..driven.path.size {
-          @unchanged_since.has(Ends { from: driven.path[i - 1], to: driven.path[i] })
-        })
-        and crosses(driven.path, part)
-        and @is_as_seen(part, driven.seen) {
+        and (driven.seen < @last_removal or @has_aisles_of(driven.path))
+        and @is_tested_by(driven, part) {
       not @results.has_passed(driven.load, part)
     }
   }
@@ -163,7 +167,7 @@ pub fn Floor.record(edit self, driven: Drive) {
 
   // A failure is remembered, for that purpose, until its part passes again.
   claim every load: Load, part: Part, earlier: Int {
-    is_new = succeeds and crosses(driven.path, part) and driven.speaks_against(load)
+    is_new = succeeds and @is_tested_by(driven, part) and driven.speaks_against(load)
     if earlier <= old @revision
         and (is_new or (old @results).has_failed_after(load, part, earlier)) {
       @results.has_failed_after(load, part, earlier) or @results.has_passed(load, part)
@@ -171,20 +175,64 @@ pub fn Floor.record(edit self, driven: Drive) {
   }
 
   if driven.seen > @revision { fail Refusal.future_revision }
-  for i in 1..driven.path.size {
-    ends = Ends { from: driven.path[i - 1], to: driven.path[i] }
-    since = @unchanged_since.get(ends) else fail Refusal.no_aisle_after(i - 1)
-    if since > driven.seen { fail Refusal.changed_after(i - 1) }
-  }
-
+  changed = @aisles_changed_under(driven)
   is_overtaken =
     parts_of(driven.path).any(part => @results.has_failed_after(driven.load, part, driven.seen))
   if is_overtaken and driven.outcome is :clean { fail Refusal.failed_since }
 
   @revision += 1
-  @results.record(driven, @revision)
-  if driven.outcome is not :clean { @open_hunts.push(driven) }
+  @results.record(driven, changed, @revision)
+
+  // A failure over a changed aisle can't be repeated, and the trouble may have gone with the
+  // change.
+  if driven.outcome is not :clean and changed.is_empty() { @open_hunts.push(driven) }
   @advance_hunts()
+}
+
+spec fn Floor.has_aisles_of(self, path: [Place]) -> Bool {
+  every i in 1..path.size {
+    @unchanged_since.has(Ends { from: path[i - 1], to: path[i] })
+  }
+}
+
+// The drive's aisles that have changed or gone since it began. It fails if the drive can't count.
+fn Floor.aisles_changed_under(self, driven: Drive) -> Set<Ends> {
+  claim every part: Part {
+    if succeeds and crosses(driven.path, part) {
+      part.uses_any(result) != @is_tested_by(driven, part)
+    }
+  }
+
+  Drive { path, seen, .. } = driven
+  var changed = Set<Ends>(), has_unchanged = false
+  for i in 1..path.size {
+    invariant every ends: Ends {
+      changed.has(ends)
+        == (crosses(path[..i], :aisle(ends.from, ends.to))
+          and not @is_unchanged(ends.from, ends.to, seen))
+    }
+
+    invariant has_unchanged == any j in 1..i { @is_unchanged(path[j - 1], path[j], seen) }
+    invariant every j in 1..i {
+      @is_unchanged(path[j - 1], path[j], seen)
+        or (driven.outcome is not :clean
+          and (seen < @last_removal
+            or @unchanged_since.has(Ends { from: path[j - 1], to: path[j] })))
+    }
+
+    ends = Ends { from: path[i - 1], to: path[i] }
+    match @unchanged_since.get(ends) {
+      some(since) if since <= seen => has_unchanged = true
+      none if @last_removal <= seen => fail Refusal.no_aisle_after(i - 1)
+      else => {
+        if driven.outcome is :clean { fail Refusal.changed_after(i - 1) }
+        changed.add(ends)
+      }
+    }
+  }
+
+  if not has_unchanged { fail Refusal.changed_after(0) }
+  changed
 }
 
 // Each result is as it was, unless it hadn't passed and is now blamed.
@@ -237,7 +285,7 @@ spec fn Floor.is_touched(self, moved: Move, from: Place, to: Place) -> Bool {
 pub fn Floor.move_furniture(edit self, moved: Move) {
   claim if (old self).is_consistent() { @is_consistent() }
   claim if fails { identical(self, old self) } else { @revision == old @revision + 1 }
-  claim identical(@plan, old @plan)
+  claim identical(@plan, old @plan) and @last_removal == old @last_removal
 
   // It's accepted just when it names something, and all that it names is in the plan.
   claim if (old self).is_consistent() {
@@ -344,6 +392,16 @@ pub fn Floor.replan(edit self, take next: Plan) {
     }
   }
 
+  // And this lets an older failure count, though one of its aisles has gone.
+  claim @last_removal
+    == if succeeds and any from: Place, to: Place {
+      (old @plan).has_aisle(from, to) and not next.has_aisle(from, to)
+    } {
+      @revision
+    } else {
+      old @last_removal
+    }
+
   next.validate()
   (before, after) = (@plan.lengths(), next.lengths())
   removed = Set.of(before.keys().filter(ends => not after.has(ends)))
@@ -362,6 +420,7 @@ pub fn Floor.replan(edit self, take next: Plan) {
   @end_hunts_in(removed)
   @unchanged_since.retain((ends, _) => after.has(ends))
   @touch(changed)
+  if not removed.is_empty() { @last_removal = @revision }
 
   // Only the changed aisles get a new mark.
   prove every ends: Ends {
@@ -380,6 +439,7 @@ pub fn Floor.replan(edit self, take next: Plan) {
 
 fn Floor.touch(edit self, aisles: Set<Ends>) {
   claim @revision == old @revision + 1 and identical(@plan, old @plan)
+  claim @last_removal == old @last_removal
   claim every ends: Ends {
     @unchanged_since.get(ends)
       == if aisles.has(ends) { some(@revision) } else { (old @unchanged_since).get(ends) }

@@ -76,3 +76,15 @@ test "a clean drive that's reported late doesn't undo a failure" {
   report(edit cafe, "a-b", :soup, :clean)
   expect cafe.results.has_passed(:soup, :aisle("a", "b"))
 }
+
+test "a late failure leaves a moved aisle's new passes alone, and starts no hunt" {
+  var cafe = proven_cafe()
+  seen = cafe.revision
+  cafe.move_furniture(move_in("b-T1"))
+  report(edit cafe, "a-b-T1-b-a", :soup, :clean)
+  expect cafe.record(driven("b-T1-b", :soup, :spilled, seen)) fails :changed_after(0)
+
+  cafe.record(driven("K-a-b-T1-b-a-K", :soup, :spilled, seen))
+  expect passes(cafe, :soup) == "---+++++---" and passes(cafe, :empty) == "+++++++++++"
+  expect cafe.open_hunts.is_empty()
+}

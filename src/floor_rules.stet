@@ -45,7 +45,7 @@ pub spec fn is_effect(event: Event, was: Floor, now: Floor) -> Bool {
       now.results.has_passed(load, part)
         == if touches(event, was, now, part) {
           false
-        } else if event is :drive(driven) and crosses(driven.path, part) {
+        } else if event is :drive(driven) and was.is_tested_by(driven, part) {
           driven.speaks_for(load)
             or (was.results.has_passed(load, part) and not driven.speaks_against(load))
         } else {

@@ -77,8 +77,11 @@ fn least_cost(costs: Map<Text, Int>, kitchen: Text, name: Str) -> Int? {
 }
 
 // There's one for each revision. A change lists the aisles that it touched, and then those of them
-// that left the plan.
-type Happening = drove(Text, Load, Outcome) | changed(List<Text>, List<Text>)
+// that left the plan. A late failure lists the aisles that had changed under it.
+type Happening =
+  | drove(Text, Load, Outcome)
+  | failed_late(Text, Outcome, List<Text>)
+  | changed(List<Text>, List<Text>)
 
 // What the log says about a part, with the revision that decided it.
 type Verdict = unknown | passed | failed(Int) | changed(Int)
@@ -88,6 +91,10 @@ fn verdict(log: [Happening], load: Load, part: Str) -> Verdict {
   for at, happening in reverse log {
     match happening {
       :changed(aisles, _) => if is_on_any(part, aisles) { return :changed(at + 1) }
+      :failed_late(places, outcome, stale) => if contains(places, part)
+          and not is_on_any(part, stale) {
+        if outcome is :blocked or load is :soup { return :failed(at + 1) }
+      }
       :drove(places, carried, outcome) => if contains(places, part) {
         if outcome is :blocked or (outcome is :spilled and load is :soup) { return :failed(at + 1) }
         if outcome is :clean and (carried is :soup or load is :empty) { return :passed }
@@ -105,7 +112,7 @@ fn has_passed(log: [Happening], load: Load, part: Str) -> Bool {
 // Whether a drive has said anything about the part since its aisles were put in the plan.
 fn has_had_result(log: [Happening], load: Load, part: Str) -> Bool {
   removal = log.find_last_where(it => it is :changed(_, removed) and is_on_any(part, removed))
-  drives = log[removal else 0..].filter(it => it is :drove(..))
+  drives = log[removal else 0..].filter(it => it is not :changed(..))
   verdict(drives, load, part) is not :unknown
 }
 
@@ -167,25 +174,43 @@ fn Setup.drive(edit self, places: Str, load: Load, outcome: Outcome) {
   @log.push(:drove(places, load, outcome))
 }
 
-// Reports a drive that began at revision `seen`. It has to be refused if one of its aisles has
-// changed since, or if it's clean where another has failed or been blamed since, and not otherwise.
+// Reports a drive that began at revision `seen`. A clean one has to be refused if one of its aisles
+// has changed since, or another has failed or been blamed there. A failed one has to be taken
+// unless all of its aisles have changed. An aisle that's missing counts as changed if any has been
+// removed.
 fn Setup.drive_late(edit self, places: Str, load: Load, outcome: Outcome, seen: Int) {
   (parts, possible_parts) = (parts_along(places), all_parts(@aisles()))
-  has_changed = parts.any(part => not possible_parts.has(part))
-    or @log[seen..].any(it => it is :changed(aisles, _) and is_on_any(places, aisles))
+  legs = parts.filter(part => ends_of(part).size == 2)
+  is_off_plan = legs.any(leg => not possible_parts.has(leg))
+    and not @log[seen..].any(it => it is :changed(_, removed) and not removed.is_empty())
+  stale = legs.filter(leg => {
+    not possible_parts.has(leg)
+      or @log[seen..].any(it => it is :changed(aisles, _) and is_on_any(leg, aisles))
+  })
+
   has_failed = parts.any(part => verdict(@log, load, part) is :failed(at) and at > seen)
     or overview.of(@cafe).trouble.any(found => {
       found.load == load and parts.has(name_of(found.part)) and found.revision > seen
     })
 
   late = Drive { path: path(places), load, outcome, seen }
-  if has_changed {
+  if is_off_plan and outcome is :clean {
     expect @cafe.record(late) fails :changed_after(_) | :no_aisle_after(_)
+  } else if is_off_plan {
+    expect @cafe.record(late) fails :no_aisle_after(_)
+  } else if stale == legs or (outcome is :clean and not stale.is_empty()) {
+    expect @cafe.record(late) fails :changed_after(_)
   } else if has_failed and outcome is :clean {
     expect @cafe.record(late) fails :failed_since
   } else {
     @cafe.record(late)
-    @log.push(:drove(places, load, outcome))
+    @log.push(
+      if stale.is_empty() {
+        :drove(places, load, outcome)
+      } else {
+        :failed_late(places, outcome, stale)
+      }
+    )
   }
 }
 

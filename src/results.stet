@@ -50,15 +50,20 @@ table bears_on(carried: Load, outcome: Outcome, load: Load) -> Bool {
   _      | _        | _      => true
 }
 
-pub fn Results.record(edit self, driven: Drive, revision: Int) {
+spec fn covers(driven: Drive, left_out: Set<Ends>, part: Part) -> Bool {
+  crosses(driven.path, part) and not part.uses_any(left_out)
+}
+
+// The drive says nothing about the aisles in `left_out`, or their turns.
+pub fn Results.record(edit self, driven: Drive, left_out: Set<Ends>, revision: Int) {
   // A drive changes only its own aisles and turns, in its own direction.
   claim every load: Load, part: Part {
-    crosses(driven.path, part) or @standing(load, part) == (old self).standing(load, part)
+    covers(driven, left_out, part) or @standing(load, part) == (old self).standing(load, part)
   }
 
   // Its parts pass for an empty tray if it was clean, and stop passing if it was blocked.
   claim every part: Part {
-    if crosses(driven.path, part) {
+    if covers(driven, left_out, part) {
       @has_passed(:empty, part) == match driven.outcome {
         :clean => true
         :blocked => false
@@ -69,7 +74,7 @@ pub fn Results.record(edit self, driven: Drive, revision: Int) {
 
   // They pass for soup only by carrying it, and stop passing after any failure.
   claim every part: Part {
-    if crosses(driven.path, part) {
+    if covers(driven, left_out, part) {
       @has_passed(:soup, part)
         == (driven.outcome is :clean
           and (driven.load is :soup or (old self).has_passed(:soup, part)))
@@ -78,7 +83,7 @@ pub fn Results.record(edit self, driven: Drive, revision: Int) {
 
   // Each failure is marked with its revision.
   claim every load: Load, part: Part, seen: Int {
-    is_driven = crosses(driven.path, part)
+    is_driven = covers(driven, left_out, part)
     @has_failed_after(load, part, seen)
       == if is_driven and driven.speaks_against(load) {
         revision > seen
@@ -88,7 +93,7 @@ pub fn Results.record(edit self, driven: Drive, revision: Int) {
       }
   }
 
-  parts = parts_of(driven.path)
+  parts = parts_of(driven.path).filter(part => not part.uses_any(left_out))
   standing: Standing = if driven.outcome is :clean { :passed(revision) } else { :doubted(revision) }
   if bears_on(driven.load, driven.outcome, :empty) { @mark(:empty, parts, standing) }
   if bears_on(driven.load, driven.outcome, :soup) { @mark(:soup, parts, standing) }

@@ -2,7 +2,7 @@ import ./samples { driven }
 
 fn after(drives: [Drive]) -> Results {
   var results = Results()
-  for at, each_drive in drives { results.record(each_drive, at + 1) }
+  for at, each_drive in drives { results.record(each_drive, Set(), at + 1) }
   results
 }
 
