@@ -5,11 +5,15 @@ import ./samples { driven, move_in, report, sketch }
 // Returns the rule that `user_id` breaks by this edit, or "" if there's none. Ann owns the
 // restaurant "cafe", which Max manages and Ida installs, and its floor is at its first plan.
 fn broken_by<E>(user_id: Str, make_edit: fn(edit State) fails E) -> Text {
+  broken_from(first_floor(), user_id, make_edit)
+}
+
+fn broken_from<E>(saved: Floor, user_id: Str, make_edit: fn(edit State) fails E) -> Text {
   var before = State {}
   add_restaurant(edit before, "cafe", "ann")
   before.roles.put(("cafe", "max"), :manager)
   before.roles.put(("cafe", "ida"), :installer)
-  save(edit before, first_floor(), "ann", :plan)
+  save(edit before, saved, "ann", :plan)
   var after = copy before, tx = saved_state.fake_tx(user_id, Moment.epoch())
   make_edit(edit after)
   saved_state.run_rules(before, after, edit tx)
@@ -157,4 +161,23 @@ test "its people add to a restaurant's history, and nobody rewrites it" {
 test "a history has at most 20,000 entries" {
   expect is_allowed("ann", state => add_entry(edit state, "cafe", 20_000))
   expect not is_allowed("ann", state => add_entry(edit state, "cafe", 20_001))
+}
+
+// A floor at revision 20,000, whose last changes were these drives.
+fn full_floor(drives: [Drive]) -> Floor {
+  var full = first_floor()
+  while full.revision < 20_000 - drives.size { full.move_furniture(move_in("K-T2")) }
+  for each_drive in drives { full.record(Drive { ..each_drive, seen: full.revision }) }
+  full
+}
+
+test "a full history still takes a move or a spill on an approved route" {
+  full = full_floor([driven("K-T1-K", :soup, :clean)])
+  spill = driven("K-T1", :soup, :spilled, full.revision)
+  var moved = copy full, spilled = copy full
+  moved.move_furniture(move_in("K-T1"))
+  spilled.record(spill)
+  expect broken_from(full, "max", state => save(edit state, moved, "max", :move(move_in("K-T1"))))
+    == ""
+  expect broken_from(full, "ida", state => save(edit state, spilled, "ida", :drive(spill))) == ""
 }
