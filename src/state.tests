@@ -1,5 +1,7 @@
 // These tests break each rule in `State.rules` on purpose. The routes never do, so nothing else
 // would notice if a rule were weakened or removed.
+import ./drive
+import ./overview
 import ./samples { driven, move_in, report, sketch }
 
 // Returns the rule that `user_id` breaks by this edit, or "" if there's none. Ann owns the
@@ -180,4 +182,56 @@ test "a full history still takes a move or a spill on an approved route" {
   expect broken_from(full, "max", state => save(edit state, moved, "max", :move(move_in("K-T1"))))
     == ""
   expect broken_from(full, "ida", state => save(edit state, spilled, "ida", :drive(spill))) == ""
+}
+
+const walks: List<Text> = ["K-T1-K", "K-T2-K", "K-T1-K-T2-K", "K-T1", "T2-K", "T1-K-T2"]
+
+type Walk = Int where 0 <= it < 6
+type Change = drive(Walk, Load, drive.Outcome) | move(Walk) | replan(Bool)
+
+fn apply(edit current: Floor, change: Change) -> Event {
+  match change {
+    :drive(walk, load, outcome) => {
+      carried: Load = if outcome is :spilled { :soup } else { load }
+      done = driven(walks[walk], carried, outcome, current.revision)
+      current.record(done)
+      :drive(done)
+    }
+    :move(walk) => {
+      current.move_furniture(move_in(walks[walk]))
+      :move(move_in(walks[walk]))
+    }
+    :replan(is_smaller) => {
+      current.replan(sketch(if is_smaller { "K-T2" } else { "K-T1 K-T2 K-T3" }))
+      :plan
+    }
+  }
+}
+
+// Each change that's let in uses up a pass, so there can't be many.
+test "no limit keeps a route approved, and past the limit a floor only loses passes" (
+  proven: List<(Walk, Load)>,
+  changes: List<Change>,
+) {
+  set_time_limit(2m)
+  var saved =
+    full_floor(proven.first_items(4).map(((walk, load)) => driven(walks[walk], load, :clean)))
+  for change in changes.first_items(10) {
+    var changed = copy saved
+    event = apply(edit changed, change)
+    if broken_from(saved, "ann", state => save(edit state, changed, "ann", event)) == "" {
+      expect passes(saved).has_all(passes(changed)) and passes(saved) != passes(changed)
+      saved = changed
+    } else {
+      deserved = overview.of(changed).approved_routes
+      expect overview.of(saved).approved_routes.all(route => deserved.has(route))
+    }
+  }
+}
+
+fn passes(current: Floor) -> Set<(Load, Part)> {
+  Set.of(
+    current.results.standings.keys()
+      .filter(((load, part)) => current.results.has_passed(load, part))
+  )
 }
