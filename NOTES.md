@@ -31,4 +31,4 @@
 - A withdrawn result is listed as a retest only while a waiting table's way needs it.
 - An owner can add any account by its name, and that person can leave. The owner can't be changed, and an account can't be deleted.
 - A plan has at most 400 places, 800 aisles and 20,000 turns. A place's name has at most 64 bytes, an aisle is 1 cm to 1 km long, and a drive has at most 50 aisles.
-- An account owns at most 200 restaurants. Each has at most 50 people and 20,000 revisions, after which its plans, drives and moves get 409.
+- An account owns at most 200 restaurants. Each has at most 50 people and 20,000 revisions, after which its history is full. A plan, a drive or a move then gets 409, unless it takes back an aisle's pass.

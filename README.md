@@ -77,7 +77,7 @@ The last two start from an empty store. They rely on facts that every route is p
 - The routes save the drive, move or plan that was sent, and judge a drive by the revision that it quotes.
 - Packing a floor's results for saving, and unpacking them, gives the same results in the same order.
 
-"Accepted" there means by the floor. A route also refuses the wrong role, a spill with an empty tray, and any change once the history is full. That it takes the rest is only tested.
+"Accepted" there means by the floor. A route also refuses the wrong role, a spill with an empty tray, and once the history is full, any change that takes back no aisle's pass. That it takes the rest is only tested.
 
 **Proved of the report and the next drive** (src/overview.stet and src/proposals.stet)
 - A table that has a proven way for a load is approved for it.
@@ -96,6 +96,7 @@ The last two start from an empty store. They rely on facts that every route is p
 **Only tested**
 - A slow model follows generated drives, late reports, moves and plans, with aisles of different lengths and a kitchen that moves. It checks that each approved route is the shortest, that a table with no way left is listed, that each blame is deserved, and what's waiting, what's to be retested and which drive is the most useful.
 - The proposals end, a failure starts a search for its trouble, and the final report matches floors with hidden hazards.
+- A full history never keeps a route approved.
 - The checks on a plan, and the JSON of each request and reply.
 - No route's reply tells an outsider, or someone who has left, that a restaurant exists or what happens there.
 - Accepted reports survive crashes, power failures and a full disk. A late drive undoes neither a move nor a failure, even in a race or after a restart.

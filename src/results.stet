@@ -38,6 +38,11 @@ pub fn Results.is_ruled_out(self, load: Load, part: Part) -> Bool {
   @standing(load, part) is :failed(..) or @standing(:empty, part) is :failed(..)
 }
 
+// Counts each direction and each load.
+pub fn Results.aisle_pass_count(self) -> Int {
+  @standings.count(((_, part), standing) => part is :aisle(..) and standing is :passed(_))
+}
+
 // The parts of a path that haven't passed, once each.
 pub fn Results.unproven(self, load: Load, path: [Place]) -> List<Part> {
   Set.of(parts_of(path).filter(part => not @has_passed(load, part))).keys()

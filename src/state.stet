@@ -188,9 +188,20 @@ pub State is saved_state.Stored {
 
     tx.guard_rule("its people add to a restaurant's history, and nobody rewrites it", only_grows)
 
+    // A full history mustn't keep a route approved. Its floor can't regain the passes that it
+    // loses, so this lets in at most one more entry for each.
+    has_room = history.all_changes(before.history, ((id, revision), _, row) => {
+      reader = private_rows.read_as(id)
+      row is none
+        or revision <= max_history
+        or (before.floors.get(id)?.read(reader) is some(was)
+          and floors.get(id)?.read(reader) is some(now)
+          and now.results.aisle_pass_count() < was.results.aisle_pass_count())
+    })
+
     tx.guard_rule(
       "a restaurant's history has a limited size",
-      history.all_changes(before.history, ((_, revision), _, _) => revision <= max_history),
+      has_room,
       message: "This restaurant's history is full.",
     )
 

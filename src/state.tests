@@ -165,6 +165,12 @@ test "a history has at most 20,000 entries" {
   expect not is_allowed("ann", state => add_entry(edit state, "cafe", 20_001))
 }
 
+test "a restaurant whose history has run past the limit can be deleted" {
+  var over = full_floor([driven("K-T1-K", :soup, :clean)])
+  over.move_furniture(move_in("K-T1"))
+  expect broken_from(over, "ann", state => state.remove_restaurant("cafe")) == ""
+}
+
 // A floor at revision 20,000, whose last changes were these drives.
 fn full_floor(drives: [Drive]) -> Floor {
   var full = first_floor()
@@ -217,6 +223,13 @@ test "no limit keeps a route approved, and past the limit a floor only loses pas
   var saved =
     full_floor(proven.first_items(4).map(((walk, load)) => driven(walks[walk], load, :clean)))
   for change in changes.first_items(10) {
+    // The floor itself refuses a drive or a move over an aisle that has left the plan.
+    if change is :drive(walk, ..) | :move(walk)
+        and walks[walk].contains("T1")
+        and not saved.plan.has_place("T1") {
+      continue
+    }
+
     var changed = copy saved
     event = apply(edit changed, change)
     if broken_from(saved, "ann", state => save(edit state, changed, "ann", event)) == "" {
