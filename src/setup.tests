@@ -185,3 +185,18 @@ test "a spill still counts if furniture has since moved further along its path" 
     expect spill.status() == 201
   })
 }
+
+test "a move that repeats itself takes no more room for that" with scenarios {
+  with_server(() => {
+    ann = sign_up("ann")
+    cafe = open_with_plan(ann, "K-T1")
+    padded = Move {
+      aisles: List.filled(500, plan.Ends { from: "K", to: "T1" }),
+      places: samples.path("T1-K-".repeat(2_000) + "T1"),
+    }
+
+    expect ann.post("{cafe}/moves", json.encode(padded)).status() == 201
+    expect ann.get("{cafe}/history").json_at("entries.0.event")
+      == `{"type":"move","aisles":[{"from":"K","to":"T1"}],"places":["T1","K"],"note":""}`
+  })
+}
