@@ -10,11 +10,25 @@ fn broken_by<E>(user_id: Str, make_edit: fn(edit State) fails E) -> Text {
   broken_from(first_floor(), user_id, make_edit)
 }
 
-fn broken_from<E>(saved: Floor, user_id: Str, make_edit: fn(edit State) fails E) -> Text {
+// The same from any floor, with more events before the first in its history.
+fn broken_from<E>(
+  saved: Floor,
+  user_id: Str,
+  make_edit: fn(edit State) fails E,
+  earlier: [Event] = [],
+) -> Text {
   var before = State {}
   add_restaurant(edit before, "cafe", "ann")
   before.roles.put(("cafe", "max"), :manager)
   before.roles.put(("cafe", "ida"), :installer)
+  for at, event in earlier {
+    before.history.put(("cafe", -at), Private("cafe", Entry {
+      by: "ann",
+      at: Moment.epoch(),
+      event,
+    }))
+  }
+
   save(edit before, saved, "ann", :plan)
   var after = copy before, tx = saved_state.fake_tx(user_id, Moment.epoch())
   make_edit(edit after)
@@ -163,6 +177,24 @@ test "its people add to a restaurant's history, and nobody rewrites it" {
 test "a history has at most 20,000 entries" {
   expect is_allowed("ann", state => add_entry(edit state, "cafe", 20_000))
   expect not is_allowed("ann", state => add_entry(edit state, "cafe", 20_001))
+}
+
+test "a history is full once it holds 1,020,000 names, whatever they're in" {
+  set_time_limit(2m)
+  (aisle_count, place_count, is_full) = (each(0, 800), each(0, 400), each(false, true))
+  path = samples.path(each("K-T1", "K-T1-K-T2-K"))
+  rest = 1_020_000 - 2 * aisle_count - place_count - path.size - if is_full { 0 } else { 1 }
+  events: List<Event> = [
+    :move(Move {
+      aisles: List.filled(aisle_count, move_in("K-T1").aisles[0]),
+      places: List.filled(place_count, "T1"),
+    }),
+    :drive(Drive { path, load: :soup, outcome: :clean }),
+    :move(Move { places: List.filled(rest, "K") }),
+  ]
+
+  refusal = broken_from(first_floor(), "ann", state => save_move(edit state, "ann"), events)
+  expect refusal == if is_full { "This restaurant's history is full." } else { "" }
 }
 
 test "a restaurant whose history has run past the limit can be deleted" {

@@ -87,6 +87,20 @@ fn check_finished(api: web.Client, id: Str) {
   if report.approved_routes.size != 2 * (place_count - 1) - 1 { panic("a route is missing") }
 }
 
+// Moves every place until the history is full, and then deletes it all.
+fn fill_and_delete(api: web.Client) {
+  id = open_restaurant(api, place_count)
+  everything = json.encode(Move { places: List.filled_by(place_count, at => place(at)) })
+  for _ in 0..1_020_000 / place_count {
+    _ = api.post_json<Saved>("/restaurants/{id}/moves", everything)
+  }
+
+  extra =
+    api.send("/restaurants/{id}/moves", web.Request { method: "POST", body: :json(everything) })
+  if extra.status() != 409 { panic("the history isn't full") }
+  _ = api.request("/restaurants/{id}", web.Request { method: "DELETE" })
+}
+
 fn main() {
   url = settings.url("URL") else panic("URL isn't set")
   var api = web.Client { site: web.site(url) }, server = start()
@@ -107,6 +121,8 @@ fn main() {
     follow_proposals(api, id)
     check_finished(api, id)
   }
+
+  fill_and_delete(api)
 
   // On Windows, :term is a kill.
   stopped = exec.stop(server, :term, 10s)
