@@ -25,10 +25,11 @@
 - An aisle is blamed only when it fails a drive of its own. A turn is blamed when a drive of just its two aisles fails, and each then passes alone. A clean drive with that load that began before the blame is refused, as if the turn had failed then.
 - What's blamed for an empty tray is avoided for soup too. What's blamed for soup, even for a block, is avoided only for soup. A move there clears the blame, and so does a clean drive with that load.
 - A table is unreachable, or unsuitable for soup, only when every way is ruled out. An unreachable table is in both lists.
-- Moving a place touches every aisle that ends at it. A new plan touches the aisles that it adds, removes or gives another length. A renamed place is a new one.
+- A move is saved without its repeats. Moving a place touches every aisle that ends at it. A new plan touches the aisles that it adds, removes or gives another length. A renamed place is a new one.
 - A move or a plan that touches a failed drive ends the search for its trouble. So does being older than 64 other open searches. What was in doubt stays unproven.
 - A failure that's reported after some of its aisles have changed takes back the passes of the others, and starts no search. If a plan has removed any aisle since a drive began, each aisle of the drive that isn't in the plan counts as changed.
 - A withdrawn result is listed as a retest only while a waiting table's way needs it.
 - An owner can add any account by its name, and that person can leave. The owner can't be changed, and an account can't be deleted.
 - A plan has at most 400 places, 800 aisles and 20,000 turns. A place's name has at most 64 bytes, an aisle is 1 cm to 1 km long, and a drive has at most 50 aisles.
-- An account owns at most 200 restaurants. Each has at most 50 people and 20,000 revisions, after which its history is full. A plan, a drive or a move then gets 409, unless it takes back an aisle's pass.
+- An account owns at most 200 restaurants. Each has at most 50 people.
+- A history is full at 20,000 revisions, or once its drives and moves hold 1,020,000 names of places. A plan, a drive or a move then gets 409, unless it takes back an aisle's pass.

@@ -74,7 +74,7 @@ The last two start from an empty store. They rely on facts that every route is p
 - A drive that quotes a future revision is refused. Otherwise a clean one is refused just when it leaves the plan's aisles, uses one that has changed since its revision, or runs where a failure or a blame with a later revision still stands against its load. A failed one is refused just when none of its aisles is unchanged, or it leaves the plan's aisles though no aisle has been removed since it began. So a drive along the plan's aisles that quotes the latest revision is always accepted.
 - A move is accepted just when it names something, and all that it names is in the plan. A plan is accepted just when it passes the checks on a plan, which are only tested. What's refused changes nothing.
 - A move or a plan withdraws the results of the aisles that it touches, both ways and with their turns, and leaves every other result as it was. It shuts older drives out of those aisles for good, and out of no others.
-- The routes save the drive, move or plan that was sent, and judge a drive by the revision that it quotes.
+- The routes save the drive, move or plan that was sent, apart from a move's repeats, and judge a drive by the revision that it quotes.
 - Packing a floor's results for saving, and unpacking them, gives the same results in the same order.
 
 "Accepted" there means by the floor. A route also refuses the wrong role, a spill with an empty tray, and once the history is full, any change that takes back no aisle's pass. That it takes the rest is only tested.
@@ -86,7 +86,7 @@ The last two start from an empty store. They rely on facts that every route is p
 - While a failure's trouble is being located, the next drive is a shorter piece of the failed one, with the same load. That a failure starts such a search is only tested.
 
 **Proved of who sees what** (src/access.stet and src/privacy.stet)
-- The check of a role lets in just those whose role allows the action. Only that check and the store's rules can open a restaurant's name, floor or history.
+- The check of a role lets in just those whose role allows the action. Only that check and the store's rules can make the reader that opens a restaurant's name, floor or history. An index needs none, and one counts the names in each history.
 - The five GETs under /restaurants/:id give an outsider the same refusal whatever is stored, even if there's no such restaurant, and none of them depends on another restaurant's name or floor. This covers the functions that make those replies. It leaves out the signing in and the handlers around them, the list of restaurants, the replies to writes, and timing.
 
 **Checked on every call**
@@ -100,4 +100,4 @@ The last two start from an empty store. They rely on facts that every route is p
 - The checks on a plan, and the JSON of each request and reply.
 - No route's reply tells an outsider, or someone who has left, that a restaurant exists or what happens there.
 - Accepted reports survive crashes, power failures and a full disk. A late drive undoes neither a move nor a failure, even in a race or after a restart.
-- test/run.stet sets up two restaurants of 400 places on the built server.
+- test/run.stet sets up two restaurants of 400 places on the built server, and fills and deletes a third.

@@ -270,6 +270,14 @@ pub type Note = Text where it.size <= 500
 // A move touches the aisles that it lists, and every aisle that ends at one of its places.
 pub data Move is Json { aisles: List<Ends> = [], places: List<Place> = [], note: Note = "" }
 
+pub fn Move.without_repeats(self) -> Move {
+  claim every ends: Ends { result.aisles.has(ends) == @aisles.has(ends) }
+  claim every name: Place { result.places.has(name) == @places.has(name) }
+  claim result.note == @note
+
+  Move { aisles: Set.of(@aisles).keys(), places: Set.of(@places).keys(), note: @note }
+}
+
 pub spec fn touches_aisle(moved: Move, a: Place, b: Place) -> Bool {
   moved.places.has(a)
     or moved.places.has(b)

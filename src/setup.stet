@@ -114,9 +114,12 @@ fn report_drive(caller: SignedIn<Text>, request: Request, id: Str, new: DriveRep
   })
 }
 
-fn report_move(caller: SignedIn<Text>, request: Request, id: Str, moved: Move) -> Response {
-  claim before save(_, _, saved_id, _, event) { saved_id == id and event == :move(moved) }
+fn report_move(caller: SignedIn<Text>, request: Request, id: Str, new: Move) -> Response {
+  claim before save(_, _, saved_id, _, event) {
+    saved_id == id and event == :move(new.without_repeats())
+  }
 
+  moved = new.without_repeats()
   database.write(request, caller, (state, tx) => {
     current = floor_for(state, tx.user_id, id, :report_move)
     changed = with_move(current, moved) catch Refusal(why) { fail refusals.of_refusal(why) }

@@ -3,13 +3,17 @@ import json { Json }
 import server/private_rows { Private }
 import server/saved_state { Tx }
 import server/store
-import ./drive { Drive, Load, Part }
+import ./drive { Drive, Load, max_drive_aisles, Part }
 import ./floor { Floor, Move }
 import ./floor_rules
 
 pub const max_restaurants = 200  // for each owner
 pub const max_people = 50        // in each restaurant
 pub const max_history = 20_000   // entries for each restaurant
+
+// A history is also full once it names places this often, as the longest drives would. That bounds
+// its memory, and keeps it small enough to delete in one change.
+pub const max_history_names = max_history * (max_drive_aisles + 1)
 
 pub type RestaurantName = Text where 1 <= it.size <= 200
 
@@ -34,8 +38,24 @@ pub RoleIndexes is store.Indexes<(Text, Text), Role> {
 pub type Event = plan | drive(Drive) | move(Move)
 pub Event is Json { tag = :member("type") }
 
+fn Event.name_count(self) -> Size {
+  match self {
+    :plan => 0
+    :drive(driven) => driven.path.size
+    :move(moved) => 2 * moved.aisles.size + moved.places.size
+  }
+}
+
 // `by` is a member's id.
 pub data Entry { by: Text, at: Moment, event: Event }
+
+pub data HistoryIndexes { names: store.Index<Text> }
+
+pub HistoryIndexes is store.Indexes<(Text, Int), Private<Entry>> {
+  fn add_keys(edit self, key: (Text, Int), stored: Private<Entry>) {
+    @names.add_amount(key.0, stored.read_for_index(@names).event.name_count())
+  }
+}
 
 pub type State {
   pub restaurants: store.Table<Text, Restaurant, store.InMemory, RestaurantIndexes> = store.Table(),
@@ -43,7 +63,8 @@ pub type State {
   pub roles: store.Table<(Text, Text), Role, store.InMemory, RoleIndexes> = store.Table(),
   pub floors: store.Table<Text, Private<Floor>> = store.Table(),
   // By restaurant, and the revision of its floor that the entry led to.
-  pub history: store.Table<(Text, Int), Private<Entry>> = store.Table(),
+  pub history: store.Table<(Text, Int), Private<Entry>, store.InMemory, HistoryIndexes> =
+    store.Table(),
 }
 
 pub State is store.Tables
@@ -193,7 +214,8 @@ pub State is saved_state.Stored {
     has_room = history.all_changes(before.history, ((id, revision), _, row) => {
       reader = private_rows.read_as(id)
       row is none
-        or revision <= max_history
+        or (revision <= max_history
+          and before.history.sum_by(it => it.names, id) < max_history_names)
         or (before.floors.get(id)?.read(reader) is some(was)
           and floors.get(id)?.read(reader) is some(now)
           and now.results.aisle_pass_count() < was.results.aisle_pass_count())

@@ -36,8 +36,8 @@ fn start() -> exec.Child {
 // Each name is as long as a name can be. Place 0 is the kitchen, and the rest are tables.
 fn place(number: Int) -> Text { number.zero_pad(64) }
 
-// Enters a plan whose places stand in rows of `width`, with aisles along and between the rows.
-fn open_restaurant(api: web.Client, width: Int) -> Text {
+// For places that stand in rows of `width`, the aisles along and between the rows.
+fn rows_of(width: Int) -> List<Aisle> {
   var aisles = List<Aisle>()
   for at in 1..place_count {
     if at % width > 0 {
@@ -49,6 +49,10 @@ fn open_restaurant(api: web.Client, width: Int) -> Text {
     }
   }
 
+  aisles
+}
+
+fn open_restaurant(api: web.Client, take aisles: List<Aisle>) -> Text {
   id = api.post_json<Opened>("/restaurants", `{"name":"Ladle"}`).id
   plan = Plan {
     kitchen: place(0),
@@ -89,7 +93,7 @@ fn check_finished(api: web.Client, id: Str) {
 
 // Moves every place until the history is full, and then deletes it all.
 fn fill_and_delete(api: web.Client) {
-  id = open_restaurant(api, place_count)
+  id = open_restaurant(api, [])
   everything = json.encode(Move { places: List.filled_by(place_count, at => place(at)) })
   for _ in 0..1_020_000 / place_count {
     _ = api.post_json<Saved>("/restaurants/{id}/moves", everything)
@@ -110,7 +114,7 @@ fn main() {
 
   // A square has the most aisles, and a single row has the longest routes.
   for width in [20, place_count] {
-    id = open_restaurant(api, width)
+    id = open_restaurant(api, rows_of(width))
     follow_proposals(api, id)
     _ = exec.stop(server, :kill, 0s)
     server = start()
