@@ -200,3 +200,17 @@ test "a move that repeats itself takes no more room for that" with scenarios {
       == `{"type":"move","aisles":[{"from":"K","to":"T1"}],"places":["T1","K"],"note":""}`
   })
 }
+
+test "one move can name every aisle and place of the largest plan" with scenarios {
+  with_server(() => {
+    names = List.filled_by(400, i => if i == 0 { "K" } else { i.zero_pad(64) })
+    aisles = List.filled_by(800, i => "{names[i % 400]}-{names[(i + 1 + i / 400) % 400]}").join(" ")
+    everything = Move {
+      aisles: sketch(aisles).lengths().keys(),
+      places: samples.path(names.join("-")),
+    }
+
+    ann = sign_up("ann")
+    expect ann.post("{open_with_plan(ann, aisles)}/moves", json.encode(everything)).status() == 201
+  })
+}
