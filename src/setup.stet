@@ -19,15 +19,17 @@ import ./state { database, Entry, Event, State }
 
 pub fn add_routes(edit router: http.Router<Text>) {
   router.read("GET /restaurants/:id/plan", show_plan)
+
+  // Each of these may list every aisle and place.
   router.with(http.Options { max_body: 1 << 20 }, group => {
     group.write("PUT /restaurants/:id/plan", enter_plan)
+
+    // allow(mass-assignment): every field of a Move is for its sender to choose.
+    group.write("POST /restaurants/:id/moves", report_move)
   })
 
   router.read("GET /restaurants/:id/next-drive", propose_drive)
   router.write("POST /restaurants/:id/drives", report_drive)
-
-  // allow(mass-assignment): every field of a Move is for its sender to choose.
-  router.write("POST /restaurants/:id/moves", report_move)
   router.read("GET /restaurants/:id/report", show_report)
   router.read("GET /restaurants/:id/history", list_history)
 }
