@@ -214,3 +214,21 @@ test "one move can name every aisle and place of the largest plan" with scenario
     expect ann.post("{open_with_plan(ann, aisles)}/moves", json.encode(everything)).status() == 201
   })
 }
+
+test "a report with very long routes isn't cut off by the CPU limit" with scenarios {
+  set_time_limit(2m)
+  with_server(() => {
+    // Quotes make the JSON slower to write.
+    quotes = `"`.repeat(60)
+    row = List.filled_by(400, i => if i == 0 { "K" } else { "T{i}{quotes}" })
+    ann = sign_up("ann")
+    cafe = open_with_plan(ann, List.filled_by(399, i => row[i..i + 2].join("-")).join(" "))
+    way = row + row.reversed()[1..]
+    for at in 0..way.size - 2 by 49 {
+      piece = way[at..].first_items(51).join("-")
+      expect post_drive(ann, cafe, piece, "soup", "clean", 1).status() == 201
+    }
+
+    expect ann.get("{cafe}/report").status() == 200
+  })
+}
