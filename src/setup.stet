@@ -140,8 +140,9 @@ fn with_move(take current: Floor, moved: Move) -> Floor {
   changed
 }
 
-fn show_report(caller: SignedIn<Text>, request: Request, id: Str) -> Report {
-  database.read(request, state => report(state, caller, id))
+// The JSON can be tens of megabytes, so it's written inside the read, where other requests go on.
+fn show_report(caller: SignedIn<Text>, request: Request, id: Str) -> Response {
+  database.read(request, state => http.json_of(200, report(state, caller, id)))
 }
 
 pub fn report(state: State, caller: SignedIn<Text>, id: Str) -> Report {
