@@ -28,6 +28,12 @@ test "one drive round a loop approves each table on it, in that direction" {
   expect survey(cafe, :soup).approved.map(route => route.length_cm) == [300, 300]
 }
 
+test "a table is served when the robot first gets there, however the aisles are listed" {
+  var cafe = Floor(sketch(each("K-T1 T1-T2", "T1-T2 K-T1")))
+  report(edit cafe, "K-T1-T2-T1-K", :soup, :clean)
+  expect approved(cafe, :soup) == ["K-T1 T1-T2-T1-K", "K-T1-T2 T2-T1-K"]
+}
+
 test "the shortest proven route is the one that's approved" {
   var cafe = Floor(sketch("K-a a-T1 K-T1"))
   report(edit cafe, "K-a-T1-a-K", :empty, :clean)
