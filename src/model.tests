@@ -292,6 +292,7 @@ fn Setup.expect_cheapest(
   back: [Place],
 ) -> List<Text> {
   expect out.first() == @layout.kitchen and out.last() == name
+  expect out.count(place => place == name) == 1
   expect back.first() == name and back.last() == @layout.kitchen
   parts = parts_along((out + back[1..]).join("-"))
   expect parts.all(part => costs.has(part))
