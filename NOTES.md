@@ -18,7 +18,7 @@
 
 ## Other rules
 - An aisle can be driven both ways, and two places share at most one. Names are compared exactly.
-- A route may pass any place, and turn round at any. Going straight on, turning round and the turn at the table all have to pass. Setting off from the kitchen and arriving there aren't turns.
+- A route may pass any place, and turn round at any. Its way out ends when it first reaches its table. Going straight on, turning round and the turn at the table all have to pass. Setting off from the kitchen and arriving there aren't turns.
 - A spill takes back the passes for soup, and a block takes back those for both loads. An empty tray can't be reported as spilled.
 - Trouble is located first, newest failure first and with the load that failed. Then come the drives with an empty tray, and then those with soup.
 - The way to prove for a table is its shortest, counting 3 m more for each test that it still needs. A drive's usefulness is the sum, over its unproven aisles and turns, of the tables that wait for each.

@@ -94,7 +94,7 @@ The last two start from an empty store. They rely on facts that every route is p
 - The limits on an account's restaurants, and on a restaurant's people and history.
 
 **Only tested**
-- A slow model follows generated drives, late reports, moves and plans, with aisles of different lengths and a kitchen that moves. It checks that each approved route is the shortest, that a table with no way left is listed, that each blame is deserved, and what's waiting, what's to be retested and which drive is the most useful.
+- A slow model follows generated drives, late reports, moves and plans, with aisles of different lengths and a kitchen that moves. It checks that each approved route is the shortest and serves its table at the first visit, that a table with no way left is listed, that each blame is deserved, and what's waiting, what's to be retested and which drive is the most useful.
 - The proposals end, a failure starts a search for its trouble, and the final report matches floors with hidden hazards.
 - A full history never keeps a route approved.
 - The checks on a plan, and the JSON of each request and reply.

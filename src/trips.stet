@@ -203,10 +203,12 @@ fn trip_to(
   // The way home from a leg begins with the turn at its end, so the turn at the table counts.
   arrivals = List.filled_by(legs.size, at => at).filter_map(at => {
     if legs[at].ends.to != name { return none }
-    (try outward.cost(at) + try homeward.cost(at), at)
+    cost_out = try outward.cost(at)
+    (cost_out + try homeward.cost(at), cost_out, at)
   })
 
-  (_, arrival) = try arrivals.min()
+  // If the trip passes the table twice, it's served the first time.
+  (_, _, arrival) = try arrivals.min()
   out = legs_to(outward, arrival)
   back = legs_to(homeward, arrival).reversed()[1..]
   Trip {
