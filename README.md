@@ -86,7 +86,7 @@ The last two start from an empty store. They rely on facts that every route is p
 - While a failure's trouble is being located, the next drive is a shorter piece of the failed one, with the same load. That a failure starts such a search is only tested.
 
 **Proved of who sees what** (src/access.stet and src/privacy.stet)
-- The check of a role lets in just those whose role allows the action. Only that check and the store's rules can make the reader that opens a restaurant's name, floor or history. An index needs none, and one counts the names in each history.
+- The check of a role lets in just those whose role allows the action. Only that check, the store's rules and the index of each history's size can open a restaurant's name, floor or history.
 - The five GETs under /restaurants/:id give an outsider the same refusal whatever is stored, even if there's no such restaurant, and none of them depends on another restaurant's name or floor. This covers the functions that make those replies. It leaves out the signing in and the handlers around them, the list of restaurants, the replies to writes, and timing.
 
 **Checked on every call**

@@ -18,8 +18,9 @@ import ./setup
 import ./state { database }
 
 // A restaurant's rows can only be read through `admit`, which looks up the caller's role there, and
-// by the rules and the indexes, which show them to nobody.
+// by the rules and one index, which show them to nobody.
 claim never uses private_rows.read_as except [access.admit, state.State.rules]
+claim never uses private_rows.Private.read_for_index except [state.HistoryIndexes.add_keys]
 
 fn add_routes(edit router: http.Router<Text>) {
   accounts.add_routes(edit router)
