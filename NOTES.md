@@ -5,7 +5,12 @@
 - **Does a pass with soup count for an empty tray?** We say yes: the robot got through.
 - **Does an earlier pass survive a failed drive over the same aisle?** We say no. Nobody knows yet where the drive failed, so all of it has to pass again, and other tables may lose their approval until it does.
 - **Where can a trial drive begin and end?** We say at any place, so a crossing of aisles is entered as a waiting spot.
-- **Is any proven way good enough?** We say yes, and propose nothing more for a table that has one. So a route may run on past its table and turn round further along. If the installer drives a shorter way herself, that replaces it.
+- **Is any proven way good enough?** We say yes, and propose nothing more for a table that has one. So a route may run on past its table and turn round further along. If the installer drives a shorter way herself, that replaces it. In a single row of tables, even the nearest one's route goes to the far end.
+- **Should a turn be driven again before it's blamed?** We say no. So a guest who blocks one drive of kitchen, table, kitchen leaves that table unreachable, until the installer drives it unasked. And a clean drive that began after the failure but before the blame gets 409. The alternative costs one more drive for each blamed turn.
+- **Is a new way a retest?** We say no. If a way that was never driven is the cheapest to prove after a move, its table is `waiting` and `retests` may be empty. The alternative is to list every test that such a table needs.
+- **What should become of a full history?** It's kept whole, so that restaurant can lose approvals but never gain one, and has to be entered again. Any of its people, even a manager, can fill it in seconds. The alternative is to drop the oldest entries.
+- **Who may open an account?** Anyone who can reach the server. A full history takes about 100 MB of memory and an account may own 200, so a stranger could fill the server, and everyone's reports of drives and moves would be refused. On a public address it needs invitations, and a quota for each account.
+- **Should the report come in pages?** It's sent whole, with every route written out. At 400 places with long names it can be 85 MB, and one of about twice that gets 507. Pages would change the API.
 
 ## Rules that must always hold
 1. A table is approved only when every aisle and turn to it and back has passed in that direction.
@@ -24,6 +29,7 @@
 - The way to prove for a table is its shortest, counting 3 m more for each test that it still needs. A drive's usefulness is the sum, over its unproven aisles and turns, of the tables that wait for each.
 - An aisle is blamed only when it fails a drive of its own. A turn is blamed when a drive of just its two aisles fails, and each then passes alone. A clean drive with that load that began before the blame is refused, as if the turn had failed then.
 - What's blamed for an empty tray is avoided for soup too. What's blamed for soup, even for a block, is avoided only for soup. A move there clears the blame, and so does a clean drive with that load.
+- An entry in `trouble` has the outcome that it was first blamed for, and the revision of the latest blame or failure there.
 - A table is unreachable, or unsuitable for soup, only when every way is ruled out. An unreachable table is in both lists.
 - A move is saved without its repeats. Moving a place touches every aisle that ends at it. A new plan touches the aisles that it adds, removes or gives another length. A renamed place is a new one.
 - A move or a plan that touches a failed drive ends the search for its trouble. So does being older than 64 other open searches. What was in doubt stays unproven.

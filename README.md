@@ -64,7 +64,7 @@ A proof covers the calls that return, and assumes that Stet's libraries do what 
 **Proved of every route that saves, including any that's added later** (src/state.stet and src/floor_rules.stet)
 - A saved floor gains a pass only by an installer's clean drive over that aisle or turn, in that direction, and gains one for soup only if the drive carried soup.
 - Each change to a floor is its next revision, and has a new entry in the history under the caller's id. Only its people make one, and a manager's can only be a move. A floor is only removed with its restaurant.
-- The floor's passes are then just what that entry makes of them. A clean drive counts in full, a failed one takes back the passes on its path, except where an aisle has changed since it began, and a move or a plan takes back those of the aisles that it touches and no others. Only a plan changes the plan.
+- The floor's passes are then just what that entry makes of them. A drive counts on all of its path that hasn't changed since it began, where a clean one gives passes and a failed one takes them back. A move or a plan takes back those of the aisles that it touches and no others. Only a plan changes the plan.
 - Only its owner deletes a restaurant or gives roles, it keeps its one owner, and its history is never rewritten.
 
 The last two start from an empty store. They rely on facts that every route is proved to keep, but that nothing checks of data that's already saved.
