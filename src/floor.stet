@@ -331,7 +331,8 @@ pub fn Floor.move_furniture(edit self, moved: Move) {
     fail Refusal.unknown_aisle(at)
   }
 
-  if moved.places.find_where(name => not @plan.has_place(name)) is some(at) {
+  known = @plan.place_set()
+  if moved.places.find_where(name => not known.has(name)) is some(at) {
     fail Refusal.unknown_place(at)
   }
 

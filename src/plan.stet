@@ -55,8 +55,10 @@ pub fn Plan.lengths(self) -> Map<Ends, Length> {
 
 pub spec fn Plan.places(self) -> [Place] { [@kitchen] + @tables + @waiting_spots }
 
-pub fn Plan.has_place(self, name: Place) -> Bool {
-  name == @kitchen or @tables.has(name) or @waiting_spots.has(name)
+pub fn Plan.place_set(self) -> Set<Place> {
+  var names = Set.of(@tables + @waiting_spots)
+  names.add(@kitchen)
+  names
 }
 
 // Each position is in the list that was sent.

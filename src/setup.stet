@@ -121,16 +121,18 @@ fn report_move(caller: SignedIn<Text>, request: Request, id: Str, new: Move) -> 
     saved_id == id and event == :move(new.without_repeats())
   }
 
-  moved = new.without_repeats()
   database.write(request, caller, (state, tx) => {
     current = floor_for(state, tx.user_id, id, :report_move)
-    changed = with_move(current, moved) catch Refusal(why) { fail refusals.of_refusal(why) }
-    Created(save(edit state, tx, id, changed, :move(moved))).respond()
+    changed = with_move(current, new) catch Refusal(why) { fail refusals.of_refusal(why) }
+    Created(save(edit state, tx, id, changed, :move(new.without_repeats()))).respond()
   })
 }
 
 fn with_move(take current: Floor, moved: Move) -> Floor {
-  claim if succeeds and current.is_consistent() { is_effect(:move(moved), current, result) }
+  claim if succeeds and current.is_consistent() {
+    is_effect(:move(moved.without_repeats()), current, result)
+  }
+
   claim every load: Load, part: Part {
     if succeeds and result.results.has_passed(load, part) { current.results.has_passed(load, part) }
   }

@@ -198,6 +198,9 @@ test "a move that repeats itself takes no more room for that" with scenarios {
     expect ann.post("{cafe}/moves", json.encode(padded)).status() == 201
     expect ann.get("{cafe}/history").json_at("entries.0.event")
       == `{"type":"move","aisles":[{"from":"K","to":"T1"}],"places":["T1","K"],"note":""}`
+
+    // A refusal still points into the list that was sent.
+    expect ann.post("{cafe}/moves", `{"places":["T1","T1","T9"]}`).contains("places[2]")
   })
 }
 

@@ -258,7 +258,7 @@ test "no limit keeps a route approved, and past the limit a floor only loses pas
     // The floor itself refuses a drive or a move over an aisle that has left the plan.
     if change is :drive(walk, ..) | :move(walk)
         and walks[walk].contains("T1")
-        and not saved.plan.has_place("T1") {
+        and not saved.plan.tables.has("T1") {
       continue
     }
 
