@@ -101,6 +101,7 @@ fn report_drive(caller: SignedIn<Text>, request: Request, id: Str, new: DriveRep
     saved_id == id
       and event is :drive(sent)
       and (sent.path, sent.load, sent.outcome) == (new.path, new.load, new.outcome)
+      and sent.seen == new.revision
       and Floor.record returned _
   }
 
