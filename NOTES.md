@@ -1,16 +1,8 @@
 # Notes
 
 ## Open questions about the spec
-- **Does soup have to be proven on the way back too?** We say yes, since a bowl may be sent back. So a table whose only way back spills is unsuitable for soup.
-- **Does a pass with soup count for an empty tray?** We say yes: the robot got through.
-- **Does an earlier pass survive a failed drive over the same aisle?** We say no. Nobody knows yet where the drive failed, so all of it has to pass again, and other tables may lose their approval until it does.
-- **Where can a trial drive begin and end?** We say at any place, so a crossing of aisles is entered as a waiting spot.
-- **Is any proven way good enough?** We say yes, and propose nothing more for a table that has one. So a route may run on past its table and turn round further along. If the installer drives a shorter way herself, that replaces it. In a single row of tables, even the nearest one's route goes to the far end.
 - **Should a turn be driven again before it's blamed?** We say no. So a guest who blocks one drive of kitchen, table, kitchen leaves that table unreachable, until the installer drives it unasked. And a clean drive that began after the failure but before the blame gets 409. The alternative costs one more drive for each blamed turn.
 - **Is a new way a retest?** We say no. If a way that was never driven is the cheapest to prove after a move, its table is `waiting` and `retests` may be empty. The alternative is to list every test that such a table needs.
-- **What should become of a full history?** It's kept whole, so that restaurant can lose approvals but never gain one, and has to be entered again. Any of its people, even a manager, can fill it in seconds. The alternative is to drop the oldest entries.
-- **Who may open an account?** Anyone who can reach the server. A full history takes about 100 MB of memory and an account may own 200, so a stranger could fill the server, and everyone's reports of drives and moves would be refused. On a public address it needs invitations, and a quota for each account.
-- **Should the report come in pages?** It's sent whole, with every route written out. At 400 places with long names it can be 85 MB, and one of about twice that gets 507. Pages would change the API.
 
 ## Rules that must always hold
 1. A table is approved only when every aisle and turn to it and back has passed in that direction.
@@ -20,10 +12,16 @@
 5. A failure leads to shorter drives until the trouble is found, and the proposals end with every table either approved or shown to have no way.
 6. Only a restaurant's own people see it, and only its installers say what has passed.
 7. A report that was accepted is never lost.
+8. With a join code set, nobody opens an account without it. The code is in no reply or log.
 
 ## Other rules
 - An aisle can be driven both ways, and two places share at most one. Names are compared exactly.
 - A route may pass any place, and turn round at any. Its way out ends when it first reaches its table. Going straight on, turning round and the turn at the table all have to pass. Setting off from the kitchen and arriving there aren't turns.
+- Soup has to be proven on the way back too, since a bowl may be sent back. A table whose only way back spills is unsuitable for soup.
+- A pass with soup counts for an empty tray.
+- A trial drive may begin and end at any place, so a crossing of aisles is entered as a waiting spot.
+- Any proven way is good enough, and nothing more is proposed for a table that has one. So a route may run on past its table and turn round further along, in a single row of tables even at the far end. If the installer drives a shorter way herself, that replaces it.
+- No earlier pass survives a failed drive over it. All of that drive has to pass again, and other tables may lose their approval until it does.
 - A spill takes back the passes for soup, and a block takes back those for both loads. An empty tray can't be reported as spilled.
 - Trouble is located first, newest failure first and with the load that failed. Then come the drives with an empty tray, and then those with soup.
 - The way to prove for a table is its shortest, counting 3 m more for each test that it still needs. A drive's usefulness is the sum, over its unproven aisles and turns, of the tables that wait for each.
@@ -37,5 +35,7 @@
 - A withdrawn result is listed as a retest only while a waiting table's way needs it.
 - An owner can add any account by its name, and that person can leave. The owner can't be changed, and an account can't be deleted.
 - A plan has at most 400 places, 800 aisles and 20,000 turns. A place's name has at most 64 bytes, an aisle is 1 cm to 1 km long, and a drive has at most 50 aisles.
-- An account owns at most 200 restaurants. Each has at most 50 people.
+- An account owns at most 200 restaurants. Each has at most 50 people. There's no quota on what an account stores, since those who have the join code are trusted.
 - A history is full at 20,000 revisions, or once its drives and moves hold 1,020,000 names of places. A plan, a drive or a move then gets 409, unless it takes back an aisle's pass.
+- A full history is kept whole, so its restaurant can lose approvals but never gain one, and has to be entered again. Any of its people, even a manager, can fill it.
+- The report is sent whole, with every route written out. At 400 places with long names it can be 85 MB, and one of about twice that gets 507.
