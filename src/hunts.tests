@@ -40,6 +40,15 @@ test "a turn that spills is blamed once both of its aisles have passed" {
   expect not cafe.results.is_ruled_out(:empty, :turn("c", "b", "a"))
 }
 
+test "a turn that a longer drive has failed over needs no repeat" {
+  var cafe = Floor(sketch("K-a a-T1"))
+  expect proposals.next(cafe)?.path == samples.path("K-a-T1-a-K")
+  report(edit cafe, "K-a-T1-a-K", :empty, :blocked)
+  expect hunt(edit cafe, "a-T1-a", :blocked) == ["K-a-T1-a", "K-a-T1", "a-T1-a", "a-T1", "T1-a"]
+  expect cafe.results.standing(:empty, :turn("a", "T1", "a")) == :failed(7, :blocked)
+  expect proposals.next(cafe) is none
+}
+
 test "a failure that doesn't happen again blames nothing" {
   var cafe = failed_cafe(:empty, :blocked)
   _ = hunt(edit cafe, "nowhere", :blocked)
