@@ -109,6 +109,14 @@ fn has_passed(log: [Happening], load: Load, part: Str) -> Bool {
   verdict(log, load, part) is :passed
 }
 
+// Whether this entry is a failed drive of just one aisle or one turn, and no earlier failure
+// counted against that.
+fn is_lone_failure(log: [Happening], at: Int) -> Bool {
+  log[at] is :drove(places, load, :blocked | :spilled)
+    and ends_of(places).size <= 3
+    and verdict(log[..at], load, places) is not :failed(_)
+}
+
 // Whether a drive has said anything about the part since its aisles were put in the plan.
 fn has_had_result(log: [Happening], load: Load, part: Str) -> Bool {
   removal = log.find_last_where(it => it is :changed(_, removed) and is_on_any(part, removed))
@@ -164,6 +172,10 @@ fn Setup.new(opening: Opening) -> Setup {
   var layout = Layout { kitchen: pick(other_places, opening.kitchen), lengths: Map() }
   for at, length in opening.lengths { layout.apply(:set_length(at, length)) }
   for choice in opening.missing.first_items(5) { layout.apply(:remove_aisle(choice)) }
+  Setup.on(layout)
+}
+
+fn Setup.on(layout: Layout) -> Setup {
   Setup { cafe: Floor(layout.plan()), layout, log: [:changed(layout.aisles(), [])] }
 }
 
@@ -420,21 +432,22 @@ fn Setup.expect_outlook(self, shown: Report, load: Load) -> List<Set<Text>> {
   needs
 }
 
-// Expects that the part failed a drive of its own with that load, and hasn't passed or changed
-// since. For a turn, both of its aisles have to have passed in the meantime.
+// Expects that the part failed a drive of its own with that load, after an earlier failure, and
+// hasn't passed or changed since. For a turn, both of its aisles have to have passed in the
+// meantime.
 fn Setup.expect_deserved(self, trouble: Trouble) {
   (part, load) = (name_of(trouble.part), trouble.load)
   aisles = if trouble.part is :turn(..) { parts_along(part).first_items(2) } else { [] }
-  var has_failed_alone = false, is_deserved = false
+  var has_failed_again = false, is_deserved = false
   for at, happening in @log {
     so_far = @log[..at + 1]
     if verdict(so_far, load, part) is not :failed(_) {
-      (has_failed_alone, is_deserved) = (false, false)
+      (has_failed_again, is_deserved) = (false, false)
     } else if happening is :drove(places, carried, _) and places == part and carried == load {
-      has_failed_alone = true
+      has_failed_again = not is_lone_failure(@log, at)
     }
 
-    if has_failed_alone and aisles.all(aisle => has_passed(so_far, load, aisle)) {
+    if has_failed_again and aisles.all(aisle => has_passed(so_far, load, aisle)) {
       is_deserved = true
     }
   }
@@ -458,6 +471,7 @@ test "while tables wait, the report and the next drive follow from the log" (
     setup.take_step(step)
     (shown, next) = (overview.of(setup.cafe), proposals.next(setup.cafe))
     for trouble in shown.trouble { setup.expect_deserved(trouble) }
+    setup.expect_search()
     (empty, soup) = (setup.expect_outlook(shown, :empty), setup.expect_outlook(shown, :soup))
     expect shown.is_finished == (next is none)
     if shown.is_finished { expect shown.waiting.is_empty() }
@@ -472,6 +486,37 @@ test "while tables wait, the report and the next drive follow from the log" (
       (load, needs) = if empty.is_empty() { (Load.soup, soup) } else { (Load.empty, empty) }
       expect proposal.load == load
       expect usefulness(tests, needs) == needs.map(parts => usefulness(parts, needs)).max()
+    }
+  }
+}
+
+// Expects that the failure that was just reported leads to a repeat if it stands alone, and
+// otherwise to a shorter drive, unless trouble on its path explains it.
+fn Setup.expect_search(self) {
+  :drove(places, load, :blocked | :spilled) = @log[@log.size - 1] else return
+  is_explained = overview.of(@cafe).trouble.any(it => {
+    (it.load == load or it.load is :empty) and contains(places, name_of(it.part))
+  })
+
+  if is_explained { return }
+  next = proposals.next(@cafe) else panic("the failure started no search")
+  piece = next.path.join("-")
+  expect next.purpose is :locate_trouble and next.load == load and contains(places, piece)
+  expect (piece == places) == is_lone_failure(@log, @log.size - 1)
+}
+
+// Generated steps seldom fail twice in one place, so here short drives crowd onto two aisles.
+test "a lone failure is repeated, and only a second one gets anything blamed" (
+  drives: List<(Choice, Choice, Load, Outcome, Step?)>,
+) {
+  layout = Layout { kitchen: "K", lengths: Map.of_pairs([("K-a", 100), ("a-T1", 100)]) }
+  var setup = Setup.on(layout)
+  for (start, choice, load, outcome, after) in drives.first_items(20) {
+    short: Step = :wander(start, List.filled(choice % 3, choice), load, outcome)
+    for step in [short, after else :follow(outcome)] {
+      setup.take_step(step)
+      for trouble in overview.of(setup.cafe).trouble { setup.expect_deserved(trouble) }
+      setup.expect_search()
     }
   }
 }
@@ -504,7 +549,10 @@ fn Setup.finish(edit self, hazards: [(Text, Hazard)]) {
     places = next.path.join("-")
     expect not next.tests.is_empty()
     if next.purpose is :locate_trouble {
-      expect @log.any(happening => {
+      last_try = @log.find_last_where(
+        it => it is :drove(same, load, _) and same == places and load == next.load
+      )
+      expect (last_try is some(at) and is_lone_failure(@log, at)) or @log.any(happening => {
         happening is :drove(longer, _, :blocked | :spilled)
           and longer != places
           and contains(longer, places)
@@ -514,9 +562,13 @@ fn Setup.finish(edit self, hazards: [(Text, Hazard)]) {
     outcome = true_outcome(hazards, places, next.load)
     @drive(places, next.load, outcome)
     if next.purpose is :prove_route and outcome is not :clean and next.path.size > 2 {
-      expect proposals.next(@cafe) is some(shorter)
-        and shorter.purpose is :locate_trouble
-        and shorter.path.size < next.path.size
+      expect proposals.next(@cafe) is some(after)
+        and after.purpose is :locate_trouble
+        and if is_lone_failure(@log, @log.size - 1) {
+          after.path == next.path
+        } else {
+          after.path.size < next.path.size
+        }
     }
   }
 
@@ -564,6 +616,25 @@ test "the proposals end at the truth about a floor, and again after a move" (
   setup.take_step(:move_aisle(moved))
   setup.finish(hazards)
   setup.expect_truth(hazards)
+}
+
+test "a guest who gets in the way of any one drive closes nothing" (
+  opening: Opening,
+  head_start: Choice,
+  upheavals: List<Upheaval>,
+  unasked: (Choice, List<Choice>, Load)?,
+  outcome: Outcome,
+) {
+  var setup = Setup(opening)
+  for _ in 0..head_start % 7 { setup.take_step(:follow_cleanly) }
+  setup.rearrange(upheavals.first_items(2))
+  setup.take_step(match unasked {
+    some((start, turns, load)) => :wander(start, turns, load, outcome)
+    none => :follow(outcome)
+  })
+
+  setup.finish([])
+  setup.expect_truth([])
 }
 
 test "whatever was reported before, the proposals end" (
