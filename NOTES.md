@@ -1,7 +1,6 @@
 # Notes
 
 ## Open questions about the spec
-- **Should a turn be driven again before it's blamed?** We say no. So a guest who blocks one drive of kitchen, table, kitchen leaves that table unreachable, until the installer drives it unasked. And a clean drive that began after the failure but before the blame gets 409. The alternative costs one more drive for each blamed turn.
 - **Is a new way a retest?** We say no. If a way that was never driven is the cheapest to prove after a move, its table is `waiting` and `retests` may be empty. The alternative is to list every test that such a table needs.
 
 ## Rules that must always hold
@@ -9,10 +8,11 @@
 2. A pass with an empty tray never approves soup.
 3. Moving furniture withdraws the results for the aisles it touches, and no others. A drive from before the move can't bring them back.
 4. No route stays approved for a load where the last drive with that load failed, even if an older clean drive is reported afterward, or furniture has moved elsewhere on the failed drive's path.
-5. A failure leads to shorter drives until the trouble is found, and the proposals end with every table either approved or shown to have no way.
+5. A failure leads to shorter drives until the trouble is found, apart from the repeat below, and the proposals end with every table either approved or shown to have no way.
 6. Only a restaurant's own people see it, and only its installers say what has passed.
 7. A report that was accepted is never lost.
 8. With a join code set, nobody opens an account without it. The code is in no reply or log.
+9. One failed drive alone never gets an aisle or a turn blamed.
 
 ## Other rules
 - An aisle can be driven both ways, and two places share at most one. Names are compared exactly.
@@ -25,7 +25,10 @@
 - A spill takes back the passes for soup, and a block takes back those for both loads. An empty tray can't be reported as spilled.
 - Trouble is located first, newest failure first and with the load that failed. Then come the drives with an empty tray, and then those with soup.
 - The way to prove for a table is its shortest, counting 3 m more for each test that it still needs. A drive's usefulness is the sum, over its unproven aisles and turns, of the tables that wait for each.
-- An aisle is blamed only when it fails a drive of its own. A turn is blamed when a drive of just its two aisles fails, and each then passes alone. A clean drive with that load that began before the blame is refused, as if the turn had failed then.
+- An aisle's own drive is that aisle alone, and a turn's is just its two aisles. If one fails, and no earlier failure counts against that aisle or turn, nothing is blamed, and the same path and load are proposed once more. Whatever ends or prevents a search does so for this repeat too.
+- An earlier failure is any failed drive over the aisle or turn, of any length, since it last passed for this load or was touched by a move or a plan. A block counts against both loads, and a spill against soup. Each accepted report is a drive, so one that's sent twice without an `Idempotency-Key` counts twice.
+- An aisle is blamed when its own drive fails after an earlier failure. So is a turn, once each of its aisles has then passed. A clean drive with that load that began before the blame gets 409, as if the turn had failed then.
+- A turn's open search that was saved by a release without repeats gets one, even if the turn had failed before. Blames that such a release saved stay.
 - What's blamed for an empty tray is avoided for soup too. What's blamed for soup, even for a block, is avoided only for soup. A move there clears the blame, and so does a clean drive with that load.
 - An entry in `trouble` has the outcome that it was first blamed for, and the revision of the latest blame or failure there.
 - A table is unreachable, or unsuitable for soup, only when every way is ruled out. An unreachable table is in both lists.

@@ -6,7 +6,7 @@ An HTTP service that chooses which trial drive a restaurant's installer should d
 
     stet build && tmp/main
 
-It listens on 127.0.0.1:8080 and keeps its data in data/. `HOST`, `PORT` and `DATA` change those.
+It listens on 127.0.0.1:8080 and keeps its data in data/. `HOST`, `PORT` and `DATA` change those. Back the data up before an upgrade, since an older release may refuse it afterward.
 
 ```sh
 URL=http://127.0.0.1:8080
@@ -52,6 +52,7 @@ api $CAFE/report      # Retests for the aisle to t1, and none for the one to the
 - A `load` is `empty` or `soup`, and an `outcome` is `clean`, `blocked` or `spilled`. A `purpose` is `prove_route` or `locate_trouble`.
 - An aisle in one direction is written `{"aisle":["bar","t1"]}`, and a turn `{"turn":["kitchen","bar","t1"]}`.
 - Each plan, drive and move adds 1 to the `revision`. Report a drive with the revision that you saw **before driving it**. A clean one gets 409 `stale_drive` if one of its aisles has changed since, or another drive has failed there. A failed one still counts against the aisles that haven't changed, and gets that only if they all have.
+- One failed drive gets nothing blamed. When a drive of just one aisle, or of one turn's two aisles, is the first to fail there, `next-drive` proposes it once more. A guest who blocks both drives still gets that aisle or turn blamed, and so does one who blocks a longer drive and then the short one. To clear a blame, drive that aisle or turn unasked, with the load that `trouble` lists, and report it clean. A move that touches it clears it too.
 - The lists of restaurants and history take `?limit=` and `?from=`, which is the last page's `next`.
 - Send an `Idempotency-Key` header to make a retry safe. An error is `{error, message}`.
 
@@ -83,7 +84,7 @@ The last two start from an empty store. They rely on facts that every route is p
 - A table that has a proven way for a load is approved for it.
 - A table is called unreachable, or unsuitable for soup, only when every way to it and back has an aisle or a turn that was blamed. Whether the blame is deserved is only tested. A way here has at most a million places.
 - A finished report approves or rules out every table, for both loads, and the proposals don't stop before that. That they do stop is only tested.
-- While a failure's trouble is being located, the next drive is a shorter piece of the failed one, with the same load. That a failure starts such a search is only tested.
+- While a failure's trouble is being located, the next drive is its repeat if one is due, and otherwise a shorter piece of it, with the same load. That a failure starts such a search is only tested.
 
 **Proved of who sees what** (src/access.stet and src/privacy.stet)
 - The check of a role lets in just those whose role allows the action. Only that check, the store's rules and the index of each history's size can open a restaurant's name, floor or history.
@@ -95,7 +96,7 @@ The last two start from an empty store. They rely on facts that every route is p
 
 **Only tested**
 - A slow model follows generated drives, late reports, moves and plans, with aisles of different lengths and a kitchen that moves. It checks that each approved route is the shortest and serves its table at the first visit, that a table with no way left is listed, that each blame is deserved, and what's waiting, what's to be retested and which drive is the most useful.
-- The proposals end, a failure starts a search for its trouble, and the final report matches floors with hidden hazards.
+- The proposals end, a failure starts a search for its trouble, a repeat is proposed just when it's due, and the final report matches floors with hidden hazards or a passing guest.
 - A full history never keeps a route approved.
 - The checks on a plan, and the JSON of each request and reply.
 - No route's reply tells an outsider, or someone who has left, that a restaurant exists or what happens there.

@@ -3,7 +3,7 @@
 import json { Json }
 import server/store
 import ./drive { crosses, Drive, Load, Part, parts_of }
-import ./hunts
+import ./hunts { Hunt }
 import ./plan { Ends, Place, Plan }
 import ./results { Results }
 
@@ -15,7 +15,7 @@ pub type Floor {
   pub readonly revision: Int,  // The number of changes so far.
   pub readonly results: Results,
   // The failed drives whose trouble hasn't been located yet, oldest first.
-  pub readonly open_hunts: List<Drive>,
+  pub readonly open_hunts: List<Hunt>,
   // For each aisle of the plan, in both directions, the revision that last added or touched it.
   unchanged_since: Map<Ends, Int>,
   // The revision of the last plan that removed an aisle. An older drive may have used that aisle.
@@ -49,15 +49,15 @@ pub spec fn Floor.is_tested_by(self, driven: Drive, part: Part) -> Bool {
 }
 
 // The floor's aisles are its plan's, only those have passed, nothing is marked with a revision
-// that's still to come, and each open hunt has a shorter drive to try. A new floor is like this,
-// and each change keeps it so.
+// that's still to come, and each open hunt has a repeat or a shorter drive to try. A new floor is
+// like this, and each change keeps it so.
 pub spec fn Floor.is_consistent(self) -> Bool {
   (every from: Place, to: Place {
     @unchanged_since.has(Ends { from, to }) == @plan.has_aisle(from, to)
       and @is_unchanged(from, to, @revision) == @plan.has_aisle(from, to)
   })
     and @last_removal <= @revision
-    and (every failure in @open_hunts { hunts.can_narrow(failure, @results) })
+    and (every hunt in @open_hunts { hunt.has_next_drive(@results) })
     and every load: Load, part: Part {
       (part.is_in(@plan) or not @results.has_passed(load, part))
         and not @results.has_failed_after(load, part, @revision)
@@ -180,12 +180,14 @@ pub fn Floor.record(edit self, driven: Drive) {
     parts_of(driven.path).any(part => @results.has_failed_after(driven.load, part, driven.seen))
   if is_overtaken and driven.outcome is :clean { fail Refusal.failed_since }
 
-  @revision += 1
-  @results.record(driven, changed, @revision)
-
   // A failure over a changed aisle can't be repeated, and the trouble may have gone with the
   // change.
-  if driven.outcome is not :clean and changed.is_empty() { @open_hunts.push(driven) }
+  if driven.outcome is not :clean and changed.is_empty() {
+    @open_hunts.push(Hunt(driven, @results))
+  }
+
+  @revision += 1
+  @results.record(driven, changed, @revision)
   @advance_hunts()
 }
 
@@ -248,21 +250,23 @@ spec fn only_blames(before: Results, after: Results, revision: Int) -> Bool {
 fn Floor.advance_hunts(edit self) {
   claim identical(self, Floor { ..old self, results: @results, open_hunts: @open_hunts })
   claim only_blames(old @results, @results, @revision)
-  claim every failure in @open_hunts { hunts.can_narrow(failure, @results) }
+  claim every hunt in @open_hunts { hunt.has_next_drive(@results) }
 
-  for done, failure in @open_hunts {
+  for done, hunt in @open_hunts {
     invariant only_blames(old @results, @results, @revision)
     invariant every earlier in @open_hunts[..done] {
-      hunts.can_narrow(earlier, @results) or not hunts.is_unexplained(earlier, @results)
+      earlier.has_next_drive(@results) or not hunts.is_unexplained(earlier.failure, @results)
     }
 
+    Hunt { failure, needs_repeat } = hunt
+    if needs_repeat { continue }
     if hunts.is_open(failure, @results) and hunts.culprit(failure, @results) is some(part) {
       @results.blame(failure, part, @revision)
     }
   }
 
   @open_hunts =
-    @open_hunts.filter(failure => hunts.is_open(failure, @results)).last_items(max_hunts)
+    @open_hunts.filter(hunt => hunts.is_open(hunt.failure, @results)).last_items(max_hunts)
 }
 
 pub type Note = Text where it.size <= 500
@@ -462,7 +466,7 @@ fn Floor.touch(edit self, aisles: Set<Ends>) {
     }
   }
 
-  claim every failure in @open_hunts { (old @open_hunts).has(failure) }
+  claim every hunt in @open_hunts { (old @open_hunts).has(hunt) }
 
   @revision += 1
   for ends in aisles { @unchanged_since[ends] = @revision }
@@ -473,7 +477,7 @@ fn Floor.touch(edit self, aisles: Set<Ends>) {
 // Such a failure can't be repeated, since the floor that it happened on is gone.
 fn Floor.end_hunts_in(edit self, aisles: Set<Ends>) {
   claim identical(self, Floor { ..old self, open_hunts: @open_hunts })
-  claim every failure in @open_hunts { (old @open_hunts).has(failure) }
+  claim every hunt in @open_hunts { (old @open_hunts).has(hunt) }
 
-  @open_hunts.retain(failure => not parts_of(failure.path).any(part => part.uses_any(aisles)))
+  @open_hunts.retain(hunt => not parts_of(hunt.failure.path).any(part => part.uses_any(aisles)))
 }

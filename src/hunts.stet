@@ -1,10 +1,38 @@
 // Locating the trouble after a failed drive, by shorter and shorter drives with the same load.
 //
-// A part is blamed only once it has failed a drive of its own, so a guest who stood in the way of a
-// long drive doesn't close an aisle for good.
+// A part is blamed only once it has failed twice, the second time in a drive of its own, so a guest
+// who stood in the way of one drive doesn't close an aisle for good.
+import server/store
 import ./drive { crosses, Drive, Part, parts_of, Path }
 import ./plan { Place }
 import ./results { Results }
+
+// A hunt that needs a repeat blames nothing. If the repeat fails, that starts a hunt of its own.
+pub data Hunt { failure: Drive, needs_repeat: Bool }
+
+pub Hunt is store.Row {
+  version = 2
+
+  // Version 1 was just the drive, and didn't say whether another had failed there before.
+  fn upgrade(take failure: Drive) -> Hunt {
+    Hunt { needs_repeat: own_part(failure.path) is not none, failure }
+  }
+}
+
+// `before` is what was known until this drive failed.
+pub fn Hunt.new(failure: Drive, before: Results) -> Hunt {
+  needs_repeat = own_part(failure.path) is some(part) and not before.has_failed(failure.load, part)
+  Hunt { failure, needs_repeat }
+}
+
+// An aisle's own drive is that aisle alone, and a turn's is just its two aisles.
+pub fn own_part(path: Path) -> Part? {
+  match path {
+    [from, to] => Part.aisle(from, to)
+    [from, at, to] => Part.turn(from, at, to)
+    else => none
+  }
+}
 
 // Some of the drive hasn't passed since, and none of it is ruled out.
 pub spec fn is_unexplained(failure: Drive, known: Results) -> Bool {
@@ -32,6 +60,10 @@ pub spec fn can_narrow(failure: Drive, known: Results) -> Bool {
     or (path.size == 3 and any i in 1..3 {
       not known.has_passed(failure.load, :aisle(path[i - 1], path[i]))
     })
+}
+
+pub spec fn Hunt.has_next_drive(self, known: Results) -> Bool {
+  @needs_repeat or can_narrow(@failure, known)
 }
 
 // A turn can't be driven without its two aisles, so it's blamed when they have passed since.

@@ -58,7 +58,7 @@ test "a failure that doesn't happen again blames nothing" {
 
 test "a failure over known trouble starts no hunt, and a clean drive clears the trouble" {
   var cafe = Floor(sketch("K-a a-T1"))
-  report(edit cafe, "K-a", :empty, :blocked)
+  for _ in 0..2 { report(edit cafe, "K-a", :empty, :blocked) }
   report(edit cafe, "K-a-T1", each(drive.Load.all), :blocked)
   expect proposals.next(cafe) is none
 
@@ -82,4 +82,51 @@ test "the same failure, reported again and again, takes limited room" {
   for _ in 0..100 { report(edit cafe, "K-a-T1", :empty, :blocked) }
   expect cafe.open_hunts.size == 64
   expect hunt(edit cafe, "a-T1", :blocked) == ["K-a", "a-T1"]
+}
+
+fn is_blamed(cafe: Floor, load: drive.Load) -> Bool {
+  cafe.results.standing(load, :aisle("K", "T1")) is :failed(..)
+}
+
+test "an earlier block counts against both loads, and a spill against soup" {
+  (first_load, outcome) =
+    each((drive.Load.empty, Outcome.blocked), (:soup, :blocked), (:soup, :spilled))
+  load = each(drive.Load.all)
+  var cafe = Floor(sketch("K-T1"))
+  report(edit cafe, each("K-T1", "K-T1-K", "T1-K-T1-K"), first_load, outcome)
+  report(edit cafe, "K-T1", load, :blocked)
+  expect is_blamed(cafe, load) == (outcome is :blocked or load is :soup)
+}
+
+type Meanwhile = empty_pass | soup_pass | move | longer_aisle
+
+test "a failure stops counting once its part passes for that load, or is touched" {
+  (meanwhile, load) = (each(Meanwhile.all), each(drive.Load.all))
+  var cafe = Floor(sketch("K-T1")), longer = sketch("K-T1")
+  longer.aisles[0].length_cm = 150
+  report(edit cafe, "K-T1", :empty, :blocked)
+  match meanwhile {
+    :empty_pass => report(edit cafe, "K-T1", :empty, :clean)
+    :soup_pass => report(edit cafe, "K-T1", :soup, :clean)
+    :move => cafe.move_furniture(move_in("K-T1"))
+    :longer_aisle => cafe.replan(longer)
+  }
+
+  expect proposals.next(cafe)?.purpose == :prove_route
+  report(edit cafe, "K-T1", load, :blocked)
+  expect is_blamed(cafe, load) == (meanwhile is :empty_pass and load is :soup)
+}
+
+test "a repeat is given up once 64 newer hunts are open" {
+  newer = each(63, 64)
+  var cafe = Floor(sketch("K-a a-T1 K-b"))
+  report(edit cafe, "K-b", :empty, :blocked)
+  for _ in 0..newer { report(edit cafe, "K-a-T1-a", :empty, :blocked) }
+  expect hunt(edit cafe, "nowhere", :blocked).has("K-b") == (newer < 64)
+}
+
+test "a short drive that an older release saved as a hunt gets its repeat" {
+  (places, needs_repeat) = each(("K-T1-K", true), ("K-a-T1-a", false))
+  failure = samples.driven(places, :empty, :blocked)
+  expect Hunt.upgrade(failure) == Hunt { failure, needs_repeat }
 }

@@ -15,7 +15,10 @@ fn set_up_customer(name: Str) -> Customer {
   _ = owner.put("{cafe}/plan", json.encode(sketch("K-{name} {name}-T1 {name}-T2")))
   _ = post_drive(owner, cafe, "K-{name}-T1-{name}-K", "soup", "clean", 1)
   _ = post_drive(owner, cafe, "K-{name}-T2-{name}", "empty", "blocked", 2)
-  _ = post_drive(owner, cafe, "{name}-T1", "soup", "spilled", 3)
+  for seen in [3, 4] {
+    _ = post_drive(owner, cafe, "{name}-T1", "soup", "spilled", seen)
+  }
+
   _ = owner.post("{cafe}/moves", json.encode(move_in("K-{name}")))
   _ = manager.post(
     "{cafe}/moves",

@@ -21,12 +21,12 @@ test "a new floor has nothing approved, ruled out or to retest" {
 
 test "a table whose only way spills is unsuitable for soup, until the furniture there moves" {
   var cafe = proven_cafe()
-  report(edit cafe, "a-T2", :soup, :spilled)
+  for _ in 0..2 { report(edit cafe, "a-T2", :soup, :spilled) }
   shown = of(cafe)
   expect approved(cafe) == ["T1 empty", "T2 empty", "T1 soup"]
   expect shown.is_finished and shown.unsuitable_for_soup == ["T2"] and shown.unreachable.is_empty()
   expect shown.trouble
-    == [Trouble { part: :aisle("a", "T2"), load: :soup, outcome: :spilled, revision: 4 }]
+    == [Trouble { part: :aisle("a", "T2"), load: :soup, outcome: :spilled, revision: 5 }]
 
   cafe.move_furniture(move_in("a-T2"))
   expect of(cafe).unsuitable_for_soup.is_empty() and of(cafe).trouble.is_empty()
@@ -34,7 +34,7 @@ test "a table whose only way spills is unsuitable for soup, until the furniture 
 
 test "a table with no way back is unreachable" {
   var cafe = proven_cafe()
-  report(edit cafe, "T1-a", :empty, :blocked)
+  for _ in 0..2 { report(edit cafe, "T1-a", :empty, :blocked) }
   expect of(cafe).unreachable == ["T1"] and of(cafe).unsuitable_for_soup == ["T1"]
 }
 

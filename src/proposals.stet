@@ -3,7 +3,7 @@ import json { Json }
 import ./approval { Candidate, has_no_way, is_proven, Route }
 import ./drive { Load, max_drive_aisles, Part, parts_of, Path }
 import ./floor { Floor }
-import ./hunts
+import ./hunts { Hunt }
 
 pub type Purpose = prove_route | locate_trouble
 
@@ -12,12 +12,18 @@ pub data Proposal is Json { path: Path, load: Load, purpose: Purpose, tests: Lis
 
 // Returns none when no trouble is left to locate and no table is waiting.
 pub fn next(current: Floor) -> Proposal? {
-  // While a failure's trouble is being located, the next drive is a shorter piece of that one.
-  claim if current.is_consistent() and current.open_hunts.last() is some(failure) {
+  // While a failure's trouble is being located, the next drive is its repeat if it needs one, and
+  // otherwise a shorter piece of it.
+  claim if current.is_consistent()
+      and current.open_hunts.last() is some(Hunt { failure, needs_repeat }) {
     result is some(proposal)
       and proposal.load == failure.load
-      and proposal.path.size < failure.path.size
-      and hunts.is_piece_of(proposal.path, failure.path)
+      and proposal.purpose is :locate_trouble
+      and if needs_repeat {
+        proposal.path == failure.path
+      } else {
+        proposal.path.size < failure.path.size and hunts.is_piece_of(proposal.path, failure.path)
+      }
   }
 
   // The proposals don't stop while a table has neither a proven route nor been shown to have no
@@ -32,13 +38,9 @@ pub fn next(current: Floor) -> Proposal? {
     }
   }
 
-  if current.open_hunts.last() is some(failure) {
-    return propose(
-      current,
-      hunts.shorter_drive(failure, current.results),
-      failure.load,
-      :locate_trouble,
-    )
+  if current.open_hunts.last() is some(Hunt { failure, needs_repeat }) {
+    path = if needs_repeat { failure.path } else { hunts.shorter_drive(failure, current.results) }
+    return propose(current, path, failure.load, :locate_trouble)
   }
 
   // Soup goes last, since a blocked aisle is better found without it.

@@ -26,6 +26,11 @@ pub fn Results.has_passed(self, load: Load, part: Part) -> Bool {
   @standing(load, part) is :passed(_)
 }
 
+// Whether a failure counts against the part, as one does until the part passes or is touched.
+pub fn Results.has_failed(self, load: Load, part: Part) -> Bool {
+  @standing(load, part) is :doubted(_) | :failed(..)
+}
+
 pub fn Results.has_failed_after(self, load: Load, part: Part, seen: Int) -> Bool {
   match @standing(load, part) {
     :doubted(revision) | :failed(revision, _) => revision > seen

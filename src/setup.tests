@@ -89,7 +89,7 @@ test "the manager gets the routes, and the retests after a move" with scenarios 
     cafe = open_with_plan(ann, "K-T1 K-T2")
     _ = hire(ann, cafe, max, "manager")
     _ = post_drive(ann, cafe, "K-T1-K-T2-K", "empty", "clean", 1)
-    _ = post_drive(ann, cafe, "K-T1", "soup", "spilled", 2)
+    for seen in [2, 3] { _ = post_drive(ann, cafe, "K-T1", "soup", "spilled", seen) }
     _ = max.post("{cafe}/moves", `{"places":["T2"]}`)
     scenarios.power_loss()
     scenarios.start([])
@@ -99,7 +99,7 @@ test "the manager gets the routes, and the retests after a move" with scenarios 
       == `[{"table":"T1","load":"empty","out":["K","T1"],"back":["T1","K"],"length_cm":200}]`
     expect shown.json_at("unsuitable_for_soup") == `["T1"]`
     expect shown.json_at("retests.0")
-      == `{"part":{"aisle":["K","T2"]},"load":"empty","revision":4,"tables_waiting":1}`
+      == `{"part":{"aisle":["K","T2"]},"load":"empty","revision":5,"tables_waiting":1}`
   })
 }
 
