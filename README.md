@@ -75,6 +75,7 @@ The last two start from an empty store. They rely on facts that every route is p
 - A drive that quotes a future revision is refused. Otherwise a clean one is refused just when it leaves the plan's aisles, uses one that has changed since its revision, or runs where a failure or a blame with a later revision still stands against its load. A failed one is refused just when none of its aisles is unchanged, or it leaves the plan's aisles though no aisle has been removed since it began. So a drive along the plan's aisles that quotes the latest revision is always accepted.
 - A move is accepted just when it names something, and all that it names is in the plan. A plan is accepted just when it passes the checks on a plan, which are only tested. What's refused changes nothing.
 - A move or a plan withdraws the results of the aisles that it touches, both ways and with their turns, and leaves every other result as it was. It shuts older drives out of those aisles for good, and out of no others.
+- One failed drive alone never gets an aisle or a turn blamed. That takes a failure of its own drive, with that load, while an earlier failed drive counts against it. A move or a plan brings no blame nearer. Blames that an older release saved may rest on one failure.
 - The routes save the drive, move or plan that was sent, apart from a move's repeats, and judge a drive by the revision that it quotes.
 - Packing a floor's results for saving, and unpacking them, gives the same results in the same order.
 
@@ -82,7 +83,7 @@ The last two start from an empty store. They rely on facts that every route is p
 
 **Proved of the report and the next drive** (src/overview.stet and src/proposals.stet)
 - A table that has a proven way for a load is approved for it.
-- A table is called unreachable, or unsuitable for soup, only when every way to it and back has an aisle or a turn that was blamed. Whether the blame is deserved is only tested. A way here has at most a million places.
+- A table is called unreachable, or unsuitable for soup, only when every way to it and back has an aisle or a turn that was blamed. That the blame falls where the trouble really is, is only tested. A way here has at most a million places.
 - A finished report approves or rules out every table, for both loads, and the proposals don't stop before that. That they do stop is only tested.
 - While a failure's trouble is being located, the next drive is its repeat if one is due, and otherwise a shorter piece of it, with the same load. That a failure starts such a search is only tested.
 

@@ -64,6 +64,22 @@ pub spec fn Floor.is_consistent(self) -> Bool {
     }
 }
 
+// Whether the part is blamed, or an open hunt could blame it with no further failure.
+spec fn Floor.accuses(self, load: Load, part: Part) -> Bool {
+  @results.standing(load, part) is :failed(..)
+    or any hunt in @open_hunts { hunt.may_blame(load, part) }
+}
+
+// No part is newly accused, or any nearer to it.
+spec fn adds_no_suspicion(before: Floor, after: Floor) -> Bool {
+  every load: Load, part: Part {
+    if not before.accuses(load, part) {
+      not after.accuses(load, part)
+        and (before.results.has_failed(load, part) or not after.results.has_failed(load, part))
+    }
+  }
+}
+
 pub fn Floor.new(take first: Plan) -> Floor {
   claim if succeeds { result.is_consistent() }
   claim fails == (first.validate() fails _)
@@ -174,6 +190,24 @@ pub fn Floor.record(edit self, driven: Drive) {
     }
   }
 
+  // One failed drive never gets a part blamed. That takes a failure of its own drive, while an
+  // earlier one counts against it.
+  claim every load: Load, part: Part {
+    if @accuses(load, part) and not (old self).accuses(load, part) {
+      driven.outcome is not :clean
+        and driven.load == load
+        and hunts.is_own_drive(driven.path, part)
+        and (old @results).has_failed(load, part)
+    }
+  }
+
+  // And that earlier one was a failed drive over it.
+  claim every load: Load, part: Part {
+    if @results.has_failed(load, part) and not (old @results).has_failed(load, part) {
+      (crosses(driven.path, part) and driven.speaks_against(load)) or (old self).accuses(load, part)
+    }
+  }
+
   if driven.seen > @revision { fail Refusal.future_revision }
   changed = @aisles_changed_under(driven)
   is_overtaken =
@@ -251,9 +285,11 @@ fn Floor.advance_hunts(edit self) {
   claim identical(self, Floor { ..old self, results: @results, open_hunts: @open_hunts })
   claim only_blames(old @results, @results, @revision)
   claim every hunt in @open_hunts { hunt.has_next_drive(@results) }
+  claim adds_no_suspicion(old self, self)
 
   for done, hunt in @open_hunts {
     invariant only_blames(old @results, @results, @revision)
+    invariant adds_no_suspicion(old self, self)
     invariant every earlier in @open_hunts[..done] {
       earlier.has_next_drive(@results) or not hunts.is_unexplained(earlier.failure, @results)
     }
@@ -298,6 +334,7 @@ pub fn Floor.move_furniture(edit self, moved: Move) {
   claim if (old self).is_consistent() { @is_consistent() }
   claim if fails { identical(self, old self) } else { @revision == old @revision + 1 }
   claim identical(@plan, old @plan) and @last_removal == old @last_removal
+  claim adds_no_suspicion(old self, self)
 
   // It's accepted just when it names something, and all that it names is in the plan.
   claim if (old self).is_consistent() {
@@ -373,6 +410,7 @@ pub spec fn redraws(before: Plan, after: Plan, part: Part) -> Bool {
 // Results stay for the aisles that keep their ends and their length.
 pub fn Floor.replan(edit self, take next: Plan) {
   claim if (old self).is_consistent() { @is_consistent() }
+  claim adds_no_suspicion(old self, self)
   claim fails == (next.validate() fails _)
   claim if fails {
     identical(self, old self)

@@ -3,7 +3,7 @@
 // A part is blamed only once it has failed twice, the second time in a drive of its own, so a guest
 // who stood in the way of one drive doesn't close an aisle for good.
 import server/store
-import ./drive { crosses, Drive, Part, parts_of, Path }
+import ./drive { crosses, Drive, Load, Part, parts_of, Path }
 import ./plan { Place }
 import ./results { Results }
 
@@ -26,12 +26,23 @@ pub fn Hunt.new(failure: Drive, before: Results) -> Hunt {
 }
 
 // An aisle's own drive is that aisle alone, and a turn's is just its two aisles.
-pub fn own_part(path: Path) -> Part? {
+pub spec fn is_own_drive(path: [Place], part: Part) -> Bool {
+  crosses(path, part) and path.size == if part is :aisle(..) { 2 } else { 3 }
+}
+
+// The part whose own drive this is.
+fn own_part(path: Path) -> Part? {
+  claim every part: Part { (result == part) == is_own_drive(path, part) }
+
   match path {
     [from, to] => Part.aisle(from, to)
     [from, at, to] => Part.turn(from, at, to)
     else => none
   }
+}
+
+pub spec fn Hunt.may_blame(self, load: Load, part: Part) -> Bool {
+  not @needs_repeat and @failure.load == load and is_own_drive(@failure.path, part)
 }
 
 // Some of the drive hasn't passed since, and none of it is ruled out.
@@ -68,7 +79,7 @@ pub spec fn Hunt.has_next_drive(self, known: Results) -> Bool {
 
 // A turn can't be driven without its two aisles, so it's blamed when they have passed since.
 pub fn culprit(failure: Drive, known: Results) -> Part? {
-  claim if result is some(part) { failure.path.size <= 3 and crosses(failure.path, part) }
+  claim if result is some(part) { is_own_drive(failure.path, part) }
 
   claim (result is none) == can_narrow(failure, known)
 
