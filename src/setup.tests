@@ -323,3 +323,23 @@ test "an aisle is blamed for its second spill, and not its first" with scenarios
     expect twice.json_at("unsuitable_for_soup") == `["T1"]`
   })
 }
+
+test "after a move, the report lists the tests of a way that was never driven" with scenarios {
+  with_server(() => {
+    ann = sign_up("ann")
+    cafe = open_with_plan(ann, "K-T1 K-a a-T1")
+    drive_now(ann, cafe, "K-a-T1-a-K", "soup", "clean")
+    expect ann.post("{cafe}/moves", `{"places":["a"]}`).status() == 201
+
+    shown = ann.get("{cafe}/report")
+    expect shown.int_at("waiting.0.tests_left") == 3 and shown.int_at("waiting.1.tests_left") == 3
+    expect shown.json_at("retests") == "[]"
+
+    parts: List<Part> = [:aisle("K", "T1"), :turn("K", "T1", "K"), :aisle("T1", "K")]
+    entries = ["empty", "soup"].flat_map(load => parts.map(part => {
+      json.object().put("part", part).put("load", load).put("tables_waiting", 1).finish()
+    }))
+
+    expect shown.json_at("other_tests") == "[{entries.join(",")}]"
+  })
+}
