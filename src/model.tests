@@ -43,11 +43,10 @@ fn all_parts(aisles: [Text]) -> List<Text> {
   legs + legs.flat_map(leg => onward(aisles, ends_of(leg)[1]).map(to => "{leg}-{to}"))
 }
 
-// The aisles and turns of a drive such as "K-a-b", as often as it drives them.
+// The aisles and turns of a drive such as "K-a-b", in order, and as often as it drives them.
 fn parts_along(places: Str) -> List<Text> {
   names = ends_of(places)
-  List.filled_by(names.size - 1, i => names[i..i + 2].join("-"))
-    + List.filled_by(names.size - 2, i => names[i..i + 3].join("-"))
+  List.filled_by(2 * names.size - 3, i => names[i / 2..].first_items(2 + i % 2).join("-"))
 }
 
 fn is_on_any(part: Str, aisles: [Text]) -> Bool {
@@ -394,8 +393,8 @@ fn Setup.costs_to_prove(self, load: Load, trouble: [Trouble]) -> Map<Text, Int> 
   })
 }
 
-// Expects that the report's waiting tables, tables with no way and retests follow from the log and
-// the trouble. Returns the unproven parts of each waiting table's way.
+// Expects that the report's waiting tables, tables with no way and lists of tests follow from the
+// log and the trouble. Returns the unproven parts of each waiting table's way.
 fn Setup.expect_outlook(self, shown: Report, load: Load) -> List<Set<Text>> {
   (passed, costs) = (@passed(load), @costs_to_prove(load, shown.trouble))
   no_way = tables.filter(name => least_cost(costs, @layout.kitchen, name) is none)
@@ -429,6 +428,14 @@ fn Setup.expect_outlook(self, shown: Report, load: Load) -> List<Set<Text>> {
       .map(it => (name_of(it.part), it.revision, it.tables_waiting))
       .sorted()
     == retests.sorted()
+
+  others = Set.of(needs.flat_map(parts => parts.keys()))
+    .filter(part => not retests.any(retest => retest.0 == part))
+  expect shown.other_tests
+      .filter(it => it.load == load)
+      .map(it => (name_of(it.part), it.tables_waiting))
+    == others.map(part => (part, Int(needs.count(parts => parts.has(part)))))
+  expect shown.other_tests.map(it => it.load is :soup).is_sorted()
   needs
 }
 
@@ -437,7 +444,7 @@ fn Setup.expect_outlook(self, shown: Report, load: Load) -> List<Set<Text>> {
 // meantime.
 fn Setup.expect_deserved(self, trouble: Trouble) {
   (part, load) = (name_of(trouble.part), trouble.load)
-  aisles = if trouble.part is :turn(..) { parts_along(part).first_items(2) } else { [] }
+  aisles = parts_along(part).filter(other => other != part)
   var has_failed_again = false, is_deserved = false
   for at, happening in @log {
     so_far = @log[..at + 1]

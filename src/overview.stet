@@ -14,6 +14,7 @@ pub data Report is Json {
   unsuitable_for_soup: List<Place>,  // This includes the unreachable tables.
   trouble: List<Trouble>,
   retests: List<Retest>,
+  other_tests: List<OtherTest>,
 }
 
 // A table that may yet be approved for a load.
@@ -23,6 +24,9 @@ pub data Trouble { part: Part, load: Load, outcome: Outcome, revision: Int }
 
 // A part whose result was withdrawn at `revision`, and that a waiting table's way needs.
 pub data Retest { part: Part, load: Load, revision: Int, tables_waiting: Int }
+
+// Any other part that a waiting table's way needs.
+pub data OtherTest { part: Part, load: Load, tables_waiting: Int }
 
 spec fn Report.approves(self, name: Place, load: Load) -> Bool {
   any route in @approved_routes { route.table == name and route.load == load }
@@ -57,6 +61,13 @@ pub fn of(current: Floor) -> Report {
     }
   }
 
+  // The two lists account for every test that a table is waiting for.
+  claim every load: Load {
+    result.retests.sum(it => if it.load == load { it.tables_waiting } else { 0 })
+      + result.other_tests.sum(it => if it.load == load { it.tables_waiting } else { 0 })
+      == result.waiting.sum(it => if it.load == load { it.tests_left } else { 0 })
+  }
+
   (empty, soup) = (approval.survey(current, :empty), approval.survey(current, :soup))
   var waiting = List<Waiting>(), retests = Map<(Load, Part), Retest>()
   for (load, candidates) in [(Load.empty, empty.waiting[..]), (Load.soup, soup.waiting[..])] {
@@ -81,6 +92,7 @@ pub fn of(current: Floor) -> Report {
     unsuitable_for_soup: soup.no_way,
     trouble: trouble_on(current),
     retests: retests.values(),
+    other_tests: [],
   }
 }
 
