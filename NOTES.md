@@ -1,8 +1,5 @@
 # Notes
 
-## Open questions about the spec
-- **Is a new way a retest?** We say no. If a way that was never driven is the cheapest to prove after a move, its table is `waiting` and `retests` may be empty. The alternative is to list every test that such a table needs.
-
 ## Rules that must always hold
 1. A table is approved only when every aisle and turn to it and back has passed in that direction.
 2. A pass with an empty tray never approves soup.
@@ -13,6 +10,7 @@
 7. A report that was accepted is never lost.
 8. With a join code set, nobody opens an account without it. The code is in no reply or log.
 9. One failed drive alone never gets an aisle or a turn blamed.
+10. For each load, the `tables_waiting` of `retests` and `other_tests` add up to the waiting tables' `tests_left`.
 
 ## Other rules
 - An aisle can be driven both ways, and two places share at most one. Names are compared exactly.

@@ -46,13 +46,14 @@ api $CAFE/report      # Retests for the aisle to t1, and none for the one to the
 | `GET /restaurants/:id/next-drive` | its people | `{revision, drive: {path, load, purpose, tests}}`. `drive` is null when none is left |
 | `POST /restaurants/:id/drives` | installer | Reports `{path, load, outcome, revision}`, for a proposed drive or any other |
 | `POST /restaurants/:id/moves` | installer or manager | Reports that furniture touched `{aisles: [{from, to}], places, note}` |
-| `GET /restaurants/:id/report` | its people | `approved_routes`, `waiting`, `unreachable`, `unsuitable_for_soup`, `trouble`, `retests` and `is_finished` |
+| `GET /restaurants/:id/report` | its people | `approved_routes`, `waiting`, `unreachable`, `unsuitable_for_soup`, `trouble`, `retests`, `other_tests` and `is_finished` |
 | `GET /restaurants/:id/history` | its people | Who reported each plan, drive and move, newest first |
 
 - A `load` is `empty` or `soup`, and an `outcome` is `clean`, `blocked` or `spilled`. A `purpose` is `prove_route` or `locate_trouble`.
 - An aisle in one direction is written `{"aisle":["bar","t1"]}`, and a turn `{"turn":["kitchen","bar","t1"]}`.
 - Each plan, drive and move adds 1 to the `revision`. Report a drive with the revision that you saw **before driving it**. A clean one gets 409 `stale_drive` if one of its aisles has changed since, or another drive has failed there. A failed one still counts against the aisles that haven't changed, and gets that only if they all have.
 - One failed drive gets nothing blamed. When a drive of just one aisle, or of one turn's two aisles, is the first to fail there, `next-drive` proposes it once more. A guest who blocks both drives still gets that aisle or turn blamed, and so does one who blocks a longer drive and then the short one. To clear a blame, drive that aisle or turn unasked, with the load that `trouble` lists, and report it clean. A move that touches it clears it too.
+- `retests` has the aisles and turns that a waiting table's way needs and whose results were withdrawn. `other_tests` has all the rest that those ways need, also before any move, as `{part, load, tables_waiting}`, once for each part and load. Empty comes before soup, then the plan's order of tables, then the order along the way. Both lists follow today's best ways, which later drives may change.
 - The lists of restaurants and history take `?limit=` and `?from=`, which is the last page's `next`.
 - Send an `Idempotency-Key` header to make a retry safe. An error is `{error, message}`.
 
@@ -85,6 +86,7 @@ The last two start from an empty store. They rely on facts that every route is p
 - A table that has a proven way for a load is approved for it.
 - A table is called unreachable, or unsuitable for soup, only when every way to it and back has an aisle or a turn that was blamed. That the blame falls where the trouble really is, is only tested. A way here has at most a million places.
 - A finished report approves or rules out every table, for both loads, and the proposals don't stop before that. That they do stop is only tested.
+- For each load, the `tables_waiting` of `retests` and `other_tests` add up to the waiting tables' `tests_left`. Which aisles and turns they list, and in what order, is only tested.
 - While a failure's trouble is being located, the next drive is its repeat if one is due, and otherwise a shorter piece of it, with the same load. That a failure starts such a search is only tested.
 
 **Proved of who sees what** (src/access.stet and src/privacy.stet)
@@ -96,7 +98,7 @@ The last two start from an empty store. They rely on facts that every route is p
 - The limits on an account's restaurants, and on a restaurant's people and history.
 
 **Only tested**
-- A slow model follows generated drives, late reports, moves and plans, with aisles of different lengths and a kitchen that moves. It checks that each approved route is the shortest and serves its table at the first visit, that a table with no way left is listed, that each blame is deserved, and what's waiting, what's to be retested and which drive is the most useful.
+- A slow model follows generated drives, late reports, moves and plans, with aisles of different lengths and a kitchen that moves. It checks that each approved route is the shortest and serves its table at the first visit, that a table with no way left is listed, that each blame is deserved, and what's waiting, what's to be tested or retested and which drive is the most useful.
 - The proposals end, a failure starts a search for its trouble, a repeat is proposed just when it's due, and the final report matches floors with hidden hazards or a passing guest.
 - A full history never keeps a route approved.
 - The checks on a plan, and the JSON of each request and reply.

@@ -1,6 +1,6 @@
 // The manager's report on a floor.
 import json { Json }
-import ./approval { has_no_way, has_proven_way, is_proven, Route }
+import ./approval { Candidate, has_no_way, has_proven_way, is_proven, Route }
 import ./drive { crosses, Load, Outcome, Part }
 import ./floor { Floor }
 import ./plan { Place }
@@ -30,6 +30,18 @@ pub data OtherTest { part: Part, load: Load, tables_waiting: Int }
 
 spec fn Report.approves(self, name: Place, load: Load) -> Bool {
   any route in @approved_routes { route.table == name and route.load == load }
+}
+
+// How many more tests the tables are waiting for than the two lists say.
+spec fn unlisted_count(
+  load: Load,
+  waiting: [Waiting],
+  retests: [Retest],
+  others: [OtherTest],
+) -> Int {
+  waiting.sum(it => if it.load == load { it.tests_left } else { 0 })
+    - retests.sum(it => if it.load == load { it.tables_waiting } else { 0 })
+    - others.sum(it => if it.load == load { it.tables_waiting } else { 0 })
 }
 
 pub fn of(current: Floor) -> Report {
@@ -63,36 +75,69 @@ pub fn of(current: Floor) -> Report {
 
   // The two lists account for every test that a table is waiting for.
   claim every load: Load {
-    result.retests.sum(it => if it.load == load { it.tables_waiting } else { 0 })
-      + result.other_tests.sum(it => if it.load == load { it.tables_waiting } else { 0 })
-      == result.waiting.sum(it => if it.load == load { it.tests_left } else { 0 })
+    unlisted_count(load, result.waiting, result.retests, result.other_tests) == 0
   }
 
   (empty, soup) = (approval.survey(current, :empty), approval.survey(current, :soup))
-  var waiting = List<Waiting>(), retests = Map<(Load, Part), Retest>()
-  for (load, candidates) in [(Load.empty, empty.waiting[..]), (Load.soup, soup.waiting[..])] {
-    for candidate in candidates {
-      unproven = current.results.unproven(load, candidate.trip.path())
-      waiting.push(Waiting { table: candidate.table, load, tests_left: unproven.size })
-      for part in unproven {
-        :withdrawn(revision) = current.results.standing(load, part) else continue
-        edit retest =
-          retests.get_or_insert((load, part), Retest { part, load, revision, tables_waiting: 0 })
-        retest.tables_waiting += 1
-      }
-    }
-  }
+  var needs = Needs {}
+  needs.add(current, :empty, empty.waiting)
+  needs.add(current, :soup, soup.waiting)
 
   Report {
     revision: current.revision,
-    is_finished: waiting.is_empty() and current.open_hunts.is_empty(),
+    is_finished: needs.waiting.is_empty() and current.open_hunts.is_empty(),
     approved_routes: empty.approved + soup.approved,
-    waiting,
+    waiting: needs.waiting,
     unreachable: empty.no_way,
     unsuitable_for_soup: soup.no_way,
     trouble: trouble_on(current),
-    retests: retests.values(),
-    other_tests: [],
+    retests: needs.retests,
+    other_tests: needs.other_tests,
+  }
+}
+
+// The waiting tables, and the tests that their ways need.
+data Needs {
+  waiting: List<Waiting> = [],
+  retests: List<Retest> = [],
+  other_tests: List<OtherTest> = [],
+}
+
+spec fn Needs.unlisted(self, load: Load) -> Int {
+  unlisted_count(load, @waiting, @retests, @other_tests)
+}
+
+fn Needs.add(edit self, current: Floor, load: Load, candidates: [Candidate]) {
+  claim @waiting.size == old @waiting.size + candidates.size
+  claim every any_load: Load { @unlisted(any_load) == (old self).unlisted(any_load) }
+
+  var table_counts = Map<Part, Int>()
+  for candidate in candidates {
+    invariant every any_load: Load {
+      @unlisted(any_load) - (old self).unlisted(any_load)
+        == if any_load == load { table_counts.values().sum() } else { 0 }
+    }
+
+    unproven = current.results.unproven(load, candidate.trip.path())
+    @waiting.push(Waiting { table: candidate.table, load, tests_left: unproven.size })
+    spec earlier = table_counts.values().sum()
+    for done, part in unproven {
+      invariant table_counts.values().sum() == earlier + done
+
+      table_counts.get_or_insert(part, 0) += 1
+    }
+  }
+
+  for part, tables_waiting in table_counts {
+    invariant every any_load: Load {
+      @unlisted(any_load) - (old self).unlisted(any_load)
+        == if any_load == load { _rest.entry_list().sum(it => it.value) } else { 0 }
+    }
+
+    match current.results.standing(load, part) {
+      :withdrawn(revision) => @retests.push(Retest { part, load, revision, tables_waiting })
+      else => @other_tests.push(OtherTest { part, load, tables_waiting })
+    }
   }
 }
 

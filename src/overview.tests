@@ -1,3 +1,4 @@
+import ./proposals
 import ./samples { move_in, report, sketch }
 
 fn approved(cafe: Floor) -> List<Text> {
@@ -57,4 +58,21 @@ test "a table that has another proven way needs no retest" {
   cafe.move_furniture(move_in("K-T1"))
   expect of(cafe).is_finished and of(cafe).retests.is_empty()
   expect of(cafe).approved_routes.all(route => route.out == ["K", "a", "T1"])
+}
+
+test "other tests are listed before any move, and a withdrawn result is only a retest" {
+  var cafe = Floor(sketch("K-a a-T1 a-T2"))
+  (shown, load) = (of(cafe), each(Load.all))
+  common: List<Part> = [:aisle("K", "a"), :aisle("a", "K")]
+  expect shown.retests.is_empty() and shown.other_tests.count(it => it.load == load) == 12
+  expect shown.other_tests.all(it => it.tables_waiting == if common.has(it.part) { 2 } else { 1 })
+
+  while proposals.next(cafe) is some(next) {
+    report(edit cafe, next.path.join("-"), next.load, :clean)
+  }
+
+  expect of(cafe).retests.is_empty() and of(cafe).other_tests.is_empty()
+
+  cafe.move_furniture(floor.Move { places: ["T1"] })
+  expect of(cafe).retests.count(it => it.load == load) == 5 and of(cafe).other_tests.is_empty()
 }
