@@ -34,6 +34,7 @@
 - A move or a plan that touches a failed drive ends the search for its trouble. So does being older than 64 other open searches. What was in doubt stays unproven.
 - A failure that's reported after some of its aisles have changed takes back the passes of the others, and starts no search. If a plan has removed any aisle since a drive began, each aisle of the drive that isn't in the plan counts as changed.
 - A withdrawn result is listed as a retest only while a waiting table's way needs it.
+- A `Join-Code` header that's sent twice is a wrong one, and wrong ones aren't slowed down. HTTP drops the spaces at a header's ends, so a code that has any there lets nobody in.
 - An owner can add any account by its name, and that person can leave. The owner can't be changed, and an account can't be deleted.
 - A plan has at most 400 places, 800 aisles and 20,000 turns. A place's name has at most 64 bytes, an aisle is 1 cm to 1 km long, and a drive has at most 50 aisles.
 - An account owns at most 200 restaurants. Each has at most 50 people. There's no quota on what an account stores, since those who have the join code are trusted.

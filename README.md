@@ -8,6 +8,8 @@ An HTTP service that chooses which trial drive a restaurant's installer should d
 
 It listens on 127.0.0.1:8080 and keeps its data in data/. `HOST`, `PORT` and `DATA` change those. Back the data up before an upgrade, since an older release may refuse it afterward.
 
+**Set `JOIN_CODE` wherever others can reach the server.** Without it, anyone can open an account and fill the server's memory. With it, `POST /join` needs that exact code in a `Join-Code` header, and otherwise gets 403 `bad_join_code`, whether or not the name is taken. Existing accounts log in as before. A code under 16 bytes, even an empty one, stops the server from starting. Choose a random one, such as the output of `openssl rand -hex 16`.
+
 ```sh
 URL=http://127.0.0.1:8080
 field() { python3 -c "import json, sys; print(json.load(sys.stdin)['$1'])"; }
@@ -93,6 +95,9 @@ The last two start from an empty store. They rely on facts that every route is p
 - The check of a role lets in just those whose role allows the action. Only that check, the store's rules and the index of each history's size can open a restaurant's name, floor or history.
 - The five GETs under /restaurants/:id give an outsider the same refusal whatever is stored, even if there's no such restaurant, and none of them depends on another restaurant's name or floor. This covers the functions that make those replies. It leaves out the signing in and the handlers around them, the list of restaurants, the replies to writes, and timing.
 
+**Proved of joining** (src/main.stet and src/join_code.stet)
+- `POST /join` only signs someone up after the check of the join code has passed, and no other route calls that sign-up. Where there's a code, the check only passes a header that matches it exactly. Reading the code from `JOIN_CODE` is only tested.
+
 **Checked on every call**
 - Each approved route leads from the kitchen to its table and back, and every aisle and turn on it has passed for its load. It's proved that no route gets into a report without that check.
 - The limits on an account's restaurants, and on a restaurant's people and history.
@@ -100,6 +105,7 @@ The last two start from an empty store. They rely on facts that every route is p
 **Only tested**
 - A slow model follows generated drives, late reports, moves and plans, with aisles of different lengths and a kitchen that moves. It checks that each approved route is the shortest and serves its table at the first visit, that a table with no way left is listed, that each blame is deserved, and what's waiting, what's to be tested or retested and which drive is the most useful.
 - The proposals end, a failure starts a search for its trouble, a repeat is proposed just when it's due, and the final report matches floors with hidden hazards or a passing guest.
+- A short join code stops the server, and the code is in no reply, log or saved file.
 - A full history never keeps a route approved.
 - The checks on a plan, and the JSON of each request and reply.
 - No route's reply tells an outsider, or someone who has left, that a restaurant exists or what happens there.

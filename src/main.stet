@@ -12,6 +12,7 @@ import server/private_rows
 import server/saved_state
 import ./access
 import ./accounts
+import ./join_code { JoinCode }
 import ./privacy
 import ./restaurants
 import ./setup
@@ -21,6 +22,10 @@ import ./state { database }
 // by the rules and one index, which show them to nobody.
 claim never uses private_rows.read_as except [access.admit, state.State.rules]
 claim never uses private_rows.Private.read_for_index except [state.HistoryIndexes.add_keys]
+
+// A request only opens an account once it has passed the check of the join code.
+claim before members.sign_up_by_name(_, _) inside accounts.join { JoinCode.check returned _ }
+claim never uses members.sign_up_by_name except [accounts.join]
 
 fn add_routes(edit router: http.Router<Text>) {
   accounts.add_routes(edit router)
@@ -47,7 +52,8 @@ fn main() {
 
   // Check the settings first, since opening the data may upgrade it, and that can't be undone.
   http_config.validate(host)
-  with saved_state.Store = database.open() {
+  code = JoinCode.from_settings()
+  with saved_state.Store = database.open(), settings.Given = settings.give(code) {
     cores.each(config.core_count(port), _ => {
       http.serve(
         host,
