@@ -86,10 +86,10 @@ The last two start from an empty store. They rely on facts that every route is p
 
 **Proved of the report and the next drive** (src/overview.stet and src/proposals.stet)
 - A table that has a proven way for a load is approved for it.
-- A table is called unreachable, or unsuitable for soup, only when every way to it and back has an aisle or a turn that was blamed. That the blame falls where the trouble really is, is only tested. A way here has at most a million places.
+- A table is called unreachable, or unsuitable for soup, only when every way to it and back has an aisle or a turn that was blamed. That the blame falls on the real trouble is only tested. A way here has at most a million places.
 - A finished report approves or rules out every table, for both loads, and the proposals don't stop before that. That they do stop is only tested.
 - For each load, the `tables_waiting` of `retests` and `other_tests` add up to the waiting tables' `tests_left`. Which aisles and turns they list, and in what order, is only tested.
-- While a failure's trouble is being located, the next drive is its repeat if one is due, and otherwise a shorter piece of it, with the same load. That a failure starts such a search is only tested.
+- While a failure's trouble is being located, the next drive is its repeat if one is due, and otherwise a shorter piece of it, with the same load. That a failure starts such a search, and that no needless repeat is due, is only tested.
 
 **Proved of who sees what** (src/access.stet and src/privacy.stet)
 - The check of a role lets in just those whose role allows the action. Only that check, the store's rules and the index of each history's size can open a restaurant's name, floor or history.
