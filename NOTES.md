@@ -5,12 +5,14 @@
 2. A pass with an empty tray never approves soup.
 3. Moving furniture withdraws the results for the aisles it touches, and no others. A drive from before the move can't bring them back.
 4. No route stays approved for a load where the last drive with that load failed, even if an older clean drive is reported afterward, or furniture has moved elsewhere on the failed drive's path.
-5. A failure leads to shorter drives until the trouble is found, apart from the repeat below, and the proposals end with every table either approved or shown to have no way.
+5. A failure leads to shorter drives until the trouble is found, apart from the repeat below, and wherever the robot stands, the proposals end with every table either approved or shown to have no way.
 6. Only a restaurant's own people see it, and only its installers say what has passed.
 7. A report that was accepted is never lost.
 8. With a join code set, nobody opens an account without it. The code is in no reply or log.
 9. One failed drive alone never gets an aisle or a turn blamed.
 10. For each load, the `tables_waiting` of `retests` and `other_tests` add up to the waiting tables' `tests_left`.
+11. No round or approach crosses what's blamed for its load.
+12. A stopped drive gives passes only for what it drove before the stop, and no route stays approved for its load over the turn or aisle where it failed.
 
 ## Other rules
 - An aisle can be driven both ways, and two places share at most one. Names are compared exactly.
@@ -18,11 +20,16 @@
 - Soup has to be proven on the way back too, since a bowl may be sent back. A table whose only way back spills is unsuitable for soup.
 - A pass with soup counts for an empty tray.
 - A trial drive may begin and end at any place, so a crossing of aisles is entered as a waiting spot.
-- Any proven way is good enough, and nothing more is proposed for a table that has one. So a route may run on past its table and turn round further along, in a single row of tables even at the far end. If the installer drives a shorter way herself, that replaces it.
+- Any proven way is good enough, and without `at`, nothing more is proposed for a table that has one. So a route may run on past its table and turn round further along, in a single row of tables even at the far end. If the installer drives a shorter way herself, that replaces it.
 - No earlier pass survives a failed drive over it. All of that drive has to pass again, and other tables may lose their approval until it does.
+- A report with `reached` is a clean drive as far as that place, and then a failure of the turn there and the next aisle. In these notes, its failed drive is just those two, and counts as that turn's own drive, or with `reached` 0 as the first aisle's. So if its clean piece passed the same turn, no earlier failure counts there.
+- All of a stopped drive's path has to be in the plan, even beyond the stop, but a change there doesn't make it stale. Its failure counts for nothing once the aisle after the stop has changed. A negative `reached` gets 400.
 - A spill takes back the passes for soup, and a block takes back those for both loads. An empty tray can't be reported as spilled.
 - Trouble is located first, newest failure first and with the load that failed. Then come the drives with an empty tray, and then those with soup.
 - The way to prove for a table is its shortest, counting 3 m more for each test that it still needs. A drive's usefulness is the sum, over its unproven aisles and turns, of the tables that wait for each.
+- A round proves each waiting table's shortest way that isn't blamed, even if the report lists a longer one that needs fewer tests. It does the same for a table whose approved route is over a quarter longer than that. No round is proposed just to shorten a route.
+- A round goes on to the table that it can finish in the fewest aisles, and ends when no other fits. If that would drive none of the report's tests, it begins with the nearest of those.
+- An empty `at` gets 422 `bad_place`, and so does an unknown one when no drive is left.
 - An aisle's own drive is that aisle alone, and a turn's is just its two aisles. If one fails, and no earlier failure counts against that aisle or turn, nothing is blamed, and the same path and load are proposed once more. Whatever ends or prevents a search does so for this repeat too.
 - An earlier failure is any failed drive over the aisle or turn, of any length, since it last passed for this load or was touched by a move or a plan. A block counts against both loads, and a spill against soup. Each accepted report is a drive, so one that's sent twice without an `Idempotency-Key` counts twice.
 - An aisle is blamed when its own drive fails after an earlier failure. So is a turn, once each of its aisles has then passed. A clean drive with that load that began before the blame gets 409, as if the turn had failed then.
@@ -38,6 +45,6 @@
 - An owner can add any account by its name, and that person can leave. The owner can't be changed, and an account can't be deleted.
 - A plan has at most 400 places, 800 aisles and 20,000 turns. A place's name has at most 64 bytes, an aisle is 1 cm to 1 km long, and a drive has at most 50 aisles.
 - An account owns at most 200 restaurants. Each has at most 50 people. There's no quota on what an account stores, since those who have the join code are trusted.
-- A history is full at 20,000 revisions, or once its drives and moves hold 1,020,000 names of places. A plan, a drive or a move then gets 409, unless it takes back an aisle's pass.
+- A history is full at 20,000 revisions, or once its drives and moves hold 1,020,000 names of places. A plan, a drive or a move then gets 409, unless it takes back an aisle's pass. A stopped drive then gives no passes.
 - A full history is kept whole, so its restaurant can lose approvals but never gain one, and has to be entered again. Any of its people, even a manager, can fill it.
 - The report is sent whole, with every route written out. At 400 places with long names it can be 85 MB, and one of about twice that gets 507.
