@@ -14,19 +14,71 @@ pub Outcome is Json
 // The places that a drive visits, in order.
 pub type Path = List<Place> where 2 <= it.size <= max_drive_aisles + 1
 
-// `seen` is the floor's revision when the drive began. It's 0 if that wasn't saved.
-pub data Drive { path: Path, load: Load, outcome: Outcome, seen: Int = 0 }
-  where load is :soup or outcome is not :spilled, "an empty tray can't spill"
+// `seen` is the floor's revision when the drive began. It's 0 if that wasn't saved. A failed drive
+// may say where it stopped: `reached` is the position of the last place where all was well.
+pub data Drive { path: Path, load: Load, outcome: Outcome, seen: Int = 0, reached: Size? = none }
+  where load is :soup or outcome is not :spilled, "an empty tray can't spill",
+    reached is none or (outcome is not :clean and reached is some(stop) and stop < path.size - 1)
 
 pub Drive is Json { skip seen }
 pub Drive is store.Row
 
-// Whether the drive shows that its aisles and turns are fit for this load.
-pub spec fn Drive.speaks_for(self, load: Load) -> Bool {
-  @outcome is :clean and (load is :empty or @load is :soup)
+// Whether the robot drove this part with all well.
+pub spec fn Drive.got_through(self, part: Part) -> Bool {
+  match @reached {
+    some(stop) => crosses(@path[..stop + 1], part)
+    none => @outcome is :clean and crosses(@path, part)
+  }
 }
 
-// Whether it puts them in doubt for this load.
+// Whether the robot may have met its trouble in this part.
+pub spec fn Drive.failed_in(self, part: Part) -> Bool {
+  match @reached {
+    some(stop) => part == :aisle(@path[stop], @path[stop + 1])
+      or (stop > 0 and part == :turn(@path[stop - 1], @path[stop], @path[stop + 1]))
+    none => @outcome is not :clean and crosses(@path, part)
+  }
+}
+
+// The piece that went well, as a clean drive.
+pub fn Drive.clean_piece(self) -> Drive? {
+  claim (result is none) == (@outcome is not :clean and @reached is none | some(0))
+  claim every part: Part {
+    @got_through(part) == (result is some(piece) and crosses(piece.path, part))
+  }
+
+  match @reached {
+    none if @outcome is :clean => self
+    some(stop) if stop > 0 => Drive {
+      ..self,
+      path: @path[..stop + 1],
+      outcome: :clean,
+      reached: none,
+    }
+    else => none
+  }
+}
+
+// What counts as the failed drive for searches, repeats and blame.
+pub fn Drive.failed_piece(self) -> Drive {
+  stop = @reached else return self
+  Drive { ..self, path: @path[max(stop - 1, 0)..stop + 2], reached: none }
+}
+
+pub fn Drive.failed_parts(self) -> List<Part> {
+  claim every part: Part { result.has(part) == @failed_in(part) }
+
+  if @outcome is :clean { return [] }
+  parts = parts_of(@failed_piece().path)
+
+  // The aisle that leads to a stop doesn't fail.
+  if @reached is none { parts } else { parts.last_items(2) }
+}
+
+// Whether what the drive got through is fit for this load.
+pub spec fn Drive.speaks_for(self, load: Load) -> Bool { load is :empty or @load is :soup }
+
+// Whether what it failed in is in doubt for this load.
 pub spec fn Drive.speaks_against(self, load: Load) -> Bool {
   @outcome is :blocked or (@outcome is :spilled and load is :soup)
 }

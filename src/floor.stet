@@ -39,13 +39,33 @@ pub spec fn Floor.is_unchanged(self, from: Place, to: Place, seen: Int) -> Bool 
   @unchanged_since.get(Ends { from, to }) is some(since) and since <= seen
 }
 
-// Whether the drive went over this part, and nothing has touched the part since the drive began.
-pub spec fn Floor.is_tested_by(self, driven: Drive, part: Part) -> Bool {
-  seen = driven.seen
-  crosses(driven.path, part) and match part {
+spec fn Floor.is_untouched(self, part: Part, seen: Int) -> Bool {
+  match part {
     :aisle(from, to) => @is_unchanged(from, to, seen)
     :turn(from, at, to) => @is_unchanged(from, at, seen) and @is_unchanged(at, to, seen)
   }
+}
+
+// Since the drive began, nothing that it got through has been touched, or has failed for its load.
+spec fn Floor.is_fresh(self, driven: Drive) -> Bool {
+  every part: Part {
+    if driven.got_through(part) {
+      @is_untouched(part, driven.seen)
+        and not @results.has_failed_after(driven.load, part, driven.seen)
+    }
+  }
+}
+
+// Whether the drive failed in this part, and nothing has touched the part since the drive began.
+spec fn Floor.is_failed_by(self, driven: Drive, part: Part) -> Bool {
+  driven.failed_in(part) and @is_untouched(part, driven.seen)
+}
+
+// Whether the part has a pass once this drive has been accepted.
+pub spec fn Floor.passes_after(self, driven: Drive, load: Load, part: Part) -> Bool {
+  not (@is_failed_by(driven, part) and driven.speaks_against(load))
+    and (@results.has_passed(load, part)
+      or (@is_fresh(driven) and driven.got_through(part) and driven.speaks_for(load)))
 }
 
 // The floor's aisles are its plan's, only those have passed, nothing is marked with a revision
@@ -110,7 +130,8 @@ pub fn Floor.new(take first: Plan) -> Floor {
 }
 
 // If one of its aisles has changed since it began, a clean drive is refused. A failed one still
-// counts against its other aisles, since the trouble may be in any of them.
+// counts against its other aisles, since the trouble may be in any of them. A drive that says where
+// it stopped is a clean piece and then a failed one, and is only refused if neither counts.
 pub fn Floor.record(edit self, driven: Drive) {
   claim if (old self).is_consistent() { @is_consistent() }
   claim if fails { identical(self, old self) } else { @revision == old @revision + 1 }
@@ -129,10 +150,13 @@ pub fn Floor.record(edit self, driven: Drive) {
               and (old @results).has_failed_after(driven.load, part, driven.seen))
           }
       } else {
-        (driven.seen < @last_removal or @has_aisles_of(driven.path))
-          and any i in 1..driven.path.size {
+        (driven.seen < @last_removal or @has_aisles_of(driven.path)) and match driven.reached {
+          some(stop) => @is_unchanged(driven.path[stop], driven.path[stop + 1], driven.seen)
+            or (stop > 0 and (old self).is_fresh(driven))
+          none => any i in 1..driven.path.size {
             @is_unchanged(driven.path[i - 1], driven.path[i], driven.seen)
           }
+        }
       })
 
   // So any drive along the plan's aisles is accepted, if nothing else was reported meanwhile.
@@ -144,32 +168,24 @@ pub fn Floor.record(edit self, driven: Drive) {
   // An accepted drive counts wherever the floor is as it was, and nothing else starts or stops
   // passing.
   claim every load: Load, part: Part {
-    is_driven = succeeds and @is_tested_by(driven, part)
-    @results.has_passed(load, part)
-      == if is_driven and driven.speaks_for(load) {
-        true
-      } else if is_driven and driven.speaks_against(load) {
-        false
-      } else {
-        (old @results).has_passed(load, part)
-      }
-  }
-
-  // Nothing starts to pass but by a clean drive over it, and for soup, one that carried soup.
-  claim every load: Load, part: Part {
-    if @results.has_passed(load, part) and not (old @results).has_passed(load, part) {
-      crosses(driven.path, part)
-        and driven.outcome is :clean
-        and (load is :empty or driven.load is :soup)
+    if succeeds {
+      @results.has_passed(load, part) == (old self).passes_after(driven, load, part)
     }
   }
 
-  // Nothing that a failed drive tested still passes for its load, whatever has changed elsewhere.
+  // Nothing starts to pass but what the drive got through, and for soup, only if it carried soup.
+  claim every load: Load, part: Part {
+    if @results.has_passed(load, part) and not (old @results).has_passed(load, part) {
+      driven.got_through(part) and (load is :empty or driven.load is :soup)
+    }
+  }
+
+  // Nothing that a drive failed in still passes for its load, whatever has changed elsewhere.
   claim every part: Part {
     if driven.outcome is not :clean
         and driven.seen <= old @revision
         and (driven.seen < @last_removal or @has_aisles_of(driven.path))
-        and @is_tested_by(driven, part) {
+        and @is_failed_by(driven, part) {
       not @results.has_passed(driven.load, part)
     }
   }
@@ -183,7 +199,7 @@ pub fn Floor.record(edit self, driven: Drive) {
 
   // A failure is remembered, for that purpose, until its part passes again.
   claim every load: Load, part: Part, earlier: Int {
-    is_new = succeeds and @is_tested_by(driven, part) and driven.speaks_against(load)
+    is_new = succeeds and @is_failed_by(driven, part) and driven.speaks_against(load)
     if earlier <= old @revision
         and (is_new or (old @results).has_failed_after(load, part, earlier)) {
       @results.has_failed_after(load, part, earlier) or @results.has_passed(load, part)
@@ -196,7 +212,8 @@ pub fn Floor.record(edit self, driven: Drive) {
     if @accuses(load, part) and not (old self).accuses(load, part) {
       driven.outcome is not :clean
         and driven.load == load
-        and hunts.is_own_drive(driven.path, part)
+        and hunts.is_own_drive(driven.failed_piece().path, part)
+        and driven.failed_in(part)
         and (old @results).has_failed(load, part)
     }
   }
@@ -204,24 +221,46 @@ pub fn Floor.record(edit self, driven: Drive) {
   // And that earlier one was a failed drive over it.
   claim every load: Load, part: Part {
     if @results.has_failed(load, part) and not (old @results).has_failed(load, part) {
-      (crosses(driven.path, part) and driven.speaks_against(load)) or (old self).accuses(load, part)
+      (driven.failed_in(part) and driven.speaks_against(load)) or (old self).accuses(load, part)
     }
   }
 
   if driven.seen > @revision { fail Refusal.future_revision }
   changed = @aisles_changed_under(driven)
-  is_overtaken =
-    parts_of(driven.path).any(part => @results.has_failed_after(driven.load, part, driven.seen))
-  if is_overtaken and driven.outcome is :clean { fail Refusal.failed_since }
-
-  // A failure over a changed aisle can't be repeated, and the trouble may have gone with the
-  // change.
-  if driven.outcome is not :clean and changed.is_empty() {
-    @open_hunts.push(Hunt(driven, @results))
+  passed = @fresh_piece(driven, changed)
+  failed = driven.failed_parts().filter(part => not part.uses_any(changed))
+  if passed is none {
+    if driven.outcome is :clean { fail Refusal.failed_since }
+    if driven.reached is some(stop) and failed.is_empty() { fail Refusal.changed_after(stop) }
   }
 
   @revision += 1
-  @results.record(driven, changed, @revision)
+  if passed is some(piece) { @count(piece, parts_of(piece.path)) }
+  if failed.is_empty() { return }
+
+  // A failure over a changed aisle can't be repeated, and the trouble may have gone with the
+  // change.
+  failure = driven.failed_piece()
+  if not parts_of(failure.path).any(part => part.uses_any(changed)) {
+    @open_hunts.push(Hunt(failure, @results))
+  }
+
+  @count(failure, failed)
+}
+
+// The drive's clean piece, unless that's stale.
+fn Floor.fresh_piece(self, driven: Drive, changed: Set<Ends>) -> Drive? {
+  piece = try driven.clean_piece()
+  is_stale = parts_of(piece.path).any(part => {
+    part.uses_any(changed) or @results.has_failed_after(driven.load, part, driven.seen)
+  })
+
+  if is_stale { none } else { piece }
+}
+
+// The hunts advance after each piece, so that a stop doesn't reopen one that its clean piece ended.
+fn Floor.count(edit self, piece: Drive, parts: [Part]) {
+  @results.record(piece, parts, @revision)
   @advance_hunts()
 }
 
@@ -235,7 +274,7 @@ spec fn Floor.has_aisles_of(self, path: [Place]) -> Bool {
 fn Floor.aisles_changed_under(self, driven: Drive) -> Set<Ends> {
   claim every part: Part {
     if succeeds and crosses(driven.path, part) {
-      part.uses_any(result) != @is_tested_by(driven, part)
+      part.uses_any(result) != @is_untouched(part, driven.seen)
     }
   }
 

@@ -1,13 +1,13 @@
 // How a saved floor may change, given the event that its history records. `State.rules` holds every
 // route to these. They call none of the methods that make the changes.
-import ./drive { crosses, Drive, Load, Part }
+import ./drive { Drive, Load, Part }
 import ./floor { Floor, redraws, touches_aisle }
 import ./plan { Place }
 import ./state { Event }
 
-// Whether the event is a clean drive over this part, with a load that counts for this one.
+// Whether the event is a drive that got through this part, with a load that counts for this one.
 pub spec fn is_earned(event: Event, load: Load, part: Part) -> Bool {
-  event is :drive(driven) and driven.speaks_for(load) and crosses(driven.path, part)
+  event is :drive(driven) and driven.speaks_for(load) and driven.got_through(part)
 }
 
 // `was` is none for a restaurant's first plan.
@@ -27,10 +27,15 @@ pub fn has_only_earned_passes(was: read Floor?, now: Floor, event: Event) -> Boo
 }
 
 fn earns(driven: Drive, load: Load, part: Part) -> Bool {
-  claim result == (driven.speaks_for(load) and crosses(driven.path, part))
+  claim result == (driven.speaks_for(load) and driven.got_through(part))
 
-  path = driven.path
-  driven.outcome is :clean and (load is :empty or driven.load is :soup) and match part {
+  path = match driven.reached {
+    some(stop) => driven.path[..stop + 1]
+    none if driven.outcome is :clean => driven.path[..]
+    none => return false
+  }
+
+  (load is :empty or driven.load is :soup) and match part {
     :aisle(from, to) => any i in 1..path.size { path[i - 1] == from and path[i] == to }
     :turn(from, at, to) => any i in 2..path.size {
       path[i - 2] == from and path[i - 1] == at and path[i] == to
@@ -45,9 +50,8 @@ pub spec fn is_effect(event: Event, was: Floor, now: Floor) -> Bool {
       now.results.has_passed(load, part)
         == if touches(event, was, now, part) {
           false
-        } else if event is :drive(driven) and was.is_tested_by(driven, part) {
-          driven.speaks_for(load)
-            or (was.results.has_passed(load, part) and not driven.speaks_against(load))
+        } else if event is :drive(driven) {
+          was.passes_after(driven, load, part)
         } else {
           was.results.has_passed(load, part)
         }

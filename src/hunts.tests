@@ -1,7 +1,7 @@
 import ./drive { Outcome }
 import ./floor { Floor }
 import ./proposals { Proposal }
-import ./samples { move_in, report, sketch }
+import ./samples { move_in, report, report_stop, sketch }
 
 fn failed_cafe(load: drive.Load, outcome: Outcome) -> Floor {
   var cafe = Floor(sketch("K-a a-b b-c c-T1"))
@@ -129,4 +129,12 @@ test "a short drive that an older release saved as a hunt gets its repeat" {
   (places, needs_repeat) = each(("K-T1-K", true), ("K-a-T1-a", false))
   failure = samples.driven(places, :empty, :blocked)
   expect Hunt.upgrade(failure) == Hunt { failure, needs_repeat }
+}
+
+test "a stop at a turn that its drive had just passed stands alone, whatever failed before" {
+  var cafe = Floor(sketch("K-a a-T1"))
+  for _ in 0..2 { report(edit cafe, "K-a-T1", :empty, :blocked) }
+  report_stop(edit cafe, "K-a-T1-a-K-a-T1", :empty, :blocked, 5)
+  report(edit cafe, "a-T1", :empty, :clean)
+  expect hunt(edit cafe, "nowhere", :blocked) == ["K-a-T1"]
 }

@@ -1,5 +1,5 @@
 // What the drives so far have shown about each aisle and turn, for each load.
-import ./drive { crosses, Drive, Load, Outcome, Part, parts_of }
+import ./drive { Drive, Load, Outcome, Part, parts_of }
 import ./plan { Ends, Place }
 
 // Each number is the latest revision that led to the standing.
@@ -60,20 +60,16 @@ table bears_on(carried: Load, outcome: Outcome, load: Load) -> Bool {
   _      | _        | _      => true
 }
 
-spec fn covers(driven: Drive, left_out: Set<Ends>, part: Part) -> Bool {
-  crosses(driven.path, part) and not part.uses_any(left_out)
-}
-
-// The drive says nothing about the aisles in `left_out`, or their turns.
-pub fn Results.record(edit self, driven: Drive, left_out: Set<Ends>, revision: Int) {
-  // A drive changes only its own aisles and turns, in its own direction.
+// Gives the drive's outcome to these of its parts.
+pub fn Results.record(edit self, driven: Drive, parts: [Part], revision: Int) {
+  // No other part changes.
   claim every load: Load, part: Part {
-    covers(driven, left_out, part) or @standing(load, part) == (old self).standing(load, part)
+    parts.has(part) or @standing(load, part) == (old self).standing(load, part)
   }
 
-  // Its parts pass for an empty tray if it was clean, and stop passing if it was blocked.
+  // They pass for an empty tray if it was clean, and stop passing if it was blocked.
   claim every part: Part {
-    if covers(driven, left_out, part) {
+    if parts.has(part) {
       @has_passed(:empty, part) == match driven.outcome {
         :clean => true
         :blocked => false
@@ -84,7 +80,7 @@ pub fn Results.record(edit self, driven: Drive, left_out: Set<Ends>, revision: I
 
   // They pass for soup only by carrying it, and stop passing after any failure.
   claim every part: Part {
-    if covers(driven, left_out, part) {
+    if parts.has(part) {
       @has_passed(:soup, part)
         == (driven.outcome is :clean
           and (driven.load is :soup or (old self).has_passed(:soup, part)))
@@ -93,17 +89,16 @@ pub fn Results.record(edit self, driven: Drive, left_out: Set<Ends>, revision: I
 
   // Each failure is marked with its revision.
   claim every load: Load, part: Part, seen: Int {
-    is_driven = covers(driven, left_out, part)
+    is_driven = parts.has(part)
     @has_failed_after(load, part, seen)
       == if is_driven and driven.speaks_against(load) {
         revision > seen
       } else {
         (old self).has_failed_after(load, part, seen)
-          and not (is_driven and driven.speaks_for(load))
+          and not (is_driven and driven.outcome is :clean and driven.speaks_for(load))
       }
   }
 
-  parts = parts_of(driven.path).filter(part => not part.uses_any(left_out))
   standing: Standing = if driven.outcome is :clean { :passed(revision) } else { :doubted(revision) }
   if bears_on(driven.load, driven.outcome, :empty) { @mark(:empty, parts, standing) }
   if bears_on(driven.load, driven.outcome, :soup) { @mark(:soup, parts, standing) }

@@ -2,7 +2,10 @@ import ./samples { driven }
 
 fn after(drives: [Drive]) -> Results {
   var results = Results()
-  for at, each_drive in drives { results.record(each_drive, Set(), at + 1) }
+  for at, each_drive in drives {
+    results.record(each_drive, parts_of(each_drive.path), at + 1)
+  }
+
   results
 }
 

@@ -36,6 +36,11 @@ pub fn report(edit current: Floor, places: Str, load: Load, outcome: Outcome) {
   current.record(driven(places, load, outcome, current.revision))
 }
 
+// The same for a drive that stopped at `path[reached]`.
+pub fn report_stop(edit current: Floor, places: Str, load: Load, outcome: Outcome, reached: Size) {
+  current.record(Drive { ..driven(places, load, outcome, current.revision), reached })
+}
+
 // A move that touches one aisle, such as "a-b".
 pub fn move_in(aisle: Str) -> Move {
   ends = path(aisle)

@@ -40,7 +40,9 @@ pub fn post_drive(
   load: Str,
   outcome: Str,
   revision: Int,
+  reached: Int? = none,
 ) -> Reply {
-  body = json.object().put("path", path(places)).put("load", load).put("outcome", outcome)
+  var body = json.object().put("path", path(places)).put("load", load).put("outcome", outcome)
+  if reached is some(stop) { body = body.put("reached", stop) }
   installer.post("{restaurant}/drives", body.put("revision", revision).finish())
 }

@@ -91,8 +91,16 @@ pub fn next_drive(state: State, caller: SignedIn<Text>, id: Str) -> NextDrive {
   NextDrive { revision: current.revision, drive: proposals.next(current) }
 }
 
+type Position = Int where it >= 0
+
 // `revision` is the floor's revision when the drive began.
-data DriveReport is Json { path: Path, load: Load, outcome: Outcome, revision: Size }
+data DriveReport is Json {
+  path: Path,
+  load: Load,
+  outcome: Outcome,
+  revision: Size,
+  reached: Position?,
+}
 
 fn report_drive(caller: SignedIn<Text>, request: Request, id: Str, new: DriveReport) -> Response {
   // What's saved is the drive that was sent, and it's judged by the revision that it quotes.
@@ -102,6 +110,7 @@ fn report_drive(caller: SignedIn<Text>, request: Request, id: Str, new: DriveRep
       and event is :drive(sent)
       and (sent.path, sent.load, sent.outcome) == (new.path, new.load, new.outcome)
       and sent.seen == new.revision
+      and sent.reached == new.reached
       and Floor.record returned _
   }
 
@@ -111,7 +120,12 @@ fn report_drive(caller: SignedIn<Text>, request: Request, id: Str, new: DriveRep
       fail error.new(422, "an empty tray can't spill", "bad_outcome")
     }
 
-    driven = Drive { path: new.path, load: new.load, outcome: new.outcome, seen: new.revision }
+    if new.reached is some(stop) and (new.outcome is :clean or stop >= new.path.size - 1) {
+      fail error.new(422, "only a failed drive stops, and before its last place", "bad_reached")
+    }
+
+    DriveReport { path, load, outcome, revision, reached } = new
+    driven = Drive { path, load, outcome, seen: revision, reached }
     changed.record(driven) catch Refusal(why) { fail refusals.of_refusal(why) }
     Created(save(edit state, tx, id, changed, :drive(driven))).respond()
   })

@@ -237,9 +237,16 @@ test "a report with very long routes isn't cut off by the CPU limit" with scenar
 }
 
 // Reports a drive that quotes the latest revision.
-fn drive_now(installer: scenarios.TestClient, cafe: Str, places: Str, load: Str, outcome: Str) {
+fn drive_now(
+  installer: scenarios.TestClient,
+  cafe: Str,
+  places: Str,
+  load: Str,
+  outcome: Str,
+  reached: Int? = none,
+) {
   revision = installer.get("{cafe}/plan").int_at("revision")
-  expect post_drive(installer, cafe, places, load, outcome, revision).status() == 201
+  expect post_drive(installer, cafe, places, load, outcome, revision, reached).status() == 201
 }
 
 // The next drive, as in "K-T1 soup locate_trouble".
@@ -341,5 +348,93 @@ test "after a move, the report lists the tests of a way that was never driven" w
     }))
 
     expect shown.json_at("other_tests") == "[{entries.join(",")}]"
+  })
+}
+
+test "a stop has to be before the last place of a failed drive" with scenarios {
+  with_server(() => {
+    ann = sign_up("ann")
+    (cafe, round) = (open_with_plan(ann, "K-a a-T1 a-T2"), "K-a-T1-a-K-a-T2-a-K")
+    for (outcome, reached) in [("blocked", 8), ("blocked", Int.max_value()), ("clean", 0)] {
+      refused = post_drive(ann, cafe, round, "empty", outcome, 1, reached)
+      expect refused.status() == 422 and refused.text_at("error") == "bad_reached"
+    }
+
+    expect post_drive(ann, cafe, round, "empty", "blocked", 1, -1).status() == 400
+    expect post_drive(ann, cafe, "K-a-T1-T2", "empty", "blocked", 1, 1).text_at("error")
+      == "bad_path"
+    expect post_drive(ann, cafe, round, "empty", "blocked", 1, 7).int_at("revision") == 2
+  })
+}
+
+test "a stopped drive approves the tables before the stop" with scenarios {
+  with_server(() => {
+    ann = sign_up("ann")
+    cafe = open_with_plan(ann, "K-a a-T1 a-T2")
+    stopped = post_drive(ann, cafe, "K-a-T1-a-K-a-T2-a-K", "empty", "blocked", 1, reached: 5)
+    expect stopped.int_at("revision") == 2
+
+    shown = ann.get("{cafe}/report")
+    expect shown.json_at("approved_routes")
+      == `[{"table":"T1","load":"empty","out":["K","a","T1"],"back":["T1","a","K"],"length_cm":400}]`
+    expect shown.json_at("waiting.0") == `{"table":"T2","load":"empty","tests_left":5}`
+    expect next_for(ann, cafe) == "K-a-T2 empty locate_trouble"
+
+    scenarios.power_loss()
+    scenarios.start([])
+    expect next_for(ann, cafe) == "K-a-T2 empty locate_trouble"
+    expect ann.get("{cafe}/history").int_at("entries.0.event.reached") == 5
+  })
+}
+
+test "the aisle after a stop fails, even if that drive had passed it" with scenarios {
+  with_server(() => {
+    ann = sign_up("ann")
+    cafe = open_with_plan(ann, "K-a a-T1 a-T2")
+    drive_now(ann, cafe, "K-a-T1-a-K-a-T2-a-K", "empty", "blocked", reached: 4)
+
+    shown = ann.get("{cafe}/report")
+    expect shown.json_at("approved_routes") == "[]"
+    expect shown.json_at("waiting.0") == `{"table":"T1","load":"empty","tests_left":1}`
+    expect next_for(ann, cafe) == "a-K-a empty locate_trouble"
+  })
+}
+
+const soup_tests_from_b = `[{"part":{"turn":["a","b","T1"]},"load":"soup","tables_waiting":1},`
+  + `{"part":{"aisle":["b","T1"]},"load":"soup","tables_waiting":1}]`
+
+test "a late stop counts, though its clean piece is stale" with scenarios {
+  with_server(() => {
+    ann = sign_up("ann")
+    (cafe, trip) = (open_with_plan(ann, "K-a a-b b-T1"), "K-a-b-T1-b-a-K")
+    drive_now(ann, cafe, trip, "soup", "clean")
+    expect ann.post("{cafe}/moves", json.encode(samples.move_in("K-a"))).status() == 201
+
+    refused = post_drive(ann, cafe, trip, "soup", "spilled", 2, reached: 0)
+    expect refused.status() == 409 and refused.text_at("error") == "stale_drive"
+    expect post_drive(ann, cafe, trip, "soup", "spilled", 2, reached: 2).int_at("revision") == 4
+
+    shown = ann.get("{cafe}/report")
+    for load in ["empty", "soup"] {
+      expect shown.json_at("retests").contains(`{"part":{"aisle":["K","a"]},"load":"` + load)
+    }
+
+    expect shown.json_at("other_tests") == soup_tests_from_b
+    expect next_for(ann, cafe) == "a-b-T1 soup locate_trouble"
+  })
+}
+
+test "two stops that race never leave either's aisle approved" with scenarios {
+  with_server(() => {
+    (ann, ida) = (sign_up("ann"), sign_up("ida"))
+    cafe = open_with_plan(ann, "K-T1 K-T2")
+    _ = hire(ann, cafe, ida, "installer")
+    statuses = simulate(only: [], () => tasks.map_index(2, i => match i {
+      0 => post_drive(ida, cafe, "K-T1-K-T2-K", "empty", "blocked", 1, reached: 2).status()
+      else => post_drive(ann, cafe, "K-T2-K-T1-K", "empty", "blocked", 1, reached: 2).status()
+    }))
+
+    expect statuses == [201, 201]
+    expect ann.get("{cafe}/report").json_at("approved_routes") == "[]"
   })
 }

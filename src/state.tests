@@ -158,12 +158,15 @@ test "a floor gains a pass only by a clean drive over it" {
     :move(move_in("K-T1")),
     :drive(driven("K-T1-K", :empty, :clean)),
     :drive(driven("K-T1-K", :soup, :spilled)),
+    :drive(Drive { ..driven("K-T1-K", :soup, :spilled), reached: 1 }),
     :drive(driven("K-T1", :soup, :clean)),
     :drive(driven("T1-K-T1", :soup, :clean)),
     :drive(driven("K-T2-K", :soup, :clean)),
   ]
 
   for event in false_events { expect broken_by_pass("ida", event) == rule }
+  stopped_later = Drive { ..driven("K-T1-K-T2", :soup, :spilled), reached: 2 }
+  expect broken_by_pass("ida", :drive(stopped_later)) == ""
 }
 
 test "its people add to a restaurant's history, and nobody rewrites it" {
