@@ -49,6 +49,10 @@ fn parts_along(places: Str) -> List<Text> {
   List.filled_by(2 * names.size - 3, i => names[i / 2..].first_items(2 + i % 2).join("-"))
 }
 
+fn aisles_along(places: Str) -> List<Text> {
+  parts_along(places).filter(part => ends_of(part).size == 2)
+}
+
 fn is_on_any(part: Str, aisles: [Text]) -> Bool {
   aisles.any(aisle => contains(part, aisle) or contains(part, reverse_of(aisle)))
 }
@@ -76,11 +80,26 @@ fn least_cost(costs: Map<Text, Int>, kitchen: Text, name: Str) -> Int? {
 }
 
 // There's one for each revision. A change lists the aisles that it touched, and then those of them
-// that left the plan. A late failure lists the aisles that had changed under it.
+// that left the plan. A late failure lists the aisles that had changed under it. A stop
+// lists the pieces that counted, and `stopped_at` has a turn that failed with its second aisle.
 type Happening =
   | drove(Text, Load, Outcome)
   | failed_late(Text, Outcome, List<Text>)
   | changed(List<Text>, List<Text>)
+  | in_pieces(List<Happening>)
+  | stopped_at(Text, Load, Outcome)
+
+fn pieces_of(log: [Happening]) -> List<Happening> {
+  log.flat_map(it => if it is :in_pieces(pieces) { copy pieces } else { List.filled(1, it) })
+}
+
+// The places and the load of a failed drive that can be searched.
+fn Happening.failure(self) -> (Text, Load)? {
+  match self {
+    :drove(places, load, :blocked | :spilled) | :stopped_at(places, load, _) => (places, load)
+    else => none
+  }
+}
 
 // What the log says about a part, with the revision that decided it.
 type Verdict = unknown | passed | failed(Int) | changed(Int)
@@ -98,6 +117,14 @@ fn verdict(log: [Happening], load: Load, part: Str) -> Verdict {
         if outcome is :blocked or (outcome is :spilled and load is :soup) { return :failed(at + 1) }
         if outcome is :clean and (carried is :soup or load is :empty) { return :passed }
       }
+      :stopped_at(turn, _, outcome) => if parts_along(turn)[1..].has(part) {
+        if outcome is :blocked or load is :soup { return :failed(at + 1) }
+      }
+      :in_pieces(pieces) => match verdict(pieces, load, part) {
+        :failed(_) => return :failed(at + 1)
+        :passed => return :passed
+        else => {}
+      }
     }
   }
 
@@ -111,7 +138,7 @@ fn has_passed(log: [Happening], load: Load, part: Str) -> Bool {
 // Whether this entry is a failed drive of just one aisle or one turn, and no earlier failure
 // counted against that.
 fn is_lone_failure(log: [Happening], at: Int) -> Bool {
-  log[at] is :drove(places, load, :blocked | :spilled)
+  log[at].failure() is some((places, load))
     and ends_of(places).size <= 3
     and verdict(log[..at], load, places) is not :failed(_)
 }
@@ -161,17 +188,17 @@ fn Layout.apply(edit self, change: Edit) {
   }
 }
 
-// What the first plan is drawn from.
-data Opening { lengths: [Choice; 9], missing: List<Choice>, kitchen: Choice }
+// What the first plan is drawn from, and whether the installer says where a proposed drive stopped.
+data Opening { lengths: [Choice; 9], missing: List<Choice>, kitchen: Choice, says_where: Bool }
 
 // The program's floor, and the model's account of the same.
-type Setup { cafe: Floor, layout: Layout, log: List<Happening> }
+type Setup { cafe: Floor, layout: Layout, log: List<Happening>, says_where: Bool = false }
 
 fn Setup.new(opening: Opening) -> Setup {
   var layout = Layout { kitchen: pick(other_places, opening.kitchen), lengths: Map() }
   for at, length in opening.lengths { layout.apply(:set_length(at, length)) }
   for choice in opening.missing.first_items(5) { layout.apply(:remove_aisle(choice)) }
-  Setup.on(layout)
+  Setup { ..Setup.on(layout), says_where: opening.says_where }
 }
 
 fn Setup.on(layout: Layout) -> Setup {
@@ -185,25 +212,31 @@ fn Setup.drive(edit self, places: Str, load: Load, outcome: Outcome) {
   @log.push(:drove(places, load, outcome))
 }
 
+fn Setup.stale_aisles(self, places: Str, seen: Int) -> List<Text> {
+  possible_parts = all_parts(@aisles())
+  aisles_along(places).filter(leg => {
+    not possible_parts.has(leg)
+      or @log[seen..].any(it => it is :changed(aisles, _) and is_on_any(leg, aisles))
+  })
+}
+
+fn Setup.has_failed_since(self, places: Str, load: Load, seen: Int) -> Bool {
+  parts = parts_along(places)
+  parts.any(part => verdict(@log, load, part) is :failed(at) and at > seen)
+    or overview.of(@cafe).trouble.any(found => {
+      found.load == load and parts.has(name_of(found.part)) and found.revision > seen
+    })
+}
+
 // Reports a drive that began at revision `seen`. A clean one has to be refused if one of its aisles
 // has changed since, or another has failed or been blamed there. A failed one has to be taken
 // unless all of its aisles have changed. An aisle that's missing counts as changed if any has been
 // removed.
 fn Setup.drive_late(edit self, places: Str, load: Load, outcome: Outcome, seen: Int) {
-  (parts, possible_parts) = (parts_along(places), all_parts(@aisles()))
-  legs = parts.filter(part => ends_of(part).size == 2)
+  (legs, possible_parts) = (aisles_along(places), all_parts(@aisles()))
   is_off_plan = legs.any(leg => not possible_parts.has(leg))
     and not @log[seen..].any(it => it is :changed(_, removed) and not removed.is_empty())
-  stale = legs.filter(leg => {
-    not possible_parts.has(leg)
-      or @log[seen..].any(it => it is :changed(aisles, _) and is_on_any(leg, aisles))
-  })
-
-  has_failed = parts.any(part => verdict(@log, load, part) is :failed(at) and at > seen)
-    or overview.of(@cafe).trouble.any(found => {
-      found.load == load and parts.has(name_of(found.part)) and found.revision > seen
-    })
-
+  (stale, has_failed) = (@stale_aisles(places, seen), @has_failed_since(places, load, seen))
   late = Drive { path: path(places), load, outcome, seen }
   if is_off_plan and outcome is :clean {
     expect @cafe.record(late) fails :changed_after(_) | :no_aisle_after(_)
@@ -225,11 +258,41 @@ fn Setup.drive_late(edit self, places: Str, load: Load, outcome: Outcome, seen: 
   }
 }
 
+// Reports a drive that stopped. Its two pieces are judged apart, and it has to be taken if either
+// counts.
+fn Setup.stop(edit self, places: Str, load: Load, outcome: Outcome, reached: Size, seen: Int) {
+  (names, parts) = (ends_of(places), parts_along(places))
+  (before, next_aisle) = (names[..reached + 1].join("-"), parts[2 * reached])
+  var pieces = List<Happening>()
+  if reached > 0
+      and @stale_aisles(before, seen).is_empty()
+      and not @has_failed_since(before, load, seen) {
+    pieces.push(:drove(before, load, :clean))
+  }
+
+  if @stale_aisles(next_aisle, seen).is_empty() {
+    pieces.push(match parts.get(2 * reached - 1) {
+      none => :drove(next_aisle, load, outcome)
+      some(turn) if @stale_aisles(turn, seen).is_empty() => :stopped_at(turn, load, outcome)
+      else => :failed_late(next_aisle, outcome, [])
+    })
+  }
+
+  stopped = Drive { path: path(places), load, outcome, seen, reached }
+  if pieces.is_empty() {
+    expect @cafe.record(stopped) fails :changed_after(_)
+  } else {
+    @cafe.record(stopped)
+    @log.push(:in_pieces(pieces))
+  }
+}
+
 type Step =
   | follow(Outcome)
   | follow_cleanly
   | wander(Choice, List<Choice>, Load, Outcome)
   | drive_again_late(Choice, Choice, Load, Outcome)
+  | stop(Choice, List<Choice>, Choice, Choice?, Load, Bool)
   | move_aisle(Choice)
   | move_place(Choice)
   | redraw(List<Edit>, Bool)
@@ -259,6 +322,12 @@ fn Setup.take_step(edit self, step: Step) {
       driven = @log.filter_map(it => if it is :drove(places, ..) { copy places } else { none })
       places = pick(driven.last_items(4) + [pick(@aisles(), choice)], choice)
       @drive_late(places, load, possible(load, outcome), max(@log.size - delay % 6, 0))
+    }
+    :stop(start, turns, choice, delay, load, is_spill) => {
+      places = @walk(start, turns)
+      outcome: Outcome = if is_spill and load is :soup { :spilled } else { :blocked }
+      seen = max(@log.size - (delay else 0) % 6, 0)
+      @stop(places, load, outcome, choice % places.count("-"), seen)
     }
     :move_aisle(choice) => {
       @cafe.move_furniture(move_in(pick(@aisles(), choice)))
@@ -446,12 +515,13 @@ fn Setup.expect_deserved(self, trouble: Trouble) {
   (part, load) = (name_of(trouble.part), trouble.load)
   aisles = parts_along(part).filter(other => other != part)
   var has_failed_again = false, is_deserved = false
-  for at, happening in @log {
-    so_far = @log[..at + 1]
+  log = pieces_of(@log)
+  for at, happening in log {
+    so_far = log[..at + 1]
     if verdict(so_far, load, part) is not :failed(_) {
       (has_failed_again, is_deserved) = (false, false)
-    } else if happening is :drove(places, carried, _) and places == part and carried == load {
-      has_failed_again = not is_lone_failure(@log, at)
+    } else if happening.failure() == (part, load) {
+      has_failed_again = not is_lone_failure(log, at)
     }
 
     if has_failed_again and aisles.all(aisle => has_passed(so_far, load, aisle)) {
@@ -500,7 +570,8 @@ test "while tables wait, the report and the next drive follow from the log" (
 // Expects that the failure that was just reported leads to a repeat if it stands alone, and
 // otherwise to a shorter drive, unless trouble on its path explains it.
 fn Setup.expect_search(self) {
-  :drove(places, load, :blocked | :spilled) = @log[@log.size - 1] else return
+  log = pieces_of(@log)
+  (places, load) = log[log.size - 1].failure() else return
   is_explained = overview.of(@cafe).trouble.any(it => {
     (it.load == load or it.load is :empty) and contains(places, name_of(it.part))
   })
@@ -509,18 +580,24 @@ fn Setup.expect_search(self) {
   next = proposals.next(@cafe) else panic("the failure started no search")
   piece = next.path.join("-")
   expect next.purpose is :locate_trouble and next.load == load and contains(places, piece)
-  expect (piece == places) == is_lone_failure(@log, @log.size - 1)
+  expect (piece == places) == is_lone_failure(log, log.size - 1)
 }
 
 // Generated steps seldom fail twice in one place, so here short drives crowd onto two aisles.
 test "a lone failure is repeated, and only a second one gets anything blamed" (
-  drives: List<(Choice, Choice, Load, Outcome, Step?)>,
+  drives: List<(Choice, Choice, Load, Outcome, Choice?, Step?)>,
 ) {
   layout = Layout { kitchen: "K", lengths: Map.of_pairs([("K-a", 100), ("a-T1", 100)]) }
   var setup = Setup.on(layout)
-  for (start, choice, load, outcome, after) in drives.first_items(20) {
-    short: Step = :wander(start, List.filled(choice % 3, choice), load, outcome)
-    for step in [short, after else :follow(outcome)] {
+  for (start, choice, load, outcome, stop, after) in drives.first_items(20) {
+    var steps: List<Step> = [:wander(start, List.filled(choice % 3, choice), load, outcome)]
+    if stop is some(reached) {
+      steps.push(
+        :stop(start, List.filled(choice % 5, choice), reached, none, load, outcome is :spilled)
+      )
+    }
+
+    for step in steps + [after else :follow(outcome)] {
       setup.take_step(step)
       for trouble in overview.of(setup.cafe).trouble { setup.expect_deserved(trouble) }
       setup.expect_search()
@@ -549,6 +626,18 @@ fn true_outcome(hazards: [(Text, Hazard)], places: Str, load: Load) -> Outcome {
   if load is :soup and met.has(:spills) { :spilled } else { :clean }
 }
 
+// Does a drive on a floor with these hazards, and reports it as this installer does.
+fn Setup.try_drive(edit self, hazards: [(Text, Hazard)], places: Str, load: Load) {
+  if @says_where {
+    for reached in 0..places.count("-") {
+      outcome = true_outcome(hazards, ends_of(places)[..reached + 2].join("-"), load)
+      if outcome is not :clean { return @stop(places, load, outcome, reached, @log.size) }
+    }
+  }
+
+  @drive(places, load, true_outcome(hazards, places, load))
+}
+
 // Follows the proposals to their end on a floor with these hazards.
 fn Setup.finish(edit self, hazards: [(Text, Hazard)]) {
   for _ in 0..500 {
@@ -556,25 +645,28 @@ fn Setup.finish(edit self, hazards: [(Text, Hazard)]) {
     places = next.path.join("-")
     expect not next.tests.is_empty()
     if next.purpose is :locate_trouble {
-      last_try = @log.find_last_where(
-        it => it is :drove(same, load, _) and same == places and load == next.load
-      )
-      expect (last_try is some(at) and is_lone_failure(@log, at)) or @log.any(happening => {
-        happening is :drove(longer, _, :blocked | :spilled)
-          and longer != places
-          and contains(longer, places)
+      earlier = pieces_of(@log)
+      last_try = earlier.find_last_where(it => {
+        it is :drove(same, load, _) | :stopped_at(same, load, _)
+          and same == places
+          and load == next.load
+      })
+
+      expect (last_try is some(at) and is_lone_failure(earlier, at)) or earlier.any(happening => {
+        happening.failure() is some((longer, _)) and longer != places and contains(longer, places)
       })
     }
 
-    outcome = true_outcome(hazards, places, next.load)
-    @drive(places, next.load, outcome)
-    if next.purpose is :prove_route and outcome is not :clean and next.path.size > 2 {
+    @try_drive(hazards, places, next.load)
+    log = pieces_of(@log)
+    (failed, _) = log[log.size - 1].failure() else continue
+    if next.purpose is :prove_route and path(failed).size > 2 {
       expect proposals.next(@cafe) is some(after)
         and after.purpose is :locate_trouble
-        and if is_lone_failure(@log, @log.size - 1) {
-          after.path == next.path
+        and if is_lone_failure(log, log.size - 1) {
+          after.path == path(failed)
         } else {
-          after.path.size < next.path.size
+          after.path.size < path(failed).size
         }
     }
   }
