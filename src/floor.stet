@@ -61,11 +61,24 @@ spec fn Floor.is_failed_by(self, driven: Drive, part: Part) -> Bool {
   driven.failed_in(part) and @is_untouched(part, driven.seen)
 }
 
+// Whether what the drive got through passes, if it's accepted.
+spec fn Floor.takes_passes(self, driven: Drive, is_history_full: Bool) -> Bool {
+  @is_fresh(driven) and (driven.outcome is :clean or not is_history_full)
+}
+
 // Whether the part has a pass once this drive has been accepted.
-pub spec fn Floor.passes_after(self, driven: Drive, load: Load, part: Part) -> Bool {
+pub spec fn Floor.passes_after(
+  self,
+  driven: Drive,
+  is_history_full: Bool,
+  load: Load,
+  part: Part,
+) -> Bool {
   not (@is_failed_by(driven, part) and driven.speaks_against(load))
     and (@results.has_passed(load, part)
-      or (@is_fresh(driven) and driven.got_through(part) and driven.speaks_for(load)))
+      or (@takes_passes(driven, is_history_full)
+        and driven.got_through(part)
+        and driven.speaks_for(load)))
 }
 
 // The floor's aisles are its plan's, only those have passed, nothing is marked with a revision
@@ -131,8 +144,9 @@ pub fn Floor.new(take first: Plan) -> Floor {
 
 // If one of its aisles has changed since it began, a clean drive is refused. A failed one still
 // counts against its other aisles, since the trouble may be in any of them. A drive that says where
-// it stopped is a clean piece and then a failed one, and is only refused if neither counts.
-pub fn Floor.record(edit self, driven: Drive) {
+// it stopped is a clean piece and then a failed one, and is only refused if neither counts. Once
+// the history is full, only its failure can count.
+pub fn Floor.record(edit self, driven: Drive, is_history_full: Bool = false) {
   claim if (old self).is_consistent() { @is_consistent() }
   claim if fails { identical(self, old self) } else { @revision == old @revision + 1 }
   claim identical(@plan, old @plan) and identical(@unchanged_since, old @unchanged_since)
@@ -152,7 +166,7 @@ pub fn Floor.record(edit self, driven: Drive) {
       } else {
         (driven.seen < @last_removal or @has_aisles_of(driven.path)) and match driven.reached {
           some(stop) => @is_unchanged(driven.path[stop], driven.path[stop + 1], driven.seen)
-            or (stop > 0 and (old self).is_fresh(driven))
+            or (stop > 0 and (old self).takes_passes(driven, is_history_full))
           none => any i in 1..driven.path.size {
             @is_unchanged(driven.path[i - 1], driven.path[i], driven.seen)
           }
@@ -169,7 +183,8 @@ pub fn Floor.record(edit self, driven: Drive) {
   // passing.
   claim every load: Load, part: Part {
     if succeeds {
-      @results.has_passed(load, part) == (old self).passes_after(driven, load, part)
+      @results.has_passed(load, part)
+        == (old self).passes_after(driven, is_history_full, load, part)
     }
   }
 
@@ -227,7 +242,12 @@ pub fn Floor.record(edit self, driven: Drive) {
 
   if driven.seen > @revision { fail Refusal.future_revision }
   changed = @aisles_changed_under(driven)
-  passed = @fresh_piece(driven, changed)
+  passed = if is_history_full and driven.reached is not none {
+    none
+  } else {
+    @fresh_piece(driven, changed)
+  }
+
   failed = driven.failed_parts().filter(part => not part.uses_any(changed))
   if passed is none {
     if driven.outcome is :clean { fail Refusal.failed_since }

@@ -44,14 +44,14 @@ fn earns(driven: Drive, load: Load, part: Part) -> Bool {
 }
 
 // The floor is just what this event makes of it. Only proofs use this.
-pub spec fn is_effect(event: Event, was: Floor, now: Floor) -> Bool {
+pub spec fn is_effect(event: Event, was: Floor, now: Floor, is_history_full: Bool) -> Bool {
   (event is :plan or identical(now.plan, was.plan))
     and (every load: Load, part: Part {
       now.results.has_passed(load, part)
         == if touches(event, was, now, part) {
           false
         } else if event is :drive(driven) {
-          was.passes_after(driven, load, part)
+          was.passes_after(driven, is_history_full, load, part)
         } else {
           was.results.has_passed(load, part)
         }

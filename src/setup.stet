@@ -70,7 +70,7 @@ fn enter_plan(caller: SignedIn<Text>, request: Request, id: Str, new: Plan) -> R
 
 fn with_plan(take current: Floor?, new: Plan) -> Floor {
   claim if succeeds and current is some(was) and was.is_consistent() {
-    is_effect(:plan, was, result)
+    every is_full: Bool { is_effect(:plan, was, result, is_full) }
   }
 
   var changed = current else return Floor(new)
@@ -104,7 +104,7 @@ data DriveReport is Json {
 
 fn report_drive(caller: SignedIn<Text>, request: Request, id: Str, new: DriveReport) -> Response {
   // What's saved is the drive that was sent, and it's judged by the revision that it quotes.
-  claim before Floor.record(_, driven) { driven.seen == new.revision }
+  claim before Floor.record(_, driven, _) { driven.seen == new.revision }
   claim before save(_, _, saved_id, _, event) {
     saved_id == id
       and event is :drive(sent)
@@ -126,7 +126,8 @@ fn report_drive(caller: SignedIn<Text>, request: Request, id: Str, new: DriveRep
 
     DriveReport { path, load, outcome, revision, reached } = new
     driven = Drive { path, load, outcome, seen: revision, reached }
-    changed.record(driven) catch Refusal(why) { fail refusals.of_refusal(why) }
+    is_history_full = state.is_history_full(id, changed.revision + 1)
+    changed.record(driven, is_history_full) catch Refusal(why) { fail refusals.of_refusal(why) }
     Created(save(edit state, tx, id, changed, :drive(driven))).respond()
   })
 }
@@ -145,7 +146,9 @@ fn report_move(caller: SignedIn<Text>, request: Request, id: Str, new: Move) -> 
 
 fn with_move(take current: Floor, moved: Move) -> Floor {
   claim if succeeds and current.is_consistent() {
-    is_effect(:move(moved.without_repeats()), current, result)
+    every is_full: Bool {
+      is_effect(:move(moved.without_repeats()), current, result, is_full)
+    }
   }
 
   claim every load: Load, part: Part {

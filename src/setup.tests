@@ -438,3 +438,22 @@ test "two stops that race never leave either's aisle approved" with scenarios {
     expect ann.get("{cafe}/report").json_at("approved_routes") == "[]"
   })
 }
+
+test "once the history is full, a stop takes passes back and gives none" with scenarios {
+  set_time_limit(2m)
+  with_server(() => {
+    ann = sign_up("ann")
+    patio = List.filled_by(780, i => "{i % 390}-{(i + 1 + i / 390) % 390}").join(" ")
+    cafe = open_with_plan(ann, "K-T1 K-T2 {patio}")
+    drive_now(ann, cafe, "K-T1-K", "soup", "clean")
+    filler = json.encode(Move { aisles: sketch(patio).lengths().keys() })
+    while ann.post("{cafe}/moves", filler).status() == 201 {}
+
+    drive_now(ann, cafe, "K-T2-K-T1-K", "soup", "spilled", reached: 2)
+    shown = ann.get("{cafe}/report")
+    expect shown.json_at("approved_routes")
+      == `[{"table":"T1","load":"empty","out":["K","T1"],"back":["T1","K"],"length_cm":200}]`
+    expect post_drive(ann, cafe, "K-T2-K-T1-K", "soup", "spilled", shown.int_at("revision"), 2)
+      .contains("history is full")
+  })
+}

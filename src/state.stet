@@ -82,6 +82,11 @@ pub fn State.remove_restaurant(edit self, id: Str) {
   _ = @history.remove_range(:under(id))
 }
 
+// Whether this revision would be past the limits on the restaurant's history.
+pub fn State.is_history_full(self, id: Text, revision: Int) -> Bool {
+  revision > max_history or @history.sum_by(it => it.names, id) >= max_history_names
+}
+
 fn State.is_owner(self, restaurant: Str, member: Str) -> Bool {
   @restaurants.get(restaurant)?.owner == member
 }
@@ -126,7 +131,7 @@ spec fn floors_follow_history(before: State, after: State) -> Bool {
     if before.saved_floor(id) is some(was) and after.saved_floor(id) is some(now) {
       identical(now, was)
         or (after.saved_event(id, now.revision) is some(event)
-          and floor_rules.is_effect(event, was, now))
+          and floor_rules.is_effect(event, was, now, before.is_history_full(id, now.revision)))
     }
   }
 }
@@ -214,8 +219,7 @@ pub State is saved_state.Stored {
     has_room = history.all_changes(before.history, ((id, revision), _, row) => {
       reader = private_rows.read_as(id)
       row is none
-        or (revision <= max_history
-          and before.history.sum_by(it => it.names, id) < max_history_names)
+        or not before.is_history_full(id, revision)
         or (before.floors.get(id)?.read(reader) is some(was)
           and floors.get(id)?.read(reader) is some(now)
           and now.results.aisle_pass_count() < was.results.aisle_pass_count())

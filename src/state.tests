@@ -228,7 +228,7 @@ test "a full history still takes a move or a spill on an approved route" {
 const walks: List<Text> = ["K-T1-K", "K-T2-K", "K-T1-K-T2-K", "K-T1", "T2-K", "T1-K-T2"]
 
 type Walk = Int where 0 <= it < 6
-type Change = drive(Walk, Load, drive.Outcome) | move(Walk) | replan(Bool)
+type Change = drive(Walk, Load, drive.Outcome) | stop(Walk, Size) | move(Walk) | replan(Bool)
 
 fn apply(edit current: Floor, change: Change) -> Event {
   match change {
@@ -237,6 +237,12 @@ fn apply(edit current: Floor, change: Change) -> Event {
       done = driven(walks[walk], carried, outcome, current.revision)
       current.record(done)
       :drive(done)
+    }
+    :stop(walk, choice) => {
+      failure = driven(walks[walk], :soup, :spilled, current.revision)
+      stopped = Drive { ..failure, reached: choice % (failure.path.size - 1) }
+      current.record(stopped, is_history_full: true)
+      :drive(stopped)
     }
     :move(walk) => {
       current.move_furniture(move_in(walks[walk]))
@@ -259,7 +265,7 @@ test "no limit keeps a route approved, and past the limit a floor only loses pas
     full_floor(proven.first_items(4).map(((walk, load)) => driven(walks[walk], load, :clean)))
   for change in changes.first_items(10) {
     // The floor itself refuses a drive or a move over an aisle that has left the plan.
-    if change is :drive(walk, ..) | :move(walk)
+    if change is :drive(walk, ..) | :stop(walk, _) | :move(walk)
         and walks[walk].contains("T1")
         and not saved.plan.tables.has("T1") {
       continue
