@@ -20,6 +20,7 @@ fn set_up_customer(name: Str) -> Customer {
   }
 
   _ = post_drive(owner, cafe, "K-{name}-T1", "soup", "spilled", 5, reached: 1)
+  _ = manager.get("{cafe}/next-drive?at={name}")
   _ = owner.post("{cafe}/moves", json.encode(move_in("K-{name}")))
   _ = manager.post(
     "{cafe}/moves",

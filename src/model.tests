@@ -6,7 +6,7 @@ import ./drive { Drive, Load, Outcome, Part }
 import ./floor { Floor, Move }
 import ./overview { Report, Trouble }
 import ./plan { Aisle, Length, Place, Plan }
-import ./proposals
+import ./proposals { Proposal }
 import ./samples { move_in, path }
 
 const possible_aisles: List<Text> = [
@@ -564,6 +564,65 @@ test "while tables wait, the report and the next drive follow from the log" (
       expect proposal.load == load
       expect usefulness(tests, needs) == needs.map(parts => usefulness(parts, needs)).max()
     }
+  }
+}
+
+// The length of the shortest drive over usable parts that sets off from this place, for each aisle
+// that it can end with.
+fn Setup.distances(self, from: Str, usable: [Text]) -> Map<Text, Int> {
+  var best = Map<Text, Int>(), queue = Deque<(Text, Int)>()
+  for to in onward(@aisles(), from) { queue.push_back(("{from}-{to}", 0)) }
+  while queue.pop_front() is some((leg, before)) {
+    length = before + @layout.length_of(leg)
+    if not usable.has(leg) or (best.get(leg) is some(known) and known <= length) { continue }
+    best[leg] = length
+    here = copy ends_of(leg)[1]
+    for to in onward(@aisles(), here) {
+      if usable.has("{leg}-{to}") { queue.push_back(("{here}-{to}", length)) }
+    }
+  }
+
+  best
+}
+
+fn Setup.expect_approach(self, at: Place, proposal: Proposal) {
+  usable = all_parts(@aisles()).filter(part => verdict(@log, :empty, part) is not :failed(_))
+  (start, approach) = (proposal.path[0], proposal.approach else panic("it was left out"))
+  if at == start {
+    expect approach == path(at)
+    return
+  }
+
+  least = @distances(at, usable)
+    .filter_map((leg, length) => if ends_of(leg)[1] == start { length } else { none })
+    .min()
+  expect (approach is none) == (least is none)
+  way = approach else return
+  parts = parts_along(way.join("-"))
+  expect way.first() == at and way.last() == start and parts.all(part => usable.has(part))
+  expect parts.sum(part => @layout.length_of(part)) == least
+}
+
+test "wherever the robot stands, its drive and its approach follow from the log" (
+  opening: Opening,
+  blocked: List<Choice>,
+  steps: List<Step>,
+) {
+  var setup = Setup(opening)
+  for choice in blocked.first_items(12) {  // So there's more to avoid.
+    part = pick(all_parts(setup.aisles()), choice)
+    for _ in 0..2 { setup.drive(part, :empty, :blocked) }
+    for aisle in aisles_along(part).filter(it => it != part) { setup.drive(aisle, :empty, :clean) }
+  }
+
+  for step in steps.first_items(20) { setup.take_step(step) }
+  usual = proposals.next(setup.cafe)
+  for at in setup.cafe.plan.place_set() {
+    next = proposals.next_from(setup.cafe, at)
+    expect next?.load == usual?.load and next?.purpose == usual?.purpose
+    proposal = next else continue
+    setup.expect_approach(at, proposal)
+    expect proposal.path == usual?.path
   }
 }
 

@@ -4,11 +4,20 @@ import ./approval { Candidate, has_no_way, is_proven, Route }
 import ./drive { Load, max_drive_aisles, Part, parts_of, Path }
 import ./floor { Floor }
 import ./hunts { Hunt }
+import ./plan { Place }
+import ./rounds
 
 pub type Purpose = prove_route | locate_trouble
 
-// `tests` is the parts of the path that haven't passed for the load.
-pub data Proposal is Json { path: Path, load: Load, purpose: Purpose, tests: List<Part> }
+// `tests` is the parts of the path that haven't passed for the load. `approach` is left out unless
+// the robot's place was given.
+pub data Proposal is Json {
+  path: Path,
+  load: Load,
+  purpose: Purpose,
+  tests: List<Part>,
+  approach: List<Place>?? = none,
+}
 
 // Returns none when no trouble is left to locate and no table is waiting.
 pub fn next(current: Floor) -> Proposal? {
@@ -52,6 +61,17 @@ pub fn next(current: Floor) -> Proposal? {
   }
 
   none
+}
+
+// The same, for a robot that stands at this place.
+pub fn next_from(current: Floor, at: Place) -> Proposal? {
+  claim if result is some(proposal) {
+    proposal.approach is some(approach)
+      and if approach is some(way) { rounds.is_approach(current, at, proposal.path[0], way) }
+  }
+
+  proposal = try next(current)
+  Proposal { ..proposal, approach: some(rounds.approach(current, at, proposal.path[0])) }
 }
 
 fn propose(current: Floor, path: Path, load: Load, purpose: Purpose) -> Proposal {

@@ -12,7 +12,7 @@ import ./floor { Floor, Move, Refusal }
 import ./floor_rules { is_effect }
 import ./overview { Report }
 import ./paging { Wanted }
-import ./plan { Flaw, Plan }
+import ./plan { Flaw, Place, Plan }
 import ./proposals { Proposal }
 import ./refusals
 import ./state { database, Entry, Event, State }
@@ -81,14 +81,28 @@ fn with_plan(take current: Floor?, new: Plan) -> Floor {
 pub data NextDrive { revision: Int, drive: Proposal? }
 NextDrive is Json { writes_null = true }
 
-// Nothing is saved, so the answer stays the same until the floor changes.
-fn propose_drive(caller: SignedIn<Text>, request: Request, id: Str) -> NextDrive {
-  database.read(request, state => next_drive(state, caller, id))
+// `at` is where the robot stands.
+data Whereabouts { at: Text? }
+Whereabouts is http.Query { null_is_none = false }
+
+// Nothing is saved, so the answer for a place stays the same until the floor changes.
+fn propose_drive(
+  caller: SignedIn<Text>,
+  request: Request,
+  id: Str,
+  robot: Whereabouts,
+) -> NextDrive {
+  database.read(request, state => next_drive(state, caller, id, robot.at))
 }
 
-pub fn next_drive(state: State, caller: SignedIn<Text>, id: Str) -> NextDrive {
+pub fn next_drive(state: State, caller: SignedIn<Text>, id: Str, at: Text?) -> NextDrive {
   current = floor_for(state, caller.id, id, :see)
-  NextDrive { revision: current.revision, drive: proposals.next(current) }
+  name = at else return NextDrive { revision: current.revision, drive: proposals.next(current) }
+  if Place.of(name) is some(place) and current.plan.place_set().has(place) {
+    return NextDrive { revision: current.revision, drive: proposals.next_from(current, place) }
+  }
+
+  fail error.new(422, "that place isn't in the plan", "bad_place")
 }
 
 type Position = Int where it >= 0

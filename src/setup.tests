@@ -457,3 +457,73 @@ test "once the history is full, a stop takes passes back and gives none" with sc
       .contains("history is full")
   })
 }
+
+// The next drive for a robot at this place, as in "K-T1 soup locate_trouble by T1-K".
+fn next_at(installer: scenarios.TestClient, cafe: Str, at: Str) -> Text? {
+  next = try proposal_at(installer, cafe, at)
+  approach = next.approach else panic("the approach was left out")
+  "{next.path.join("-")} {next.load} {next.purpose} by {approach?.join("-") else "hand"}"
+}
+
+fn proposal_at(installer: scenarios.TestClient, cafe: Str, at: Str) -> Proposal? {
+  json.decode<NextDrive>(installer.get("{cafe}/next-drive?at={at}").body).drive
+}
+
+test "the robot's place has to be in the plan, even if no drive is left" with scenarios {
+  with_server(() => {
+    (ann, bo) = (sign_up("ann"), sign_up("bo"))
+    for cafe in [open_with_plan(ann, "K-a a-T1 a-T2"), open_with_plan(ann, "K-a")] {
+      for at in ["zz", "k", "", "K".repeat(65)] {
+        refused = ann.get("{cafe}/next-drive?at={at}")
+        expect refused.status() == 422 and refused.text_at("error") == "bad_place"
+        expect bo.get("{cafe}/next-drive?at={at}").status() == 404
+      }
+    }
+  })
+}
+
+test "a spill is located from where the robot stopped" with scenarios {
+  with_server(() => {
+    ann = sign_up("ann")
+    cafe = open_with_plan(ann, "K-a a-b b-T1")
+    drive_now(ann, cafe, "K-a-b-T1-b-a-K", "soup", "clean")
+    drive_now(ann, cafe, "K-a-b-T1-b-a-K", "soup", "spilled", reached: 2)
+
+    once = ann.get("{cafe}/report")
+    expect once.int_at("approved_routes.size") == 1
+      and once.text_at("approved_routes.0.load") == "empty"
+    expect once.json_at("waiting") == `[{"table":"T1","load":"soup","tests_left":2}]`
+    expect once.json_at("other_tests") == soup_tests_from_b
+    expect ann.get("{cafe}/history").json_at("entries.0.event")
+      == `{"type":"drive","path":["K","a","b","T1","b","a","K"],`
+        + `"load":"soup","outcome":"spilled","reached":2}`
+    expect next_at(ann, cafe, "b") == "a-b-T1 soup locate_trouble by b-a"
+
+    drive_now(ann, cafe, "a-b-T1", "soup", "spilled", reached: 1)
+    expect ann.get("{cafe}/report").json_at("trouble") == "[]"
+    expect next_at(ann, cafe, "b") == "b-T1 soup locate_trouble by b"
+
+    drive_now(ann, cafe, "b-T1", "soup", "spilled", reached: 0)
+    shown = ann.get("{cafe}/report")
+    expect shown.json_at("trouble")
+      == `[{"part":{"aisle":["b","T1"]},"load":"soup","outcome":"spilled","revision":5}]`
+    expect shown.json_at("unsuitable_for_soup") == `["T1"]`
+  })
+}
+
+test "an approach is the shortest way on which an empty tray hasn't failed" with scenarios {
+  with_server(() => {
+    ann = sign_up("ann")
+    var drawn = sketch("K-a a-T1 K-T1")
+    drawn.aisles[2].length_cm = 300
+    (cafe, diner) = (open_restaurant(ann), open_restaurant(ann))
+    for restaurant in [cafe, diner] { _ = ann.put("{restaurant}/plan", json.encode(drawn)) }
+
+    drive_now(ann, cafe, "K-T1", "empty", "blocked")
+    expect next_at(ann, cafe, "T1") == "K-T1 empty locate_trouble by T1-a-K"
+
+    for places in ["a-K", "K-T1"] { drive_now(ann, diner, places, "empty", "blocked") }
+    expect next_at(ann, diner, "T1") == "K-T1 empty locate_trouble by T1-K"
+    expect next_at(ann, diner, "a") == "K-T1 empty locate_trouble by a-T1-K"
+  })
+}

@@ -1,4 +1,5 @@
-// The search for the cheapest way from the kitchen to each table and back.
+// The searches for the cheapest way: from the kitchen to each table and back, and onward from
+// wherever the robot is.
 import graph
 import ./drive { crosses, Part }
 import ./plan { Ends, Place, Plan }
@@ -222,4 +223,55 @@ fn trip_to(
 fn legs_to(paths: graph.ShortestPaths, leg: Size) -> List<u32> {
   found = paths.path(leg) else panic("a leg that has a cost has a path")
   found.nodes[1..]
+}
+
+// Finds ways onward from any place. `nodes` has each leg's position in `roads.legs`.
+pub type Navigator { roads: Roads, network: graph.Network, nodes: Map<Ends, Size> }
+
+// `surcharge` is as for `cheapest`.
+pub fn Navigator.new(drawn: Plan, surcharge: fn(Part) -> u32?) -> Navigator {
+  roads = Roads.of(drawn, surcharge)
+  network =
+    graph.Network.from_edges(roads.home() + 1, roads.edges) else panic("each edge joins two nodes")
+  var nodes = Map<Ends, Size>()
+  for at, leg in roads.legs { nodes[leg.ends] = at }
+  Navigator { roads, network, nodes }
+}
+
+// Continues the path to the cheapest of the goals and along it, or returns none if none can be
+// reached. A goal has at least one aisle, and costs the way through the first plus its `handicap`.
+pub fn Navigator.extended(
+  self,
+  path: [Place],
+  goals: [[Place]],
+  handicap: fn([Place]) -> Int,
+) -> List<Place>? {
+  onward = @search_from(path)
+  reachable = List.filled_by(goals.size, at => at).filter_map(at => {
+    entry = try @nodes.get(Ends { from: goals[at][0], to: goals[at][1] })
+    (handicap(goals[at]) + try onward.cost(entry), at, entry)
+  })
+
+  (_, chosen, entry) = try reachable.min()
+  found = onward.path(entry) else panic("a leg that has a cost has a path")
+  before_search = path[..max(path.size - 2, 0)]
+  before_search + found.nodes.map(at => @roads.legs[at].ends.from) + goals[chosen][1..]
+}
+
+// The search begins with the path's last aisle, so the turn at its end counts. A robot that hasn't
+// set off may leave by any aisle.
+fn Navigator.search_from(self, path: [Place]) -> graph.ShortestPaths {
+  starts = @nodes.filter_map((ends, at) => {
+    is_start = match path.last_items(2) {
+      [from, to] => ends.from == from and ends.to == to
+      else => ends.from == path[0]
+    }
+
+    if is_start { graph.Step { to: at, cost: @roads.legs[at].cost } } else { none }
+  })
+
+  var frontier = graph.Search(@network.graph.node_count)
+  frontier.start(starts)
+  while frontier.next() is not none { frontier.relax_out_edges(@network, @roads.costs, _ => 0) }
+  frontier.paths
 }
