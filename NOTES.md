@@ -27,7 +27,7 @@
 - A spill takes back the passes for soup, and a block takes back those for both loads. An empty tray can't be reported as spilled.
 - Trouble is located first, newest failure first and with the load that failed. Then come the drives with an empty tray, and then those with soup.
 - The way to prove for a table is its shortest, counting 3 m more for each test that it still needs. A drive's usefulness is the sum, over its unproven aisles and turns, of the tables that wait for each.
-- A round proves each waiting table's shortest way that isn't blamed, even if the report lists a longer one that needs fewer tests. It does the same for a table whose approved route is over a quarter longer than that. No round is proposed just to shorten a route.
+- A round proves each waiting table's shortest way that isn't blamed, counting just 1 cm for each test, even if the report lists a longer one that needs fewer tests. It does the same for a table whose approved route is over a quarter longer than that. No round is proposed just to shorten a route.
 - A round goes on to the table that it can finish in the fewest aisles, and ends when no other fits. If that would drive none of the report's tests, it begins with the nearest of those.
 - An empty `at` gets 422 `bad_place`, and so does an unknown one when no drive is left.
 - An aisle's own drive is that aisle alone, and a turn's is just its two aisles. If one fails, and no earlier failure counts against that aisle or turn, nothing is blamed, and the same path and load are proposed once more. Whatever ends or prevents a search does so for this repeat too.

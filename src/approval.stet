@@ -120,7 +120,7 @@ pub fn survey(current: Floor, load: Load) -> Survey {
 const test_cost_cm: u32 = 300
 
 // Soup prefers a way that an empty tray has already passed.
-fn cost_to_prove(current: Floor, load: Load, part: Part) -> u32? {
+pub fn cost_to_prove(current: Floor, load: Load, part: Part) -> u32? {
   if current.results.has_passed(load, part) { return 0 }
   if current.results.is_ruled_out(load, part) { return none }
   if load is :soup and not current.results.has_passed(:empty, part) {

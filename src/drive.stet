@@ -96,6 +96,13 @@ pub fn Part.uses_any(self, aisles: Set<Ends>) -> Bool {
   }
 }
 
+pub fn Part.own_drive(self) -> List<Place> {
+  match self {
+    :aisle(from, to) => [from, to]
+    :turn(from, at, to) => [from, at, to]
+  }
+}
+
 pub spec fn Part.is_in(self, drawn: Plan) -> Bool {
   match self {
     :aisle(from, to) => drawn.has_aisle(from, to)

@@ -188,17 +188,31 @@ fn Layout.apply(edit self, change: Edit) {
   }
 }
 
-// What the first plan is drawn from, and whether the installer says where a proposed drive stopped.
-data Opening { lengths: [Choice; 9], missing: List<Choice>, kitchen: Choice, says_where: Bool }
+// What the first plan is drawn from, whether the installer says where a proposed drive stopped, and
+// where the robot first stands, if she asks for rounds.
+data Opening {
+  lengths: [Choice; 9],
+  missing: List<Choice>,
+  kitchen: Choice,
+  says_where: Bool,
+  robot: Choice?,
+}
 
 // The program's floor, and the model's account of the same.
-type Setup { cafe: Floor, layout: Layout, log: List<Happening>, says_where: Bool = false }
+type Setup {
+  cafe: Floor,
+  layout: Layout,
+  log: List<Happening>,
+  says_where: Bool = false,
+  robot: Place? = none,
+}
 
 fn Setup.new(opening: Opening) -> Setup {
   var layout = Layout { kitchen: pick(other_places, opening.kitchen), lengths: Map() }
   for at, length in opening.lengths { layout.apply(:set_length(at, length)) }
   for choice in opening.missing.first_items(5) { layout.apply(:remove_aisle(choice)) }
-  Setup { ..Setup.on(layout), says_where: opening.says_where }
+  robot = opening.robot.map(choice => copy path(pick(other_places + tables, choice))[0])
+  Setup { ..Setup.on(layout), says_where: opening.says_where, robot }
 }
 
 fn Setup.on(layout: Layout) -> Setup {
@@ -312,7 +326,7 @@ fn Setup.walk(self, start: Choice, turns: [Choice]) -> Text {
 
 fn Setup.take_step(edit self, step: Step) {
   match step {
-    :follow(outcome) => if proposals.next(@cafe) is some(next) {
+    :follow(outcome) => if proposals.next(@cafe, @robot) is some(next) {
       @drive(next.path.join("-"), next.load, possible(next.load, outcome))
     }
     :follow_cleanly => @take_step(:follow(:clean))
@@ -603,6 +617,23 @@ fn Setup.expect_approach(self, at: Place, proposal: Proposal) {
   expect parts.sum(part => @layout.length_of(part)) == least
 }
 
+// Returns whether some drive from this place reaches a listed test, and expects one if so.
+fn Setup.expect_round_if_any(self, at: Place, proposal: Proposal) -> Bool {
+  (shown, load) = (overview.of(@cafe), proposal.load)
+  listed = shown.retests.filter(it => it.load == load).map(it => name_of(it.part))
+    + shown.other_tests.filter(it => it.load == load).map(it => name_of(it.part))
+  usable = @costs_to_prove(load, shown.trouble).keys()
+  in_reach = @distances(at, usable)
+  if not listed.any(part => in_reach.has(aisles_along(part)[0])) { return false }
+
+  parts = parts_along(proposal.path.join("-"))
+  expect proposal.path[0] == at
+  expect parts.all(part => usable.has(part)) and parts.any(part => listed.has(part))
+  expect proposal.tests.map(part => name_of(part))
+    == Set.of(parts.filter(part => not has_passed(@log, load, part))).keys()
+  true
+}
+
 test "wherever the robot stands, its drive and its approach follow from the log" (
   opening: Opening,
   blocked: List<Choice>,
@@ -618,11 +649,13 @@ test "wherever the robot stands, its drive and its approach follow from the log"
   for step in steps.first_items(20) { setup.take_step(step) }
   usual = proposals.next(setup.cafe)
   for at in setup.cafe.plan.place_set() {
-    next = proposals.next_from(setup.cafe, at)
+    next = proposals.next(setup.cafe, at)
     expect next?.load == usual?.load and next?.purpose == usual?.purpose
     proposal = next else continue
     setup.expect_approach(at, proposal)
-    expect proposal.path == usual?.path
+    if proposal.purpose is :locate_trouble or not setup.expect_round_if_any(at, proposal) {
+      expect proposal.path == usual?.path
+    }
   }
 }
 
@@ -700,7 +733,7 @@ fn Setup.try_drive(edit self, hazards: [(Text, Hazard)], places: Str, load: Load
 // Follows the proposals to their end on a floor with these hazards.
 fn Setup.finish(edit self, hazards: [(Text, Hazard)]) {
   for _ in 0..500 {
-    next = proposals.next(@cafe) else return
+    next = proposals.next(@cafe, @robot) else return
     places = next.path.join("-")
     expect not next.tests.is_empty()
     if next.purpose is :locate_trouble {
@@ -717,6 +750,9 @@ fn Setup.finish(edit self, hazards: [(Text, Hazard)]) {
     }
 
     @try_drive(hazards, places, next.load)
+
+    // She may leave the robot anywhere along the drive.
+    if @robot is not none { @robot = next.path[@log.size % next.path.size] }
     log = pieces_of(@log)
     (failed, _) = log[log.size - 1].failure() else continue
     if next.purpose is :prove_route and path(failed).size > 2 {

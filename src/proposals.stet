@@ -19,8 +19,9 @@ pub data Proposal is Json {
   approach: List<Place>?? = none,
 }
 
-// Returns none when no trouble is left to locate and no table is waiting.
-pub fn next(current: Floor) -> Proposal? {
+// Returns none when no trouble is left to locate and no table is waiting. `at` is where the robot
+// stands, if that's known.
+pub fn next(current: Floor, at: Place? = none) -> Proposal? {
   // While a failure's trouble is being located, the next drive is its repeat if it needs one, and
   // otherwise a shorter piece of it.
   claim if current.is_consistent()
@@ -47,35 +48,41 @@ pub fn next(current: Floor) -> Proposal? {
     }
   }
 
+  // A robot whose place is known is kept off what's blamed, on its approach and on a round.
+  claim if result is some(proposal) {
+    (proposal.approach is none) == (at is none)
+      and if at is some(place) and proposal.approach is some(some(way)) {
+        rounds.is_approach(current, place, proposal.path[0], way)
+      }
+  }
+
+  claim if at is some(place)
+      and result is some(Proposal { path, load, purpose: :prove_route, .. }) {
+    rounds.is_round(current, load, place, path)
+      or rounds.round(current, load, place, approval.survey(current, load)) is none
+  }
+
   if current.open_hunts.last() is some(Hunt { failure, needs_repeat }) {
     path = if needs_repeat { failure.path } else { hunts.shorter_drive(failure, current.results) }
-    return propose(current, path, failure.load, :locate_trouble)
+    return propose(current, at, path, failure.load, :locate_trouble)
   }
 
   // Soup goes last, since a blocked aisle is better found without it.
   for load in [Load.empty, Load.soup] {
-    waiting = approval.survey(current, load).waiting
-    if not waiting.is_empty() {
-      return propose(current, most_useful(current, load, waiting), load, :prove_route)
+    tables = approval.survey(current, load)
+    if not tables.waiting.is_empty() {
+      round = if at is some(place) { rounds.round(current, load, place, tables) } else { none }
+      path = round else most_useful(current, load, tables.waiting)
+      return propose(current, at, path, load, :prove_route)
     }
   }
 
   none
 }
 
-// The same, for a robot that stands at this place.
-pub fn next_from(current: Floor, at: Place) -> Proposal? {
-  claim if result is some(proposal) {
-    proposal.approach is some(approach)
-      and if approach is some(way) { rounds.is_approach(current, at, proposal.path[0], way) }
-  }
-
-  proposal = try next(current)
-  Proposal { ..proposal, approach: some(rounds.approach(current, at, proposal.path[0])) }
-}
-
-fn propose(current: Floor, path: Path, load: Load, purpose: Purpose) -> Proposal {
-  Proposal { path, load, purpose, tests: current.results.unproven(load, path) }
+fn propose(current: Floor, at: Place?, path: Path, load: Load, purpose: Purpose) -> Proposal {
+  approach = at.map(place => rounds.approach(current, place, path[0]))
+  Proposal { path, load, purpose, tests: current.results.unproven(load, path), approach }
 }
 
 // A part is worth one point for each table that's waiting for it. The drive with the most points

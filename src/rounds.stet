@@ -1,8 +1,130 @@
-// Drives that begin where the robot stands.
-import ./drive { crosses, Part, parts_of }
+// Drives that begin where the robot stands: a round from table to table, and the approach to a
+// drive that begins elsewhere.
+import ./approval { Survey }
+import ./drive { crosses, Load, max_drive_aisles, Part, parts_of, Path }
 import ./floor { Floor }
 import ./plan { Place }
+import ./results { Results }
 import ./trips { Navigator }
+
+// The path begins at this place, and avoids what's blamed for its load or for an empty tray.
+pub spec fn is_round(current: Floor, load: Load, at: Place, path: [Place]) -> Bool {
+  path.first() == at and every part: Part {
+    if crosses(path, part) {
+      current.results.standing(load, part) is not :failed(..)
+        and current.results.standing(:empty, part) is not :failed(..)
+    }
+  }
+}
+
+// More than all of a drive's lengths and tests can cost, so the way with the fewest aisles wins.
+const aisle_cost: u32 = 10_000_000
+
+// Returns none if no drive from this place reaches a test that a table is waiting for.
+pub fn round(current: Floor, load: Load, at: Place, tables: Survey) -> Path? {
+  claim if result is some(path) { is_round(current, load, at, path) }
+
+  path = try plan_round(current, load, at, tables)
+  if path[0] != at or parts_of(path).any(part => current.results.is_ruled_out(load, part)) {
+    panic("a round begins where the robot stands, and avoids what's blamed")
+  }
+
+  path
+}
+
+fn plan_round(current: Floor, load: Load, at: Place, tables: Survey) -> Path? {
+  var listed = Set<Part>()
+  for candidate in tables.waiting {
+    listed.extend(current.results.unproven(load, candidate.trip.path()))
+  }
+
+  navigator = Navigator(current.plan, part => {
+    cost = try approval.cost_to_prove(current, load, part)
+    if part is :aisle(..) { cost + aisle_cost } else { cost }
+  })
+
+  var ways = ways_to_prove(current, load, tables)
+  var draft = Draft { navigator, known: current.results, load, path: [at] }
+  draft.trim(edit ways)
+  draft.add_all_that_fit(ways)
+  if draft.drives_any(listed) { return draft.path }
+
+  // The short ways are out of reach, or aren't the ones that the report lists.
+  var tests = listed.map(part => part.own_drive())
+  draft.path = [at]
+  while draft.add_nearest(edit tests) { draft.add_all_that_fit(ways) }
+  if draft.drives_any(listed) { draft.path } else { none }
+}
+
+// The shortest way of each table that's waiting, or whose route is over a quarter longer than that.
+// The report's ways won't do, since they grow longer as they follow what earlier rounds drove. And
+// a round may approve a table that it only drives past, by a detour that the next one should mend.
+fn ways_to_prove(current: Floor, load: Load, tables: Survey) -> List<List<Place>> {
+  approved_cm = Map.of(tables.approved, route => (route.table, route.length_cm))
+
+  // Each test counts as a centimeter, to break ties.
+  shortest = trips.cheapest(current.plan, part => {
+    approval.cost_to_prove(current, load, part).map(cost => min(cost, 1))
+  })
+
+  var ways = List<List<Place>>()
+  for at, name in current.plan.tables {
+    trip = shortest[at] else continue
+    if approved_cm.get(name) is some(length) and 4 * length <= 5 * trip.length_cm { continue }
+    ways.push(trip.path())
+  }
+
+  ways
+}
+
+// A round that's being planned.
+type Draft { navigator: read Navigator, known: read Results, load: Load, path: List<Place> }
+
+fn Draft.drives_any(self, parts: Set<Part>) -> Bool { parts_of(@path).any(part => parts.has(part)) }
+
+fn Draft.add_all_that_fit(edit self, take goals: List<List<Place>>) {
+  while @add_nearest(edit goals) {}
+}
+
+// Adds the goal that can be finished in the fewest aisles, and returns false if none fits. Only a
+// round's first goal is cut short, since the next round has to go back for the turn at the cut.
+fn Draft.add_nearest(edit self, edit goals: List<List<Place>>) -> Bool {
+  @trim(edit goals)
+  longer = @navigator.extended(@path, goals, goal => goal.size * aisle_cost) else return false
+  if longer.size > max_drive_aisles + 1 and @path.size > 1 { return false }
+  @path = longer.first_items(max_drive_aisles + 1)
+  true
+}
+
+// Cuts each goal down to the piece from its first test to its last, and drops those that have none.
+// A test here is a part that hasn't passed, and isn't in the round yet.
+fn Draft.trim(self, edit goals: List<List<Place>>) {
+  planned = Set.of(parts_of(@path))
+  for edit goal in goals {
+    trim_ends(edit goal, part => planned.has(part) or @known.has_passed(@load, part))
+  }
+
+  goals.retain(goal => not goal.is_empty())
+}
+
+// This only looks at what it removes and a little more, since it's run on every way at each step.
+fn trim_ends(edit path: List<Place>, is_done: fn(Part) -> Bool) {
+  var first = 0
+  while path[first..] is [from, at, to, ..]
+      and is_done(:aisle(from, at))
+      and is_done(:turn(from, at, to)) {
+    first += 1
+  }
+
+  path.remove_range(0, first)
+  while path.last_items(3) is [from, at, to]
+      and is_done(:aisle(at, to))
+      and is_done(:turn(from, at, to)) {
+    _ = path.pop()
+  }
+
+  if path is [from, to] and is_done(:aisle(from, to)) { path.clear() }
+}
 
 // The way leads between these places, and no failure counts against an empty tray anywhere on it.
 pub spec fn is_approach(current: Floor, from: Place, to: Place, way: [Place]) -> Bool {
@@ -21,9 +143,11 @@ pub fn approach(current: Floor, from: Place, to: Place) -> List<Place>? {
   if from == to { return [from] }
   known = current.results
   navigator = Navigator(current.plan, part => if known.has_failed(:empty, part) { none } else { 0 })
-  arrivals =
-    current.plan.lengths().keys().filter(ends => ends.to == to).map(ends => [ends.from, to])
-  way = try navigator.extended([from], arrivals.map(aisle => aisle[..]), _ => 0)
+  arrivals = current.plan.lengths()
+    .keys()
+    .filter(ends => ends.to == to)
+    .map(ends => Part.aisle(ends.from, to).own_drive())
+  way = try navigator.extended([from], arrivals, _ => 0)
   if way.first() != from
       or way.last() != to
       or parts_of(way).any(part => known.has_failed(:empty, part)) {

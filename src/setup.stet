@@ -99,7 +99,7 @@ pub fn next_drive(state: State, caller: SignedIn<Text>, id: Str, at: Text?) -> N
   current = floor_for(state, caller.id, id, :see)
   name = at else return NextDrive { revision: current.revision, drive: proposals.next(current) }
   if Place.of(name) is some(place) and current.plan.place_set().has(place) {
-    return NextDrive { revision: current.revision, drive: proposals.next_from(current, place) }
+    return NextDrive { revision: current.revision, drive: proposals.next(current, place) }
   }
 
   fail error.new(422, "that place isn't in the plan", "bad_place")

@@ -527,3 +527,44 @@ test "an approach is the shortest way on which an empty tray hasn't failed" with
     expect next_at(ann, diner, "a") == "K-T1 empty locate_trouble by a-T1-K"
   })
 }
+
+test "one round for each load approves a small room" with scenarios {
+  with_server(() => {
+    ann = sign_up("ann")
+    cafe = open_with_plan(ann, "K-a a-T1 a-T2")
+    expect next_for(ann, cafe) == "K-a-T1-a-K empty prove_route"
+    expect not ann.get("{cafe}/next-drive").contains("approach")
+
+    listed =
+      json.decode<Report>(ann.get("{cafe}/report").body).other_tests.filter(it => it.load is :empty)
+    first = proposal_at(ann, cafe, "K") else panic("no round")
+    expect proposal_at(ann, cafe, "K") == first
+    expect first.path[0] == "K" and first.load is :empty and first.purpose is :prove_route
+    expect ann.get("{cafe}/next-drive?at=K").json_at("drive.approach") == `["K"]`
+    expect listed.size == 12 and listed.all(it => first.tests.has(it.part))
+    drive_now(ann, cafe, first.path.join("-"), "empty", "clean")
+
+    second = proposal_at(ann, cafe, first.path[first.path.size - 1]) else panic("no round")
+    expect second.load is :soup
+    drive_now(ann, cafe, second.path.join("-"), "soup", "clean")
+
+    routes = json.decode<Report>(ann.get("{cafe}/report").body).approved_routes
+    expect routes.map(route => route.length_cm) == [400, 400, 400, 400]
+    expect ann.get("{cafe}/next-drive?at=K").body == `{"revision":3,"drive":null}`
+  })
+}
+
+test "a robot that's shut in is moved by hand" with scenarios {
+  with_server(() => {
+    ann = sign_up("ann")
+    cafe = open_with_plan(ann, "K-T1 K-T2")
+    for _ in 0..2 { drive_now(ann, cafe, "T1-K", "empty", "blocked") }
+    expect next_at(ann, cafe, "T1") == "K-T2-K empty prove_route by hand"
+    expect ann.get("{cafe}/next-drive?at=T1").contains(`"approach":null`)
+    expect next_at(ann, cafe, "T2") == "T2-K-T2-K empty prove_route by T2"
+
+    drive_now(ann, cafe, "T2-K-T2-K", "empty", "clean")
+    expect ann.get("{cafe}/report").json_at("approved_routes")
+      == `[{"table":"T2","load":"empty","out":["K","T2"],"back":["T2","K"],"length_cm":200}]`
+  })
+}

@@ -243,7 +243,7 @@ pub fn Navigator.new(drawn: Plan, surcharge: fn(Part) -> u32?) -> Navigator {
 pub fn Navigator.extended(
   self,
   path: [Place],
-  goals: [[Place]],
+  goals: [List<Place>],
   handicap: fn([Place]) -> Int,
 ) -> List<Place>? {
   onward = @search_from(path)
