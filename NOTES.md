@@ -29,6 +29,7 @@
 - The way to prove for a table is its shortest, counting 3 m more for each test that it still needs. A drive's usefulness is the sum, over its unproven aisles and turns, of the tables that wait for each.
 - A round proves each waiting table's shortest way that isn't blamed, counting just 1 cm for each test, even if the report lists a longer one that needs fewer tests. It does the same for a table whose approved route is over a quarter longer than that. No round is proposed just to shorten a route.
 - A round goes on to the table that it can finish in the fewest aisles, and ends when no other fits. If that would drive none of the report's tests, it begins with the nearest of those.
+- A round that would approve the last waiting table, and leave a route over a quarter too long, stops short of that if it can, so that another follows.
 - An empty `at` gets 422 `bad_place`, and so does an unknown one when no drive is left.
 - An aisle's own drive is that aisle alone, and a turn's is just its two aisles. If one fails, and no earlier failure counts against that aisle or turn, nothing is blamed, and the same path and load are proposed once more. Whatever ends or prevents a search does so for this repeat too.
 - An earlier failure is any failed drive over the aisle or turn, of any length, since it last passed for this load or was touched by a move or a plan. A block counts against both loads, and a spill against soup. Each accepted report is a drive, so one that's sent twice without an `Idempotency-Key` counts twice.

@@ -1,11 +1,11 @@
 // Drives that begin where the robot stands: a round from table to table, and the approach to a
 // drive that begins elsewhere.
-import ./approval { Survey }
+import ./approval { Route, Survey }
 import ./drive { crosses, Load, max_drive_aisles, Part, parts_of, Path }
 import ./floor { Floor }
-import ./plan { Place }
+import ./plan { Place, Plan }
 import ./results { Results }
-import ./trips { Navigator }
+import ./trips { Navigator, Trip }
 
 // The path begins at this place, and avoids what's blamed for its load or for an empty tray.
 pub spec fn is_round(current: Floor, load: Load, at: Place, path: [Place]) -> Bool {
@@ -43,34 +43,45 @@ fn plan_round(current: Floor, load: Load, at: Place, tables: Survey) -> Path? {
     if part is :aisle(..) { cost + aisle_cost } else { cost }
   })
 
-  var ways = ways_to_prove(current, load, tables)
-  var draft = Draft { navigator, known: current.results, load, path: [at] }
-  draft.trim(edit ways)
-  draft.add_all_that_fit(ways)
-  if draft.drives_any(listed) { return draft.path }
-
-  // The short ways are out of reach, or aren't the ones that the report lists.
-  var tests = listed.map(part => part.own_drive())
-  draft.path = [at]
-  while draft.add_nearest(edit tests) { draft.add_all_that_fit(ways) }
-  if draft.drives_any(listed) { draft.path } else { none }
-}
-
-// The shortest way of each table that's waiting, or whose route is over a quarter longer than that.
-// The report's ways won't do, since they grow longer as they follow what earlier rounds drove. And
-// a round may approve a table that it only drives past, by a detour that the next one should mend.
-fn ways_to_prove(current: Floor, load: Load, tables: Survey) -> List<List<Place>> {
-  approved_cm = Map.of(tables.approved, route => (route.table, route.length_cm))
-
   // Each test counts as a centimeter, to break ties.
   shortest = trips.cheapest(current.plan, part => {
     approval.cost_to_prove(current, load, part).map(cost => min(cost, 1))
   })
 
+  var ways = ways_to_prove(current.plan, shortest, tables.approved)
+  var draft = Draft { navigator, known: current.results, load, path: [at] }
+  draft.trim(edit ways)
+  draft.add_all_that_fit(ways)
+  if not drives_any(draft.path, listed) {
+    // The short ways are out of reach, or aren't the ones that the report lists.
+    var tests = listed.map(part => part.own_drive())
+    draft.path = [at]
+    while draft.add_nearest(edit tests) { draft.add_all_that_fit(ways) }
+  }
+
+  if draft.short_of_last_detours(current.plan, shortest) is some(path)
+      and drives_any(path, listed) {
+    return path
+  }
+
+  if drives_any(draft.path, listed) { draft.path } else { none }
+}
+
+fn drives_any(path: [Place], parts: Set<Part>) -> Bool {
+  parts_of(path).any(part => parts.has(part))
+}
+
+fn is_detour(length_cm: Int, shortest: Trip) -> Bool { 4 * length_cm > 5 * shortest.length_cm }
+
+// The shortest way of each table that's waiting, or is approved by a detour, as one may be if a
+// round drove past it. The report's ways won't do, since they grow longer as they follow earlier
+// rounds.
+fn ways_to_prove(drawn: Plan, shortest: [Trip?], approved: [Route]) -> List<List<Place>> {
+  approved_cm = Map.of(approved, route => (route.table, route.length_cm))
   var ways = List<List<Place>>()
-  for at, name in current.plan.tables {
+  for at, name in drawn.tables {
     trip = shortest[at] else continue
-    if approved_cm.get(name) is some(length) and 4 * length <= 5 * trip.length_cm { continue }
+    if approved_cm.get(name) is some(length) and not is_detour(length, trip) { continue }
     ways.push(trip.path())
   }
 
@@ -79,8 +90,6 @@ fn ways_to_prove(current: Floor, load: Load, tables: Survey) -> List<List<Place>
 
 // A round that's being planned.
 type Draft { navigator: read Navigator, known: read Results, load: Load, path: List<Place> }
-
-fn Draft.drives_any(self, parts: Set<Part>) -> Bool { parts_of(@path).any(part => parts.has(part)) }
 
 fn Draft.add_all_that_fit(edit self, take goals: List<List<Place>>) {
   while @add_nearest(edit goals) {}
@@ -124,6 +133,32 @@ fn trim_ends(edit path: List<Place>, is_done: fn(Part) -> Bool) {
   }
 
   if path is [from, to] and is_done(:aisle(from, to)) { path.clear() }
+}
+
+// Once no table waits, no round follows to mend a detour. If this one would leave such a detour,
+// returns as much of it as leaves a table waiting.
+fn Draft.short_of_last_detours(self, drawn: Plan, shortest: [Trip?]) -> List<Place>? {
+  detours = try @detours_left(@path.size, drawn, shortest)
+  if detours == 0 { return none }
+  sizes = List.filled_by(@path.size, at => at + 1)
+  @path.first_items(sizes.partition_point(size => @detours_left(size, drawn, shortest) is none))
+}
+
+// How many routes are detours once this many of the round's places have been driven cleanly, or
+// none if a table is still waiting.
+fn Draft.detours_left(self, size: Size, drawn: Plan, shortest: [Trip?]) -> Int? {
+  planned = Set.of(parts_of(@path[..size]))
+  routes = trips.cheapest(drawn, part => {
+    if planned.has(part) or @known.has_passed(@load, part) { 0 } else { none }
+  })
+
+  var count = 0
+  for at, way in shortest {
+    trip = way else continue
+    if is_detour(try routes[at]?.length_cm, trip) { count += 1 }
+  }
+
+  count
 }
 
 // The way leads between these places, and no failure counts against an empty tray anywhere on it.

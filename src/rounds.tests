@@ -1,7 +1,7 @@
 import random
 import ./drive { Outcome }
 import ./overview
-import ./plan { Plan }
+import ./plan { Aisle, Plan }
 import ./proposals { Proposal }
 import ./samples { move_in, report, report_stop, sketch }
 
@@ -161,4 +161,25 @@ test "after a move, a round leaves the other tables alone" {
   _ = finish(edit cafe, "K")
   cafe.move_furniture(move_in("c03-T3"))
   expect proposals.next(cafe, "c01")?.path == samples.path("c01-c02-c03-T3-c03-c02")
+}
+
+// Tables in two columns, 150 cm apart, with 200 cm between the rows.
+fn two_columns(place_count: Size) -> Plan {
+  names = List.filled_by(place_count, i => if i == 0 { "K" } else { "T{i}" })
+  var drawn = Plan { kitchen: "K", tables: names[1..].map(name => name), aisles: [] }
+  for i in 1..place_count by 2 {
+    drawn.aisles.push(Aisle { from: names[i - 1], to: names[i], length_cm: 150 })
+  }
+
+  for i in 2..place_count {
+    drawn.aisles.push(Aisle { from: names[i - 2], to: names[i], length_cm: 200 })
+  }
+
+  drawn
+}
+
+test "a full round doesn't approve the last tables by driving past them" {
+  var cafe = Floor(two_columns(17))
+  _ = finish(edit cafe, "T15")
+  expect expect_short_routes(cafe) == 32
 }
