@@ -8,12 +8,20 @@ import web
 data Login is Json { name: Text, password: Text }
 data Joined is Json { token: Text }
 data Opened is Json { id: Text }
-data Saved is Json { revision: Int }
-data Aisle is Json { from: Text, to: Text, length_cm: Int }
+pub data Saved is Json { revision: Int }
+pub data Aisle is Json { from: Text, to: Text, length_cm: Int }
 data Plan is Json { kitchen: Text, tables: List<Text>, aisles: List<Aisle> }
-data Proposal is Json { path: List<Text>, load: Text }
-data NextDrive is Json { revision: Int, drive: Proposal? }
-data Drive is Json { path: List<Text>, load: Text, outcome: Text, revision: Int }
+pub data Proposal is Json { path: List<Text>, load: Text }
+pub data NextDrive is Json { revision: Int, drive: Proposal? }
+
+pub data Drive is Json {
+  path: List<Text>,
+  load: Text,
+  outcome: Text,
+  revision: Int,
+  reached: Int? = none,
+}
+
 data Move is Json { places: List<Text> }
 
 data Report is Json {
@@ -23,9 +31,9 @@ data Report is Json {
   retests: List<json.RawJson>,
 }
 
-const place_count = 400
+pub const place_count = 400
 
-fn start() -> exec.Child {
+pub fn start() -> exec.Child {
   program = settings.program("PROGRAM") else panic("PROGRAM isn't set")
   options = exec.Start { output: :pipe, error: :inherit, overrides: exec.any_environment() }
   :started(server) = exec.start(program, options) else panic("the server didn't start")
@@ -34,10 +42,10 @@ fn start() -> exec.Child {
 }
 
 // Each name is as long as a name can be. Place 0 is the kitchen, and the rest are tables.
-fn place(number: Int) -> Text { number.zero_pad(64) }
+pub fn place(number: Int) -> Text { number.zero_pad(64) }
 
 // For places that stand in rows of `width`, the aisles along and between the rows.
-fn rows_of(width: Int) -> List<Aisle> {
+pub fn rows_of(width: Int) -> List<Aisle> {
   var aisles = List<Aisle>()
   for at in 1..place_count {
     if at % width > 0 {
@@ -52,7 +60,7 @@ fn rows_of(width: Int) -> List<Aisle> {
   aisles
 }
 
-fn open_restaurant(api: web.Client, take aisles: List<Aisle>) -> Text {
+pub fn open_restaurant(api: web.Client, take aisles: List<Aisle>) -> Text {
   id = api.post_json<Opened>("/restaurants", `{"name":"Ladle"}`).id
   plan = Plan {
     kitchen: place(0),
@@ -84,7 +92,7 @@ fn read_report(api: web.Client, id: Str) -> Report {
   json.decode<Report>(response.body)
 }
 
-fn check_finished(api: web.Client, id: Str) {
+pub fn check_finished(api: web.Client, id: Str) {
   report = read_report(api, id)
   if not report.is_finished or not report.retests.is_empty() { panic("the setup isn't finished") }
   if report.unsuitable_for_soup != [place(place_count - 1)] { panic("the spill wasn't located") }
@@ -105,12 +113,18 @@ fn fill_and_delete(api: web.Client) {
   _ = api.request("/restaurants/{id}", web.Request { method: "DELETE" })
 }
 
-fn main() {
+pub fn sign_up() -> web.Client {
   url = settings.url("URL") else panic("URL isn't set")
-  var api = web.Client { site: web.site(url) }, server = start()
+  var api = web.Client { site: web.site(url) }
   login = Login { name: "ann", password: "a long password" }
   token = api.post_json<Joined>("/join", json.encode(login)).token
   api.auth = web.bearer_from_secret(copy token, url)
+  api
+}
+
+fn main() {
+  var server = start()
+  api = sign_up()
 
   // A square has the most aisles, and a single row has the longest routes.
   for width in [20, place_count] {
