@@ -61,6 +61,12 @@ pub fn Drive.clean_piece(self) -> Drive? {
 
 // What counts as the failed drive for searches, repeats and blame.
 pub fn Drive.failed_piece(self) -> Drive {
+  claim match @reached {
+    none => result.path == @path
+    some(0) => result.path == [@path[0], @path[1]]
+    some(stop) => result.path == [@path[stop - 1], @path[stop], @path[stop + 1]]
+  }
+
   stop = @reached else return self
   Drive { ..self, path: @path[max(stop - 1, 0)..stop + 2], reached: none }
 }

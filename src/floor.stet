@@ -240,6 +240,11 @@ pub fn Floor.record(edit self, driven: Drive, is_history_full: Bool = false) {
     }
   }
 
+  // So if every aisle has changed, its clean piece is stale too.
+  prove if driven.reached is some(stop) and stop > 0 {
+    driven.got_through(:aisle(driven.path[0], driven.path[1]))
+  }
+
   if driven.seen > @revision { fail Refusal.future_revision }
   changed = @aisles_changed_under(driven)
   passed = if is_history_full and driven.reached is not none {
@@ -255,17 +260,8 @@ pub fn Floor.record(edit self, driven: Drive, is_history_full: Bool = false) {
   }
 
   @revision += 1
-  if passed is some(piece) { @count(piece, parts_of(piece.path)) }
-  if failed.is_empty() { return }
-
-  // A failure over a changed aisle can't be repeated, and the trouble may have gone with the
-  // change.
-  failure = driven.failed_piece()
-  if not parts_of(failure.path).any(part => part.uses_any(changed)) {
-    @open_hunts.push(Hunt(failure, @results))
-  }
-
-  @count(failure, failed)
+  if passed is some(piece) { @count_passes(piece) }
+  if not failed.is_empty() { @count_failure(driven.failed_piece(), failed, changed) }
 }
 
 // The drive's clean piece, unless that's stale.
@@ -278,9 +274,68 @@ fn Floor.fresh_piece(self, driven: Drive, changed: Set<Ends>) -> Drive? {
   if is_stale { none } else { piece }
 }
 
-// The hunts advance after each piece, so that a stop doesn't reopen one that its clean piece ended.
-fn Floor.count(edit self, piece: Drive, parts: [Part]) {
-  @results.record(piece, parts, @revision)
+// Each failure is remembered until its part passes, and none gets a later revision than this one.
+spec fn keeps_failures(before: Results, after: Results, revision: Int) -> Bool {
+  every load: Load, part: Part, seen: Int {
+    if before.has_failed_after(load, part, seen) {
+      seen >= revision or after.has_failed_after(load, part, seen) or after.has_passed(load, part)
+    } else {
+      seen < revision or not after.has_failed_after(load, part, seen)
+    }
+  }
+}
+
+// This advances the hunts too, so that a stop doesn't reopen one that its clean piece ended.
+fn Floor.count_passes(edit self, clean: Drive) {
+  proved require clean.outcome is :clean
+  claim identical(self, Floor { ..old self, results: @results, open_hunts: @open_hunts })
+  claim every hunt in @open_hunts { hunt.has_next_drive(@results) }
+  claim keeps_failures(old @results, @results, @revision)
+  claim adds_no_suspicion(old self, self)
+  claim every load: Load, part: Part {
+    @results.has_passed(load, part)
+      == ((old @results).has_passed(load, part)
+        or (crosses(clean.path, part) and clean.speaks_for(load)))
+  }
+
+  @results.record(clean, parts_of(clean.path), @revision)
+  @advance_hunts()
+}
+
+// Only these parts of the failed drive fail.
+fn Floor.count_failure(edit self, failure: Drive, parts: [Part], changed: Set<Ends>) {
+  proved require failure.outcome is not :clean
+  claim identical(self, Floor { ..old self, results: @results, open_hunts: @open_hunts })
+  claim every hunt in @open_hunts { hunt.has_next_drive(@results) }
+  claim keeps_failures(old @results, @results, @revision)
+  claim every load: Load, part: Part {
+    if parts.has(part) and failure.speaks_against(load) {
+      @results.standing(load, part) is :doubted(at) | :failed(at, _) and at == @revision
+    } else {
+      @results.has_passed(load, part) == (old @results).has_passed(load, part)
+    }
+  }
+
+  claim every load: Load, part: Part {
+    if not (old self).accuses(load, part) {
+      if (old @results).has_failed(load, part) {
+        if @accuses(load, part) {
+          failure.load == load and hunts.is_own_drive(failure.path, part)
+        }
+      } else {
+        not @accuses(load, part)
+          and @results.has_failed(load, part) == (parts.has(part) and failure.speaks_against(load))
+      }
+    }
+  }
+
+  // A failure over a changed aisle can't be repeated, and the trouble may have gone with the
+  // change.
+  if not parts_of(failure.path).any(part => part.uses_any(changed)) {
+    @open_hunts.push(Hunt(failure, @results))
+  }
+
+  @results.record(failure, parts, @revision)
   @advance_hunts()
 }
 
@@ -292,6 +347,18 @@ spec fn Floor.has_aisles_of(self, path: [Place]) -> Bool {
 
 // The drive's aisles that have changed or gone since it began. It fails if the drive can't count.
 fn Floor.aisles_changed_under(self, driven: Drive) -> Set<Ends> {
+  claim succeeds
+    == if driven.outcome is :clean {
+      every i in 1..driven.path.size {
+        @is_unchanged(driven.path[i - 1], driven.path[i], driven.seen)
+      }
+    } else {
+      (driven.seen < @last_removal or @has_aisles_of(driven.path))
+        and any i in 1..driven.path.size {
+          @is_unchanged(driven.path[i - 1], driven.path[i], driven.seen)
+        }
+    }
+
   claim every part: Part {
     if succeeds and crosses(driven.path, part) {
       part.uses_any(result) != @is_untouched(part, driven.seen)

@@ -70,7 +70,7 @@ fn enter_plan(caller: SignedIn<Text>, request: Request, id: Str, new: Plan) -> R
 
 fn with_plan(take current: Floor?, new: Plan) -> Floor {
   claim if succeeds and current is some(was) and was.is_consistent() {
-    every is_full: Bool { is_effect(:plan, was, result, is_full) }
+    is_effect(:plan, was, result, false)
   }
 
   var changed = current else return Floor(new)
@@ -129,7 +129,7 @@ fn report_drive(caller: SignedIn<Text>, request: Request, id: Str, new: DriveRep
   }
 
   database.write(request, caller, (state, tx) => {
-    var changed = floor_for(state, tx.user_id, id, :report_drive)
+    current = floor_for(state, tx.user_id, id, :report_drive)
     if new.load is :empty and new.outcome is :spilled {
       fail error.new(422, "an empty tray can't spill", "bad_outcome")
     }
@@ -140,10 +140,21 @@ fn report_drive(caller: SignedIn<Text>, request: Request, id: Str, new: DriveRep
 
     DriveReport { path, load, outcome, revision, reached } = new
     driven = Drive { path, load, outcome, seen: revision, reached }
-    is_history_full = state.is_history_full(id, changed.revision + 1)
-    changed.record(driven, is_history_full) catch Refusal(why) { fail refusals.of_refusal(why) }
+    is_history_full = state.is_history_full(id, current.revision + 1)
+    changed = with_drive(current, driven, is_history_full) catch Refusal(why) {
+      fail refusals.of_refusal(why)
+    }
+
     Created(save(edit state, tx, id, changed, :drive(driven))).respond()
   })
+}
+
+fn with_drive(take current: Floor, driven: Drive, is_history_full: Bool) -> Floor {
+  claim if succeeds { is_effect(:drive(driven), current, result, is_history_full) }
+
+  var changed = current
+  changed.record(driven, is_history_full)
+  changed
 }
 
 fn report_move(caller: SignedIn<Text>, request: Request, id: Str, new: Move) -> Response {
@@ -160,9 +171,7 @@ fn report_move(caller: SignedIn<Text>, request: Request, id: Str, new: Move) -> 
 
 fn with_move(take current: Floor, moved: Move) -> Floor {
   claim if succeeds and current.is_consistent() {
-    every is_full: Bool {
-      is_effect(:move(moved.without_repeats()), current, result, is_full)
-    }
+    is_effect(:move(moved.without_repeats()), current, result, false)
   }
 
   claim every load: Load, part: Part {
