@@ -31,6 +31,27 @@ api $CAFE/moves --json '{"places":["t1"],"note":"t1 is now by the window"}'
 api $CAFE/report      # Retests for the aisle to t1, and none for the one to the bar.
 ```
 
+### Rounds and stops
+
+Say where the robot stands, and the drive is a round that begins there and goes from table to table, for up to 50 aisles. If it fails, say how far it got, and what it drove before that still counts.
+
+```sh
+CAFE=$URL/restaurants/$(api $URL/restaurants --json '{"name":"Tureen"}' | field id)
+api -X PUT $CAFE/plan --json '{"kitchen":"K", "tables":["T1","T2"], "waiting_spots":["a"], "aisles":[
+  {"from":"K","to":"a","length_cm":100}, {"from":"a","to":"T1","length_cm":100}, {"from":"a","to":"T2","length_cm":100}]}'
+
+api "$CAFE/next-drive?at=K"  # One round to both tables.
+# The robot got to path[5], which is a, and was blocked on its way to T2.
+api $CAFE/drives --json '{"path":["K","a","T1","a","K","a","T2","a","K"],"load":"empty","outcome":"blocked","reached":5,"revision":1}'
+api $CAFE/report             # T1 is approved for an empty tray.
+api "$CAFE/next-drive?at=a"  # K, a, T2 once more, with the approach a, K.
+```
+
+- A round drives at least one of the tests that the report lists for its load, and avoids what's blamed for that load or an empty tray. It aims for each table's shortest way, so it may drive tests that aren't listed. If no listed test is in reach, or trouble is being located, the drive is the one that you'd get without `at`. A place that isn't in the plan gets 422 `bad_place`.
+- With `at`, a drive has an `approach`: the shortest way from there to its first place, with both ends, on which no failure counts against an empty tray. Drive it empty, and don't report it. If it's null, move the robot by hand.
+- `reached` is the position in `path`, from 0, of the last place that the robot reached with all well. The path up to there counts as clean, and then the turn there and the next aisle fail. The last position or beyond gets 422 `bad_reached`, and so does a clean drive that has one.
+- If such a report is late, its two pieces are judged apart, and it only gets 409 `stale_drive` if neither counts.
+
 ## Routes
 
 `POST /join` and `POST /login` take `{name, password}` and return a `token`, and `POST /logout` ends it. Whoever opens a restaurant is its owner, and may do all that an installer may.
@@ -45,8 +66,8 @@ api $CAFE/report      # Retests for the aisle to t1, and none for the one to the
 | `DELETE /restaurants/:id/people/:member` | owner, or that person | Takes the role away |
 | `PUT /restaurants/:id/plan` | installer | Enters or replaces `{kitchen, tables, waiting_spots, aisles}` |
 | `GET /restaurants/:id/plan` | its people | `{revision, plan}` |
-| `GET /restaurants/:id/next-drive` | its people | `{revision, drive: {path, load, purpose, tests}}`. `drive` is null when none is left |
-| `POST /restaurants/:id/drives` | installer | Reports `{path, load, outcome, revision}`, for a proposed drive or any other |
+| `GET /restaurants/:id/next-drive` | its people | `{revision, drive: {path, load, purpose, tests}}`. `drive` is null when none is left. With `?at=PLACE`, it has `approach` too |
+| `POST /restaurants/:id/drives` | installer | Reports `{path, load, outcome, revision}`, for a proposed drive or any other. A failed one may have `reached` |
 | `POST /restaurants/:id/moves` | installer or manager | Reports that furniture touched `{aisles: [{from, to}], places, note}` |
 | `GET /restaurants/:id/report` | its people | `approved_routes`, `waiting`, `unreachable`, `unsuitable_for_soup`, `trouble`, `retests`, `other_tests` and `is_finished` |
 | `GET /restaurants/:id/history` | its people | Who reported each plan, drive and move, newest first |
@@ -66,16 +87,17 @@ NOTES.md has the limits, and what we decided where SPEC.md is silent.
 A proof covers the calls that return, and assumes that Stet's libraries do what they claim. Here an installer may also be the owner.
 
 **Proved of every route that saves, including any that's added later** (src/state.stet and src/floor_rules.stet)
-- A saved floor gains a pass only by an installer's clean drive over that aisle or turn, in that direction, and gains one for soup only if the drive carried soup.
+- A saved floor gains a pass only by an installer's drive over that aisle or turn, in that direction, that was clean or stopped later, and gains one for soup only if the drive carried soup.
 - Each change to a floor is its next revision, and has a new entry in the history under the caller's id. Only its people make one, and a manager's can only be a move. A floor is only removed with its restaurant.
-- The floor's passes are then just what that entry makes of them. A drive counts on all of its path that hasn't changed since it began, where a clean one gives passes and a failed one takes them back. A move or a plan takes back those of the aisles that it touches and no others. Only a plan changes the plan.
+- The floor's passes are then just what that entry makes of them. A drive counts on all of its path that hasn't changed since it began, where a clean one gives passes and a failed one takes them back. A stopped one gives passes up to the stop, unless that piece is stale or the history is full, and then takes back those of the turn there and the next aisle. A move or a plan takes back those of the aisles that it touches and no others. Only a plan changes the plan.
 - Only its owner deletes a restaurant or gives roles, it keeps its one owner, and its history is never rewritten.
 
 The last two start from an empty store. They rely on facts that every route is proved to keep, but that nothing checks of data that's already saved.
 
 **Proved of drives, moves and plans** (src/floor.stet)
 - A new floor has the plan that was given, and no results.
-- A drive that quotes a future revision is refused. Otherwise a clean one is refused just when it leaves the plan's aisles, uses one that has changed since its revision, or runs where a failure or a blame with a later revision still stands against its load. A failed one is refused just when none of its aisles is unchanged, or it leaves the plan's aisles though no aisle has been removed since it began. So a drive along the plan's aisles that quotes the latest revision is always accepted.
+- A drive that quotes a future revision is refused. Otherwise a clean one is refused just when it leaves the plan's aisles, uses one that has changed since its revision, or runs where a failure or a blame with a later revision still stands against its load. A failed one is refused just when none of its aisles is unchanged, or it leaves the plan's aisles though no aisle has been removed since it began, or it has `reached` and neither of its pieces counts. So a drive along the plan's aisles that quotes the latest revision is always accepted.
+- A stopped drive gives passes only for what it drove before the stop. The turn and the aisle where it failed are left with no pass for its load, unless they've changed since it began.
 - A move is accepted just when it names something, and all that it names is in the plan. A plan is accepted just when it passes the checks on a plan, which are only tested. What's refused changes nothing.
 - A move or a plan withdraws the results of the aisles that it touches, both ways and with their turns, and leaves every other result as it was. It shuts older drives out of those aisles for good, and out of no others.
 - One failed drive alone never gets an aisle or a turn blamed. That takes a failure of its own drive, with that load, while an earlier failed drive counts against it. A move or a plan brings no blame nearer. Blames that an older release saved may rest on one failure.
@@ -100,14 +122,17 @@ The last two start from an empty store. They rely on facts that every route is p
 
 **Checked on every call**
 - Each approved route leads from the kitchen to its table and back, and every aisle and turn on it has passed for its load. It's proved that no route gets into a report without that check.
+- A round begins where the robot stands, and crosses nothing that's blamed for its load or an empty tray. An approach leads from there to its drive, and crosses nothing where a failure counts against an empty tray. It's proved that neither is proposed without that check.
 - The limits on an account's restaurants, and on a restaurant's people and history.
 
 **Only tested**
-- A slow model follows generated drives, late reports, moves and plans, with aisles of different lengths and a kitchen that moves. It checks that each approved route is the shortest and serves its table at the first visit, that a table with no way left is listed, that each blame is deserved, and what's waiting, what's to be tested or retested and which drive is the most useful.
-- The proposals end, a failure starts a search for its trouble, a repeat is proposed just when it's due, and the final report matches floors with hidden hazards or a passing guest.
+- A slow model follows generated drives, stops, late reports, moves and plans, with aisles of different lengths and a kitchen that moves. It checks that each approved route is the shortest and serves its table at the first visit, that a table with no way left is listed, that each blame is deserved, and what's waiting, what's to be tested or retested and which drive is the most useful.
+- A round has a listed test, and is proposed whenever one is in reach. Rounds and approaches keep to the plan's aisles, and an approach is the shortest, and null only if there's none. `at` changes no load, purpose or locating drive.
+- Rounds set up a room of 36 tables in at most 12 drives, or 28 with three bad aisles. There, and in a row, a ring and two columns of tables, no route ends up over 1.5 times the shortest. That isn't promised of every floor, since a robot that's shut in gets the drive that it would without `at`.
+- The proposals end wherever the robot stands, a failure starts a search for its trouble, a repeat is proposed just when it's due, and the final report matches floors with hidden hazards or a passing guest.
 - A short join code stops the server, and the code is in no reply, log or saved file.
 - A full history never keeps a route approved.
 - The checks on a plan, and the JSON of each request and reply.
 - No route's reply tells an outsider, or someone who has left, that a restaurant exists or what happens there.
 - Accepted reports survive crashes, power failures and a full disk. A late drive undoes neither a move nor a failure, even in a race or after a restart.
-- test/run.stet sets up two restaurants of 400 places on the built server, and fills and deletes a third.
+- test/run.stet sets up two restaurants of 400 places on the built server, and fills and deletes a third. test/rounds.stet sets up the same two in rounds.
