@@ -1,5 +1,8 @@
 # Notes
 
+## Open question
+Should `shorten=true` try a way that's blamed? Its ticket measures a route against the shortest way along the plan's aisles. If that way is blocked, it would be proposed again after each failure, for ever, which breaks rule 5. So we take the shortest way that isn't blamed, as rounds do, both to judge the route and to drive. A route that's only long because it goes round trouble isn't a detour until the blame is cleared.
+
 ## Rules that must always hold
 1. A table is approved only when every aisle and turn to it and back has passed in that direction.
 2. A pass with an empty tray never approves soup.
@@ -13,6 +16,8 @@
 10. For each load, the `tables_waiting` of `retests` and `other_tests` add up to the waiting tables' `tests_left`.
 11. No round or approach crosses what's blamed for its load.
 12. A stopped drive gives passes only for what it drove before the stop, and no route stays approved for its load over the turn or aisle where it failed.
+13. No drive is proposed just to shorten a route without `shorten=true`, or while a table waits or trouble is being located. The option changes no other answer.
+14. Each drive to shorten a route tests something that hasn't passed for its load, and crosses nothing that's blamed for that load or an empty tray.
 
 ## Other rules
 - An aisle can be driven both ways, and two places share at most one. Names are compared exactly.
@@ -20,7 +25,7 @@
 - Soup has to be proven on the way back too, since a bowl may be sent back. A table whose only way back spills is unsuitable for soup.
 - A pass with soup counts for an empty tray.
 - A trial drive may begin and end at any place, so a crossing of aisles is entered as a waiting spot.
-- Any proven way is good enough, and without `at`, nothing more is proposed for a table that has one. So a route may run on past its table and turn round further along, in a single row of tables even at the far end. If the installer drives a shorter way herself, that replaces it.
+- Any proven way is good enough, and without `at` or `shorten=true`, nothing more is proposed for a table that has one. So a route may run on past its table and turn round further along, in a single row of tables even at the far end. If the installer drives a shorter way herself, that replaces it.
 - No earlier pass survives a failed drive over it. All of that drive has to pass again, and other tables may lose their approval until it does.
 - A report with `reached` is a clean drive as far as that place, and then a failure of the turn there and the next aisle. In these notes, its failed drive is just those two, and counts as that turn's own drive, or with `reached` 0 as the first aisle's. So if its clean piece passed the same turn, no earlier failure counts there.
 - All of a stopped drive's path has to be in the plan, even beyond the stop, but a change there doesn't make it stale. Its failure counts for nothing once the aisle after the stop has changed. A negative `reached` gets 400.
@@ -30,6 +35,8 @@
 - A round proves each waiting table's shortest way that isn't blamed, counting just 1 cm for each test, even if the report lists a longer one that needs fewer tests. It does the same for a table whose approved route is over a quarter longer than that. No round is proposed just to shorten a route.
 - A round goes on to the table that it can finish in the fewest aisles, and ends when no other fits. If that would drive none of the report's tests, it begins with the nearest of those.
 - A round that would approve the last waiting table, and leave a route over a quarter too long, stops short of that if it can, so that another follows.
+- A short way that goes round trouble may drive an aisle or a turn twice. The drive to shorten a route only needs it once, and is the piece with the fewest aisles, or the earliest of those.
+- `shorten` has to be exactly `true` or `false`, so an empty one gets 400.
 - An empty `at` gets 422 `bad_place`, and so does an unknown one when no drive is left.
 - An aisle's own drive is that aisle alone, and a turn's is just its two aisles. If one fails, and no earlier failure counts against that aisle or turn, nothing is blamed, and the same path and load are proposed once more. Whatever ends or prevents a search does so for this repeat too.
 - An earlier failure is any failed drive over the aisle or turn, of any length, since it last passed for this load or was touched by a move or a plan. A block counts against both loads, and a spill against soup. Each accepted report is a drive, so one that's sent twice without an `Idempotency-Key` counts twice.
