@@ -1,13 +1,14 @@
 // Chooses the trial drive that the installer should do next.
 import json { Json }
 import ./approval { Candidate, has_no_way, is_proven, Route }
+import ./detours
 import ./drive { Load, max_drive_aisles, Part, parts_of, Path }
 import ./floor { Floor }
 import ./hunts { Hunt }
 import ./plan { Place }
 import ./rounds
 
-pub type Purpose = prove_route | locate_trouble
+pub type Purpose = prove_route | locate_trouble | shorten_route
 
 // `tests` is the parts of the path that haven't passed for the load. `approach` is left out unless
 // the robot's place was given.
@@ -19,9 +20,9 @@ pub data Proposal is Json {
   approach: List<Place>?? = none,
 }
 
-// Returns none when no trouble is left to locate and no table is waiting. `at` is where the robot
-// stands, if that's known.
-pub fn next(current: Floor, at: Place? = none) -> Proposal? {
+// Returns none when no trouble is left to locate, no table is waiting and, with `shorten`, no route
+// is a detour. `at` is where the robot stands, if that's known.
+pub fn next(current: Floor, at: Place? = none, shorten: Bool = false) -> Proposal? {
   // While a failure's trouble is being located, the next drive is its repeat if it needs one, and
   // otherwise a shorter piece of it.
   claim if current.is_consistent()
@@ -68,6 +69,7 @@ pub fn next(current: Floor, at: Place? = none) -> Proposal? {
   }
 
   // Soup goes last, since a blocked aisle is better found without it.
+  var routes = List<(Load, List<Route>)>()
   for load in [Load.empty, Load.soup] {
     tables = approval.survey(current, load)
     if not tables.waiting.is_empty() {
@@ -75,6 +77,14 @@ pub fn next(current: Floor, at: Place? = none) -> Proposal? {
       path = round else most_useful(current, load, tables.waiting)
       return propose(current, at, path, load, :prove_route)
     }
+
+    routes.push((load, tables.approved))
+  }
+
+  if not shorten { return none }
+  for (load, approved) in routes {
+    way = detours.best_shortcut(current, load, approved) else continue
+    return propose(current, at, trial_along(current, load, way), load, :shorten_route)
   }
 
   none
@@ -93,15 +103,14 @@ fn most_useful(current: Floor, load: Load, waiting: [Candidate]) -> Path {
     for part in current.results.unproven(load, candidate.trip.path()) { points.increment(part) }
   }
 
-  trials = waiting.map(candidate => trial_along(current, load, candidate))
+  trials = waiting.map(candidate => trial_along(current, load, candidate.trip.path()))
   trials.min_by(path => {
     (-current.results.unproven(load, path).sum(part => points[part]), path.size)
   }) else panic("a table is waiting")
 }
 
 // The piece of a table's way from its first unproven part to the last that fits in one drive.
-fn trial_along(current: Floor, load: Load, candidate: Candidate) -> Path {
-  path = candidate.trip.path()
+fn trial_along(current: Floor, load: Load, path: [Place]) -> Path {
   parts = parts_of(path)
   first = parts.find_where(part => not current.results.has_passed(load, part))
     else panic("a way that has all passed is approved")

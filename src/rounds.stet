@@ -1,6 +1,7 @@
 // Drives that begin where the robot stands: a round from table to table, and the approach to a
 // drive that begins elsewhere.
 import ./approval { Route, Survey }
+import ./detours { is_detour }
 import ./drive { crosses, Load, max_drive_aisles, Part, parts_of, Path }
 import ./floor { Floor }
 import ./plan { Place, Plan }
@@ -70,8 +71,6 @@ fn plan_round(current: Floor, load: Load, at: Place, tables: Survey) -> Path? {
 fn drives_any(path: [Place], parts: Set<Part>) -> Bool {
   parts_of(path).any(part => parts.has(part))
 }
-
-fn is_detour(length_cm: Int, shortest: Trip) -> Bool { 4 * length_cm > 5 * shortest.length_cm }
 
 // The shortest way of each table that's waiting, or is approved by a detour, as one may be if a
 // round drove past it. The report's ways won't do, since they grow longer as they follow earlier
