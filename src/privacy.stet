@@ -6,11 +6,11 @@ import ./floor { Floor }
 import ./overview { Report }
 import ./paging { Wanted }
 import ./restaurants
-import ./setup { HistoryPage, NextDrive, PlanView }
+import ./setup { DriveQuery, HistoryPage, NextDrive, PlanView }
 import ./state { Restaurant, Role, State }
 
 // Every GET route under /restaurants/:id. Add a case for each new one.
-pub type Get = plan | next_drive(Text?) | report | history(Wanted) | people
+pub type Get = plan | next_drive(DriveQuery) | report | history(Wanted) | people
 
 type Reply =
   | plan(PlanView)
@@ -24,7 +24,7 @@ fn reply_to(state: State, caller: SignedIn<Text>, id: Str, get: Get) -> Reply {
   {
     match get {
       :plan => :plan(setup.plan_view(state, caller, id))
-      :next_drive(at) => :next_drive(setup.next_drive(state, caller, id, at))
+      :next_drive(query) => :next_drive(setup.next_drive(state, caller, id, query))
       :report => :report(setup.report(state, caller, id))
       :history(wanted) => :history(setup.history_page(state, caller, id, wanted))
       :people => :people(restaurants.roles_at(state, caller, id))

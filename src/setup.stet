@@ -81,27 +81,32 @@ fn with_plan(take current: Floor?, new: Plan) -> Floor {
 pub data NextDrive { revision: Int, drive: Proposal? }
 NextDrive is Json { writes_null = true }
 
-// `at` is where the robot stands.
-data Whereabouts { at: Text? }
-Whereabouts is http.Query { null_is_none = false }
+// A Bool in a query would take words such as "on" and "1" too.
+pub type TrueOrFalse = Text where it == "true" or it == "false", "it has to be true or false"
 
-// Nothing is saved, so the answer for a place stays the same until the floor changes.
+// `at` is where the robot stands.
+pub data DriveQuery { at: Text?, shorten: TrueOrFalse = "false" }
+DriveQuery is http.Query { null_is_none = false }
+
+// Nothing is saved, so the answer to a query stays the same until the floor changes.
 fn propose_drive(
   caller: SignedIn<Text>,
   request: Request,
   id: Str,
-  robot: Whereabouts,
+  query: DriveQuery,
 ) -> NextDrive {
-  database.read(request, state => next_drive(state, caller, id, robot.at))
+  database.read(request, state => next_drive(state, caller, id, query))
 }
 
-pub fn next_drive(state: State, caller: SignedIn<Text>, id: Str, at: Text?) -> NextDrive {
+pub fn next_drive(state: State, caller: SignedIn<Text>, id: Str, query: DriveQuery) -> NextDrive {
   current = floor_for(state, caller.id, id, :see)
-  name = at else return NextDrive { revision: current.revision, drive: proposals.next(current) }
-  if Place.of(name) is some(place) and current.plan.place_set().has(place) {
-    return NextDrive { revision: current.revision, drive: proposals.next(current, place) }
-  }
+  at: Place? = if query.at is some(name) { place_in(current.plan, name) } else { none }
+  drive = proposals.next(current, at, shorten: query.shorten == "true")
+  NextDrive { revision: current.revision, drive }
+}
 
+fn place_in(drawn: Plan, name: Text) -> Place {
+  if Place.of(name) is some(place) and drawn.place_set().has(place) { return place }
   fail error.new(422, "that place isn't in the plan", "bad_place")
 }
 
