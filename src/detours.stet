@@ -1,8 +1,9 @@
 // Approved routes that are far too long, and the short ways that could replace them.
 import ./approval { Route }
-import ./drive { Load }
+import ./drive { Load, Part, parts_of }
 import ./floor { Floor }
 import ./plan { Place }
+import ./results { Results }
 import ./trips { Trip }
 
 // A detour is over a quarter longer than the shortest way.
@@ -30,4 +31,21 @@ pub fn best_shortcut(current: Floor, load: Load, approved: [Route]) -> List<Plac
   }
 
   best
+}
+
+// The shortest piece of the way that has all of its unproven parts. That may leave out the first or
+// the last of them, since a way that goes round trouble can drive a part twice.
+pub fn unproven_piece(known: Results, load: Load, way: [Place]) -> List<Place> {
+  test_count = known.unproven(load, way).size
+  var last_seen = Map<Part, Size>(), shortest = copy way
+  for at, part in parts_of(way) {
+    if known.has_passed(load, part) { continue }
+    last_seen[part] = at
+    if last_seen.size == test_count and last_seen.values().min() is some(first) {
+      piece = drive.stretch(way, first, at)
+      if piece.size < shortest.size { shortest = piece }
+    }
+  }
+
+  shortest
 }

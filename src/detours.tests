@@ -153,3 +153,17 @@ test "a route that's only long because it goes round trouble is left until the b
   report(edit cafe, "K-T1-K", :empty, :clean)
   expect shorten_all(edit cafe) == ["soup K-T1-K"]
 }
+
+test "a turn that the short way takes twice is only driven once" {
+  var drawn = sketch("K-T1 K-a a-b b-c c-T1 T1-a c-K")
+  drawn.aisles[0].length_cm = 10_000
+  var cafe = after_soup(drawn, "K-T1-K K-a-b b-c-T1-a-b b-c-K")
+
+  // This leaves K-a-b-c-T1-a-b-c-K.
+  for places in ["a-K", "K-c", "T1-c", "a-T1"] {
+    for _ in 0..2 { report(edit cafe, places, :empty, :blocked) }
+  }
+
+  expect shorten_all(edit cafe) == ["empty a-b-c", "soup a-b-c"]
+  expect route_lengths(cafe) == [800, 800]
+}

@@ -84,7 +84,8 @@ pub fn next(current: Floor, at: Place? = none, shorten: Bool = false) -> Proposa
   if not shorten { return none }
   for (load, approved) in routes {
     way = detours.best_shortcut(current, load, approved) else continue
-    return propose(current, at, trial_along(current, load, way), load, :shorten_route)
+    piece = detours.unproven_piece(current.results, load, way)
+    return propose(current, at, trial_along(current, load, piece), load, :shorten_route)
   }
 
   none
