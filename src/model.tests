@@ -2,6 +2,7 @@
 // words. The model names a part by its places, as in "K-a" or "K-a-b", and calls nothing of the
 // program's.
 import ./approval
+import ./detours
 import ./drive { Drive, Load, Outcome, Part }
 import ./floor { Floor, Move }
 import ./overview { Report, Trouble }
@@ -205,6 +206,7 @@ type Setup {
   log: List<Happening>,
   says_where: Bool = false,
   robot: Place? = none,
+  shortens: Bool = false,
 }
 
 fn Setup.new(opening: Opening) -> Setup {
@@ -733,7 +735,8 @@ fn Setup.try_drive(edit self, hazards: [(Text, Hazard)], places: Str, load: Load
 // Follows the proposals to their end on a floor with these hazards.
 fn Setup.finish(edit self, hazards: [(Text, Hazard)]) {
   for _ in 0..500 {
-    next = proposals.next(@cafe, @robot) else return
+    if @shortens { @expect_shortening() }
+    next = proposals.next(@cafe, @robot, @shortens) else return
     places = next.path.join("-")
     expect not next.tests.is_empty()
     if next.purpose is :locate_trouble {
@@ -755,7 +758,7 @@ fn Setup.finish(edit self, hazards: [(Text, Hazard)]) {
     if @robot is not none { @robot = next.path[@log.size % next.path.size] }
     log = pieces_of(@log)
     (failed, _) = log[log.size - 1].failure() else continue
-    if next.purpose is :prove_route and path(failed).size > 2 {
+    if next.purpose is not :locate_trouble and path(failed).size > 2 {
       expect proposals.next(@cafe) is some(after)
         and after.purpose is :locate_trouble
         and if is_lone_failure(log, log.size - 1) {
@@ -839,6 +842,93 @@ test "whatever was reported before, the proposals end" (
   var setup = Setup(opening)
   for step in steps.first_items(30) { setup.take_step(step) }
   parts = all_parts(setup.aisles())
+  setup.finish(drawn.first_items(12).map(((choice, hazard)) => (pick(parts, choice), hazard)))
+  expect overview.of(setup.cafe).is_finished
+}
+
+// The shortest piece of the way that has all of its unproven parts, found by trying each.
+fn Setup.shortest_piece(self, way: [Place], load: Load) -> Text {
+  unproven = parts_along(way.join("-")).filter(part => not has_passed(@log, load, part))
+  for size in 2..=way.size {
+    for from in 0..=way.size - size {
+      piece = way[from..from + size].join("-")
+      if unproven.all(part => contains(piece, part)) { return piece }
+    }
+  }
+
+  panic("the whole way has them all")
+}
+
+// Expects that asking for shorter routes changes nothing while there's another drive, and otherwise
+// gives the drive for the worst detour, if there is one.
+fn Setup.expect_shortening(self) {
+  (usual, next) = (proposals.next(@cafe, @robot), proposals.next(@cafe, @robot, shorten: true))
+  if usual is not none {
+    expect next == usual and usual?.purpose != :shorten_route
+    return
+  }
+
+  shown = overview.of(@cafe)
+  for load in [Load.empty, Load.soup] {
+    open = @lengths_of(@costs_to_prove(load, shown.trouble).keys())
+    savings = tables.filter_map(name => {
+      route_cm = try least_cost(@lengths_of(@passed(load)), @layout.kitchen, name)
+      least_cm = try least_cost(open, @layout.kitchen, name)
+      if route_cm - least_cm > least_cm / 4 { (name, route_cm - least_cm) } else { none }
+    })
+
+    (name, _) = savings.max_by(saving => saving.1) else continue
+    proposal = next else panic("a route is a detour")
+    expect proposal.purpose is :shorten_route and proposal.load == load
+
+    // Several ways may tie, so the program says which it chose.
+    way = detours.best_shortcut(@cafe, load, approval.survey(@cafe, load).approved)
+      else panic("a route is a detour")
+    stop = way.find_where(place => place == name) else panic("the way misses its table")
+    parts = @expect_cheapest(open, name, way[..stop + 1], way[stop..])
+    expect proposal.path.join("-") == @shortest_piece(way, load)
+    expect proposal.tests.map(part => name_of(part)).sorted()
+      == Set.of(parts.filter(part => not has_passed(@log, load, part))).keys().sorted()
+    expect proposal.path == proposals.next(@cafe, shorten: true)?.path
+    if @robot is some(at) { @expect_approach(at, proposal) }
+    return
+  }
+
+  expect next is none
+}
+
+test "shortening ends with no route over a quarter longer than the floor's hazards allow" (
+  opening: Opening,
+  drawn: List<(Choice, Hazard)>,
+  strolls: [(Choice, [Choice; 8], Load); 4],
+  upheavals: List<Upheaval>,
+) {
+  var setup = Setup { ..Setup(opening), shortens: true }
+  setup.rearrange(upheavals.first_items(1))
+  parts = all_parts(setup.aisles())
+  hazards = drawn.first_items(8).map(((choice, hazard)) => (pick(parts, choice), hazard))
+
+  // These leave long ways that need few tests, and so make detours.
+  for (start, turns, load) in strolls { setup.try_drive(hazards, setup.walk(start, turns), load) }
+  setup.finish(hazards)
+  setup.expect_truth(hazards)
+  for route in overview.of(setup.cafe).approved_routes {
+    sound = parts.filter(part => true_outcome(hazards, part, route.load) is :clean)
+    expect least_cost(setup.lengths_of(sound), setup.layout.kitchen, route.table) is some(least_cm)
+      and 4 * route.length_cm <= 5 * least_cm
+  }
+}
+
+test "whatever was reported before, the drives that shorten follow from the log, and end" (
+  opening: Opening,
+  steps: List<Step>,
+  drawn: List<(Choice, Hazard)>,
+) {
+  var setup = Setup(opening)
+  setup.finish([])
+  for step in steps.first_items(20) { setup.take_step(step) }
+  parts = all_parts(setup.aisles())
+  setup.shortens = true
   setup.finish(drawn.first_items(12).map(((choice, hazard)) => (pick(parts, choice), hazard)))
   expect overview.of(setup.cafe).is_finished
 }
