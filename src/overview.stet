@@ -7,7 +7,7 @@ import ./plan { Place }
 
 pub data Report is Json {
   revision: Int,
-  is_finished: Bool,  // No drive is left to propose.
+  is_finished: Bool,  // No drive is left to propose, unless it's to shorten a route.
   approved_routes: List<Route>,
   waiting: List<Waiting>,
   unreachable: List<Place>,

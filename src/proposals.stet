@@ -69,7 +69,7 @@ pub fn next(current: Floor, at: Place? = none, shorten: Bool = false) -> Proposa
   }
 
   // Soup goes last, since a blocked aisle is better found without it.
-  var routes = List<(Load, List<Route>)>()
+  var shortening: Proposal? = none
   for load in [Load.empty, Load.soup] {
     tables = approval.survey(current, load)
     if not tables.waiting.is_empty() {
@@ -78,17 +78,13 @@ pub fn next(current: Floor, at: Place? = none, shorten: Bool = false) -> Proposa
       return propose(current, at, path, load, :prove_route)
     }
 
-    routes.push((load, tables.approved))
+    if shorten and shortening is none {
+      path = trial_to_shorten(current, load, tables.approved) else continue
+      shortening = propose(current, at, path, load, :shorten_route)
+    }
   }
 
-  if not shorten { return none }
-  for (load, approved) in routes {
-    way = detours.best_shortcut(current, load, approved) else continue
-    piece = detours.unproven_piece(current.results, load, way)
-    return propose(current, at, trial_along(current, load, piece), load, :shorten_route)
-  }
-
-  none
+  shortening
 }
 
 fn propose(current: Floor, at: Place?, path: Path, load: Load, purpose: Purpose) -> Proposal {
@@ -108,6 +104,12 @@ fn most_useful(current: Floor, load: Load, waiting: [Candidate]) -> Path {
   trials.min_by(path => {
     (-current.results.unproven(load, path).sum(part => points[part]), path.size)
   }) else panic("a table is waiting")
+}
+
+// Returns none if none of these routes is a detour.
+fn trial_to_shorten(current: Floor, load: Load, approved: [Route]) -> Path? {
+  way = try detours.best_shortcut(current, load, approved)
+  trial_along(current, load, detours.unproven_piece(current.results, load, way))
 }
 
 // The piece of a table's way from its first unproven part to the last that fits in one drive.
