@@ -2,11 +2,11 @@
 import json { Json }
 import ./approval { Candidate, has_no_way, is_proven, Route }
 import ./detours
-import ./drive { Load, max_drive_aisles, Part, parts_of, Path }
+import ./drive { crosses, Load, max_drive_aisles, Part, parts_of, Path }
 import ./floor { Floor }
 import ./hunts { Hunt }
 import ./plan { Place }
-import ./rounds
+import ./rounds { avoids_blame }
 
 pub type Purpose = prove_route | locate_trouble | shorten_route
 
@@ -37,11 +37,11 @@ pub fn next(current: Floor, at: Place? = none, shorten: Bool = false) -> Proposa
       }
   }
 
-  // The proposals don't stop while a table has neither a proven route nor been shown to have no
-  // way.
+  // The proposals don't stop, or turn to shortening routes, while a table has neither a proven
+  // route nor been shown to have no way.
   claim every name in current.plan.tables {
     every load: Load {
-      if result is none {
+      if result is none | some(Proposal { purpose: :shorten_route, .. }) {
         has_no_way(current, name, load) or any route: Route {
           route.table == name and route.load == load and is_proven(current, route)
         }
@@ -61,6 +61,16 @@ pub fn next(current: Floor, at: Place? = none, shorten: Bool = false) -> Proposa
       and result is some(Proposal { path, load, purpose: :prove_route, .. }) {
     rounds.is_round(current, load, place, path)
       or rounds.round(current, load, place, approval.survey(current, load)) is none
+  }
+
+  // A route is only shortened on request, once no trouble is being located, and by a drive that's
+  // worth doing.
+  claim if result is some(Proposal { path, load, purpose: :shorten_route, tests, .. }) {
+    shorten
+      and current.open_hunts.is_empty()
+      and not tests.is_empty()
+      and tests_something(current, load, path)
+      and avoids_blame(current, load, path)
   }
 
   if current.open_hunts.last() is some(Hunt { failure, needs_repeat }) {
@@ -87,6 +97,12 @@ pub fn next(current: Floor, at: Place? = none, shorten: Bool = false) -> Proposa
   shortening
 }
 
+spec fn tests_something(current: Floor, load: Load, path: [Place]) -> Bool {
+  any part: Part {
+    crosses(path, part) and not current.results.has_passed(load, part)
+  }
+}
+
 fn propose(current: Floor, at: Place?, path: Path, load: Load, purpose: Purpose) -> Proposal {
   approach = at.map(place => rounds.approach(current, place, path[0]))
   Proposal { path, load, purpose, tests: current.results.unproven(load, path), approach }
@@ -108,12 +124,23 @@ fn most_useful(current: Floor, load: Load, waiting: [Candidate]) -> Path {
 
 // Returns none if none of these routes is a detour.
 fn trial_to_shorten(current: Floor, load: Load, approved: [Route]) -> Path? {
+  claim if result is some(path) {
+    tests_something(current, load, path) and avoids_blame(current, load, path)
+  }
+
   way = try detours.best_shortcut(current, load, approved)
-  trial_along(current, load, detours.unproven_piece(current.results, load, way))
+  path = trial_along(current, load, detours.unproven_piece(current.results, load, way))
+  if parts_of(path).any(part => current.results.is_ruled_out(load, part)) {
+    panic("the search avoids what's blamed")
+  }
+
+  path
 }
 
 // The piece of a table's way from its first unproven part to the last that fits in one drive.
 fn trial_along(current: Floor, load: Load, path: [Place]) -> Path {
+  claim tests_something(current, load, result)
+
   parts = parts_of(path)
   first = parts.find_where(part => not current.results.has_passed(load, part))
     else panic("a way that has all passed is approved")

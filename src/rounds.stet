@@ -8,9 +8,13 @@ import ./plan { Place, Plan }
 import ./results { Results }
 import ./trips { Navigator, Trip }
 
-// The path begins at this place, and avoids what's blamed for its load or for an empty tray.
 pub spec fn is_round(current: Floor, load: Load, at: Place, path: [Place]) -> Bool {
-  path.first() == at and every part: Part {
+  path.first() == at and avoids_blame(current, load, path)
+}
+
+// The path crosses nothing that's blamed for its load or for an empty tray.
+pub spec fn avoids_blame(current: Floor, load: Load, path: [Place]) -> Bool {
+  every part: Part {
     if crosses(path, part) {
       current.results.standing(load, part) is not :failed(..)
         and current.results.standing(:empty, part) is not :failed(..)
