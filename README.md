@@ -52,6 +52,27 @@ api "$CAFE/next-drive?at=a"  # K, a, T2 once more, with the approach a, K.
 - `reached` is the position in `path`, from 0, of the last place that the robot reached with all well. The path up to there counts as clean, and then the turn there and the next aisle fail. The last position or beyond gets 422 `bad_reached`, and so does a clean drive that has one.
 - If such a report is late, its two pieces are judged apart, and it only gets 409 `stale_drive` if neither counts.
 
+### Shortening the long routes
+
+Any proven way gets a table approved, even a very long one. Once no other drive is left, `shorten=true` proposes drives along the short ways.
+
+```sh
+CAFE=$URL/restaurants/$(api $URL/restaurants --json '{"name":"Crouton"}' | field id)
+api -X PUT $CAFE/plan --json '{"kitchen":"K", "tables":["T1","T2"], "aisles":[
+  {"from":"K","to":"T1","length_cm":100}, {"from":"T1","to":"T2","length_cm":100}]}'
+api $CAFE/drives --json '{"path":["K","T1","T2","T1","K"],"load":"soup","outcome":"clean","revision":1}'
+
+api $CAFE/next-drive                 # No drive is left, though T1's route turns round at T2.
+api "$CAFE/next-drive?shorten=true"  # K, T1, K with an empty tray, to shorten that route.
+api $CAFE/drives --json '{"path":["K","T1","K"],"load":"empty","outcome":"clean","revision":2}'
+api "$CAFE/next-drive?shorten=true"  # The same with soup.
+```
+
+- An approved route is a detour if it's over a quarter longer than the shortest way to its table and back that isn't blamed for its load or an empty tray. Detours for an empty tray come first, then the one with the most centimeters to save, and then the plan's order of tables.
+- The drive is the shortest piece of that way that has all of its unproven aisles and turns. If that's over 50 aisles, it's the first 50, less any at their end that test nothing. With `at`, it's the same drive, and has its `approach`.
+- Report it like any other drive. A detour stays approved meanwhile, unless a drive fails on it, and `is_finished` may be true while detours remain.
+- `shorten=false` is the same as leaving it out, and any other value gets 400.
+
 ## Routes
 
 `POST /join` and `POST /login` take `{name, password}` and return a `token`, and `POST /logout` ends it. Whoever opens a restaurant is its owner, and may do all that an installer may.
@@ -66,13 +87,13 @@ api "$CAFE/next-drive?at=a"  # K, a, T2 once more, with the approach a, K.
 | `DELETE /restaurants/:id/people/:member` | owner, or that person | Takes the role away |
 | `PUT /restaurants/:id/plan` | installer | Enters or replaces `{kitchen, tables, waiting_spots, aisles}` |
 | `GET /restaurants/:id/plan` | its people | `{revision, plan}` |
-| `GET /restaurants/:id/next-drive` | its people | `{revision, drive: {path, load, purpose, tests}}`. `drive` is null when none is left. With `?at=PLACE`, it has `approach` too |
+| `GET /restaurants/:id/next-drive` | its people | `{revision, drive: {path, load, purpose, tests}}`. `drive` is null when none is left. With `?at=PLACE`, it has `approach` too. With `?shorten=true`, it goes on to shorten detours |
 | `POST /restaurants/:id/drives` | installer | Reports `{path, load, outcome, revision}`, for a proposed drive or any other. A failed one may have `reached` |
 | `POST /restaurants/:id/moves` | installer or manager | Reports that furniture touched `{aisles: [{from, to}], places, note}` |
 | `GET /restaurants/:id/report` | its people | `approved_routes`, `waiting`, `unreachable`, `unsuitable_for_soup`, `trouble`, `retests`, `other_tests` and `is_finished` |
 | `GET /restaurants/:id/history` | its people | Who reported each plan, drive and move, newest first |
 
-- A `load` is `empty` or `soup`, and an `outcome` is `clean`, `blocked` or `spilled`. A `purpose` is `prove_route` or `locate_trouble`.
+- A `load` is `empty` or `soup`, and an `outcome` is `clean`, `blocked` or `spilled`. A `purpose` is `prove_route`, `locate_trouble` or `shorten_route`.
 - An aisle in one direction is written `{"aisle":["bar","t1"]}`, and a turn `{"turn":["kitchen","bar","t1"]}`.
 - Each plan, drive and move adds 1 to the `revision`. Report a drive with the revision that you saw **before driving it**. A clean one gets 409 `stale_drive` if one of its aisles has changed since, or another drive has failed there. A failed one still counts against the aisles that haven't changed, and gets that only if they all have.
 - One failed drive gets nothing blamed. When a drive of just one aisle, or of one turn's two aisles, is the first to fail there, `next-drive` proposes it once more. A guest who blocks both drives still gets that aisle or turn blamed, and so does one who blocks a longer drive and then the short one. To clear a blame, drive that aisle or turn unasked, with the load that `trouble` lists, and report it clean. A move that touches it clears it too.
@@ -112,6 +133,7 @@ The last two start from an empty store. They rely on facts that every route is p
 - A finished report approves or rules out every table, for both loads, and the proposals don't stop before that. That they do stop is only tested.
 - For each load, the `tables_waiting` of `retests` and `other_tests` add up to the waiting tables' `tests_left`. Which aisles and turns they list, and in what order, is only tested.
 - While a failure's trouble is being located, the next drive is its repeat if one is due, and otherwise a shorter piece of it, with the same load. That a failure starts such a search, and that no needless repeat is due, is only tested.
+- A drive to shorten a route is only proposed on request, once no trouble is being located and every table is approved or ruled out for both loads. It drives an aisle or a turn that hasn't passed for its load. Reading the request's `shorten`, and choosing the drive, are only tested.
 
 **Proved of who sees what** (src/access.stet and src/privacy.stet)
 - The check of a role lets in just those whose role allows the action. Only that check, the store's rules and the index of each history's size can open a restaurant's name, floor or history.
@@ -122,17 +144,18 @@ The last two start from an empty store. They rely on facts that every route is p
 
 **Checked on every call**
 - Each approved route leads from the kitchen to its table and back, and every aisle and turn on it has passed for its load. It's proved that no route gets into a report without that check.
-- A round begins where the robot stands, and crosses nothing that's blamed for its load or an empty tray. An approach leads from there to its drive, and crosses nothing where a failure counts against an empty tray. It's proved that neither is proposed without that check.
+- A round begins where the robot stands, and crosses nothing that's blamed for its load or an empty tray. An approach leads from there to its drive, and crosses nothing where a failure counts against an empty tray. A drive to shorten a route avoids the same as a round. It's proved that none of these is proposed without its check.
 - The limits on an account's restaurants, and on a restaurant's people and history.
 
 **Only tested**
 - A slow model follows generated drives, stops, late reports, moves and plans, with aisles of different lengths and a kitchen that moves. It checks that each approved route is the shortest and serves its table at the first visit, that a table with no way left is listed, that each blame is deserved, and what's waiting, what's to be tested or retested and which drive is the most useful.
 - A round has a listed test, and is proposed whenever one is in reach. Rounds and approaches keep to the plan's aisles, and an approach is the shortest, and null only if there's none. `at` changes no load, purpose or locating drive.
 - Rounds set up a room of 36 tables in at most 12 drives, or 28 with three bad aisles. There, and in a row, a ring and two columns of tables, no route ends up over 1.5 times the shortest. That isn't promised of every floor, since a robot that's shut in gets the drive that it would without `at`.
+- `shorten=true` changes no other drive. Where none is left, it gives the right piece of the shortest way for the worst detour, or null if there's none. Those drives end, even where a short way is blocked, and on a floor whose hazards stay put, no route is then over a quarter longer than they allow.
 - The proposals end wherever the robot stands, a failure starts a search for its trouble, a repeat is proposed just when it's due, and the final report matches floors with hidden hazards or a passing guest.
 - A short join code stops the server, and the code is in no reply, log or saved file.
 - A full history never keeps a route approved.
 - The checks on a plan, and the JSON of each request and reply.
 - No route's reply tells an outsider, or someone who has left, that a restaurant exists or what happens there.
 - Accepted reports survive crashes, power failures and a full disk. A late drive undoes neither a move nor a failure, even in a race or after a restart.
-- test/run.stet sets up two restaurants of 400 places on the built server, and fills and deletes a third. test/rounds.stet sets up the same two in rounds.
+- test/run.stet sets up two restaurants of 400 places on the built server, and fills and deletes a third. test/rounds.stet sets up the same two in rounds. test/detours.stet shortens their first few routes, and slow/detours.stet, which is run by hand, shortens them all.
