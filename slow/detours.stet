@@ -1,4 +1,4 @@
-// Shortens every route of restaurants of the largest size. It takes about five minutes, so it isn't
+// Shortens every route of restaurants of the largest size. It takes several minutes, so it isn't
 // in test/. After `stet build`, run it with a new folder for DATA:
 //
 //     PROGRAM=tmp/main DATA=$(mktemp -d) URL=http://127.0.0.1:8080 stet run slow/detours.stet
