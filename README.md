@@ -105,46 +105,57 @@ NOTES.md has the limits, and what we decided where SPEC.md is silent.
 
 ## What's proved, and what's tested
 
-A proof covers the calls that return, and assumes that Stet's libraries do what they claim. Here an installer may also be the owner.
+A proof covers the calls that return, and assumes that Stet's libraries do what they claim. The proofs start from an empty store. Several rely on facts that every request is proved to keep, but that nothing checks of data that's already saved.
 
-**Proved of every route that saves, including any that's added later** (src/state.stet and src/floor_rules.stet)
-- A saved floor gains a pass only by an installer's drive over that aisle or turn, in that direction, that was clean or stopped later, and gains one for soup only if the drive carried soup.
-- Each change to a floor is its next revision, and has a new entry in the history under the caller's id. Only its people make one, and a manager's can only be a move. A floor is only removed with its restaurant.
-- The floor's passes are then just what that entry makes of them. A drive counts on all of its path that hasn't changed since it began, where a clean one gives passes and a failed one takes them back. A stopped one gives passes up to the stop, unless that piece is stale or the history is full, and then takes back those of the turn there and the next aisle. A move or a plan takes back those of the aisles that it touches and no others. Only a plan changes the plan.
-- Only its owner deletes a restaurant or gives roles, it keeps its one owner, and its history is never rewritten.
+A *floor* is a restaurant's plan and the results of its drives. A *way* leads from the kitchen to a table and back, through at most a million places. A drive is *stopped* if its report has `reached`. An installer may also be the owner.
 
-The last two start from an empty store. They rely on facts that every route is proved to keep, but that nothing checks of data that's already saved.
+**Proved of every request that saves, including any kind that's added later** (src/state.stet and src/floor_rules.stet)
+- An aisle or a turn only gains a pass when an installer reports driving it in that direction, on a clean drive or before a stop. It only gains one for soup if the drive carried soup.
+- Each change to a floor is its next revision, and has a new entry in the history under the caller's id. Only the restaurant's people make one, and a manager's can only be a move. Only a new plan changes the plan, and a floor is only removed with its restaurant.
+- The passes change just as that entry says:
+  - A clean drive gives passes on all of its path.
+  - A failed drive takes them back, except where an aisle has changed since it began. A spill takes back only those for soup.
+  - A stopped drive gives passes up to the stop, unless that piece is stale or the history is full. It then counts as a failed drive of the turn there and the next aisle.
+  - A move or a plan takes back the passes of the aisles that it touches and their turns, and no others.
+- Only its owner deletes a restaurant or gives roles. It keeps its one owner, and its history is never rewritten.
 
-**Proved of drives, moves and plans** (src/floor.stet)
+**Proved of drives, moves and plans** (src/floor.stet and src/setup.stet)
 - A new floor has the plan that was given, and no results.
-- A drive that quotes a future revision is refused. Otherwise a clean one is refused just when it leaves the plan's aisles, uses one that has changed since its revision, or runs where a failure or a blame with a later revision still stands against its load. A failed one is refused just when none of its aisles is unchanged, or it leaves the plan's aisles though no aisle has been removed since it began, or it has `reached` and neither of its pieces counts. So a drive along the plan's aisles that quotes the latest revision is always accepted.
-- A stopped drive gives passes only for what it drove before the stop. The turn and the aisle where it failed are left with no pass for its load, unless they've changed since it began.
-- A move is accepted just when it names something, and all that it names is in the plan. A plan is accepted just when it passes the checks on a plan, which are only tested. What's refused changes nothing.
+- A floor accepts any drive along the plan's aisles that quotes the latest revision. It refuses a drive just when:
+  - It quotes a future revision.
+  - It's clean, and leaves the plan's aisles or is stale. It's stale if one of its aisles has changed since it began, or a newer failure or blame on its path still stands against its load.
+  - It failed, and all of its aisles have changed since it began.
+  - It failed, and leaves the plan's aisles, though no aisle has been removed since it began.
+  - It stopped, and neither its clean piece nor its failure counts.
+- A floor accepts a move just when it names something, and all that it names is in the plan. It accepts a plan just when that passes the checks on a plan, which are only tested. What's refused changes nothing.
+- Where an accepted drive failed, no pass is left for its load, unless that aisle or turn has changed since the drive began.
 - A move or a plan withdraws the results of the aisles that it touches, both ways and with their turns, and leaves every other result as it was. It shuts older drives out of those aisles for good, and out of no others.
-- One failed drive alone never gets an aisle or a turn blamed. That takes a failure of its own drive, with that load, while an earlier failed drive counts against it. A move or a plan brings no blame nearer. Blames that an older release saved may rest on one failure.
-- The routes save the drive, move or plan that was sent, apart from a move's repeats, and judge a drive by the revision that it quotes.
+- One report of a failure never gets an aisle or a turn blamed. That takes an earlier failure there, and then another on a drive of just that aisle or turn, or at a stop there. But one drive that's sent twice without an `Idempotency-Key` counts as two, and an old block counts against soup until soup passes there. A move or a plan brings no blame nearer. Blames that an older release saved may rest on one failure.
+- What's saved is the drive, move or plan that was sent, apart from a move's repeats. A drive is judged by the revision that it quotes.
 - Packing a floor's results for saving, and unpacking them, gives the same results in the same order.
 
-"Accepted" there means by the floor. A route also refuses the wrong role, a spill with an empty tray, and once the history is full, any change that takes back no aisle's pass. That it takes the rest is only tested.
+The server also refuses the wrong role, a spill with an empty tray, a bad `reached`, and once the history is full, any change that takes back no aisle's pass. That it accepts and saves all the rest is only tested.
 
 **Proved of the report and the next drive** (src/overview.stet and src/proposals.stet)
 - A table that has a proven way for a load is approved for it.
-- A table is called unreachable, or unsuitable for soup, only when every way to it and back has an aisle or a turn that was blamed. That the blame falls on the real trouble is only tested. A way here has at most a million places.
+- A table is called unreachable, or unsuitable for soup, only when each of its ways has an aisle or a turn that's blamed. That the blame falls on the real trouble is only tested.
 - A finished report approves or rules out every table, for both loads, and the proposals don't stop before that. That they do stop is only tested.
 - For each load, the `tables_waiting` of `retests` and `other_tests` add up to the waiting tables' `tests_left`. Which aisles and turns they list, and in what order, is only tested.
 - While a failure's trouble is being located, the next drive is its repeat if one is due, and otherwise a shorter piece of it, with the same load. That a failure starts such a search, and that no needless repeat is due, is only tested.
-- A drive to shorten a route is only proposed on request, once no trouble is being located and every table is approved or ruled out for both loads. It drives an aisle or a turn that hasn't passed for its load. Reading the request's `shorten`, and choosing the drive, are only tested.
+- A `shorten_route` drive is only proposed on request, once no trouble is being located and every table is approved or ruled out for both loads. It drives an aisle or a turn that hasn't passed for its load. That it shortens a route is only tested.
+
+These cover the functions that work out the report and the drive. That the server gives them the request's `at` and `shorten`, and sends their answers unchanged, is only tested.
 
 **Proved of who sees what** (src/access.stet and src/privacy.stet)
-- The check of a role lets in just those whose role allows the action. Only that check, the store's rules and the index of each history's size can open a restaurant's name, floor or history.
+- The check of a role lets in just those whose role allows the action. No other code can read a restaurant's name, floor or history, apart from the store's rules and the count of each history's size.
 - The five GETs under /restaurants/:id give an outsider the same refusal whatever is stored, even if there's no such restaurant, and none of them depends on another restaurant's name or floor. This covers the functions that make those replies. It leaves out the signing in and the handlers around them, the list of restaurants, the replies to writes, and timing.
 
 **Proved of joining** (src/main.stet and src/join_code.stet)
-- `POST /join` only signs someone up after the check of the join code has passed, and no other route calls that sign-up. Where there's a code, the check only passes a header that matches it exactly. Reading the code from `JOIN_CODE` is only tested.
+- Only `POST /join` signs someone up by name, and only after the check of the join code has passed. Where the check has a code, it only passes a header that matches it exactly. That it has the code from `JOIN_CODE`, and reads the `Join-Code` header, is only tested.
 
 **Checked on every call**
 - Each approved route leads from the kitchen to its table and back, and every aisle and turn on it has passed for its load. It's proved that no route gets into a report without that check.
-- A round begins where the robot stands, and crosses nothing that's blamed for its load or an empty tray. An approach leads from there to its drive, and crosses nothing where a failure counts against an empty tray. A drive to shorten a route avoids the same as a round. It's proved that none of these is proposed without its check.
+- A round begins where the robot stands. Neither a round nor a `shorten_route` drive crosses what's blamed for its load or an empty tray. An approach leads from the robot to its drive, and crosses nothing where a failure counts against an empty tray. It's proved that none of these is proposed without its check. The turn from an approach into its drive isn't checked, and may be blamed.
 - The limits on an account's restaurants, and on a restaurant's people and history.
 
 **Only tested**
@@ -154,7 +165,7 @@ The last two start from an empty store. They rely on facts that every route is p
 - `shorten=true` changes no other drive. Where none is left, it gives the right piece of the shortest way for the worst detour, or null if there's none. Those drives end, even where a short way is blocked, and on a floor whose hazards stay put, no route is then over a quarter longer than they allow.
 - The proposals end wherever the robot stands, a failure starts a search for its trouble, a repeat is proposed just when it's due, and the final report matches floors with hidden hazards or a passing guest.
 - A short join code stops the server, and the code is in no reply, log or saved file.
-- A full history never keeps a route approved.
+- A full history still takes a failure, a move or a plan that takes back an aisle's pass. It refuses a plan that only moves the kitchen or makes a table a waiting spot, so the old routes then stay approved (see REVIEWS.md).
 - The checks on a plan, and the JSON of each request and reply.
 - No route's reply tells an outsider, or someone who has left, that a restaurant exists or what happens there.
 - Accepted reports survive crashes, power failures and a full disk. A late drive undoes neither a move nor a failure, even in a race or after a restart.
