@@ -81,6 +81,14 @@ pub spec fn Floor.passes_after(
         and driven.speaks_for(load)))
 }
 
+// Whether this change got the aisle newly blamed for a block, with either load.
+pub spec fn is_newly_blocked(before: Results, after: Results, from: Place, to: Place) -> Bool {
+  any load: Load {
+    after.standing(load, :aisle(from, to)) is :failed(_, :blocked)
+      and before.standing(load, :aisle(from, to)) is not :failed(..)
+  }
+}
+
 // The floor's aisles are its plan's, only those have passed, nothing is marked with a revision
 // that's still to come, and each open hunt has a repeat or a shorter drive to try. A new floor is
 // like this, and each change keeps it so.
@@ -202,6 +210,14 @@ pub fn Floor.record(edit self, driven: Drive, is_history_full: Bool = false) {
         and (driven.seen < @last_removal or @has_aisles_of(driven.path))
         and @is_failed_by(driven, part) {
       not @results.has_passed(driven.load, part)
+    }
+  }
+
+  // Once an aisle is newly blamed for a block, no route can use it in either direction.
+  claim every from: Place, to: Place, load: Load {
+    if (old self).is_consistent() and is_newly_blocked(old @results, @results, from, to) {
+      not @results.has_passed(load, :aisle(from, to))
+        and not @results.has_passed(load, :aisle(to, from))
     }
   }
 

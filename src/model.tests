@@ -83,8 +83,10 @@ fn least_cost(costs: Map<Text, Int>, kitchen: Text, name: Str) -> Int? {
 // There's one for each revision. A change lists the aisles that it touched, and then those of them
 // that left the plan. A late failure lists the aisles that had changed under it. A stop
 // lists the pieces that counted, and `stopped_at` has a turn that failed with its second aisle.
+// `blamed` is a block of just one aisle that got that aisle newly blamed.
 type Happening =
   | drove(Text, Load, Outcome)
+  | blamed(Text, Load)
   | failed_late(Text, Outcome, List<Text>)
   | changed(List<Text>, List<Text>)
   | in_pieces(List<Happening>)
@@ -98,6 +100,7 @@ fn pieces_of(log: [Happening]) -> List<Happening> {
 fn Happening.failure(self) -> (Text, Load)? {
   match self {
     :drove(places, load, :blocked | :spilled) | :stopped_at(places, load, _) => (places, load)
+    :blamed(aisle, load) => (aisle, load)
     else => none
   }
 }
@@ -117,6 +120,12 @@ fn verdict(log: [Happening], load: Load, part: Str) -> Verdict {
       :drove(places, carried, outcome) => if contains(places, part) {
         if outcome is :blocked or (outcome is :spilled and load is :soup) { return :failed(at + 1) }
         if outcome is :clean and (carried is :soup or load is :empty) { return :passed }
+      }
+      :blamed(aisle, _) => {
+        if part == aisle { return :failed(at + 1) }
+        if part == reverse_of(aisle) and verdict(log[..at], load, part) is :passed | :changed(_) {
+          return :changed(at + 1)
+        }
       }
       :stopped_at(turn, _, outcome) => if parts_along(turn)[1..].has(part) {
         if outcome is :blocked or load is :soup { return :failed(at + 1) }
@@ -142,6 +151,34 @@ fn is_lone_failure(log: [Happening], at: Int) -> Bool {
   log[at].failure() is some((places, load))
     and ends_of(places).size <= 3
     and verdict(log[..at], load, places) is not :failed(_)
+}
+
+// Whether the aisle's own drive has failed with this load after an earlier failure, and that still
+// stands. Soup isn't blamed where an empty tray already is.
+fn is_blamed(log: [Happening], load: Load, aisle: Str) -> Bool {
+  for at, happening in reverse log {
+    if verdict(log[..at + 1], load, aisle) is not :failed(_) { return false }
+    if happening.failure() is some((places, carried))
+        and places == aisle
+        and carried == load
+        and not is_lone_failure(log, at)
+        and (load is :empty or not is_blamed(log[..at], :empty, aisle)) {
+      return true
+    }
+  }
+
+  false
+}
+
+// The entry for a drive that counts in full, and comes after these.
+fn entry_for(log: [Happening], places: Str, load: Load, outcome: Outcome) -> Happening {
+  earlier = pieces_of(log)
+  is_new_blame = outcome is :blocked
+    and ends_of(places).size == 2
+    and verdict(earlier, load, places) is :failed(_)
+    and not is_blamed(earlier, load, places)
+    and not is_blamed(earlier, :empty, places)
+  if is_new_blame { :blamed(places, load) } else { :drove(places, load, outcome) }
 }
 
 // Whether a drive has said anything about the part since its aisles were put in the plan.
@@ -225,7 +262,7 @@ fn Setup.aisles(self) -> List<Text> { @layout.aisles() }
 
 fn Setup.drive(edit self, places: Str, load: Load, outcome: Outcome) {
   @cafe.record(Drive { path: path(places), load, outcome, seen: @cafe.revision })
-  @log.push(:drove(places, load, outcome))
+  @log.push(entry_for(@log, places, load, outcome))
 }
 
 fn Setup.stale_aisles(self, places: Str, seen: Int) -> List<Text> {
@@ -239,15 +276,16 @@ fn Setup.stale_aisles(self, places: Str, seen: Int) -> List<Text> {
 fn Setup.has_failed_since(self, places: Str, load: Load, seen: Int) -> Bool {
   parts = parts_along(places)
   parts.any(part => verdict(@log, load, part) is :failed(at) and at > seen)
+    or @log[seen..].any(it => it is :blamed(aisle, _) and parts.has(reverse_of(aisle)))
     or overview.of(@cafe).trouble.any(found => {
       found.load == load and parts.has(name_of(found.part)) and found.revision > seen
     })
 }
 
 // Reports a drive that began at revision `seen`. A clean one has to be refused if one of its aisles
-// has changed since, or another has failed or been blamed there. A failed one has to be taken
-// unless all of its aisles have changed. An aisle that's missing counts as changed if any has been
-// removed.
+// has changed since, another has failed or been blamed there, or a block has been blamed on one of
+// its aisles the other way. A failed one has to be taken unless all of its aisles have changed. An
+// aisle that's missing counts as changed if any has been removed.
 fn Setup.drive_late(edit self, places: Str, load: Load, outcome: Outcome, seen: Int) {
   (legs, possible_parts) = (aisles_along(places), all_parts(@aisles()))
   is_off_plan = legs.any(leg => not possible_parts.has(leg))
@@ -266,7 +304,7 @@ fn Setup.drive_late(edit self, places: Str, load: Load, outcome: Outcome, seen: 
     @cafe.record(late)
     @log.push(
       if stale.is_empty() {
-        :drove(places, load, outcome)
+        entry_for(@log, places, load, outcome)
       } else {
         :failed_late(places, outcome, stale)
       }
@@ -288,7 +326,7 @@ fn Setup.stop(edit self, places: Str, load: Load, outcome: Outcome, reached: Siz
 
   if @stale_aisles(next_aisle, seen).is_empty() {
     pieces.push(match parts.get(2 * reached - 1) {
-      none => :drove(next_aisle, load, outcome)
+      none => entry_for(@log, next_aisle, load, outcome)
       some(turn) if @stale_aisles(turn, seen).is_empty() => :stopped_at(turn, load, outcome)
       else => :failed_late(next_aisle, outcome, [])
     })
@@ -299,7 +337,7 @@ fn Setup.stop(edit self, places: Str, load: Load, outcome: Outcome, reached: Siz
     expect @cafe.record(stopped) fails :changed_after(_)
   } else {
     @cafe.record(stopped)
-    @log.push(:in_pieces(pieces))
+    @log.push(if pieces is [only] { only } else { :in_pieces(pieces) })
   }
 }
 
@@ -699,6 +737,29 @@ test "a lone failure is repeated, and only a second one gets anything blamed" (
   }
 }
 
+// Generated steps seldom get an aisle blamed and then drive it the other way, so here late reports
+// of one or two aisles crowd onto a floor that had all passed.
+test "around a blamed aisle, the passes, retests and stale drives follow from the log" (
+  drives: List<(Choice, Choice, Load, Outcome, Step?)>,
+) {
+  layout = Layout { kitchen: "K", lengths: Map.of_pairs([("K-T1", 100), ("T1-T2", 100)]) }
+  var setup = Setup.on(layout)
+  setup.drive("K-T1-K-T1-T2-T1-K", :soup, :clean)
+  paths = all_parts(setup.aisles()).filter(part => part.contains("K"))
+  for (choice, delay, load, outcome, after) in drives.first_items(12) {
+    for _ in 0..2 {
+      seen = max(setup.log.size - delay % 4, 1)
+      setup.drive_late(pick(paths, choice % 9), load, possible(load, outcome), seen)
+    }
+
+    if after is some(step) { setup.take_step(step) }
+    for each_load in Load.all {
+      expect passes_in(setup.cafe, each_load).sorted() == setup.passed(each_load).sorted()
+      _ = setup.expect_outlook(overview.of(setup.cafe), each_load)
+    }
+  }
+}
+
 // Generated steps seldom prove two ways to one table, so here nearly every turn is driven.
 test "the shortest of many proven ways is approved" (opening: Opening, skipped: List<Choice>) {
   var setup = Setup(opening)
@@ -742,7 +803,7 @@ fn Setup.finish(edit self, hazards: [(Text, Hazard)]) {
     if next.purpose is :locate_trouble {
       earlier = pieces_of(@log)
       last_try = earlier.find_last_where(it => {
-        it is :drove(same, load, _) | :stopped_at(same, load, _)
+        it is :drove(same, load, _) | :stopped_at(same, load, _) | :blamed(same, load)
           and same == places
           and load == next.load
       })
@@ -813,6 +874,27 @@ test "the proposals end at the truth about a floor, and again after a move" (
   setup.take_step(:move_aisle(moved))
   setup.finish(hazards)
   setup.expect_truth(hazards)
+}
+
+test "a cart that turns up after the setup is on no route, once it's been blamed" (
+  opening: Opening,
+  strolls: [(Choice, [Choice; 8]); 4],
+  choice: Choice,
+  load: Load,
+) {
+  var setup = Setup(opening)
+  for (start, turns) in strolls { setup.drive(setup.walk(start, turns), :soup, :clean) }
+  setup.finish([])
+
+  met = pick(all_parts(setup.aisles()).filter(part => ends_of(part).size == 2), choice)
+  cart: List<(Text, Hazard)> = [(met, :blocks), (reverse_of(met), :blocks)]
+  for _ in 0..2 { setup.try_drive(cart, met, load) }
+  for is_finished in [false, true] {
+    if is_finished { setup.finish(cart) }
+    for route in overview.of(setup.cafe).approved_routes {
+      expect true_outcome(cart, (route.out + route.back[1..]).join("-"), route.load) is :clean
+    }
+  }
 }
 
 test "a guest who gets in the way of any one drive closes nothing" (
