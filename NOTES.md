@@ -18,6 +18,7 @@ Should `shorten=true` try a way that's blamed? Its ticket measures a route again
 12. A stopped drive gives passes only for what it drove before the stop, and no route stays approved for its load over the turn or aisle where it failed.
 13. No drive is proposed just to shorten a route without `shorten=true`, or while a table waits or trouble is being located. The option changes no other answer.
 14. Each drive to shorten a route tests something that hasn't passed for its load, and crosses nothing that's blamed for that load or an empty tray.
+15. Once an aisle is newly blamed for a block, no route uses either direction until that one passes again, and the proposals still end.
 
 ## Other rules
 - An aisle can be driven both ways, and two places share at most one. Names are compared exactly.
@@ -43,6 +44,8 @@ Should `shorten=true` try a way that's blamed? Its ticket measures a route again
 - An aisle is blamed when its own drive fails after an earlier failure. So is a turn, once each of its aisles has then passed. A clean drive with that load that began before the blame gets 409, as if the turn had failed then.
 - A turn's open search that was saved by a release without repeats gets one, even if the turn had failed before. Blames that such a release saved stay.
 - What's blamed for an empty tray is avoided for soup too. What's blamed for soup, even for a block, is avoided only for soup. A move there clears the blame, and so does a clean drive with that load.
+- When an aisle is newly blamed for a block, with either load, its other direction loses its passes for both loads, and its turns keep theirs. That isn't a failure, so a first block there gets its repeat. A blame for a spill or of a turn does none of this, and nor does one that an older release saved, or another failure where that load's blame stands.
+- That other direction is then a retest with the blame's revision, for each load that had passed there or was already withdrawn. A failure that counts against it stays, and for a load with no result it's in `other_tests`. A clean drive that way that began before the blame is stale, even once a later one has passed. A failed one counts as usual.
 - An entry in `trouble` has the outcome that it was first blamed for, and the revision of the latest blame or failure there.
 - A table is unreachable, or unsuitable for soup, only when every way is ruled out. An unreachable table is in both lists.
 - A move is saved without its repeats. Moving a place touches every aisle that ends at it. A new plan touches the aisles that it adds, removes or gives another length. A renamed place is a new one.

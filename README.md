@@ -95,8 +95,9 @@ api "$CAFE/next-drive?shorten=true"  # The same with soup.
 
 - A `load` is `empty` or `soup`, and an `outcome` is `clean`, `blocked` or `spilled`. A `purpose` is `prove_route`, `locate_trouble` or `shorten_route`.
 - An aisle in one direction is written `{"aisle":["bar","t1"]}`, and a turn `{"turn":["kitchen","bar","t1"]}`.
-- Each plan, drive and move adds 1 to the `revision`. Report a drive with the revision that you saw **before driving it**. A clean one gets 409 `stale_drive` if one of its aisles has changed since, or another drive has failed there. A failed one still counts against the aisles that haven't changed, and gets that only if they all have.
+- Each plan, drive and move adds 1 to the `revision`. Report a drive with the revision that you saw **before driving it**. A clean one gets 409 `stale_drive` if one of its aisles has changed since or been blamed for a block the other way, or another drive has failed there. A failed one still counts against the aisles that haven't changed, and gets that only if they all have.
 - One failed drive gets nothing blamed. When a drive of just one aisle, or of one turn's two aisles, is the first to fail there, `next-drive` proposes it once more. A guest who blocks both drives still gets that aisle or turn blamed, and so does one who blocks a longer drive and then the short one. To clear a blame, drive that aisle or turn unasked, with the load that `trouble` lists, and report it clean. A move that touches it clears it too.
+- A cart blocks an aisle both ways. So when an aisle is newly blamed for a block, its other direction loses its passes for both loads, and has to be driven again before a route uses it.
 - `retests` has the aisles and turns that a waiting table's way needs and whose results were withdrawn. `other_tests` has all the rest that those ways need, also before any move, as `{part, load, tables_waiting}`, once for each part and load. Empty comes before soup, then the plan's order of tables, then the order along the way. Both lists follow today's best ways, which later drives may change.
 - The lists of restaurants and history take `?limit=` and `?from=`, which is the last page's `next`.
 - Send an `Idempotency-Key` header to make a retry safe. An error is `{error, message}`.
@@ -116,6 +117,7 @@ A *floor* is a restaurant's plan and the results of its drives. A *way* leads fr
   - A clean drive gives passes on all of its path.
   - A failed drive takes them back, except where an aisle has changed since it began. A spill takes back only those for soup.
   - A stopped drive gives passes up to the stop, unless that piece is stale or the history is full. It then counts as a failed drive of the turn there and the next aisle.
+  - A drive that gets an aisle newly blamed for a block also takes back the passes of its other direction, for both loads. Older clean drives that way are then stale for good.
   - A move or a plan takes back the passes of the aisles that it touches and their turns, and no others.
 - Only its owner deletes a restaurant or gives roles. It keeps its one owner, and its history is never rewritten.
 
@@ -123,12 +125,13 @@ A *floor* is a restaurant's plan and the results of its drives. A *way* leads fr
 - A new floor has the plan that was given, and no results.
 - A floor accepts any drive along the plan's aisles that quotes the latest revision. It refuses a drive just when:
   - It quotes a future revision.
-  - It's clean, and leaves the plan's aisles or is stale. It's stale if one of its aisles has changed since it began, or a newer failure or blame on its path still stands against its load.
+  - It's clean, and leaves the plan's aisles or is stale. It's stale if one of its aisles has changed or been blamed for a block the other way since it began, or a newer failure or blame on its path still stands against its load.
   - It failed, and all of its aisles have changed since it began.
   - It failed, and leaves the plan's aisles, though no aisle has been removed since it began.
   - It stopped, and neither its clean piece nor its failure counts.
 - A floor accepts a move just when it names something, and all that it names is in the plan. It accepts a plan just when that passes the checks on a plan, which are only tested. What's refused changes nothing.
 - Where an accepted drive failed, no pass is left for its load, unless that aisle or turn has changed since the drive began.
+- When a drive gets an aisle newly blamed for a block, neither direction has a pass left for either load. That the other direction is listed as a retest is only tested.
 - A move or a plan withdraws the results of the aisles that it touches, both ways and with their turns, and leaves every other result as it was. It shuts older drives out of those aisles for good, and out of no others.
 - One report of a failure never gets an aisle or a turn blamed. That takes an earlier failure there, and then another on a drive of just that aisle or turn, or at a stop there. But one drive that's sent twice without an `Idempotency-Key` counts as two, and an old block counts against soup until soup passes there. A move or a plan brings no blame nearer. Blames that an older release saved may rest on one failure.
 - What's saved is the drive, move or plan that was sent, apart from a move's repeats. A drive is judged by the revision that it quotes.
@@ -163,7 +166,7 @@ These cover the functions that work out the report and the drive. That the serve
 - A round has a listed test, and is proposed whenever one is in reach. Rounds and approaches keep to the plan's aisles, and an approach is the shortest, and null only if there's none. `at` changes no load, purpose or locating drive.
 - Rounds set up a room of 36 tables in at most 12 drives, or 28 with three bad aisles. There, and in a row, a ring and two columns of tables, no route ends up over 1.5 times the shortest. That isn't promised of every floor, since a robot that's shut in gets the drive that it would without `at`.
 - `shorten=true` changes no other drive. Where none is left, it gives the right piece of the shortest way for the worst detour, or null if there's none. Those drives end, even where a short way is blocked, and on a floor whose hazards stay put, no route is then over a quarter longer than they allow.
-- The proposals end wherever the robot stands, a failure starts a search for its trouble, a repeat is proposed just when it's due, and the final report matches floors with hidden hazards or a passing guest.
+- The proposals end wherever the robot stands, a failure starts a search for its trouble, a repeat is proposed just when it's due, and the final report matches floors with hidden hazards or a passing guest. A cart that turns up later, and is blamed, ends up on no route.
 - A short join code stops the server, and the code is in no reply, log or saved file.
 - A full history still takes a failure, a move or a plan that takes back an aisle's pass. It refuses a plan that only moves the kitchen or makes a table a waiting spot, so the old routes then stay approved (see REVIEWS.md).
 - The checks on a plan, and the JSON of each request and reply.

@@ -159,9 +159,10 @@ test "a turn that the short way takes twice is only driven once" {
   drawn.aisles[0].length_cm = 10_000
   var cafe = after_soup(drawn, "K-T1-K K-a-b b-c-T1-a-b b-c-K")
 
-  // This leaves K-a-b-c-T1-a-b-c-K.
+  // Each of these is only blocked one way, which leaves K-a-b-c-T1-a-b-c-K.
   for places in ["a-K", "K-c", "T1-c", "a-T1"] {
     for _ in 0..2 { report(edit cafe, places, :empty, :blocked) }
+    report(edit cafe, samples.path(places).reversed().join("-"), :soup, :clean)
   }
 
   expect shorten_all(edit cafe) == ["empty a-b-c", "soup a-b-c"]

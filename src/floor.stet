@@ -20,6 +20,9 @@ pub type Floor {
   unchanged_since: Map<Ends, Int>,
   // The revision of the last plan that removed an aisle. An older drive may have used that aisle.
   last_removal: Int = 0,
+  // For an aisle in one direction, the last revision that newly blamed the other one for a block.
+  // An older clean drive this way is stale. It isn't a change, since an older failure still counts.
+  blocked_opposite: Map<Ends, Int> = Map(),
 }
 
 pub Floor is store.Row
@@ -46,12 +49,19 @@ spec fn Floor.is_untouched(self, part: Part, seen: Int) -> Bool {
   }
 }
 
-// Since the drive began, nothing that it got through has been touched, or has failed for its load.
+// Whether this is an aisle whose other direction was newly blamed for a block after `seen`.
+pub fn Floor.faces_block_after(self, part: Part, seen: Int) -> Bool {
+  part is :aisle(from, to) and @blocked_opposite.get(Ends { from, to }) is some(at) and at > seen
+}
+
+// Since the drive began, nothing that it got through has been touched, has failed for its load or
+// has been blamed for a block the other way.
 spec fn Floor.is_fresh(self, driven: Drive) -> Bool {
   every part: Part {
     if driven.got_through(part) {
       @is_untouched(part, driven.seen)
         and not @results.has_failed_after(driven.load, part, driven.seen)
+        and not @faces_block_after(part, driven.seen)
     }
   }
 }
@@ -66,7 +76,7 @@ spec fn Floor.takes_passes(self, driven: Drive, is_history_full: Bool) -> Bool {
   @is_fresh(driven) and (driven.outcome is :clean or not is_history_full)
 }
 
-// Whether the part has a pass once this drive has been accepted.
+// Whether the part has a pass once this drive has been accepted, unless it `faces_new_block`.
 pub spec fn Floor.passes_after(
   self,
   driven: Drive,
@@ -89,6 +99,10 @@ pub spec fn is_newly_blocked(before: Results, after: Results, from: Place, to: P
   }
 }
 
+pub spec fn faces_new_block(before: Results, after: Results, part: Part) -> Bool {
+  part is :aisle(from, to) and is_newly_blocked(before, after, to, from)
+}
+
 // The floor's aisles are its plan's, only those have passed, nothing is marked with a revision
 // that's still to come, and each open hunt has a repeat or a shorter drive to try. A new floor is
 // like this, and each change keeps it so.
@@ -102,6 +116,7 @@ pub spec fn Floor.is_consistent(self) -> Bool {
     and every load: Load, part: Part {
       (part.is_in(@plan) or not @results.has_passed(load, part))
         and not @results.has_failed_after(load, part, @revision)
+        and not @faces_block_after(part, @revision)
     }
 }
 
@@ -169,7 +184,8 @@ pub fn Floor.record(edit self, driven: Drive, is_history_full: Bool = false) {
         })
           and every part: Part {
             not (crosses(driven.path, part)
-              and (old @results).has_failed_after(driven.load, part, driven.seen))
+              and ((old @results).has_failed_after(driven.load, part, driven.seen)
+                or (old self).faces_block_after(part, driven.seen)))
           }
       } else {
         (driven.seen < @last_removal or @has_aisles_of(driven.path)) and match driven.reached {
@@ -188,9 +204,9 @@ pub fn Floor.record(edit self, driven: Drive, is_history_full: Bool = false) {
   }
 
   // An accepted drive counts wherever the floor is as it was, and nothing else starts or stops
-  // passing.
+  // passing, apart from the other direction of an aisle that it gets blamed for a block.
   claim every load: Load, part: Part {
-    if succeeds {
+    if succeeds and not faces_new_block(old @results, @results, part) {
       @results.has_passed(load, part)
         == (old self).passes_after(driven, is_history_full, load, part)
     }
@@ -218,6 +234,15 @@ pub fn Floor.record(edit self, driven: Drive, is_history_full: Bool = false) {
     if (old self).is_consistent() and is_newly_blocked(old @results, @results, from, to) {
       not @results.has_passed(load, :aisle(from, to))
         and not @results.has_passed(load, :aisle(to, from))
+    }
+  }
+
+  // Nor can a drive that began earlier bring the other direction's passes back.
+  claim every part: Part, seen: Int {
+    if (old self).is_consistent() and seen <= old @revision {
+      @faces_block_after(part, seen)
+        == ((old self).faces_block_after(part, seen)
+          or faces_new_block(old @results, @results, part))
     }
   }
 
@@ -277,14 +302,32 @@ pub fn Floor.record(edit self, driven: Drive, is_history_full: Bool = false) {
 
   @revision += 1
   if passed is some(piece) { @count_passes(piece) }
+
+  // The clean piece gets no aisle blamed, and nor does a stop after it.
+  prove every from: Place, to: Place, load: Load {
+    if (old self).is_consistent() and @results.standing(load, :aisle(from, to)) is :failed(..) {
+      (old @results).standing(load, :aisle(from, to)) is :failed(..)
+    }
+  }
+
+  prove if passed is not none and not failed.is_empty() { driven.failed_piece().path.size == 3 }
+  spec midway = @results
   if not failed.is_empty() { @count_failure(driven.failed_piece(), failed, changed) }
+  prove every from: Place, to: Place {
+    if (old self).is_consistent() {
+      is_newly_blocked(old @results, @results, from, to)
+        == is_newly_blocked(midway, @results, from, to)
+    }
+  }
 }
 
 // The drive's clean piece, unless that's stale.
 fn Floor.fresh_piece(self, driven: Drive, changed: Set<Ends>) -> Drive? {
   piece = try driven.clean_piece()
   is_stale = parts_of(piece.path).any(part => {
-    part.uses_any(changed) or @results.has_failed_after(driven.load, part, driven.seen)
+    part.uses_any(changed)
+      or @results.has_failed_after(driven.load, part, driven.seen)
+      or @faces_block_after(part, driven.seen)
   })
 
   if is_stale { none } else { piece }
@@ -321,7 +364,13 @@ fn Floor.count_passes(edit self, clean: Drive) {
 // Only these parts of the failed drive fail.
 fn Floor.count_failure(edit self, failure: Drive, parts: [Part], changed: Set<Ends>) {
   proved require failure.outcome is not :clean
-  claim identical(self, Floor { ..old self, results: @results, open_hunts: @open_hunts })
+  claim identical(self, Floor {
+    ..old self,
+    results: @results,
+    open_hunts: @open_hunts,
+    blocked_opposite: @blocked_opposite,
+  })
+
   claim every hunt in @open_hunts { hunt.has_next_drive(@results) }
   claim keeps_failures(old @results, @results, @revision)
   claim every load: Load, part: Part {
@@ -329,6 +378,25 @@ fn Floor.count_failure(edit self, failure: Drive, parts: [Part], changed: Set<En
       @results.standing(load, part) is :doubted(at) | :failed(at, _) and at == @revision
     } else {
       @results.has_passed(load, part) == (old @results).has_passed(load, part)
+        or (failure.path.size == 2 and faces_new_block(old @results, @results, part))
+    }
+  }
+
+  claim every load: Load, part: Part {
+    if @results.has_passed(load, part) { (old @results).has_passed(load, part) }
+  }
+
+  claim every from: Place, to: Place, load: Load {
+    if every hunt in old @open_hunts { hunt.has_next_drive(old @results) } {
+      back = Ends { from: to, to: from }
+      if is_newly_blocked(old @results, @results, from, to) {
+        failure.outcome is :blocked
+          and hunts.is_own_drive(failure.path, :aisle(from, to))
+          and not @results.has_passed(load, :aisle(to, from))
+          and @blocked_opposite.get(back) == @revision
+      } else {
+        @blocked_opposite.get(back) == (old @blocked_opposite).get(back)
+      }
     }
   }
 
@@ -351,8 +419,31 @@ fn Floor.count_failure(edit self, failure: Drive, parts: [Part], changed: Set<En
     @open_hunts.push(Hunt(failure, @results))
   }
 
+  // An aisle is only ever blamed as its own drive fails.
+  first: Part = :aisle(failure.path[0], failure.path[1])
+  was_blamed = @results.standing(failure.load, first) is :failed(..)
   @results.record(failure, parts, @revision)
+  prove every hunt in @open_hunts {
+    every load: Load, from: Place, to: Place {
+      if hunt.may_blame(load, :aisle(from, to))
+          and every earlier in old @open_hunts { earlier.has_next_drive(old @results) } {
+        hunt.failure == failure
+      }
+    }
+  }
+
   @advance_hunts()
+  if failure.path is [from, to]
+      and not was_blamed
+      and @results.standing(failure.load, first) is :failed(_, :blocked) {
+    @retest_opposite(from, to)
+  }
+}
+
+// What blocks an aisle, such as a cart, is likely to block it both ways.
+fn Floor.retest_opposite(edit self, from: Place, to: Place) {
+  @results.withdraw_passes(:aisle(to, from), @revision)
+  @blocked_opposite[Ends { from: to, to: from }] = @revision
 }
 
 spec fn Floor.has_aisles_of(self, path: [Place]) -> Bool {
@@ -423,14 +514,28 @@ spec fn only_blames(before: Results, after: Results, revision: Int) -> Bool {
   }
 }
 
+// Each new blame has the outcome of one of these hunts, and is for that hunt's own part.
+spec fn blames_come_from(open: [Hunt], before: Results, after: Results) -> Bool {
+  every load: Load, part: Part {
+    if after.standing(load, part) is :failed(_, outcome)
+        and before.standing(load, part) is not :failed(..) {
+      any hunt in open {
+        hunt.may_blame(load, part) and hunt.failure.outcome == outcome
+      }
+    }
+  }
+}
+
 fn Floor.advance_hunts(edit self) {
   claim identical(self, Floor { ..old self, results: @results, open_hunts: @open_hunts })
   claim only_blames(old @results, @results, @revision)
   claim every hunt in @open_hunts { hunt.has_next_drive(@results) }
   claim adds_no_suspicion(old self, self)
+  claim blames_come_from(old @open_hunts, old @results, @results)
 
   for done, hunt in @open_hunts {
     invariant only_blames(old @results, @results, @revision)
+    invariant blames_come_from(@open_hunts, old @results, @results)
     invariant adds_no_suspicion(old self, self)
     invariant every earlier in @open_hunts[..done] {
       earlier.has_next_drive(@results) or not hunts.is_unexplained(earlier.failure, @results)
@@ -476,6 +581,7 @@ pub fn Floor.move_furniture(edit self, moved: Move) {
   claim if (old self).is_consistent() { @is_consistent() }
   claim if fails { identical(self, old self) } else { @revision == old @revision + 1 }
   claim identical(@plan, old @plan) and @last_removal == old @last_removal
+  claim identical(@blocked_opposite, old @blocked_opposite)
   claim adds_no_suspicion(old self, self)
 
   // It's accepted just when it names something, and all that it names is in the plan.
@@ -585,6 +691,13 @@ pub fn Floor.replan(edit self, take next: Plan) {
     }
   }
 
+  claim every from: Place, to: Place, seen: Int {
+    if succeeds {
+      @faces_block_after(:aisle(from, to), seen)
+        == (next.has_aisle(from, to) and (old self).faces_block_after(:aisle(from, to), seen))
+    }
+  }
+
   // And this lets an older failure count, though one of its aisles has gone.
   claim @last_removal
     == if succeeds and any from: Place, to: Place {
@@ -612,6 +725,7 @@ pub fn Floor.replan(edit self, take next: Plan) {
   @results.forget(removed)
   @end_hunts_in(removed)
   @unchanged_since.retain((ends, _) => after.has(ends))
+  @blocked_opposite.retain((ends, _) => after.has(ends))
   @touch(changed)
   if not removed.is_empty() { @last_removal = @revision }
 
@@ -632,7 +746,7 @@ pub fn Floor.replan(edit self, take next: Plan) {
 
 fn Floor.touch(edit self, aisles: Set<Ends>) {
   claim @revision == old @revision + 1 and identical(@plan, old @plan)
-  claim @last_removal == old @last_removal
+  claim @last_removal == old @last_removal and identical(@blocked_opposite, old @blocked_opposite)
   claim every ends: Ends {
     @unchanged_since.get(ends)
       == if aisles.has(ends) { some(@revision) } else { (old @unchanged_since).get(ends) }

@@ -6,9 +6,9 @@ import ./plan { Ends, Place }
 pub type Standing =
   | untested
   | passed(Int)
-  | doubted(Int)          // It was part of a drive that failed, and hasn't passed since.
+  | doubted(Int)  // It was part of a drive that failed, and hasn't passed since.
   | failed(Int, Outcome)  // A failure was located here.
-  | withdrawn(Int)        // It had a result, and then its aisle changed.
+  | withdrawn(Int)  // It had a result, and then its aisle changed or was blocked the other way.
 
 pub type Results { pub readonly standings: Map<(Load, Part), Standing> }
 
@@ -99,6 +99,13 @@ pub fn Results.record(edit self, driven: Drive, parts: [Part], revision: Int) {
       }
   }
 
+  // A failure neither brings a blame nor clears one.
+  claim every load: Load, part: Part {
+    if driven.outcome is not :clean {
+      (@standing(load, part) is :failed(..)) == ((old self).standing(load, part) is :failed(..))
+    }
+  }
+
   standing: Standing = if driven.outcome is :clean { :passed(revision) } else { :doubted(revision) }
   if bears_on(driven.load, driven.outcome, :empty) { @mark(:empty, parts, standing) }
   if bears_on(driven.load, driven.outcome, :soup) { @mark(:soup, parts, standing) }
@@ -156,6 +163,25 @@ pub fn Results.withdraw(edit self, aisles: Set<Ends>, revision: Int) {
     }
 
     if key.1.uses_any(aisles) { @standings[key] = :withdrawn(revision) }
+  }
+}
+
+// A failure that counts against the part stays. An earlier withdrawal gets this revision.
+pub fn Results.withdraw_passes(edit self, part: Part, revision: Int) {
+  claim every load: Load, other: Part {
+    was = (old self).standing(load, other)
+    @standing(load, other)
+      == if other == part and was is :passed(_) | :withdrawn(_) {
+        :withdrawn(revision)
+      } else {
+        was
+      }
+  }
+
+  for load in [Load.empty, Load.soup] {
+    if @standing(load, part) is :passed(_) | :withdrawn(_) {
+      @standings[(load, part)] = :withdrawn(revision)
+    }
   }
 }
 

@@ -155,7 +155,9 @@ fn report_drive(caller: SignedIn<Text>, request: Request, id: Str, new: DriveRep
 }
 
 fn with_drive(take current: Floor, driven: Drive, is_history_full: Bool) -> Floor {
-  claim if succeeds { is_effect(:drive(driven), current, result, is_history_full) }
+  claim if succeeds and current.is_consistent() {
+    is_effect(:drive(driven), current, result, is_history_full)
+  }
 
   var changed = current
   changed.record(driven, is_history_full)
