@@ -763,3 +763,58 @@ test "a clean drive that races with a blame never leaves the other way approved"
     expect report_of(ann, cafe).approved_routes.is_empty()
   })
 }
+
+// Puts a `sketch` of these aisles, and quotes this revision.
+fn put_plan(
+  installer: scenarios.TestClient,
+  cafe: Str,
+  aisles: Str,
+  revision: Int?,
+) -> scenarios.Reply {
+  Plan { kitchen, tables, waiting_spots, aisles: drawn } = sketch(aisles)
+  var body = json.object()
+    .put("kitchen", kitchen)
+    .put("tables", tables)
+    .put("waiting_spots", waiting_spots)
+    .put("aisles", drawn)
+  if revision is some(seen) { body = body.put("revision", seen) }
+  installer.put("{cafe}/plan", body.finish())
+}
+
+test "a plan that was read before another was accepted is refused" with scenarios {
+  with_server(() => {
+    (ann, bob) = (sign_up("ann"), sign_up("bob"))
+    cafe = open_with_plan(ann, "K-T1")
+    _ = hire(ann, cafe, bob, "installer")
+    expect put_plan(ann, cafe, "K-T1 K-T2", 1).status() == 200
+    drive_now(ann, cafe, "K-T2-K", "soup", "clean")
+    for _ in 0..2 {
+      stale = put_plan(bob, cafe, "K-T1 K-a", 1)
+      expect stale.status() == 409 and stale.text_at("error") == "stale_plan"
+      scenarios.power_loss()
+      scenarios.start([])
+    }
+
+    for revision in [4, Int.max_value()] {
+      early = put_plan(bob, cafe, "K-T1 K-a", revision)
+      expect early.status() == 422 and early.text_at("error") == "bad_revision"
+    }
+
+    expect put_plan(bob, cafe, "K-T1 K-a", -1).status() == 400
+    expect bob.get("{cafe}/plan").int_at("revision") == 3
+
+    expect put_plan(bob, cafe, "K-T1 K-T2 K-a", 2).int_at("revision") == 4
+    expect routes_in(report_of(ann, cafe)) == ["K-T2-K", "K-T2-K"]
+  })
+}
+
+test "a first plan quotes revision 0, or none" with scenarios {
+  with_server(() => {
+    ann = sign_up("ann")
+    cafe = open_restaurant(ann)
+    expect put_plan(ann, cafe, "K-T1", 1).text_at("error") == "bad_revision"
+    expect put_plan(ann, cafe, "K-T1", 0).status() == 200
+    expect put_plan(ann, cafe, "K-T1", 0).text_at("error") == "stale_plan"
+    expect put_plan(ann, cafe, "K-T1", none).status() == 200
+  })
+}
