@@ -818,3 +818,58 @@ test "a first plan quotes revision 0, or none" with scenarios {
     expect put_plan(ann, cafe, "K-T1", none).status() == 200
   })
 }
+
+type Errand = drive | move | same_plan | new_plan
+
+// Each errand may quote any revision from 0 to two past the latest.
+test "a plan that quotes a revision is taken just when no plan is newer" (
+  errands: List<(Errand, u8?)>,
+) with scenarios {
+  with_server(() => {
+    ann = sign_up("ann")
+    cafe = open_with_plan(ann, "K-T0")
+    var aisles = "K-T0", revision = 1, planned_at = 1
+    for at, (errand, choice) in errands.first_items(12) {
+      if errand is :drive | :move {
+        if errand is :drive {
+          drive_now(ann, cafe, "K-T0", "soup", "clean")
+        } else {
+          expect ann.post("{cafe}/moves", `{"places":["T0"]}`).status() == 201
+        }
+
+        revision += 1
+        continue
+      }
+
+      sent = if errand is :new_plan { "K-T0 K-T{at + 1}" } else { copy aisles }
+      quoted = choice.map(it => Int(it) % (revision + 3))
+      reply = put_plan(ann, cafe, sent, quoted)
+      match quoted {
+        some(seen) if seen > revision => expect reply.text_at("error") == "bad_revision"
+        some(seen) if seen < planned_at => expect reply.text_at("error") == "stale_plan"
+        else => {
+          expect reply.status() == 200
+          revision += 1
+          (aisles, planned_at) = (sent, revision)
+        }
+      }
+
+      expect ann.get("{cafe}/plan").body == json.encode(PlanView { revision, plan: sketch(aisles) })
+    }
+  })
+}
+
+test "of the plans that race from one revision, just one is taken" with scenarios {
+  with_server(() => {
+    installers = [sign_up("ann"), sign_up("bob"), sign_up("ida")]
+    cafe = open_with_plan(installers[0], "K-T0")
+    for other in installers[1..] { _ = hire(installers[0], cafe, other, "installer") }
+    statuses = simulate(only: [], () => tasks.map_index(3, i => {
+      put_plan(installers[i], cafe, "K-T0 K-T{i + 1}", 1).status()
+    }))
+
+    expect statuses.sorted() == [200, 409, 409]
+    expect statuses.find(200) is some(winner)
+      and installers[0].get("{cafe}/plan").text_at("plan.tables.1") == "T{winner + 1}"
+  })
+}
