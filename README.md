@@ -18,7 +18,8 @@ api() { curl -s -w '\n' -H "Authorization: Bearer $TOKEN" "$@"; }
 CAFE=$URL/restaurants/$(api $URL/restaurants --json '{"name":"Ladle"}' | field id)
 
 api -X PUT $CAFE/plan --json '{"kitchen":"kitchen", "tables":["t1"], "waiting_spots":["bar"],
-  "aisles":[{"from":"kitchen","to":"bar","length_cm":400}, {"from":"bar","to":"t1","length_cm":250}]}'
+  "aisles":[{"from":"kitchen","to":"bar","length_cm":400}, {"from":"bar","to":"t1","length_cm":250}],
+  "revision":0}'
 
 api $CAFE/next-drive  # At revision 1: to t1 and back, with an empty tray.
 api $CAFE/drives --json '{"path":["kitchen","bar","t1","bar","kitchen"],"load":"empty","outcome":"clean","revision":1}'
@@ -85,7 +86,7 @@ api "$CAFE/next-drive?shorten=true"  # The same with soup.
 | `GET /restaurants/:id/people` | its people | Lists them |
 | `POST /restaurants/:id/people` | owner | Gives an account a role, from `{name, role}`: `installer` or `manager` |
 | `DELETE /restaurants/:id/people/:member` | owner, or that person | Takes the role away |
-| `PUT /restaurants/:id/plan` | installer | Enters or replaces `{kitchen, tables, waiting_spots, aisles}` |
+| `PUT /restaurants/:id/plan` | installer | Enters or replaces `{kitchen, tables, waiting_spots, aisles, revision}` |
 | `GET /restaurants/:id/plan` | its people | `{revision, plan}` |
 | `GET /restaurants/:id/next-drive` | its people | `{revision, drive: {path, load, purpose, tests}}`. `drive` is null when none is left. With `?at=PLACE`, it has `approach` too. With `?shorten=true`, it goes on to shorten detours |
 | `POST /restaurants/:id/drives` | installer | Reports `{path, load, outcome, revision}`, for a proposed drive or any other. A failed one may have `reached` |
@@ -96,6 +97,7 @@ api "$CAFE/next-drive?shorten=true"  # The same with soup.
 - A `load` is `empty` or `soup`, and an `outcome` is `clean`, `blocked` or `spilled`. A `purpose` is `prove_route`, `locate_trouble` or `shorten_route`.
 - An aisle in one direction is written `{"aisle":["bar","t1"]}`, and a turn `{"turn":["kitchen","bar","t1"]}`.
 - Each plan, drive and move adds 1 to the `revision`. Report a drive with the revision that you saw **before driving it**. A clean one gets 409 `stale_drive` if one of its aisles has changed since or been blamed for a block the other way, or another drive has failed there. A failed one still counts against the aisles that haven't changed, and gets that only if they all have.
+- **Quote the `revision` in a plan too:** the one at which you read it, or 0 if there's no plan yet. If another plan has been accepted since, yours gets 409 `stale_plan` and changes nothing, so read the plan again. Drives and moves since then don't matter. A future revision gets 422 `bad_revision`, and a negative one 400. A plan without the field replaces whatever is there, even another installer's newer plan.
 - One failed drive gets nothing blamed. When a drive of just one aisle, or of one turn's two aisles, is the first to fail there, `next-drive` proposes it once more. A guest who blocks both drives still gets that aisle or turn blamed, and so does one who blocks a longer drive and then the short one. To clear a blame, drive that aisle or turn unasked, with the load that `trouble` lists, and report it clean. A move that touches it clears it too.
 - A cart blocks an aisle both ways. So when an aisle is newly blamed for a block, its other direction loses its passes for both loads, and has to be driven again before a route uses it.
 - `retests` has the aisles and turns that a waiting table's way needs and whose results were withdrawn. `other_tests` has all the rest that those ways need, also before any move, as `{part, load, tables_waiting}`, once for each part and load. Empty comes before soup, then the plan's order of tables, then the order along the way. Both lists follow today's best ways, which later drives may change.
@@ -135,9 +137,10 @@ A *floor* is a restaurant's plan and the results of its drives. A *way* leads fr
 - A move or a plan withdraws the results of the aisles that it touches, both ways and with their turns, and leaves every other result as it was. It shuts older drives out of those aisles for good, and out of no others.
 - One report of a failure never gets an aisle or a turn blamed. That takes an earlier failure there, and then another on a drive of just that aisle or turn, or at a stop there. But one drive that's sent twice without an `Idempotency-Key` counts as two, and an old block counts against soup until soup passes there. A move or a plan brings no blame nearer. Blames that an older release saved may rest on one failure.
 - What's saved is the drive, move or plan that was sent, apart from a move's repeats. A drive is judged by the revision that it quotes.
+- A plan that quotes a revision is only saved if the floor has reached that revision, and the history has no plan after it.
 - Packing a floor's results for saving, and unpacking them, gives the same results in the same order.
 
-The server also refuses the wrong role, a spill with an empty tray, a bad `reached`, and once the history is full, any change that takes back no aisle's pass. That it accepts and saves all the rest is only tested.
+The server also refuses the wrong role, a spill with an empty tray, a bad `reached`, a plan that quotes a stale or future revision, and once the history is full, any change that takes back no aisle's pass. That it accepts and saves all the rest is only tested.
 
 **Proved of the report and the next drive** (src/overview.stet and src/proposals.stet)
 - A table that has a proven way for a load is approved for it.
@@ -171,5 +174,5 @@ These cover the functions that work out the report and the drive. That the serve
 - A full history still takes a failure, a move or a plan that takes back an aisle's pass. It refuses a plan that only moves the kitchen or makes a table a waiting spot, so the old routes then stay approved (see REVIEWS.md).
 - The checks on a plan, and the JSON of each request and reply.
 - No route's reply tells an outsider, or someone who has left, that a restaurant exists or what happens there.
-- Accepted reports survive crashes, power failures and a full disk. A late drive undoes neither a move nor a failure, even in a race or after a restart.
+- Accepted reports survive crashes, power failures and a full disk. A late drive undoes neither a move nor a failure, even in a race or after a restart. Of the plans that race from one revision, just one is taken.
 - test/run.stet sets up two restaurants of 400 places on the built server, and fills and deletes a third. test/rounds.stet sets up the same two in rounds. test/detours.stet shortens their first few routes, and slow/detours.stet, which is run by hand, shortens them all.

@@ -59,3 +59,19 @@ pub fn Viewer.floor(self, state: State) -> Floor? {
 pub fn Viewer.entry(self, stored: Private<Entry>) -> Entry {
   stored.read(@reader) else panic("an entry belongs to its restaurant")
 }
+
+// Whether a plan was entered after revision `seen`, up to the `latest`. Only the history says so.
+pub fn Viewer.has_plan_after(self, state: State, seen: Int, latest: Int) -> Bool {
+  claim result == any revision in seen + 1..=latest {
+    state.saved_event(@reader.owner, revision) is some(:plan)
+  }
+
+  for earlier in seen..latest {
+    stored =
+      state.history.get((@reader.owner, earlier + 1)) else panic("each revision has an entry")
+    entry = stored.read(@reader) else panic("an entry belongs to its restaurant")
+    if entry.event is :plan { return true }
+  }
+
+  false
+}

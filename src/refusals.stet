@@ -40,3 +40,10 @@ pub fn of_refusal(refusal: Refusal) -> Error {
 pub fn no_plan() -> Error {
   error.conflict("enter the restaurant's plan first", "no_plan")
 }
+
+pub fn stale_plan() -> Error {
+  error.conflict(
+    "another plan has been entered since that revision, so read it again",
+    "stale_plan",
+  )
+}

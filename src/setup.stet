@@ -1,6 +1,7 @@
 // The routes for setting up a restaurant's floor. Each GET's handler only passes its inputs to a
 // function that privacy.stet covers, so put any new logic there.
 import error
+import format { Flat }
 import json { Json }
 import server/http { Created, Reply, Request, Response, SignedIn }
 import server/private_rows { Private }
@@ -58,12 +59,35 @@ pub fn plan_view(state: State, caller: SignedIn<Text>, id: Str) -> PlanView {
   PlanView { revision: current.revision, plan: current.plan }
 }
 
-fn enter_plan(caller: SignedIn<Text>, request: Request, id: Str, new: Plan) -> Response {
-  claim before save(_, _, saved_id, changed, _) { saved_id == id and changed.plan == new }
+type Revision = Int where it >= 0
+
+// `revision` is the one at which the sender read the plan, or 0 if there was none.
+data NewPlan is Json { plan: Flat<Plan>, revision: Revision? }
+
+fn enter_plan(caller: SignedIn<Text>, request: Request, id: Str, new: NewPlan) -> Response {
+  claim before save(_, _, saved_id, changed, _) {
+    saved_id == id and changed.plan == new.plan.value
+  }
+
+  // A plan that quotes a revision never replaces a newer plan.
+  claim before save(stored, _, _, changed, _) {
+    if new.revision is some(seen) {
+      seen < changed.revision and every revision in seen + 1..changed.revision {
+        stored.saved_event(id, revision) is not some(:plan)
+      }
+    }
+  }
 
   database.write(request, caller, (state, tx) => {
-    current = access.admit(state, tx.user_id, id, :edit_plan).floor(state)
-    changed = with_plan(current, new) catch Flaw(flaw) { fail refusals.of_flaw(flaw) }
+    viewer = access.admit(state, tx.user_id, id, :edit_plan)
+    current = viewer.floor(state)
+    if new.revision is some(seen) {
+      latest = current?.revision else 0
+      if seen > latest { fail refusals.of_refusal(:future_revision) }
+      if viewer.has_plan_after(state, seen, latest) { fail refusals.stale_plan() }
+    }
+
+    changed = with_plan(current, new.plan.value) catch Flaw(flaw) { fail refusals.of_flaw(flaw) }
     http.json_of(200, save(edit state, tx, id, changed, :plan))
   })
 }

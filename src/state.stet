@@ -110,7 +110,7 @@ spec fn State.saved_floor(self, id: Text) -> Floor? {
   @floors.row(id)?.read(private_rows.read_as(id))
 }
 
-spec fn State.saved_event(self, id: Text, revision: Int) -> Event? {
+pub spec fn State.saved_event(self, id: Text, revision: Int) -> Event? {
   @history.row((id, revision))?.read(private_rows.read_as(id))?.event
 }
 
