@@ -2,6 +2,7 @@
 // would notice if a rule were weakened or removed.
 import ./drive
 import ./overview
+import ./plan { Place, Plan }
 import ./samples { driven, move_in, report, sketch }
 
 // Returns the rule that `user_id` breaks by this edit, or "" if there's none. Ann owns the
@@ -207,8 +208,8 @@ test "a restaurant whose history has run past the limit can be deleted" {
 }
 
 // A floor at revision 20,000, whose last changes were these drives.
-fn full_floor(drives: [Drive]) -> Floor {
-  var full = first_floor()
+fn full_floor(drives: [Drive], take first: Floor = first_floor()) -> Floor {
+  var full = first
   while full.revision < 20_000 - drives.size { full.move_furniture(move_in("K-T2")) }
   for each_drive in drives { full.record(Drive { ..each_drive, seen: full.revision }) }
   full
@@ -288,4 +289,56 @@ fn passes(current: Floor) -> Set<(Load, Part)> {
     current.results.standings.keys()
       .filter(((load, part)) => current.results.has_passed(load, part))
   )
+}
+
+const loop_aisles = "K-T1 K-T2 K-a a-T1"
+const loop_walks: List<Text> = ["K-T1-K", "K-T2-K", "K-a-K", "K-a-T1-K", "T1-K-T1", "a-T1-a"]
+
+// Any of the four places may be the kitchen, and any of the others a table. An aisle may be left
+// out, which takes back passes and so gets the plan in.
+data Recasting { kitchen: u8, is_table: [Bool; 4], left_out: u8 }
+
+fn Recasting.plan(self) -> Plan {
+  names = samples.path("K-T1-T2-a")
+  var drawn = Plan { kitchen: names[@kitchen % 4], tables: [], aisles: sketch(loop_aisles).aisles }
+  for at, name in names {
+    if name == drawn.kitchen { continue }
+    if @is_table[at] { drawn.tables.push(name) } else { drawn.waiting_spots.push(name) }
+  }
+
+  if @left_out % 8 < 4 { _ = drawn.aisles.remove(@left_out % 8) }
+  drawn
+}
+
+// Each has the kitchen that its route begins at.
+fn approvals(current: Floor) -> Set<(Place, Place, Load)> {
+  Set.of(overview.of(current).approved_routes.map(it => (it.out[0], it.table, it.load)))
+}
+
+test "whatever a plan makes of its places, a full history gains no approval and keeps none it ends" (
+  proven: [(Walk, Load); 4],
+  recastings: List<Recasting>,
+) {
+  set_time_limit(2m)
+  drives = proven.map(((walk, load)) => driven(loop_walks[walk], load, :clean))
+  full = full_floor(drives, Floor(sketch(loop_aisles)))
+
+  // Each plan is tried on the floor that had all its passes, and after the plans before it.
+  var latest = copy full
+  for recasting in recastings.first_items(8) {
+    _ = after_plan(full, recasting.plan())
+    latest = after_plan(latest, recasting.plan())
+  }
+}
+
+// Returns the floor that's left once the rules have taken or refused the plan.
+fn after_plan(full: Floor, next: Plan) -> Floor {
+  var changed = copy full, with_room = copy full
+  changed.replan(next)
+  with_room.replan(next)
+  is_taken = broken_from(full, "ann", state => save(edit state, changed, "ann", :plan)) == ""
+  left = if is_taken { changed } else { copy full }
+  expect approvals(full).has_all(approvals(left))
+  expect approvals(with_room).has_all(approvals(left))
+  left
 }
