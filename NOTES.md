@@ -20,6 +20,7 @@ Should `shorten=true` try a way that's blamed? Its ticket measures a route again
 14. Each drive to shorten a route tests something that hasn't passed for its load, and crosses nothing that's blamed for that load or an empty tray.
 15. Once an aisle is newly blamed for a block, no route uses either direction until that one passes again, and the proposals still end.
 16. A plan that quotes a revision never replaces a newer plan.
+17. A full history never gains an approval, or keeps one that a new plan would end.
 
 ## Other rules
 - An aisle can be driven both ways, and two places share at most one. Names are compared exactly.
@@ -50,7 +51,7 @@ Should `shorten=true` try a way that's blamed? Its ticket measures a route again
 - An entry in `trouble` has the outcome that it was first blamed for, and the revision of the latest blame or failure there.
 - A table is unreachable, or unsuitable for soup, only when every way is ruled out. An unreachable table is in both lists.
 - A plan's `revision` is judged before its flaws or a full history, and a null one is the same as none. Any accepted plan makes older revisions stale, even if it changed nothing, or an older release took it.
-- A move is saved without its repeats. Moving a place touches every aisle that ends at it. A new plan touches the aisles that it adds, removes or gives another length. A renamed place is a new one.
+- A move is saved without its repeats. Moving a place touches every aisle that ends at it. A new plan touches the aisles that it adds, removes or gives another length. Once the history is full, it also touches every aisle that ends at a place whose kind it changes: kitchen, table or waiting spot. A renamed place is a new one.
 - A move or a plan that touches a failed drive ends the search for its trouble. So does being older than 64 other open searches. What was in doubt stays unproven.
 - A failure that's reported after some of its aisles have changed takes back the passes of the others, and starts no search. If a plan has removed any aisle since a drive began, each aisle of the drive that isn't in the plan counts as changed.
 - A withdrawn result is listed as a retest only while a waiting table's way needs it.

@@ -120,7 +120,7 @@ A *floor* is a restaurant's plan and the results of its drives. A *way* leads fr
   - A failed drive takes them back, except where an aisle has changed since it began. A spill takes back only those for soup.
   - A stopped drive gives passes up to the stop, unless that piece is stale or the history is full. It then counts as a failed drive of the turn there and the next aisle.
   - A drive that gets an aisle newly blamed for a block also takes back the passes of its other direction, for both loads. Older clean drives that way are then stale for good.
-  - A move or a plan takes back the passes of the aisles that it touches and their turns, and no others.
+  - A move or a plan takes back the passes of the aisles that it touches and their turns, and no others. Once the history is full, a plan also touches the aisles at each place whose kind it changes.
 - Only its owner deletes a restaurant or gives roles. It keeps its one owner, and its history is never rewritten.
 
 **Proved of drives, moves and plans** (src/floor.stet and src/setup.stet)
@@ -171,7 +171,7 @@ These cover the functions that work out the report and the drive. That the serve
 - `shorten=true` changes no other drive. Where none is left, it gives the right piece of the shortest way for the worst detour, or null if there's none. Those drives end, even where a short way is blocked, and on a floor whose hazards stay put, no route is then over a quarter longer than they allow.
 - The proposals end wherever the robot stands, a failure starts a search for its trouble, a repeat is proposed just when it's due, and the final report matches floors with hidden hazards or a passing guest. A cart that turns up later, and is blamed, ends up on no route.
 - A short join code stops the server, and the code is in no reply, log or saved file.
-- A full history still takes a failure, a move or a plan that takes back an aisle's pass. It refuses a plan that only moves the kitchen or makes a table a waiting spot, so the old routes then stay approved (see REVIEWS.md).
+- A full history still takes a failure, a move or a plan that takes back an aisle's pass. Whether it takes a plan or refuses it, no approval is gained, and none is left that the plan would end.
 - The checks on a plan, and the JSON of each request and reply.
 - No route's reply tells an outsider, or someone who has left, that a restaurant exists or what happens there.
 - Accepted reports survive crashes, power failures and a full disk. A late drive undoes neither a move nor a failure, even in a race or after a restart. Of the plans that race from one revision, just one is taken.

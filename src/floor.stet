@@ -642,21 +642,33 @@ fn Floor.aisles_touched_by(self, moved: Move) -> Set<Ends> {
   Set.of(touched)
 }
 
-// Whether the new plan adds the aisle, removes it or gives it another length.
-pub spec fn redraws_aisle(before: Plan, after: Plan, from: Place, to: Place) -> Bool {
+// Whether the new plan adds the aisle, removes it or gives it another length, or once the history
+// is full, changes the kind of place at either end.
+pub spec fn redraws_aisle(
+  before: Plan,
+  after: Plan,
+  is_history_full: Bool,
+  from: Place,
+  to: Place,
+) -> Bool {
   before.length(from, to) != after.length(from, to)
+    or (is_history_full
+      and after.has_aisle(from, to)
+      and (before.kind_of(from) != after.kind_of(from) or before.kind_of(to) != after.kind_of(to)))
 }
 
-pub spec fn redraws(before: Plan, after: Plan, part: Part) -> Bool {
+pub spec fn redraws(before: Plan, after: Plan, is_history_full: Bool, part: Part) -> Bool {
   match part {
-    :aisle(from, to) => redraws_aisle(before, after, from, to)
-    :turn(from, at, to) =>
-      redraws_aisle(before, after, from, at) or redraws_aisle(before, after, at, to)
+    :aisle(from, to) => redraws_aisle(before, after, is_history_full, from, to)
+    :turn(from, at, to) => redraws_aisle(before, after, is_history_full, from, at)
+      or redraws_aisle(before, after, is_history_full, at, to)
   }
 }
 
-// Results stay for the aisles that keep their ends and their length.
-pub fn Floor.replan(edit self, take next: Plan) {
+// Results stay for the aisles that keep their ends and their length. Once the history is full,
+// those ends also have to keep their kinds, so that the plan approves nothing, and takes back a
+// pass if it ends an approval.
+pub fn Floor.replan(edit self, take next: Plan, is_history_full: Bool = false) {
   claim if (old self).is_consistent() { @is_consistent() }
   claim adds_no_suspicion(old self, self)
   claim fails == (next.validate() fails _)
@@ -671,7 +683,7 @@ pub fn Floor.replan(edit self, take next: Plan) {
   }
 
   claim every load: Load, part: Part {
-    if succeeds and redraws(old @plan, next, part) {
+    if succeeds and redraws(old @plan, next, is_history_full, part) {
       @results.standing(load, part) is :untested | :withdrawn(_)
     } else {
       @results.standing(load, part) == (old @results).standing(load, part)
@@ -683,7 +695,7 @@ pub fn Floor.replan(edit self, take next: Plan) {
     if succeeds {
       @is_unchanged(from, to, seen)
         == (next.has_aisle(from, to)
-          and if redraws_aisle(old @plan, next, from, to) {
+          and if redraws_aisle(old @plan, next, is_history_full, from, to) {
             seen >= @revision
           } else {
             (old self).is_unchanged(from, to, seen)
@@ -711,15 +723,21 @@ pub fn Floor.replan(edit self, take next: Plan) {
   next.validate()
   (before, after) = (@plan.lengths(), next.lengths())
   removed = Set.of(before.keys().filter(ends => not after.has(ends)))
-  changed = Set.of(after.keys().filter(ends => before.get(ends) != after.get(ends)))
+  changed = Set.of(after.keys().filter(ends => {
+    before.get(ends) != after.get(ends)
+      or (is_history_full
+        and [ends.from, ends.to].any(name => @plan.kind_of(name) != next.kind_of(name)))
+  }))
 
   // These two sets are the aisles that it redraws.
   prove every ends: Ends {
-    (removed.has(ends) or changed.has(ends)) == redraws_aisle(@plan, next, ends.from, ends.to)
+    (removed.has(ends) or changed.has(ends))
+      == redraws_aisle(@plan, next, is_history_full, ends.from, ends.to)
   }
 
   prove every part: Part {
-    (part.uses_any(removed) or part.uses_any(changed)) == redraws(@plan, next, part)
+    (part.uses_any(removed) or part.uses_any(changed))
+      == redraws(@plan, next, is_history_full, part)
   }
 
   @results.forget(removed)
@@ -734,7 +752,7 @@ pub fn Floor.replan(edit self, take next: Plan) {
     @unchanged_since.get(ends)
       == if not next.has_aisle(ends.from, ends.to) {
         none
-      } else if redraws_aisle(@plan, next, ends.from, ends.to) {
+      } else if redraws_aisle(@plan, next, is_history_full, ends.from, ends.to) {
         some(@revision)
       } else {
         (old @unchanged_since).get(ends)

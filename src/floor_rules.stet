@@ -48,7 +48,7 @@ pub spec fn is_effect(event: Event, was: Floor, now: Floor, is_history_full: Boo
   (event is :plan or identical(now.plan, was.plan))
     and (every load: Load, part: Part {
       now.results.has_passed(load, part)
-        == if touches(event, was, now, part) {
+        == if touches(event, was, now, is_history_full, part) {
           false
         } else if event is :drive(driven) {
           was.passes_after(driven, is_history_full, load, part)
@@ -69,15 +69,16 @@ pub spec fn is_effect(event: Event, was: Floor, now: Floor, is_history_full: Boo
     and every from: Place, to: Place, seen: Int {
       if seen <= was.revision {
         now.is_unchanged(from, to, seen)
-          == (was.is_unchanged(from, to, seen) and not touches(event, was, now, :aisle(from, to)))
+          == (was.is_unchanged(from, to, seen)
+            and not touches(event, was, now, is_history_full, :aisle(from, to)))
       }
     }
 }
 
-spec fn touches(event: Event, was: Floor, now: Floor, part: Part) -> Bool {
+spec fn touches(event: Event, was: Floor, now: Floor, is_history_full: Bool, part: Part) -> Bool {
   match (event, part) {
     (:drive(_), _) => false
-    (:plan, _) => redraws(was.plan, now.plan, part)
+    (:plan, _) => redraws(was.plan, now.plan, is_history_full, part)
     (:move(moved), :aisle(from, to)) => touches_aisle(moved, from, to)
     (:move(moved), :turn(from, at, to)) =>
       touches_aisle(moved, from, at) or touches_aisle(moved, at, to)

@@ -61,6 +61,15 @@ pub fn Plan.place_set(self) -> Set<Place> {
   names
 }
 
+pub type Kind = kitchen | table | waiting_spot
+
+// Returns none if the plan has no such place.
+pub fn Plan.kind_of(self, name: Place) -> Kind? {
+  if name == @kitchen { return :kitchen }
+  if @tables.has(name) { return :table }
+  if @waiting_spots.has(name) { :waiting_spot } else { none }
+}
+
 // Each position is in the list that was sent.
 pub type Flaw =
   | too_many_places

@@ -81,24 +81,28 @@ fn enter_plan(caller: SignedIn<Text>, request: Request, id: Str, new: NewPlan) -
   database.write(request, caller, (state, tx) => {
     viewer = access.admit(state, tx.user_id, id, :edit_plan)
     current = viewer.floor(state)
+    latest = current?.revision else 0
     if new.revision is some(seen) {
-      latest = current?.revision else 0
       if seen > latest { fail refusals.of_refusal(:future_revision) }
       if viewer.has_plan_after(state, seen, latest) { fail refusals.stale_plan() }
     }
 
-    changed = with_plan(current, new.plan.value) catch Flaw(flaw) { fail refusals.of_flaw(flaw) }
+    is_history_full = state.is_history_full(id, latest + 1)
+    changed = with_plan(current, new.plan.value, is_history_full) catch Flaw(flaw) {
+      fail refusals.of_flaw(flaw)
+    }
+
     http.json_of(200, save(edit state, tx, id, changed, :plan))
   })
 }
 
-fn with_plan(take current: Floor?, new: Plan) -> Floor {
+fn with_plan(take current: Floor?, new: Plan, is_history_full: Bool) -> Floor {
   claim if succeeds and current is some(was) and was.is_consistent() {
-    is_effect(:plan, was, result, false)
+    is_effect(:plan, was, result, is_history_full)
   }
 
   var changed = current else return Floor(new)
-  changed.replan(new)
+  changed.replan(new, is_history_full)
   changed
 }
 

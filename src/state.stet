@@ -131,7 +131,7 @@ spec fn floors_follow_history(before: State, after: State) -> Bool {
     if before.saved_floor(id) is some(was) and after.saved_floor(id) is some(now) {
       identical(now, was)
         or (after.saved_event(id, now.revision) is some(event)
-          and if event is :drive(_) and before.is_history_full(id, now.revision) {
+          and if event is not :move(_) and before.is_history_full(id, now.revision) {
             floor_rules.is_effect(event, was, now, true)
           } else {
             floor_rules.is_effect(event, was, now, false)

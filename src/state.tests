@@ -250,7 +250,10 @@ fn apply(edit current: Floor, change: Change) -> Event {
       :move(move_in(walks[walk]))
     }
     :replan(is_smaller) => {
-      current.replan(sketch(if is_smaller { "K-T2" } else { "K-T1 K-T2 K-T3" }))
+      current.replan(
+        sketch(if is_smaller { "K-T2" } else { "K-T1 K-T2 K-T3" }),
+        is_history_full: true,
+      )
       :plan
     }
   }
@@ -334,7 +337,7 @@ test "whatever a plan makes of its places, a full history gains no approval and 
 // Returns the floor that's left once the rules have taken or refused the plan.
 fn after_plan(full: Floor, next: Plan) -> Floor {
   var changed = copy full, with_room = copy full
-  changed.replan(next)
+  changed.replan(next, is_history_full: true)
   with_room.replan(next)
   is_taken = broken_from(full, "ann", state => save(edit state, changed, "ann", :plan)) == ""
   left = if is_taken { changed } else { copy full }
