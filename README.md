@@ -121,6 +121,7 @@ A *floor* is a restaurant's plan and the results of its drives. A *way* leads fr
   - A stopped drive gives passes up to the stop, unless that piece is stale or the history is full. It then counts as a failed drive of the turn there and the next aisle.
   - A drive that gets an aisle newly blamed for a block also takes back the passes of its other direction, for both loads. Older clean drives that way are then stale for good.
   - A move or a plan takes back the passes of the aisles that it touches and their turns, and no others. Once the history is full, a plan also touches the aisles at each place whose kind it changes.
+- Once the history is full, a plan gives no table a proven way that it didn't have, and one that ends a proven way takes back an aisle's pass. That a full history takes such a plan, and refuses a clean drive, is only tested.
 - Only its owner deletes a restaurant or gives roles. It keeps its one owner, and its history is never rewritten.
 
 **Proved of drives, moves and plans** (src/floor.stet and src/setup.stet)

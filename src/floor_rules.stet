@@ -1,9 +1,10 @@
 // How a saved floor may change, given the event that its history records. `State.rules` holds every
 // route to these. They call none of the methods that make the changes.
-import ./drive { Drive, Load, Part }
-import ./floor { faces_new_block, Floor, redraws, touches_aisle }
+import ./drive { crosses, Drive, Load, Part }
+import ./floor { faces_new_block, Floor, redraws, redraws_aisle, touches_aisle }
 import ./plan { Place }
 import ./state { Event }
+import ./trips { is_way }
 
 // Whether the event is a drive that got through this part, with a load that counts for this one.
 pub spec fn is_earned(event: Event, load: Load, part: Part) -> Bool {
@@ -82,5 +83,58 @@ spec fn touches(event: Event, was: Floor, now: Floor, is_history_full: Bool, par
     (:move(moved), :aisle(from, to)) => touches_aisle(moved, from, to)
     (:move(moved), :turn(from, at, to)) =>
       touches_aisle(moved, from, at) or touches_aisle(moved, at, to)
+  }
+}
+
+// The path is a proven way from the kitchen to one of the floor's tables and back, which is what
+// gets that table approved.
+spec fn approves(current: Floor, name: Place, load: Load, path: [Place]) -> Bool {
+  current.plan.tables.has(name)
+    and name != current.plan.kitchen
+    and is_way(current.plan, name, path)
+    and every part: Part {
+      if crosses(path, part) { current.results.has_passed(load, part) }
+    }
+}
+
+// Once the history is full, a plan gives no table a proven way that it didn't have.
+pub proof fn full_history_gains_no_way(
+  was: Floor,
+  now: Floor,
+  name: Place,
+  load: Load,
+  path: [Place],
+) {
+  require is_effect(:plan, was, now, true), approves(now, name, load, path)
+  claim approves(was, name, load, path)
+
+  prove every i in 1..path.size { crosses(path, :aisle(path[i - 1], path[i])) }
+  prove every i in 1..path.size { now.results.has_passed(load, :aisle(path[i - 1], path[i])) }
+  prove every i in 1..path.size {
+    not redraws_aisle(was.plan, now.plan, true, path[i - 1], path[i])
+  }
+}
+
+// And a plan that ends one takes back an aisle's pass, which is what gets it into a full history.
+pub proof fn ending_a_way_takes_a_pass(
+  was: Floor,
+  now: Floor,
+  name: Place,
+  load: Load,
+  path: [Place],
+) {
+  require is_effect(:plan, was, now, true), approves(was, name, load, path)
+  claim approves(now, name, load, path) or any i in 1..path.size {
+    not now.results.has_passed(load, :aisle(path[i - 1], path[i]))
+  }
+
+  if every i in 1..path.size { now.results.has_passed(load, :aisle(path[i - 1], path[i])) } {
+    prove every i in 1..path.size {
+      not redraws_aisle(was.plan, now.plan, true, path[i - 1], path[i])
+    }
+
+    prove every part: Part {
+      if crosses(path, part) { not redraws(was.plan, now.plan, true, part) }
+    }
   }
 }
