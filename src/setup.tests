@@ -631,6 +631,11 @@ test "shorten has to be true or false" with scenarios {
     for query in ["shorten", "shorten=true&shorten=maybe", "shorten=maybe&shorten=true"] {
       expect ann.get("{cafe}/next-drive?{query}").status() == 400
     }
+
+    for query in ["shorten=1", "shorten"] {
+      refused = ann.get("{cafe}/next-drive?{query}")
+      expect refused.text_at("message") == "shorten: it has to be true or false"
+    }
   })
 }
 
