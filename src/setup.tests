@@ -931,3 +931,39 @@ test "until the history is full, a place keeps its passes as it changes its kind
     expect routes_in(report_of(ann, cafe)) == ["K-T1-K", "K-a-K", "K-T1-K", "K-a-K"]
   })
 }
+
+// The library puts words of its own before a type's, so the whole can only be judged in a reply.
+test "no refusal of a bad field has a word twice in a row" with scenarios {
+  with_server(() => {
+    ann = sign_up("ann")
+    cafe = open_with_plan(ann, "K-T1")
+    var replies = List<scenarios.Reply>()
+    for value in ["", "-1", "maybe"] {
+      for query in ["next-drive?shorten", "history?limit", "history?from", "next-drive?at"] {
+        replies.push(ann.get("{cafe}/{query}={value}"))
+      }
+    }
+
+    for (route, fields) in [
+      ("plan", "kitchen tables waiting_spots aisles revision"),
+      ("drives", "path load outcome revision reached"),
+      ("moves", "aisles places note"),
+      ("people", "name role"),
+    ] {
+      for field in fields.words() {
+        for value in [`""`, "-1", "[]", `[""]`, json.quote("x".repeat(501))] {
+          body = "\{\"{field}\":{value}}"
+          url = "{cafe}/{route}"
+          replies.push(if route == "plan" { ann.put(url, body) } else { ann.post(url, body) })
+        }
+      }
+    }
+
+    for reply in replies.filter(it => it.status() >= 400) {
+      words = reply.text_at("message").words().map(word => "{word}")
+      var single = copy words
+      single.dedup()
+      expect words == single
+    }
+  })
+}
