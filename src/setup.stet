@@ -110,7 +110,7 @@ pub data NextDrive { revision: Int, drive: Proposal? }
 NextDrive is Json { writes_null = true }
 
 // A Bool in a query would take words such as "on" and "1" too.
-pub type TrueOrFalse = Text where it == "true" or it == "false", "it has to be true or false"
+pub type TrueOrFalse = Text where it == "true" or it == "false", "has to be true or false"
 
 // `at` is where the robot stands.
 pub data DriveQuery { at: Text?, shorten: TrueOrFalse = "false" }
