@@ -1,8 +1,5 @@
 # Notes
 
-## Open question
-Should `shorten=true` try a way that's blamed? Its ticket measures a route against the shortest way along the plan's aisles. If that way is blocked, it would be proposed again after each failure, for ever, which breaks rule 5. So we take the shortest way that isn't blamed, as rounds do, both to judge the route and to drive. A route that's only long because it goes round trouble isn't a detour until the blame is cleared.
-
 ## Rules that must always hold
 1. A table is approved only when every aisle and turn to it and back has passed in that direction.
 2. A pass with an empty tray never approves soup.
@@ -34,10 +31,11 @@ Should `shorten=true` try a way that's blamed? Its ticket measures a route again
 - All of a stopped drive's path has to be in the plan, even beyond the stop, but a change there doesn't make it stale. Its failure counts for nothing once the aisle after the stop has changed. A negative `reached` gets 400.
 - A spill takes back the passes for soup, and a block takes back those for both loads. An empty tray can't be reported as spilled.
 - Trouble is located first, newest failure first and with the load that failed. Then come the drives with an empty tray, and then those with soup.
-- The way to prove for a table is its shortest, counting 3 m more for each test that it still needs. A drive's usefulness is the sum, over its unproven aisles and turns, of the tables that wait for each.
+- The way to prove for a table is its shortest, counting 3 m more each time that it drives an aisle or a turn that hasn't passed for its load. For soup that's 6 m where an empty tray hasn't passed either, so soup prefers a way that an empty tray has passed. A drive's usefulness is the sum, over its unproven aisles and turns, of the tables that wait for each.
 - A round proves each waiting table's shortest way that isn't blamed, counting just 1 cm for each test, even if the report lists a longer one that needs fewer tests. It does the same for a table whose approved route is over a quarter longer than that. No round is proposed just to shorten a route.
 - A round goes on to the table that it can finish in the fewest aisles, and ends when no other fits. If that would drive none of the report's tests, it begins with the nearest of those.
 - A round that would approve the last waiting table, and leave a route over a quarter too long, stops short of that if it can, so that another follows.
+- `shorten=true` takes the shortest way that isn't blamed, as rounds do, both to judge a route and to drive. So a route that's only long because it goes round trouble isn't a detour until the blame is cleared.
 - A short way that goes round trouble may drive an aisle or a turn twice. The drive to shorten a route only needs it once, and is the piece with the fewest aisles, or the earliest of those.
 - `shorten` has to be exactly `true` or `false`, so an empty one gets 400.
 - An empty `at` gets 422 `bad_place`, and so does an unknown one when no drive is left.

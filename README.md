@@ -104,7 +104,13 @@ api "$CAFE/next-drive?shorten=true"  # The same with soup.
 - The lists of restaurants and history take `?limit=` and `?from=`, which is the last page's `next`.
 - Send an `Idempotency-Key` header to make a retry safe. An error is `{error, message}`.
 
-NOTES.md has the limits, and what we decided where SPEC.md is silent.
+### Three limits to know
+
+- One guest can get an aisle or a turn blamed if an earlier failure still counts there, even one whose trouble lay elsewhere.
+- A spill that doesn't recur on the repeat or the shorter drives is forgotten, however often that happens. Only the history shows it.
+- A mistaken plan's lost passes have to be driven again. Putting the old plan back doesn't restore them.
+
+NOTES.md has the other limits, and what we decided where SPEC.md is silent.
 
 ## What's proved, and what's tested
 
