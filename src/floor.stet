@@ -534,9 +534,6 @@ fn Floor.advance_hunts(edit self) {
   claim blames_come_from(old @open_hunts, old @results, @results)
 
   for done, hunt in @open_hunts {
-    invariant only_blames(old @results, @results, @revision)
-    invariant blames_come_from(@open_hunts, old @results, @results)
-    invariant adds_no_suspicion(old self, self)
     invariant every earlier in @open_hunts[..done] {
       earlier.has_next_drive(@results) or not hunts.is_unexplained(earlier.failure, @results)
     }

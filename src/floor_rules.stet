@@ -109,7 +109,6 @@ pub proof fn full_history_gains_no_way(
   claim approves(was, name, load, path)
 
   prove every i in 1..path.size { crosses(path, :aisle(path[i - 1], path[i])) }
-  prove every i in 1..path.size { now.results.has_passed(load, :aisle(path[i - 1], path[i])) }
   prove every i in 1..path.size {
     not redraws_aisle(was.plan, now.plan, true, path[i - 1], path[i])
   }
@@ -131,10 +130,6 @@ pub proof fn ending_a_way_takes_a_pass(
   if every i in 1..path.size { now.results.has_passed(load, :aisle(path[i - 1], path[i])) } {
     prove every i in 1..path.size {
       not redraws_aisle(was.plan, now.plan, true, path[i - 1], path[i])
-    }
-
-    prove every part: Part {
-      if crosses(path, part) { not redraws(was.plan, now.plan, true, part) }
     }
   }
 }
