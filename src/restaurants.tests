@@ -1,5 +1,5 @@
 import server/scenarios { anonymous }
-import ./scenes { hire, open_restaurant, sign_up, with_server }
+import ./scenes { hire, open_restaurant, open_with_plan, post_drive, sign_up, with_server }
 
 test "a member opens a restaurant, which needs a name" with scenarios {
   with_server(() => {
@@ -40,5 +40,23 @@ test "a restaurant keeps its one owner" with scenarios {
     expect ann.post(people, `{"name":"ann","role":"manager"}`).status() == 409
     expect ann.post(people, `{"name":"nobody","role":"manager"}`).status() == 422
     expect ann.delete("{people}/{ann.get(people).text_at("people.0.id")}").status() == 409
+  })
+}
+
+test "someone who is added again gets the new role in place of the old" with scenarios {
+  with_server(() => {
+    (ann, bob) = (sign_up("ann"), sign_up("bob"))
+    cafe = open_with_plan(ann, "K-T1")
+    for role in ["installer", "manager"] {
+      body = json.object().put("name", "bob").put("role", role).finish()
+      expect ann.post("{cafe}/people", body).status() == 200
+    }
+
+    people = json.decode<People>(ann.get("{cafe}/people").body).people
+    expect people.map(it => "{it.name} {it.role}").sorted() == ["ann owner", "bob manager"]
+
+    refused = post_drive(bob, cafe, "K-T1", "empty", "clean", 1)
+    expect refused.status() == 403 and refused.text_at("error") == "not_allowed"
+    expect bob.post("{cafe}/moves", `{"places":["T1"]}`).status() == 201
   })
 }

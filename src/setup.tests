@@ -967,3 +967,127 @@ test "no refusal of a bad field has a word twice in a row" with scenarios {
     }
   })
 }
+
+test "a plan's revision is judged before its flaws, and null is the same as none" with scenarios {
+  with_server(() => {
+    ann = sign_up("ann")
+    cafe = open_with_plan(ann, "K-T1")
+    body = `{"kitchen":"K","tables":["T1"],"aisles":[{"from":"K","to":"T1","length_cm":100}],`
+      + `"revision":null}`
+    again = ann.put("{cafe}/plan", body)
+    expect again.status() == 200 and again.int_at("revision") == 2
+
+    for (revision, status, code) in [
+      (1, 409, "stale_plan"),
+      (3, 422, "bad_revision"),
+      (2, 422, "bad_plan"),
+    ] {
+      refused = put_plan(ann, cafe, "K-T1 T1-K", revision)
+      expect refused.status() == status and refused.text_at("error") == code
+    }
+
+    expect ann.get("{cafe}/plan").int_at("revision") == 2
+  })
+}
+
+test "after the other way has passed again, an older drive there can only fail it" with scenarios {
+  with_server(() => {
+    ann = sign_up("ann")
+    cafe = open_blocked_ring(ann)
+    expect post_drive(ann, cafe, "T1-K", "soup", "clean", 5).int_at("revision") == 6
+
+    refused = post_drive(ann, cafe, "T1-K", "soup", "clean", 4)
+    expect refused.status() == 409 and refused.text_at("error") == "stale_drive"
+    expect post_drive(ann, cafe, "T1-K", "soup", "spilled", 4).status() == 201
+    expect report_of(ann, cafe).approved_routes.map(it => "{it.table} {it.load}")
+      == ["T1 empty", "T2 empty"]
+    expect next_for(ann, cafe) == "T1-K soup locate_trouble"
+  })
+}
+
+test "a blame renews the other way's retest, but only for a load that had a result" with scenarios {
+  with_server(() => {
+    ann = sign_up("ann")
+    var drawn = sketch("K-T1 T1-T2 T2-K")
+    drawn.aisles[1].length_cm = 1_000
+    cafe = open_restaurant(ann)
+    expect ann.put("{cafe}/plan", json.encode(drawn)).status() == 200
+    for places in ["K-T1-T2-K", "K-T2-T1-K"] { drive_now(ann, cafe, places, "empty", "clean") }
+    expect ann.post("{cafe}/moves", json.encode(samples.move_in("K-T1"))).status() == 201
+    for _ in 0..2 { drive_now(ann, cafe, "K-T1", "empty", "blocked") }
+
+    shown = report_of(ann, cafe)
+    (turn, aisle) = (Part.turn("T2", "T1", "K"), Part.aisle("T1", "K"))
+    expect shown.retests.map(it => (it.part, it.load, it.revision))
+      == [(turn, Load.empty, 4), (aisle, Load.empty, 6)]
+    for part in [turn, aisle] {
+      expect shown.other_tests.any(it => it.part == part and it.load is :soup)
+    }
+  })
+}
+
+test "trouble keeps the outcome that it was blamed for, and gets the latest revision"
+    with scenarios {
+  with_server(() => {
+    ann = sign_up("ann")
+    cafe = open_with_plan(ann, "K-T1")
+    drive_now(ann, cafe, "K-T1-K", "soup", "clean")
+    for outcome in ["spilled", "spilled", "blocked"] {
+      drive_now(ann, cafe, "K-T1", "soup", outcome)
+    }
+
+    shown = ann.get("{cafe}/report")
+    expect shown.json_at("trouble")
+      == `[{"part":{"aisle":["K","T1"]},"load":"soup","outcome":"spilled","revision":5}]`
+    expect shown.json_at("waiting") == `[{"table":"T1","load":"empty","tests_left":1}]`
+    expect next_for(ann, cafe) == "K-T1 empty prove_route"
+  })
+}
+
+test "a failure that's sent again only counts twice without its key" with scenarios {
+  with_server(() => {
+    ann = sign_up("ann")
+    cafe = open_with_plan(ann, "K-T1")
+    keyed = ann.with_header("Idempotency-Key", "block")
+    for _ in 0..2 {
+      reply = post_drive(keyed, cafe, "K-T1", "empty", "blocked", 1)
+      expect reply.status() == 201 and reply.int_at("revision") == 2
+    }
+
+    expect report_of(ann, cafe).trouble.is_empty()
+
+    expect post_drive(ann, cafe, "K-T1", "empty", "blocked", 1).int_at("revision") == 3
+    shown = report_of(ann, cafe)
+    expect shown.unreachable == ["T1"] and shown.unsuitable_for_soup == ["T1"]
+  })
+}
+
+test "soup prefers a way that an empty tray has passed, by 3 m for each test" with scenarios {
+  with_server(() => {
+    ann = sign_up("ann")
+    for (length_cm, way) in [(1_149, "K-b-T1-b-K"), (1_151, "K-a-T1-a-K")] {
+      var drawn = sketch("K-a a-T1 K-b b-T1")
+      drawn.aisles[2].length_cm = length_cm
+      cafe = open_restaurant(ann)
+      expect ann.put("{cafe}/plan", json.encode(drawn)).status() == 200
+      drive_now(ann, cafe, "K-b-T1-b-K", "empty", "clean")
+      expect next_for(ann, cafe) == "{way} soup prove_route"
+    }
+  })
+}
+
+test "a renamed table is a new one, even when it gets its old name back" with scenarios {
+  with_server(() => {
+    ann = sign_up("ann")
+    cafe = open_with_plan(ann, "K-T1 K-T2")
+    drive_now(ann, cafe, "K-T1-K-T2-K", "soup", "clean")
+    for name in ["T3", "T2"] {
+      expect put_plan(ann, cafe, "K-T1 K-{name}", none).status() == 200
+      shown = report_of(ann, cafe)
+      expect shown.approved_routes.map(it => "{it.table} {it.load}") == ["T1 empty", "T1 soup"]
+      expect shown.waiting.map(it => "{it.table} {it.load} {it.tests_left}")
+        == ["{name} empty 3", "{name} soup 3"]
+      expect shown.retests.is_empty() and shown.other_tests.size == 6
+    }
+  })
+}
