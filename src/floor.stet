@@ -1,5 +1,6 @@
 // All that's known about one restaurant's floor, and the three things that change it: a drive, a
-// move of furniture and a new plan. Each has a part in floor/, as do staleness, blame and the specs.
+// move of furniture and a new plan. Each has a part in floor/, as do staleness, blame and the
+// specs.
 part floor/blame, floor/drives, floor/moves, floor/plans, floor/specs, floor/staleness
 
 import json { Json }
@@ -19,12 +20,12 @@ pub type Floor {
   unchanged_since: Map<Ends, Int>,
   // The revision of the last plan that removed an aisle. An older drive may have used that aisle.
   last_removal: Int = 0,
-  // For an aisle in one direction, the last revision that newly blamed the other one for a block.
-  // An older clean drive this way is stale. It isn't a change, since an older failure still counts.
-  blocked_opposite: Map<Ends, Int> = Map(),
+  // For an aisle in one direction, the last revision that recalled it (floor/blame.stet). An older
+  // clean drive this way is stale. It isn't a change, since an older failure still counts.
+  recalled_at: Map<Ends, Int> = Map(),
 }
 
-pub Floor is store.Row
+pub Floor is store.Row { recalled_at as "blocked_opposite" }
 
 // Each position is in the list that was sent.
 pub type Refusal =

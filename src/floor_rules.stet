@@ -1,7 +1,7 @@
 // How a saved floor may change, given the event that its history records. `State.rules` holds every
 // route to these. They call none of the methods that make the changes.
 import ./drive { crosses, Drive, Load, Part }
-import ./floor { faces_new_block, Floor, redraws, redraws_aisle, touches_aisle }
+import ./floor { is_due_for_recall, Floor, redraws, redraws_aisle, touches_aisle }
 import ./plan { Place }
 import ./state { Event }
 import ./trips { is_way }
@@ -53,17 +53,18 @@ pub spec fn is_effect(event: Event, was: Floor, now: Floor, is_history_full: Boo
           false
         } else if event is :drive(driven) {
           was.passes_after(driven, is_history_full, load, part)
-            and not faces_new_block(was.results, now.results, part)
+            and not is_due_for_recall(was.results, now.results, part)
         } else {
           was.results.has_passed(load, part)
         }
     })
-    // A block that's blamed shuts older drives out of the other direction for good.
+    // A recall shuts older drives out of that direction for good.
     and (every from: Place, to: Place, seen: Int {
       part: Part = :aisle(from, to)
       if seen <= was.revision and now.is_unchanged(from, to, seen) {
-        now.faces_block_after(part, seen)
-          == (was.faces_block_after(part, seen) or faces_new_block(was.results, now.results, part))
+        now.was_recalled_after(part, seen)
+          == (was.was_recalled_after(part, seen)
+            or is_due_for_recall(was.results, now.results, part))
       }
     })
     // Once an aisle is touched, it's never again unchanged since an earlier revision.

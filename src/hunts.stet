@@ -78,10 +78,9 @@ pub spec fn Hunt.has_next_drive(self, known: Results) -> Bool {
 }
 
 // A turn can't be driven without its two aisles, so it's blamed when they have passed since.
-pub fn culprit(failure: Drive, known: Results) -> Part? {
-  claim if result is some(part) { is_own_drive(failure.path, part) }
-
-  claim (result is none) == can_narrow(failure, known)
+pub fn turn_to_blame(failure: Drive, known: Results) -> Part? {
+  claim if result is some(part) { part is :turn(..) and is_own_drive(failure.path, part) }
+  claim (result is none) == (failure.path.size == 2 or can_narrow(failure, known))
 
   // The rest of the drive has passed.
   claim every other: Part {
@@ -91,7 +90,6 @@ pub fn culprit(failure: Drive, known: Results) -> Part? {
   }
 
   match parts_of(failure.path) {
-    [aisle] => aisle
     [into, turn, onward]
       if known.has_passed(failure.load, into) and known.has_passed(failure.load, onward) => turn
     else => none
@@ -102,7 +100,7 @@ pub spec fn is_piece_of(piece: [Place], path: [Place]) -> Bool {
   any from in 0..=path.size - piece.size { piece == path[from..from + piece.size] }
 }
 
-// For an open hunt that has no culprit yet, a shorter drive over the first half of what's in doubt.
+// For an open hunt that needs no repeat, a shorter drive over the first half of what's in doubt.
 pub fn shorter_drive(failure: Drive, known: Results) -> Path {
   claim is_piece_of(result, failure.path)
   claim if can_narrow(failure, known) { result.size < failure.path.size }

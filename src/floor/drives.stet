@@ -21,7 +21,7 @@ pub fn Floor.record(edit self, driven: Drive, is_history_full: Bool = false) {
           and every part: Part {
             not (crosses(driven.path, part)
               and ((old @results).has_failed_after(driven.load, part, driven.seen)
-                or (old self).faces_block_after(part, driven.seen)))
+                or (old self).was_recalled_after(part, driven.seen)))
           }
       } else {
         (driven.seen < @last_removal or @has_aisles_of(driven.path)) and match driven.reached {
@@ -40,9 +40,9 @@ pub fn Floor.record(edit self, driven: Drive, is_history_full: Bool = false) {
   }
 
   // An accepted drive counts wherever the floor is as it was, and nothing else starts or stops
-  // passing, apart from the other direction of an aisle that it gets blamed for a block.
+  // passing, apart from an aisle that it gets recalled.
   claim every load: Load, part: Part {
-    if succeeds and not faces_new_block(old @results, @results, part) {
+    if succeeds and not is_due_for_recall(old @results, @results, part) {
       @results.has_passed(load, part)
         == (old self).passes_after(driven, is_history_full, load, part)
     }
@@ -67,7 +67,7 @@ pub fn Floor.record(edit self, driven: Drive, is_history_full: Bool = false) {
 
   // Once an aisle is newly blamed for a block, no route can use it in either direction.
   claim every from: Place, to: Place, load: Load {
-    if (old self).is_consistent() and is_newly_blocked(old @results, @results, from, to) {
+    if (old self).is_consistent() and is_due_for_recall(old @results, @results, :aisle(from, to)) {
       not @results.has_passed(load, :aisle(from, to))
         and not @results.has_passed(load, :aisle(to, from))
     }
@@ -76,9 +76,9 @@ pub fn Floor.record(edit self, driven: Drive, is_history_full: Bool = false) {
   // Nor can a drive that began earlier bring the other direction's passes back.
   claim every part: Part, seen: Int {
     if (old self).is_consistent() and seen <= old @revision {
-      @faces_block_after(part, seen)
-        == ((old self).faces_block_after(part, seen)
-          or faces_new_block(old @results, @results, part))
+      @was_recalled_after(part, seen)
+        == ((old self).was_recalled_after(part, seen)
+          or is_due_for_recall(old @results, @results, part))
     }
   }
 
@@ -130,6 +130,12 @@ pub fn Floor.record(edit self, driven: Drive, is_history_full: Bool = false) {
     @fresh_piece(driven, changed)
   }
 
+  // What it got through passes just when the claims say so.
+  prove every part: Part {
+    (passed is some(piece) and crosses(piece.path, part))
+      == (driven.got_through(part) and @takes_passes(driven, is_history_full))
+  }
+
   failed = driven.failed_parts().filter(part => not part.uses_any(changed))
   if passed is none {
     if driven.outcome is :clean { fail Refusal.failed_since }
@@ -138,22 +144,13 @@ pub fn Floor.record(edit self, driven: Drive, is_history_full: Bool = false) {
 
   @revision += 1
   if passed is some(piece) { @count_passes(piece) }
-
-  // The clean piece gets no aisle blamed, and nor does a stop after it.
-  prove every from: Place, to: Place, load: Load {
-    if (old self).is_consistent() and @results.standing(load, :aisle(from, to)) is :failed(..) {
-      (old @results).standing(load, :aisle(from, to)) is :failed(..)
-    }
-  }
-
-  prove if passed is not none and not failed.is_empty() { driven.failed_piece().path.size == 3 }
   spec midway = @results
   if not failed.is_empty() { @count_failure(driven.failed_piece(), failed, changed) }
-  prove every from: Place, to: Place {
-    if (old self).is_consistent() {
-      is_newly_blocked(old @results, @results, from, to)
-        == is_newly_blocked(midway, @results, from, to)
-    }
+
+  // The clean piece gets no aisle blamed, and nor does a stop after it.
+  prove if passed is not none and not failed.is_empty() { driven.failed_piece().path.size == 3 }
+  prove every part: Part {
+    is_due_for_recall(old @results, @results, part) == is_due_for_recall(midway, @results, part)
   }
 }
 
@@ -161,9 +158,16 @@ pub fn Floor.record(edit self, driven: Drive, is_history_full: Bool = false) {
 fn Floor.count_passes(edit self, clean: Drive) {
   proved require clean.outcome is :clean
   claim identical(self, Floor { ..old self, results: @results, open_hunts: @open_hunts })
-  claim every hunt in @open_hunts { hunt.has_next_drive(@results) }
+  claim if (old self).hunts_can_go_on() { @hunts_can_go_on() }
   claim keeps_failures(old @results, @results, @revision)
   claim adds_no_suspicion(old self, self)
+
+  // No aisle is newly blamed.
+  claim every load: Load, from: Place, to: Place {
+    now = @results.standing(load, :aisle(from, to))
+    now is :passed(_) or now == (old @results).standing(load, :aisle(from, to))
+  }
+
   claim every load: Load, part: Part {
     @results.has_passed(load, part)
       == ((old @results).has_passed(load, part)
@@ -181,17 +185,17 @@ fn Floor.count_failure(edit self, failure: Drive, parts: [Part], changed: Set<En
     ..old self,
     results: @results,
     open_hunts: @open_hunts,
-    blocked_opposite: @blocked_opposite,
+    recalled_at: @recalled_at,
   })
 
-  claim every hunt in @open_hunts { hunt.has_next_drive(@results) }
+  claim if (old self).hunts_can_go_on() { @hunts_can_go_on() }
   claim keeps_failures(old @results, @results, @revision)
   claim every load: Load, part: Part {
     if parts.has(part) and failure.speaks_against(load) {
       @results.standing(load, part) is :doubted(at) | :failed(at, _) and at == @revision
     } else {
       @results.has_passed(load, part) == (old @results).has_passed(load, part)
-        or (failure.path.size == 2 and faces_new_block(old @results, @results, part))
+        or (failure.path.size == 2 and is_due_for_recall(old @results, @results, part))
     }
   }
 
@@ -199,17 +203,17 @@ fn Floor.count_failure(edit self, failure: Drive, parts: [Part], changed: Set<En
     if @results.has_passed(load, part) { (old @results).has_passed(load, part) }
   }
 
+  // An aisle is recalled just when it's due, which takes a block of its other direction's own
+  // drive.
   claim every from: Place, to: Place, load: Load {
-    if every hunt in old @open_hunts { hunt.has_next_drive(old @results) } {
-      back = Ends { from: to, to: from }
-      if is_newly_blocked(old @results, @results, from, to) {
-        failure.outcome is :blocked
-          and hunts.is_own_drive(failure.path, :aisle(from, to))
-          and not @results.has_passed(load, :aisle(to, from))
-          and @blocked_opposite.get(back) == @revision
-      } else {
-        @blocked_opposite.get(back) == (old @blocked_opposite).get(back)
-      }
+    ends = Ends { from, to }
+    if is_due_for_recall(old @results, @results, :aisle(from, to)) {
+      failure.outcome is :blocked
+        and hunts.is_own_drive(failure.path, :aisle(to, from))
+        and not @results.has_passed(load, :aisle(from, to))
+        and @recalled_at.get(ends) == @revision
+    } else {
+      @recalled_at.get(ends) == (old @recalled_at).get(ends)
     }
   }
 
@@ -226,29 +230,11 @@ fn Floor.count_failure(edit self, failure: Drive, parts: [Part], changed: Set<En
     }
   }
 
+  hunt = Hunt(failure, @results)
+  @results.record(failure, parts, @revision)
+
   // A failure over a changed aisle can't be repeated, and the trouble may have gone with the
   // change.
-  if not parts_of(failure.path).any(part => part.uses_any(changed)) {
-    @open_hunts.push(Hunt(failure, @results))
-  }
-
-  // An aisle is only ever blamed as its own drive fails.
-  first: Part = :aisle(failure.path[0], failure.path[1])
-  was_blamed = @results.standing(failure.load, first) is :failed(..)
-  @results.record(failure, parts, @revision)
-  prove every hunt in @open_hunts {
-    every load: Load, from: Place, to: Place {
-      if hunt.may_blame(load, :aisle(from, to))
-          and every earlier in old @open_hunts { earlier.has_next_drive(old @results) } {
-        hunt.failure == failure
-      }
-    }
-  }
-
+  if not parts_of(failure.path).any(part => part.uses_any(changed)) { @start_hunt(hunt) }
   @advance_hunts()
-  if failure.path is [from, to]
-      and not was_blamed
-      and @results.standing(failure.load, first) is :failed(_, :blocked) {
-    @retest_opposite(from, to)
-  }
 }

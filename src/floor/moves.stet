@@ -18,7 +18,7 @@ pub fn Floor.move_furniture(edit self, moved: Move) {
   claim if (old self).is_consistent() { @is_consistent() }
   claim if fails { identical(self, old self) } else { @revision == old @revision + 1 }
   claim identical(@plan, old @plan) and @last_removal == old @last_removal
-  claim identical(@blocked_opposite, old @blocked_opposite)
+  claim identical(@recalled_at, old @recalled_at)
   claim adds_no_suspicion(old self, self)
 
   // It's accepted just when it names something, and all that it names is in the plan.
@@ -81,7 +81,7 @@ fn Floor.aisles_touched_by(self, moved: Move) -> Set<Ends> {
 
 fn Floor.touch(edit self, aisles: Set<Ends>) {
   claim @revision == old @revision + 1 and identical(@plan, old @plan)
-  claim @last_removal == old @last_removal and identical(@blocked_opposite, old @blocked_opposite)
+  claim @last_removal == old @last_removal and identical(@recalled_at, old @recalled_at)
   claim every ends: Ends {
     @unchanged_since.get(ends)
       == if aisles.has(ends) { some(@revision) } else { (old @unchanged_since).get(ends) }

@@ -41,8 +41,8 @@ pub fn Floor.replan(edit self, take next: Plan, is_history_full: Bool = false) {
 
   claim every from: Place, to: Place, seen: Int {
     if succeeds {
-      @faces_block_after(:aisle(from, to), seen)
-        == (next.has_aisle(from, to) and (old self).faces_block_after(:aisle(from, to), seen))
+      @was_recalled_after(:aisle(from, to), seen)
+        == (next.has_aisle(from, to) and (old self).was_recalled_after(:aisle(from, to), seen))
     }
   }
 
@@ -79,7 +79,7 @@ pub fn Floor.replan(edit self, take next: Plan, is_history_full: Bool = false) {
   @results.forget(removed)
   @end_hunts_in(removed)
   @unchanged_since.retain((ends, _) => after.has(ends))
-  @blocked_opposite.retain((ends, _) => after.has(ends))
+  @recalled_at.retain((ends, _) => after.has(ends))
   @touch(changed)
   if not removed.is_empty() { @last_removal = @revision }
 

@@ -11,11 +11,11 @@ pub spec fn Floor.is_consistent(self) -> Bool {
       and @is_unchanged(from, to, @revision) == @plan.has_aisle(from, to)
   })
     and @last_removal <= @revision
-    and (every hunt in @open_hunts { hunt.has_next_drive(@results) })
+    and @hunts_can_go_on()
     and every load: Load, part: Part {
       (part.is_in(@plan) or not @results.has_passed(load, part))
         and not @results.has_failed_after(load, part, @revision)
-        and not @faces_block_after(part, @revision)
+        and not @was_recalled_after(part, @revision)
     }
 }
 
@@ -39,14 +39,18 @@ spec fn Floor.is_untouched(self, part: Part, seen: Int) -> Bool {
   }
 }
 
+pub spec fn Floor.was_recalled_after(self, part: Part, seen: Int) -> Bool {
+  part is :aisle(from, to) and @recalled_at.get(Ends { from, to }) is some(at) and at > seen
+}
+
 // Since the drive began, nothing that it got through has been touched, has failed for its load or
-// has been blamed for a block the other way.
+// has been recalled.
 spec fn Floor.is_fresh(self, driven: Drive) -> Bool {
   every part: Part {
     if driven.got_through(part) {
       @is_untouched(part, driven.seen)
         and not @results.has_failed_after(driven.load, part, driven.seen)
-        and not @faces_block_after(part, driven.seen)
+        and not @was_recalled_after(part, driven.seen)
     }
   }
 }
@@ -63,7 +67,7 @@ spec fn Floor.takes_passes(self, driven: Drive, is_history_full: Bool) -> Bool {
   @is_fresh(driven) and (driven.outcome is :clean or not is_history_full)
 }
 
-// Whether the part has a pass once this drive has been accepted, unless it `faces_new_block`.
+// Whether the part has a pass once this drive has been accepted, unless it's due for a recall.
 pub spec fn Floor.passes_after(
   self,
   driven: Drive,
@@ -89,7 +93,16 @@ spec fn keeps_failures(before: Results, after: Results, revision: Int) -> Bool {
   }
 }
 
-// ---- Blame
+// ---- Hunts and blame
+
+spec fn Floor.hunts_can_go_on(self) -> Bool {
+  every hunt in @open_hunts { hunt.has_next_drive(@results) }
+}
+
+// None of these is for an aisle's own drive that has had its repeat.
+spec fn are_unsettled(open: [Hunt]) -> Bool {
+  every hunt in open { hunt.needs_repeat or hunt.failure.path.size > 2 }
+}
 
 // Whether the part is blamed, or an open hunt could blame it with no further failure.
 spec fn Floor.accuses(self, load: Load, part: Part) -> Bool {
@@ -107,11 +120,12 @@ spec fn adds_no_suspicion(before: Floor, after: Floor) -> Bool {
   }
 }
 
-// Each result is as it was, unless it hadn't passed and is now blamed.
-spec fn only_blames(before: Results, after: Results, revision: Int) -> Bool {
+// Each result is as it was, unless it's a turn's that hadn't passed and is now blamed.
+spec fn only_blames_turns(before: Results, after: Results, revision: Int) -> Bool {
   every load: Load, part: Part {
     after.standing(load, part) == before.standing(load, part)
-      or (not before.has_passed(load, part)
+      or (part is :turn(..)
+        and not before.has_passed(load, part)
         and after.standing(load, part) is :failed(at, _)
         and at == revision)
   }
@@ -129,16 +143,13 @@ spec fn blames_come_from(open: [Hunt], before: Results, after: Results) -> Bool 
   }
 }
 
-// Whether this change got the aisle newly blamed for a block, with either load.
-pub spec fn is_newly_blocked(before: Results, after: Results, from: Place, to: Place) -> Bool {
-  any load: Load {
-    after.standing(load, :aisle(from, to)) is :failed(_, :blocked)
-      and before.standing(load, :aisle(from, to)) is not :failed(..)
+// Whether this is an aisle whose other direction got newly blamed for a block, with either load,
+// between these two sets of results.
+pub spec fn is_due_for_recall(before: Results, after: Results, part: Part) -> Bool {
+  part is :aisle(from, to) and any load: Load {
+    after.standing(load, :aisle(to, from)) is :failed(_, :blocked)
+      and before.standing(load, :aisle(to, from)) is not :failed(..)
   }
-}
-
-pub spec fn faces_new_block(before: Results, after: Results, part: Part) -> Bool {
-  part is :aisle(from, to) and is_newly_blocked(before, after, to, from)
 }
 
 // ---- Moves and plans

@@ -56,16 +56,19 @@ fn Floor.aisles_changed_under(self, driven: Drive) -> Set<Ends> {
 // The drive's clean piece, unless that's stale.
 fn Floor.fresh_piece(self, driven: Drive, changed: Set<Ends>) -> Drive? {
   piece = try driven.clean_piece()
-  is_stale = parts_of(piece.path).any(part => {
-    part.uses_any(changed)
-      or @results.has_failed_after(driven.load, part, driven.seen)
-      or @faces_block_after(part, driven.seen)
-  })
+  is_stale =
+    parts_of(piece.path).any(part => { part.uses_any(changed) or @is_overruled(driven, part) })
 
   if is_stale { none } else { piece }
 }
 
-// Whether this is an aisle whose other direction was newly blamed for a block after `seen`.
-pub fn Floor.faces_block_after(self, part: Part, seen: Int) -> Bool {
-  part is :aisle(from, to) and @blocked_opposite.get(Ends { from, to }) is some(at) and at > seen
+// Whether a failure or a recall that came after the drive began keeps it from passing this part.
+fn Floor.is_overruled(self, driven: Drive, part: Part) -> Bool {
+  claim result
+    == (@results.has_failed_after(driven.load, part, driven.seen)
+      or @was_recalled_after(part, driven.seen))
+
+  if @results.has_failed_after(driven.load, part, driven.seen) { return true }
+  :aisle(from, to) = part else return false
+  @recalled_at.get(Ends { from, to }) is some(revision) and revision > driven.seen
 }
