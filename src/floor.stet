@@ -5,6 +5,7 @@ part floor/blame, floor/drives, floor/moves, floor/plans, floor/specs, floor/sta
 
 import json { Json }
 import server/store
+import ./capacity { Capacity }
 import ./drive { crosses, Drive, Load, Part, parts_of }
 import ./hunts { Hunt }
 import ./plan { Ends, Place, Plan }
@@ -62,6 +63,6 @@ pub fn Floor.new(take first: Plan) -> Floor {
     unchanged_since: Map(),
   }
 
-  fresh.replan(first)
+  fresh.replan(first, :has_room)
   fresh
 }

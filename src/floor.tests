@@ -35,31 +35,34 @@ test "a drive from before a move is refused only if the move touched it" {
   var cafe = proven_cafe()
   seen = cafe.revision
   cafe.move_furniture(move_in("a-b"))
-  expect cafe.record(driven("T1-b-a", :soup, :clean, seen)) fails :changed_after(1)
-  cafe.record(driven("T1-b", :soup, :clean, seen))
-  expect cafe.record(driven("a-b", :soup, :clean, cafe.revision + 1)) fails :future_revision
+  expect cafe.record(driven("T1-b-a", :soup, :clean, seen), :has_room) fails :changed_after(1)
+  cafe.record(driven("T1-b", :soup, :clean, seen), :has_room)
+  expect cafe.record(
+    driven("a-b", :soup, :clean, cafe.revision + 1),
+    :has_room,
+  ) fails :future_revision
   expect report(edit cafe, "K-a-T1", :soup, :clean) fails :no_aisle_after(1)
 }
 
 test "a new plan keeps the results of the aisles that it leaves alone" {
   var cafe = proven_cafe(), wider = sketch("T1-b b-a a-K a-T2")
-  cafe.replan(wider)
+  cafe.replan(wider, :has_room)
   expect passes(cafe, :soup) == "+++++++++++"
 
   wider.aisles[0].length_cm = 150
-  cafe.replan(wider)
+  cafe.replan(wider, :has_room)
   expect passes(cafe, :soup) == "+++-----+++"
 }
 
 test "an aisle that's taken out and put back starts untested" {
   var cafe = proven_cafe()
   seen = cafe.revision
-  cafe.replan(sketch("K-a b-T1"))
+  cafe.replan(sketch("K-a b-T1"), :has_room)
   expect report(edit cafe, "a-b", :soup, :clean) fails :no_aisle_after(0)
 
-  cafe.replan(sketch("K-a a-b b-T1"))
+  cafe.replan(sketch("K-a a-b b-T1"), :has_room)
   expect passes(cafe, each(Load.all)) == "+---+++---+"
-  expect cafe.record(driven("a-b", :soup, :clean, seen)) fails :changed_after(0)
+  expect cafe.record(driven("a-b", :soup, :clean, seen), :has_room) fails :changed_after(0)
 }
 
 test "a clean drive that's reported late doesn't undo a failure" {
@@ -67,12 +70,12 @@ test "a clean drive that's reported late doesn't undo a failure" {
   if each(false, true) { report(edit cafe, "a-b", :soup, :spilled) }  // It may be known already.
   seen = cafe.revision
   report(edit cafe, "a-b-T1", :soup, :spilled)
-  expect cafe.record(driven("a-b", :soup, :clean, seen)) fails :failed_since
+  expect cafe.record(driven("a-b", :soup, :clean, seen), :has_room) fails :failed_since
 
   // A spill says nothing against an empty tray, and a late failure is still taken.
-  cafe.record(driven("a-b", :empty, :clean, seen))
-  cafe.record(driven("a-b", :empty, :blocked, seen))
-  expect cafe.record(driven("a-b", :empty, :clean, seen)) fails :failed_since
+  cafe.record(driven("a-b", :empty, :clean, seen), :has_room)
+  cafe.record(driven("a-b", :empty, :blocked, seen), :has_room)
+  expect cafe.record(driven("a-b", :empty, :clean, seen), :has_room) fails :failed_since
   report(edit cafe, "a-b", :soup, :clean)
   expect cafe.results.has_passed(:soup, :aisle("a", "b"))
 }
@@ -82,9 +85,9 @@ test "a late failure leaves a moved aisle's new passes alone, and starts no hunt
   seen = cafe.revision
   cafe.move_furniture(move_in("b-T1"))
   report(edit cafe, "a-b-T1-b-a", :soup, :clean)
-  expect cafe.record(driven("b-T1-b", :soup, :spilled, seen)) fails :changed_after(0)
+  expect cafe.record(driven("b-T1-b", :soup, :spilled, seen), :has_room) fails :changed_after(0)
 
-  cafe.record(driven("K-a-b-T1-b-a-K", :soup, :spilled, seen))
+  cafe.record(driven("K-a-b-T1-b-a-K", :soup, :spilled, seen), :has_room)
   expect passes(cafe, :soup) == "---+++++---" and passes(cafe, :empty) == "+++++++++++"
   expect cafe.open_hunts.is_empty()
 }

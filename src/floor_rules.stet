@@ -1,5 +1,6 @@
 // How a saved floor may change, given the event that its history records. `State.rules` holds every
 // route to these. They call none of the methods that make the changes.
+import ./capacity { Capacity }
 import ./drive { crosses, Drive, Load, Part }
 import ./floor { is_due_for_recall, Floor, redraws, redraws_aisle, touches_aisle }
 import ./plan { Place }
@@ -45,14 +46,14 @@ fn earns(driven: Drive, load: Load, part: Part) -> Bool {
 }
 
 // The floor is just what this event makes of it. Only proofs use this.
-pub spec fn is_effect(event: Event, was: Floor, now: Floor, is_history_full: Bool) -> Bool {
+pub spec fn is_effect(event: Event, was: Floor, now: Floor, history: Capacity) -> Bool {
   (event is :plan or identical(now.plan, was.plan))
     and (every load: Load, part: Part {
       now.results.has_passed(load, part)
-        == if touches(event, was, now, is_history_full, part) {
+        == if touches(event, was, now, history, part) {
           false
         } else if event is :drive(driven) {
-          was.passes_after(driven, is_history_full, load, part)
+          was.passes_after(driven, history, load, part)
             and not is_due_for_recall(was.results, now.results, part)
         } else {
           was.results.has_passed(load, part)
@@ -72,15 +73,15 @@ pub spec fn is_effect(event: Event, was: Floor, now: Floor, is_history_full: Boo
       if seen <= was.revision {
         now.is_unchanged(from, to, seen)
           == (was.is_unchanged(from, to, seen)
-            and not touches(event, was, now, is_history_full, :aisle(from, to)))
+            and not touches(event, was, now, history, :aisle(from, to)))
       }
     }
 }
 
-spec fn touches(event: Event, was: Floor, now: Floor, is_history_full: Bool, part: Part) -> Bool {
+spec fn touches(event: Event, was: Floor, now: Floor, history: Capacity, part: Part) -> Bool {
   match (event, part) {
     (:drive(_), _) => false
-    (:plan, _) => redraws(was.plan, now.plan, is_history_full, part)
+    (:plan, _) => redraws(was.plan, now.plan, history, part)
     (:move(moved), :aisle(from, to)) => touches_aisle(moved, from, to)
     (:move(moved), :turn(from, at, to)) =>
       touches_aisle(moved, from, at) or touches_aisle(moved, at, to)
@@ -106,12 +107,12 @@ pub proof fn full_history_gains_no_way(
   load: Load,
   path: [Place],
 ) {
-  require is_effect(:plan, was, now, true), approves(now, name, load, path)
+  require is_effect(:plan, was, now, :full), approves(now, name, load, path)
   claim approves(was, name, load, path)
 
   prove every i in 1..path.size { crosses(path, :aisle(path[i - 1], path[i])) }
   prove every i in 1..path.size {
-    not redraws_aisle(was.plan, now.plan, true, path[i - 1], path[i])
+    not redraws_aisle(was.plan, now.plan, :full, path[i - 1], path[i])
   }
 }
 
@@ -123,14 +124,14 @@ pub proof fn ending_a_way_takes_a_pass(
   load: Load,
   path: [Place],
 ) {
-  require is_effect(:plan, was, now, true), approves(was, name, load, path)
+  require is_effect(:plan, was, now, :full), approves(was, name, load, path)
   claim approves(now, name, load, path) or any i in 1..path.size {
     not now.results.has_passed(load, :aisle(path[i - 1], path[i]))
   }
 
   if every i in 1..path.size { now.results.has_passed(load, :aisle(path[i - 1], path[i])) } {
     prove every i in 1..path.size {
-      not redraws_aisle(was.plan, now.plan, true, path[i - 1], path[i])
+      not redraws_aisle(was.plan, now.plan, :full, path[i - 1], path[i])
     }
   }
 }

@@ -68,12 +68,12 @@ test "a failure over known trouble starts no hunt, and a clean drive clears the 
 
 test "a hunt ends when its drive is touched by a move or leaves the plan, and not otherwise" {
   var moved = failed_cafe(:empty, :blocked), cut = failed_cafe(:empty, :blocked)
-  moved.replan(sketch("K-a a-b b-c c-T1 K-T2"))
+  moved.replan(sketch("K-a a-b b-c c-T1 K-T2"), :has_room)
   moved.move_furniture(move_in("K-T2"))
   expect moved.open_hunts.size == 1
 
   moved.move_furniture(move_in("c-b"))
-  cut.replan(sketch("K-a a-b c-T1"))
+  cut.replan(sketch("K-a a-b c-T1"), :has_room)
   expect moved.open_hunts.is_empty() and cut.open_hunts.is_empty()
 }
 
@@ -109,7 +109,7 @@ test "a failure stops counting once its part passes for that load, or is touched
     :empty_pass => report(edit cafe, "K-T1", :empty, :clean)
     :soup_pass => report(edit cafe, "K-T1", :soup, :clean)
     :move => cafe.move_furniture(move_in("K-T1"))
-    :longer_aisle => cafe.replan(longer)
+    :longer_aisle => cafe.replan(longer, :has_room)
   }
 
   expect proposals.next(cafe)?.purpose == :prove_route

@@ -261,7 +261,7 @@ fn Setup.on(layout: Layout) -> Setup {
 fn Setup.aisles(self) -> List<Text> { @layout.aisles() }
 
 fn Setup.drive(edit self, places: Str, load: Load, outcome: Outcome) {
-  @cafe.record(Drive { path: path(places), load, outcome, seen: @cafe.revision })
+  @cafe.record(Drive { path: path(places), load, outcome, seen: @cafe.revision }, :has_room)
   @log.push(entry_for(@log, places, load, outcome))
 }
 
@@ -293,15 +293,15 @@ fn Setup.drive_late(edit self, places: Str, load: Load, outcome: Outcome, seen: 
   (stale, has_failed) = (@stale_aisles(places, seen), @has_failed_since(places, load, seen))
   late = Drive { path: path(places), load, outcome, seen }
   if is_off_plan and outcome is :clean {
-    expect @cafe.record(late) fails :changed_after(_) | :no_aisle_after(_)
+    expect @cafe.record(late, :has_room) fails :changed_after(_) | :no_aisle_after(_)
   } else if is_off_plan {
-    expect @cafe.record(late) fails :no_aisle_after(_)
+    expect @cafe.record(late, :has_room) fails :no_aisle_after(_)
   } else if stale == legs or (outcome is :clean and not stale.is_empty()) {
-    expect @cafe.record(late) fails :changed_after(_)
+    expect @cafe.record(late, :has_room) fails :changed_after(_)
   } else if has_failed and outcome is :clean {
-    expect @cafe.record(late) fails :failed_since
+    expect @cafe.record(late, :has_room) fails :failed_since
   } else {
-    @cafe.record(late)
+    @cafe.record(late, :has_room)
     @log.push(
       if stale.is_empty() {
         entry_for(@log, places, load, outcome)
@@ -334,9 +334,9 @@ fn Setup.stop(edit self, places: Str, load: Load, outcome: Outcome, reached: Siz
 
   stopped = Drive { path: path(places), load, outcome, seen, reached }
   if pieces.is_empty() {
-    expect @cafe.record(stopped) fails :changed_after(_)
+    expect @cafe.record(stopped, :has_room) fails :changed_after(_)
   } else {
-    @cafe.record(stopped)
+    @cafe.record(stopped, :has_room)
     @log.push(if pieces is [only] { only } else { :in_pieces(pieces) })
   }
 }
@@ -395,7 +395,7 @@ fn Setup.take_step(edit self, step: Step) {
     :redraw(edits, is_backward) => {
       before = copy @layout.lengths
       for change in edits.first_items(3) { @layout.apply(change) }
-      @cafe.replan(@layout.plan(is_backward))
+      @cafe.replan(@layout.plan(is_backward), :has_room)
       touched = possible_aisles.filter(aisle => before.get(aisle) != @layout.lengths.get(aisle))
       @log.push(:changed(touched, touched.filter(aisle => not @layout.lengths.has(aisle))))
     }
@@ -501,7 +501,7 @@ test "a failure takes back the same passes, whether it's reported before a move 
 
   // It may be refused, so long as that loses nothing.
   late.rearrange(upheavals.first_items(3))
-  late.cafe.record(Drive { path: path(places), load: :soup, outcome, seen }) catch _ {}
+  late.cafe.record(Drive { path: path(places), load: :soup, outcome, seen }, :has_room) catch _ {}
   for load in Load.all {
     expect passes_in(late.cafe, load) == passes_in(early.cafe, load)
   }

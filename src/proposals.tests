@@ -5,7 +5,7 @@ import ./samples { move_in, report, sketch }
 fn finish(edit cafe: Floor) -> List<Text> {
   var done = List<Text>()
   while next(cafe) is some(Proposal { path, load, .. }) {
-    cafe.record(Drive { path, load, outcome: :clean, seen: cafe.revision })
+    cafe.record(Drive { path, load, outcome: :clean, seen: cafe.revision }, :has_room)
     done.push("{load} {path.join("-")}")
   }
 

@@ -33,12 +33,12 @@ pub fn driven(places: Str, load: Load, outcome: Outcome, seen: Int = 1) -> Drive
 
 // Records a drive that began at the floor's latest revision.
 pub fn report(edit current: Floor, places: Str, load: Load, outcome: Outcome) {
-  current.record(driven(places, load, outcome, current.revision))
+  current.record(driven(places, load, outcome, current.revision), :has_room)
 }
 
 // The same for a drive that stopped at `path[reached]`.
 pub fn report_stop(edit current: Floor, places: Str, load: Load, outcome: Outcome, reached: Size) {
-  current.record(Drive { ..driven(places, load, outcome, current.revision), reached })
+  current.record(Drive { ..driven(places, load, outcome, current.revision), reached }, :has_room)
 }
 
 // A move that touches one aisle, such as "a-b".

@@ -8,6 +8,7 @@ import server/private_rows { Private }
 import server/saved_state { Tx }
 import server/verbs { Verbs }
 import ./access
+import ./capacity { Capacity }
 import ./drive { Drive, Load, Outcome, Part, Path }
 import ./floor { Floor, Move, Refusal }
 import ./floor_rules { is_effect }
@@ -87,8 +88,8 @@ fn enter_plan(caller: SignedIn<Text>, request: Request, id: Str, new: NewPlan) -
       if viewer.has_plan_after(state, seen, latest) { fail refusals.stale_plan() }
     }
 
-    is_history_full = state.is_history_full(id, latest + 1)
-    changed = with_plan(current, new.plan.value, is_history_full) catch Flaw(flaw) {
+    history = state.capacity(id, latest + 1)
+    changed = with_plan(current, new.plan.value, history) catch Flaw(flaw) {
       fail refusals.of_flaw(flaw)
     }
 
@@ -96,13 +97,13 @@ fn enter_plan(caller: SignedIn<Text>, request: Request, id: Str, new: NewPlan) -
   })
 }
 
-fn with_plan(take current: Floor?, new: Plan, is_history_full: Bool) -> Floor {
+fn with_plan(take current: Floor?, new: Plan, history: Capacity) -> Floor {
   claim if succeeds and current is some(was) and was.is_consistent() {
-    is_effect(:plan, was, result, is_history_full)
+    is_effect(:plan, was, result, history)
   }
 
   var changed = current else return Floor(new)
-  changed.replan(new, is_history_full)
+  changed.replan(new, history)
   changed
 }
 
@@ -173,8 +174,8 @@ fn report_drive(caller: SignedIn<Text>, request: Request, id: Str, new: DriveRep
 
     DriveReport { path, load, outcome, revision, reached } = new
     driven = Drive { path, load, outcome, seen: revision, reached }
-    is_history_full = state.is_history_full(id, current.revision + 1)
-    changed = with_drive(current, driven, is_history_full) catch Refusal(why) {
+    history = state.capacity(id, current.revision + 1)
+    changed = with_drive(current, driven, history) catch Refusal(why) {
       fail refusals.of_refusal(why)
     }
 
@@ -182,13 +183,13 @@ fn report_drive(caller: SignedIn<Text>, request: Request, id: Str, new: DriveRep
   })
 }
 
-fn with_drive(take current: Floor, driven: Drive, is_history_full: Bool) -> Floor {
+fn with_drive(take current: Floor, driven: Drive, history: Capacity) -> Floor {
   claim if succeeds and current.is_consistent() {
-    is_effect(:drive(driven), current, result, is_history_full)
+    is_effect(:drive(driven), current, result, history)
   }
 
   var changed = current
-  changed.record(driven, is_history_full)
+  changed.record(driven, history)
   changed
 }
 
@@ -199,14 +200,17 @@ fn report_move(caller: SignedIn<Text>, request: Request, id: Str, new: Move) -> 
 
   database.write(request, caller, (state, tx) => {
     current = floor_for(state, tx.user_id, id, :report_move)
-    changed = with_move(current, new) catch Refusal(why) { fail refusals.of_refusal(why) }
+    history = state.capacity(id, current.revision + 1)
+    changed = with_move(current, new, history) catch Refusal(why) { fail refusals.of_refusal(why) }
     Created(save(edit state, tx, id, changed, :move(new.without_repeats()))).respond()
   })
 }
 
-fn with_move(take current: Floor, moved: Move) -> Floor {
+// A move does the same whether or not the history is full. Only the claim needs to know which it
+// is, since the store's rule judges every kind of change by that.
+fn with_move(take current: Floor, moved: Move, history: Capacity) -> Floor {
   claim if succeeds and current.is_consistent() {
-    is_effect(:move(moved.without_repeats()), current, result, false)
+    is_effect(:move(moved.without_repeats()), current, result, history)
   }
 
   claim every load: Load, part: Part {

@@ -3,17 +3,13 @@ import json { Json }
 import server/private_rows { Private }
 import server/saved_state { Tx }
 import server/store
-import ./drive { Drive, Load, max_drive_aisles, Part }
+import ./capacity { Capacity }
+import ./drive { Drive, Load, Part }
 import ./floor { Floor, Move }
 import ./floor_rules
 
 pub const max_restaurants = 200  // for each owner
 pub const max_people = 50        // in each restaurant
-pub const max_history = 20_000   // entries for each restaurant
-
-// A history is also full once it names places this often, as the longest drives would. That bounds
-// its memory, and keeps it small enough to delete in one change.
-pub const max_history_names = max_history * (max_drive_aisles + 1)
 
 pub type RestaurantName = Text where 1 <= it.size <= 200
 
@@ -82,9 +78,9 @@ pub fn State.remove_restaurant(edit self, id: Str) {
   _ = @history.remove_range(:under(id))
 }
 
-// Whether this revision would be past the limits on the restaurant's history.
-pub fn State.is_history_full(self, id: Text, revision: Int) -> Bool {
-  revision > max_history or @history.sum_by(it => it.names, id) >= max_history_names
+// Whether the restaurant's history has room for this revision.
+pub fn State.capacity(self, id: Text, revision: Int) -> Capacity {
+  Capacity.of(revision, @history.sum_by(it => it.names, id))
 }
 
 fn State.is_owner(self, restaurant: Str, member: Str) -> Bool {
@@ -131,11 +127,7 @@ spec fn floors_follow_history(before: State, after: State) -> Bool {
     if before.saved_floor(id) is some(was) and after.saved_floor(id) is some(now) {
       identical(now, was)
         or (after.saved_event(id, now.revision) is some(event)
-          and if event is not :move(_) and before.is_history_full(id, now.revision) {
-            floor_rules.is_effect(event, was, now, true)
-          } else {
-            floor_rules.is_effect(event, was, now, false)
-          })
+          and floor_rules.is_effect(event, was, now, before.capacity(id, now.revision)))
     }
   }
 }
@@ -203,7 +195,7 @@ pub State is saved_state.Stored {
         floor_rules.has_only_earned_passes(old_row?.read(reader), now, entry.event)
       })
 
-      tx.guard_rule("a floor gains a pass only by a clean drive over it", is_earned)
+      tx.guard_rule("a floor gains a pass only where a drive got through", is_earned)
     } else {
       proved require passes_are_earned(before, after)
     }
@@ -223,7 +215,7 @@ pub State is saved_state.Stored {
     has_room = history.all_changes(before.history, ((id, revision), _, row) => {
       reader = private_rows.read_as(id)
       row is none
-        or not before.is_history_full(id, revision)
+        or before.capacity(id, revision) is :has_room
         or (before.floors.get(id)?.read(reader) is some(was)
           and floors.get(id)?.read(reader) is some(now)
           and now.results.aisle_pass_count() < was.results.aisle_pass_count())

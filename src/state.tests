@@ -152,8 +152,8 @@ test "only an installer reports a plan or a drive" {
   expect broken_by("max", state => save(edit state, moved_floor(), "max", :plan)) == rule
 }
 
-test "a floor gains a pass only by a clean drive over it" {
-  rule = "a floor gains a pass only by a clean drive over it"
+test "a floor gains a pass only where a drive got through" {
+  rule = "a floor gains a pass only where a drive got through"
   false_events: List<Event> = [
     :plan,
     :move(move_in("K-T1")),
@@ -211,7 +211,10 @@ test "a restaurant whose history has run past the limit can be deleted" {
 fn full_floor(drives: [Drive], take first: Floor = first_floor()) -> Floor {
   var full = first
   while full.revision < 20_000 - drives.size { full.move_furniture(move_in("K-T2")) }
-  for each_drive in drives { full.record(Drive { ..each_drive, seen: full.revision }) }
+  for each_drive in drives {
+    full.record(Drive { ..each_drive, seen: full.revision }, :has_room)
+  }
+
   full
 }
 
@@ -220,7 +223,7 @@ test "a full history still takes a move or a spill on an approved route" {
   spill = driven("K-T1", :soup, :spilled, full.revision)
   var moved = copy full, spilled = copy full
   moved.move_furniture(move_in("K-T1"))
-  spilled.record(spill)
+  spilled.record(spill, :full)
   expect broken_from(full, "max", state => save(edit state, moved, "max", :move(move_in("K-T1"))))
     == ""
   expect broken_from(full, "ida", state => save(edit state, spilled, "ida", :drive(spill))) == ""
@@ -236,13 +239,13 @@ fn apply(edit current: Floor, change: Change) -> Event {
     :drive(walk, load, outcome) => {
       carried: Load = if outcome is :spilled { :soup } else { load }
       done = driven(walks[walk], carried, outcome, current.revision)
-      current.record(done)
+      current.record(done, :full)
       :drive(done)
     }
     :stop(walk, choice) => {
       failure = driven(walks[walk], :soup, :spilled, current.revision)
       stopped = Drive { ..failure, reached: choice % (failure.path.size - 1) }
-      current.record(stopped, is_history_full: true)
+      current.record(stopped, :full)
       :drive(stopped)
     }
     :move(walk) => {
@@ -250,10 +253,7 @@ fn apply(edit current: Floor, change: Change) -> Event {
       :move(move_in(walks[walk]))
     }
     :replan(is_smaller) => {
-      current.replan(
-        sketch(if is_smaller { "K-T2" } else { "K-T1 K-T2 K-T3" }),
-        is_history_full: true,
-      )
+      current.replan(sketch(if is_smaller { "K-T2" } else { "K-T1 K-T2 K-T3" }), :full)
       :plan
     }
   }
@@ -337,8 +337,8 @@ test "whatever a plan makes of its places, a full history gains no approval and 
 // Returns the floor that's left once the rules have taken or refused the plan.
 fn after_plan(full: Floor, next: Plan) -> Floor {
   var changed = copy full, with_room = copy full
-  changed.replan(next, is_history_full: true)
-  with_room.replan(next)
+  changed.replan(next, :full)
+  with_room.replan(next, :has_room)
   is_taken = broken_from(full, "ann", state => save(edit state, changed, "ann", :plan)) == ""
   left = if is_taken { changed } else { copy full }
   expect approvals(full).has_all(approvals(left))

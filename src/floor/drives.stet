@@ -5,7 +5,7 @@ part of floor
 // counts against its other aisles, since the trouble may be in any of them. A drive that says where
 // it stopped is a clean piece and then a failed one, and is only refused if neither counts. Once
 // the history is full, only its failure can count.
-pub fn Floor.record(edit self, driven: Drive, is_history_full: Bool = false) {
+pub fn Floor.record(edit self, driven: Drive, history: Capacity) {
   claim if (old self).is_consistent() { @is_consistent() }
   claim if fails { identical(self, old self) } else { @revision == old @revision + 1 }
   claim identical(@plan, old @plan) and identical(@unchanged_since, old @unchanged_since)
@@ -26,7 +26,7 @@ pub fn Floor.record(edit self, driven: Drive, is_history_full: Bool = false) {
       } else {
         (driven.seen < @last_removal or @has_aisles_of(driven.path)) and match driven.reached {
           some(stop) => @is_unchanged(driven.path[stop], driven.path[stop + 1], driven.seen)
-            or (stop > 0 and (old self).takes_passes(driven, is_history_full))
+            or (stop > 0 and (old self).takes_passes(driven, history))
           none => any i in 1..driven.path.size {
             @is_unchanged(driven.path[i - 1], driven.path[i], driven.seen)
           }
@@ -43,8 +43,7 @@ pub fn Floor.record(edit self, driven: Drive, is_history_full: Bool = false) {
   // passing, apart from an aisle that it gets recalled.
   claim every load: Load, part: Part {
     if succeeds and not is_due_for_recall(old @results, @results, part) {
-      @results.has_passed(load, part)
-        == (old self).passes_after(driven, is_history_full, load, part)
+      @results.has_passed(load, part) == (old self).passes_after(driven, history, load, part)
     }
   }
 
@@ -124,16 +123,12 @@ pub fn Floor.record(edit self, driven: Drive, is_history_full: Bool = false) {
 
   if driven.seen > @revision { fail Refusal.future_revision }
   changed = @aisles_changed_under(driven)
-  passed = if is_history_full and driven.reached is not none {
-    none
-  } else {
-    @fresh_piece(driven, changed)
-  }
+  passed = if history.counts_clean_piece(driven) { @fresh_piece(driven, changed) } else { none }
 
   // What it got through passes just when the claims say so.
   prove every part: Part {
     (passed is some(piece) and crosses(piece.path, part))
-      == (driven.got_through(part) and @takes_passes(driven, is_history_full))
+      == (driven.got_through(part) and @takes_passes(driven, history))
   }
 
   failed = driven.failed_parts().filter(part => not part.uses_any(changed))

@@ -2,9 +2,8 @@
 part of floor
 
 // Results stay for the aisles that keep their ends and their length. Once the history is full,
-// those ends also have to keep their kinds, so that the plan approves nothing, and takes back a
-// pass if it ends an approval.
-pub fn Floor.replan(edit self, take next: Plan, is_history_full: Bool = false) {
+// those ends also have to keep their kinds.
+pub fn Floor.replan(edit self, take next: Plan, history: Capacity) {
   claim if (old self).is_consistent() { @is_consistent() }
   claim adds_no_suspicion(old self, self)
   claim fails == (next.validate() fails _)
@@ -19,7 +18,7 @@ pub fn Floor.replan(edit self, take next: Plan, is_history_full: Bool = false) {
   }
 
   claim every load: Load, part: Part {
-    if succeeds and redraws(old @plan, next, is_history_full, part) {
+    if succeeds and redraws(old @plan, next, history, part) {
       @results.standing(load, part) is :untested | :withdrawn(_)
     } else {
       @results.standing(load, part) == (old @results).standing(load, part)
@@ -31,7 +30,7 @@ pub fn Floor.replan(edit self, take next: Plan, is_history_full: Bool = false) {
     if succeeds {
       @is_unchanged(from, to, seen)
         == (next.has_aisle(from, to)
-          and if redraws_aisle(old @plan, next, is_history_full, from, to) {
+          and if redraws_aisle(old @plan, next, history, from, to) {
             seen >= @revision
           } else {
             (old self).is_unchanged(from, to, seen)
@@ -61,19 +60,18 @@ pub fn Floor.replan(edit self, take next: Plan, is_history_full: Bool = false) {
   removed = Set.of(before.keys().filter(ends => not after.has(ends)))
   changed = Set.of(after.keys().filter(ends => {
     before.get(ends) != after.get(ends)
-      or (is_history_full
-        and [ends.from, ends.to].any(name => @plan.kind_of(name) != next.kind_of(name)))
+      or history.touches_place(@plan, next, ends.from)
+      or history.touches_place(@plan, next, ends.to)
   }))
 
   // These two sets are the aisles that it redraws.
   prove every ends: Ends {
     (removed.has(ends) or changed.has(ends))
-      == redraws_aisle(@plan, next, is_history_full, ends.from, ends.to)
+      == redraws_aisle(@plan, next, history, ends.from, ends.to)
   }
 
   prove every part: Part {
-    (part.uses_any(removed) or part.uses_any(changed))
-      == redraws(@plan, next, is_history_full, part)
+    (part.uses_any(removed) or part.uses_any(changed)) == redraws(@plan, next, history, part)
   }
 
   @results.forget(removed)
@@ -88,7 +86,7 @@ pub fn Floor.replan(edit self, take next: Plan, is_history_full: Bool = false) {
     @unchanged_since.get(ends)
       == if not next.has_aisle(ends.from, ends.to) {
         none
-      } else if redraws_aisle(@plan, next, is_history_full, ends.from, ends.to) {
+      } else if redraws_aisle(@plan, next, history, ends.from, ends.to) {
         some(@revision)
       } else {
         (old @unchanged_since).get(ends)

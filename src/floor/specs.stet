@@ -63,23 +63,21 @@ spec fn Floor.is_failed_by(self, driven: Drive, part: Part) -> Bool {
 }
 
 // Whether what the drive got through passes, if it's accepted.
-spec fn Floor.takes_passes(self, driven: Drive, is_history_full: Bool) -> Bool {
-  @is_fresh(driven) and (driven.outcome is :clean or not is_history_full)
+spec fn Floor.takes_passes(self, driven: Drive, history: Capacity) -> Bool {
+  @is_fresh(driven) and (driven.outcome is :clean or history is :has_room)
 }
 
 // Whether the part has a pass once this drive has been accepted, unless it's due for a recall.
 pub spec fn Floor.passes_after(
   self,
   driven: Drive,
-  is_history_full: Bool,
+  history: Capacity,
   load: Load,
   part: Part,
 ) -> Bool {
   not (@is_failed_by(driven, part) and driven.speaks_against(load))
     and (@results.has_passed(load, part)
-      or (@takes_passes(driven, is_history_full)
-        and driven.got_through(part)
-        and driven.speaks_for(load)))
+      or (@takes_passes(driven, history) and driven.got_through(part) and driven.speaks_for(load)))
 }
 
 // Each failure is remembered until its part passes, and none gets a later revision than this one.
@@ -171,20 +169,20 @@ spec fn Floor.is_touched(self, moved: Move, from: Place, to: Place) -> Bool {
 pub spec fn redraws_aisle(
   before: Plan,
   after: Plan,
-  is_history_full: Bool,
+  history: Capacity,
   from: Place,
   to: Place,
 ) -> Bool {
   before.length(from, to) != after.length(from, to)
-    or (is_history_full
+    or (history is :full
       and after.has_aisle(from, to)
       and (before.kind_of(from) != after.kind_of(from) or before.kind_of(to) != after.kind_of(to)))
 }
 
-pub spec fn redraws(before: Plan, after: Plan, is_history_full: Bool, part: Part) -> Bool {
+pub spec fn redraws(before: Plan, after: Plan, history: Capacity, part: Part) -> Bool {
   match part {
-    :aisle(from, to) => redraws_aisle(before, after, is_history_full, from, to)
-    :turn(from, at, to) => redraws_aisle(before, after, is_history_full, from, at)
-      or redraws_aisle(before, after, is_history_full, at, to)
+    :aisle(from, to) => redraws_aisle(before, after, history, from, to)
+    :turn(from, at, to) => redraws_aisle(before, after, history, from, at)
+      or redraws_aisle(before, after, history, at, to)
   }
 }
