@@ -2,13 +2,13 @@
 // words. The model names a part by its places, as in "K-a" or "K-a-b", and calls nothing of the
 // program's.
 import ./approval
-import ./detours
 import ./drive { Drive, Load, Outcome, Part }
 import ./floor { Floor, Move }
 import ./overview { Report, Trouble }
 import ./plan { Aisle, Length, Place, Plan }
 import ./proposals { Proposal }
 import ./samples { move_in, path }
+import ./shortening
 
 const possible_aisles: List<Text> = [
   "K-a", "a-T1", "T1-T2", "a-b", "b-T2", "K-b", "b-T3", "K-T1", "a-T3",
@@ -964,7 +964,7 @@ fn Setup.expect_shortening(self) {
     expect proposal.purpose is :shorten_route and proposal.load == load
 
     // Several ways may tie, so the program says which it chose.
-    way = detours.best_shortcut(@cafe, load, approval.survey(@cafe, load).approved)
+    way = shortening.best_shortcut(@cafe, load, approval.survey(@cafe, load).approved)
       else panic("a route is a detour")
     stop = way.find_where(place => place == name) else panic("the way misses its table")
     parts = @expect_cheapest(open, name, way[..stop + 1], way[stop..])

@@ -1,12 +1,13 @@
 // Chooses the trial drive that the installer should do next.
 import json { Json }
 import ./approval { Candidate, has_no_way, is_proven, Route }
-import ./detours
-import ./drive { crosses, Load, max_drive_aisles, Part, parts_of, Path }
+import ./drive { Load, Part, Path }
 import ./floor { Floor }
 import ./hunts { Hunt }
 import ./plan { Place }
-import ./rounds { avoids_blame }
+import ./rounds
+import ./shortening
+import ./trials { avoids_blame, tests_something }
 
 pub type Purpose = prove_route | locate_trouble | shorten_route
 
@@ -79,7 +80,7 @@ pub fn next(current: Floor, at: Place? = none, shorten: Bool = false) -> Proposa
   }
 
   // Soup goes last, since a blocked aisle is better found without it.
-  var shortening: Proposal? = none
+  var shortcut: Proposal? = none
   for load in [Load.empty, Load.soup] {
     tables = approval.survey(current, load)
     if not tables.waiting.is_empty() {
@@ -88,19 +89,13 @@ pub fn next(current: Floor, at: Place? = none, shorten: Bool = false) -> Proposa
       return propose(current, at, path, load, :prove_route)
     }
 
-    if shorten and shortening is none {
-      path = trial_to_shorten(current, load, tables.approved) else continue
-      shortening = propose(current, at, path, load, :shorten_route)
+    if shorten and shortcut is none {
+      path = shortening.trial(current, load, tables.approved) else continue
+      shortcut = propose(current, at, path, load, :shorten_route)
     }
   }
 
-  shortening
-}
-
-spec fn tests_something(current: Floor, load: Load, path: [Place]) -> Bool {
-  any part: Part {
-    crosses(path, part) and not current.results.has_passed(load, part)
-  }
+  shortcut
 }
 
 fn propose(current: Floor, at: Place?, path: Path, load: Load, purpose: Purpose) -> Proposal {
@@ -116,38 +111,8 @@ fn most_useful(current: Floor, load: Load, waiting: [Candidate]) -> Path {
     for part in current.results.unproven(load, candidate.trip.path()) { points.increment(part) }
   }
 
-  trials = waiting.map(candidate => trial_along(current, load, candidate.trip.path()))
-  trials.min_by(path => {
+  paths = waiting.map(candidate => trials.along(current, load, candidate.trip.path()))
+  paths.min_by(path => {
     (-current.results.unproven(load, path).sum(part => points[part]), path.size)
   }) else panic("a table is waiting")
-}
-
-// Returns none if none of these routes is a detour.
-fn trial_to_shorten(current: Floor, load: Load, approved: [Route]) -> Path? {
-  claim if result is some(path) {
-    tests_something(current, load, path) and avoids_blame(current, load, path)
-  }
-
-  way = try detours.best_shortcut(current, load, approved)
-  path = trial_along(current, load, detours.unproven_piece(current.results, load, way))
-  if parts_of(path).any(part => current.results.is_ruled_out(load, part)) {
-    panic("the search avoids what's blamed")
-  }
-
-  path
-}
-
-// The piece of a table's way from its first unproven part to the last that fits in one drive.
-fn trial_along(current: Floor, load: Load, path: [Place]) -> Path {
-  claim tests_something(current, load, result)
-
-  parts = parts_of(path)
-  first = parts.find_where(part => not current.results.has_passed(load, part))
-    else panic("a way that has all passed is approved")
-
-  // A drive of n aisles has 2n - 1 parts, and begins with an aisle.
-  in_reach = parts.first_items(first - first % 2 + 2 * max_drive_aisles - 1)
-  last = in_reach.find_last_where(part => not current.results.has_passed(load, part))
-    else panic("the first unproven part is in reach")
-  drive.stretch(path, first, last)
 }

@@ -1,25 +1,16 @@
 // Drives that begin where the robot stands: a round from table to table, and the approach to a
 // drive that begins elsewhere.
 import ./approval { Route, Survey }
-import ./detours { is_detour }
+import ./detours
 import ./drive { crosses, Load, max_drive_aisles, Part, parts_of, Path }
 import ./floor { Floor }
 import ./plan { Place, Plan }
 import ./results { Results }
+import ./trials { avoids_blame }
 import ./trips { Navigator, Trip }
 
 pub spec fn is_round(current: Floor, load: Load, at: Place, path: [Place]) -> Bool {
   path.first() == at and avoids_blame(current, load, path)
-}
-
-// The path crosses nothing that's blamed for its load or for an empty tray.
-pub spec fn avoids_blame(current: Floor, load: Load, path: [Place]) -> Bool {
-  every part: Part {
-    if crosses(path, part) {
-      current.results.standing(load, part) is not :failed(..)
-        and current.results.standing(:empty, part) is not :failed(..)
-    }
-  }
 }
 
 // More than all of a drive's lengths and tests can cost, so the way with the fewest aisles wins.
@@ -80,15 +71,9 @@ fn drives_any(path: [Place], parts: Set<Part>) -> Bool {
 // round drove past it. The report's ways won't do, since they grow longer as they follow earlier
 // rounds.
 fn ways_to_prove(drawn: Plan, shortest: [Trip?], approved: [Route]) -> List<List<Place>> {
-  approved_cm = Map.of(approved, route => (route.table, route.length_cm))
-  var ways = List<List<Place>>()
-  for at, name in drawn.tables {
-    trip = shortest[at] else continue
-    if approved_cm.get(name) is some(length) and not is_detour(length, trip) { continue }
-    ways.push(trip.path())
-  }
-
-  ways
+  detours.compare(shortest, detours.route_lengths(drawn, approved))
+    .filter(it => it.route_cm is none or it.is_detour())
+    .map(it => it.shortest.path())
 }
 
 // A round that's being planned.
@@ -141,8 +126,8 @@ fn trim_ends(edit path: List<Place>, is_done: fn(Part) -> Bool) {
 // Once no table waits, no round follows to mend a detour. If this one would leave such a detour,
 // returns as much of it as leaves a table waiting.
 fn Draft.short_of_last_detours(self, drawn: Plan, shortest: [Trip?]) -> List<Place>? {
-  detours = try @detours_left(@path.size, drawn, shortest)
-  if detours == 0 { return none }
+  detour_count = try @detours_left(@path.size, drawn, shortest)
+  if detour_count == 0 { return none }
   sizes = List.filled_by(@path.size, at => at + 1)
   @path.first_items(sizes.partition_point(size => @detours_left(size, drawn, shortest) is none))
 }
@@ -155,13 +140,9 @@ fn Draft.detours_left(self, size: Size, drawn: Plan, shortest: [Trip?]) -> Int? 
     if planned.has(part) or @known.has_passed(@load, part) { 0 } else { none }
   })
 
-  var count = 0
-  for at, way in shortest {
-    trip = way else continue
-    if is_detour(try routes[at]?.length_cm, trip) { count += 1 }
-  }
-
-  count
+  tables = detours.compare(shortest, routes.map(route => route?.length_cm))
+  if tables.any(it => it.route_cm is none) { return none }
+  tables.count(it => it.is_detour())
 }
 
 // The way leads between these places, and no failure counts against an empty tray anywhere on it.
