@@ -13,9 +13,6 @@ pub spec fn is_round(current: Floor, load: Load, at: Place, path: [Place]) -> Bo
   path.first() == at and avoids_blame(current, load, path)
 }
 
-// More than all of a drive's lengths and tests can cost, so the way with the fewest aisles wins.
-const aisle_cost: u32 = 10_000_000
-
 // Returns none if no drive from this place reaches a test that a table is waiting for.
 pub fn round(current: Floor, load: Load, at: Place, tables: Survey) -> Path? {
   claim if result is some(path) { is_round(current, load, at, path) }
@@ -28,43 +25,59 @@ pub fn round(current: Floor, load: Load, at: Place, tables: Survey) -> Path? {
   path
 }
 
+// A round has to drive a test that the report lists. It follows the tables' shortest ways if they
+// have one, and otherwise begins with the nearest. Either may then be cut short.
 fn plan_round(current: Floor, load: Load, at: Place, tables: Survey) -> Path? {
+  listed = listed_tests(current, load, tables)
+  shortest = shortest_ways(current, load)
+  navigator = by_fewest_aisles(current, load)
+  var draft = Draft { navigator, known: current.results, load, path: [at] }
+  var ways = ways_to_prove(current.plan, shortest, tables.approved)
+  draft.trim(edit ways)
+
+  draft.add_all_that_fit(ways)
+  if not drives_any(draft.path, listed) {
+    // The short ways are out of reach, or aren't the ones that the report lists.
+    draft.start_over_with(listed, ways)
+    if not drives_any(draft.path, listed) { return none }
+  }
+
+  match draft.short_of_last_detours(current.plan, shortest) {
+    some(cut) if drives_any(cut, listed) => cut
+    else => draft.path
+  }
+}
+
+fn listed_tests(current: Floor, load: Load, tables: Survey) -> Set<Part> {
   var listed = Set<Part>()
   for candidate in tables.waiting {
     listed.extend(current.results.unproven(load, candidate.trip.path()))
   }
 
-  navigator = Navigator(current.plan, part => {
-    cost = try approval.cost_to_prove(current, load, part)
-    if part is :aisle(..) { cost + aisle_cost } else { cost }
-  })
-
-  // Each test counts as a centimeter, to break ties.
-  shortest = trips.cheapest(current.plan, part => {
-    approval.cost_to_prove(current, load, part).map(cost => min(cost, 1))
-  })
-
-  var ways = ways_to_prove(current.plan, shortest, tables.approved)
-  var draft = Draft { navigator, known: current.results, load, path: [at] }
-  draft.trim(edit ways)
-  draft.add_all_that_fit(ways)
-  if not drives_any(draft.path, listed) {
-    // The short ways are out of reach, or aren't the ones that the report lists.
-    var tests = listed.map(part => part.own_drive())
-    draft.path = [at]
-    while draft.add_nearest(edit tests) { draft.add_all_that_fit(ways) }
-  }
-
-  if draft.short_of_last_detours(current.plan, shortest) is some(path)
-      and drives_any(path, listed) {
-    return path
-  }
-
-  if drives_any(draft.path, listed) { draft.path } else { none }
+  listed
 }
 
 fn drives_any(path: [Place], parts: Set<Part>) -> Bool {
   parts_of(path).any(part => parts.has(part))
+}
+
+// The ways that a round aims for become the tables' routes, so they go by length. Each test counts
+// as a centimeter, to break ties.
+fn shortest_ways(current: Floor, load: Load) -> List<Trip?> {
+  trips.cheapest(current.plan, part => {
+    approval.cost_to_prove(current, load, part).map(cost => min(cost, 1))
+  })
+}
+
+// More than all of a drive's lengths and tests can cost, so the way with the fewest aisles wins.
+const aisle_cost: u32 = 10_000_000
+
+// Between those ways, a round goes by the count of aisles, since that's what limits a drive.
+fn by_fewest_aisles(current: Floor, load: Load) -> Navigator {
+  Navigator(current.plan, part => {
+    cost = try approval.cost_to_prove(current, load, part)
+    if part is :aisle(..) { cost + aisle_cost } else { cost }
+  })
 }
 
 // The shortest way of each table that's waiting, or is approved by a detour, as one may be if a
@@ -81,6 +94,13 @@ type Draft { navigator: read Navigator, known: read Results, load: Load, path: L
 
 fn Draft.add_all_that_fit(edit self, take goals: List<List<Place>>) {
   while @add_nearest(edit goals) {}
+}
+
+// Goes to the nearest of these tests, then along each of the ways that fits, and so on.
+fn Draft.start_over_with(edit self, tests: Set<Part>, ways: [List<Place>]) {
+  @path.truncate(1)
+  var goals = tests.map(part => part.own_drive())
+  while @add_nearest(edit goals) { @add_all_that_fit(ways) }
 }
 
 // Adds the goal that can be finished in the fewest aisles, and returns false if none fits. Only a
