@@ -34,9 +34,9 @@ pub fn cheapest(drawn: Plan, surcharge: fn(Part) -> u32?) -> List<Trip?> {
   }
 
   roads = Roads.of(drawn, surcharge)
-  outward = search(roads.home() + 1, roads.edges, roads.costs, roads.start())
+  outward = roads.search(roads.edges, roads.start())
   backward = roads.edges.map(((from, to)) => (to, from))
-  homeward = search(roads.home() + 1, backward, roads.costs, roads.home())
+  homeward = roads.search(backward, roads.home())
   prove every path: List<Place> {
     if roads.can_follow(path) and path.size <= 1_000_000 {
       every step in 1..path.size {
@@ -61,6 +61,12 @@ data Roads { legs: List<Leg>, edges: List<(Int, Int)>, costs: List<u32> }
 
 fn Roads.start(self) -> Size { @legs.size }
 fn Roads.home(self) -> Size { @legs.size + 1 }
+fn Roads.node_count(self) -> Size { @legs.size + 2 }
+
+// `edges` is the roads' own, or the same with each one turned round.
+fn Roads.network(self, edges: [(Int, Int)]) -> graph.Network {
+  graph.Network.from_edges(@node_count(), edges) else panic("each edge joins two nodes")
+}
 
 // The node for the aisle that leads to `path[step]`, with the start and home at either end.
 spec fn Roads.node(self, path: [Place], step: Int) -> Int {
@@ -159,13 +165,11 @@ spec fn spreads(paths: graph.ShortestPaths, edges: [(Int, Int)]) -> Bool {
   }
 }
 
-fn search(node_count: Size, edges: [(Int, Int)], costs: [u32], from: Size) -> graph.ShortestPaths {
+fn Roads.search(self, edges: [(Int, Int)], from: Size) -> graph.ShortestPaths {
   claim is_within(result, from, 0) and spreads(result, edges)
 
-  network = graph.Network.from_edges(node_count, edges) else panic("each edge joins two nodes")
-
   // allow(slow-guard): the list that it checks has one node.
-  network.shortest_paths([from], costs)
+  @network(edges).shortest_paths([from], @costs)
 }
 
 proof fn reaches_outward(roads: Roads, outward: graph.ShortestPaths, path: [Place]) {
@@ -231,8 +235,7 @@ pub type Navigator { roads: Roads, network: graph.Network, nodes: Map<Ends, Size
 // `surcharge` is as for `cheapest`.
 pub fn Navigator.new(drawn: Plan, surcharge: fn(Part) -> u32?) -> Navigator {
   roads = Roads.of(drawn, surcharge)
-  network =
-    graph.Network.from_edges(roads.home() + 1, roads.edges) else panic("each edge joins two nodes")
+  network = roads.network(roads.edges)
   var nodes = Map<Ends, Size>()
   for at, leg in roads.legs { nodes[leg.ends] = at }
   Navigator { roads, network, nodes }
@@ -261,16 +264,19 @@ pub fn Navigator.extended(
 // The search begins with the path's last aisle, so the turn at its end counts. A robot that hasn't
 // set off may leave by any aisle.
 fn Navigator.search_from(self, path: [Place]) -> graph.ShortestPaths {
-  starts = @nodes.filter_map((ends, at) => {
+  var frontier = graph.Search(@roads.node_count()), starts = List<graph.Step>()
+  for at, leg in @roads.legs {
+    // This spares `start` a check of the whole list.
+    invariant every step in starts { step.to < @roads.legs.size }
+
     is_start = match path.last_items(2) {
-      [from, to] => ends.from == from and ends.to == to
-      else => ends.from == path[0]
+      [from, to] => leg.ends.from == from and leg.ends.to == to
+      else => leg.ends.from == path[0]
     }
 
-    if is_start { graph.Step { to: at, cost: @roads.legs[at].cost } } else { none }
-  })
+    if is_start { starts.push(graph.Step { to: at, cost: leg.cost }) }
+  }
 
-  var frontier = graph.Search(@network.graph.node_count)
   frontier.start(starts)
   while frontier.next() is not none { frontier.relax_out_edges(@network, @roads.costs, _ => 0) }
   frontier.paths
