@@ -4,7 +4,7 @@ import server/access_test { Customer }
 import server/request_search
 import server/scenarios
 import ./samples { move_in, sketch }
-import ./scenes { hire, log_in, open_restaurant, post_drive, sign_up, with_server }
+import ./scenes { hire, log_in, open_restaurant, post_drive, put_plan, sign_up, with_server }
 
 fn set_up_customer(name: Str) -> Customer {
   (owner, spare) = (sign_up(name), log_in(name))
@@ -12,7 +12,7 @@ fn set_up_customer(name: Str) -> Customer {
   cafe = open_restaurant(owner)
   _ = hire(owner, cafe, manager, "manager")
   installer_id = hire(owner, cafe, installer, "installer")
-  _ = owner.put("{cafe}/plan", json.encode(sketch("K-{name} {name}-T1 {name}-T2")))
+  _ = put_plan(owner, cafe, sketch("K-{name} {name}-T1 {name}-T2"))
   _ = post_drive(owner, cafe, "K-{name}-T1-{name}-K", "soup", "clean", 1)
   _ = post_drive(owner, cafe, "K-{name}-T2-{name}", "empty", "blocked", 2)
   for seen in [3, 4] {

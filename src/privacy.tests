@@ -1,10 +1,9 @@
 // Each scene runs with a secret and without it. The outsiders then call every route, including any
 // that's added later, and have to be sent the same in both.
-import json
 import server/scenarios { anonymous }
 import server/two_worlds
 import ./samples { sketch }
-import ./scenes { hire, open_with_plan, post_drive, sign_up, with_server }
+import ./scenes { hire, open_with_plan, post_drive, put_plan, sign_up, with_server }
 
 test "an outsider can't tell that a restaurant exists" with scenarios {
   set_time_limit(2m)
@@ -38,7 +37,7 @@ test "someone who has left can't tell what happens there" with scenarios {
     _ = open_with_plan(bo, "K-T1")
     expect ann.delete("{cafe}/people/{hire(ann, cafe, bo, "installer")}").status() == 204
     _ = worlds.secretly(owner: ann, outsiders: [bo], () => match secret {
-      :plan => ann.put("{cafe}/plan", json.encode(sketch("K-a a-T1")))
+      :plan => put_plan(ann, cafe, sketch("K-a a-T1"))
       :drive => post_drive(ann, cafe, "K-T1", "soup", "spilled", 1)
       :move => ann.post("{cafe}/moves", `{"places":["T1"],"note":"by the window"}`)
       :hiring => ann.post("{cafe}/people", `{"name":"max","role":"manager"}`)

@@ -1,7 +1,10 @@
 import tasks
 import server/scenarios
 import ./samples { sketch }
-import ./scenes { hire, open_restaurant, open_with_plan, post_drive, sign_up, with_server }
+import ./scenes {
+  cut_power, drive_now, hire, next_for, open_restaurant, open_with, open_with_plan, post_drive,
+  proposal_for, put_plan, report_of, routes_in, sign_up, with_server,
+}
 
 test "an installer enters the plan, and a manager can only read it" with scenarios {
   with_server(() => {
@@ -10,13 +13,13 @@ test "an installer enters the plan, and a manager can only read it" with scenari
     _ = hire(ann, cafe, max, "manager")
     expect max.get("{cafe}/plan").text_at("error") == "no_plan"
 
-    drawn = json.encode(sketch("K-a a-T1"))
-    expect max.put("{cafe}/plan", drawn).status() == 403
-    expect ann.put("{cafe}/plan", drawn).int_at("revision") == 1
+    drawn = sketch("K-a a-T1")
+    expect put_plan(max, cafe, drawn).status() == 403
+    expect put_plan(ann, cafe, drawn).int_at("revision") == 1
 
-    refused = ann.put("{cafe}/plan", json.encode(sketch("K-a a-K")))
+    refused = put_plan(ann, cafe, sketch("K-a a-K"))
     expect refused.status() == 422 and refused.contains("aisles[1]")
-    expect max.get("{cafe}/plan").json_at("plan") == drawn
+    expect max.get("{cafe}/plan").json_at("plan") == json.encode(drawn)
   })
 }
 
@@ -91,8 +94,7 @@ test "the manager gets the routes, and the retests after a move" with scenarios 
     _ = post_drive(ann, cafe, "K-T1-K-T2-K", "empty", "clean", 1)
     for seen in [2, 3] { _ = post_drive(ann, cafe, "K-T1", "soup", "spilled", seen) }
     _ = max.post("{cafe}/moves", `{"places":["T2"]}`)
-    scenarios.power_loss()
-    scenarios.start([])
+    cut_power()
 
     shown = max.get("{cafe}/report")
     expect shown.json_at("approved_routes")
@@ -141,14 +143,13 @@ test "after a power failure, older drives are still shut out and a hunt goes on"
     cafe = open_with_plan(ann, "K-T1 K-T2 K-T3 K-T4")
     var longer = sketch("K-T1 K-T2 K-T3 K-T4")
     longer.aisles[0].length_cm = 150
-    expect ann.put("{cafe}/plan", json.encode(longer)).status() == 200
+    expect put_plan(ann, cafe, longer).status() == 200
     expect ann.post("{cafe}/moves", `{"places":["T2"]}`).status() == 201
     expect post_drive(ann, cafe, "K-T3-K", "soup", "spilled", 3).status() == 201
     (shown, proposed) = (ann.get("{cafe}/report"), ann.get("{cafe}/next-drive"))
     expect proposed.text_at("drive.purpose") == "locate_trouble"
 
-    scenarios.power_loss()
-    scenarios.start([])
+    cut_power()
     expect ann.get("{cafe}/report").body == shown.body
     expect ann.get("{cafe}/next-drive").body == proposed.body
 
@@ -170,14 +171,13 @@ test "a spill still counts if furniture has since moved further along its path" 
     cafe = open_with_plan(ann, "K-T1 T1-T2")
     expect post_drive(ann, cafe, "K-T1-K", "soup", "clean", 1).status() == 201
     changed = if is_removed {
-      ann.put("{cafe}/plan", json.encode(sketch("K-T1")))
+      put_plan(ann, cafe, sketch("K-T1"))
     } else {
       ann.post("{cafe}/moves", `{"places":["T2"]}`)
     }
 
     expect changed.int_at("revision") == 3
-    scenarios.power_loss()
-    scenarios.start([])
+    cut_power()
 
     spill = post_drive(ann, cafe, "K-T1-T2-T1-K", "soup", "spilled", 2)
     expect ann.get("{cafe}/report").json_at("approved_routes")
@@ -236,25 +236,6 @@ test "a report with very long routes isn't cut off by the CPU limit" with scenar
   })
 }
 
-// Reports a drive that quotes the latest revision.
-fn drive_now(
-  installer: scenarios.TestClient,
-  cafe: Str,
-  places: Str,
-  load: Str,
-  outcome: Str,
-  reached: Int? = none,
-) {
-  revision = installer.get("{cafe}/plan").int_at("revision")
-  expect post_drive(installer, cafe, places, load, outcome, revision, reached).status() == 201
-}
-
-// The next drive, as in "K-T1 soup locate_trouble".
-fn next_for(installer: scenarios.TestClient, cafe: Str) -> Text? {
-  next = try json.decode<NextDrive>(installer.get("{cafe}/next-drive").body).drive
-  "{next.path.join("-")} {next.load} {next.purpose}"
-}
-
 test "a drive that a guest blocked is tried again, and its table is approved" with scenarios {
   with_server(() => {
     ann = sign_up("ann")
@@ -303,8 +284,7 @@ test "clean aisles don't get a turn blamed before its repeat, which outlasts a r
     expect shown.json_at("is_finished") == "false"
     expect next_for(ann, cafe) == "K-T1-K empty locate_trouble"
 
-    scenarios.power_loss()
-    scenarios.start([])
+    cut_power()
     expect next_for(ann, cafe) == "K-T1-K empty locate_trouble"
   })
 }
@@ -380,8 +360,7 @@ test "a stopped drive approves the tables before the stop" with scenarios {
     expect shown.json_at("waiting.0") == `{"table":"T2","load":"empty","tests_left":5}`
     expect next_for(ann, cafe) == "K-a-T2 empty locate_trouble"
 
-    scenarios.power_loss()
-    scenarios.start([])
+    cut_power()
     expect next_for(ann, cafe) == "K-a-T2 empty locate_trouble"
     expect ann.get("{cafe}/history").int_at("entries.0.event.reached") == 5
   })
@@ -456,17 +435,6 @@ test "once the history is full, a stop takes passes back and gives none" with sc
   })
 }
 
-// The next drive for a robot at this place, as in "K-T1 soup locate_trouble by T1-K".
-fn next_at(installer: scenarios.TestClient, cafe: Str, at: Str) -> Text? {
-  next = try proposal_at(installer, cafe, at)
-  approach = next.approach else panic("the approach was left out")
-  "{next.path.join("-")} {next.load} {next.purpose} by {approach?.join("-") else "hand"}"
-}
-
-fn proposal_at(installer: scenarios.TestClient, cafe: Str, at: Str) -> Proposal? {
-  json.decode<NextDrive>(installer.get("{cafe}/next-drive?at={at}").body).drive
-}
-
 test "the robot's place has to be in the plan, even if no drive is left" with scenarios {
   with_server(() => {
     (ann, bo) = (sign_up("ann"), sign_up("bo"))
@@ -495,11 +463,11 @@ test "a spill is located from where the robot stopped" with scenarios {
     expect ann.get("{cafe}/history").json_at("entries.0.event")
       == `{"type":"drive","path":["K","a","b","T1","b","a","K"],`
         + `"load":"soup","outcome":"spilled","reached":2}`
-    expect next_at(ann, cafe, "b") == "a-b-T1 soup locate_trouble by b-a"
+    expect next_for(ann, cafe, "b") == "a-b-T1 soup locate_trouble by b-a"
 
     drive_now(ann, cafe, "a-b-T1", "soup", "spilled", reached: 1)
     expect ann.get("{cafe}/report").json_at("trouble") == "[]"
-    expect next_at(ann, cafe, "b") == "b-T1 soup locate_trouble by b"
+    expect next_for(ann, cafe, "b") == "b-T1 soup locate_trouble by b"
 
     drive_now(ann, cafe, "b-T1", "soup", "spilled", reached: 0)
     shown = ann.get("{cafe}/report")
@@ -514,15 +482,14 @@ test "an approach is the shortest way on which an empty tray hasn't failed" with
     ann = sign_up("ann")
     var drawn = sketch("K-a a-T1 K-T1")
     drawn.aisles[2].length_cm = 300
-    (cafe, diner) = (open_restaurant(ann), open_restaurant(ann))
-    for restaurant in [cafe, diner] { _ = ann.put("{restaurant}/plan", json.encode(drawn)) }
+    (cafe, diner) = (open_with(ann, drawn), open_with(ann, drawn))
 
     drive_now(ann, cafe, "K-T1", "empty", "blocked")
-    expect next_at(ann, cafe, "T1") == "K-T1 empty locate_trouble by T1-a-K"
+    expect next_for(ann, cafe, "T1") == "K-T1 empty locate_trouble by T1-a-K"
 
     for places in ["a-K", "K-T1"] { drive_now(ann, diner, places, "empty", "blocked") }
-    expect next_at(ann, diner, "T1") == "K-T1 empty locate_trouble by T1-K"
-    expect next_at(ann, diner, "a") == "K-T1 empty locate_trouble by a-T1-K"
+    expect next_for(ann, diner, "T1") == "K-T1 empty locate_trouble by T1-K"
+    expect next_for(ann, diner, "a") == "K-T1 empty locate_trouble by a-T1-K"
   })
 }
 
@@ -533,20 +500,19 @@ test "one round for each load approves a small room" with scenarios {
     expect next_for(ann, cafe) == "K-a-T1-a-K empty prove_route"
     expect not ann.get("{cafe}/next-drive").contains("approach")
 
-    listed =
-      json.decode<Report>(ann.get("{cafe}/report").body).other_tests.filter(it => it.load is :empty)
-    first = proposal_at(ann, cafe, "K") else panic("no round")
-    expect proposal_at(ann, cafe, "K") == first
+    listed = report_of(ann, cafe).other_tests.filter(it => it.load is :empty)
+    first = proposal_for(ann, cafe, "K") else panic("no round")
+    expect proposal_for(ann, cafe, "K") == first
     expect first.path[0] == "K" and first.load is :empty and first.purpose is :prove_route
     expect ann.get("{cafe}/next-drive?at=K").json_at("drive.approach") == `["K"]`
     expect listed.size == 12 and listed.all(it => first.tests.has(it.part))
     drive_now(ann, cafe, first.path.join("-"), "empty", "clean")
 
-    second = proposal_at(ann, cafe, first.path[first.path.size - 1]) else panic("no round")
+    second = proposal_for(ann, cafe, first.path[first.path.size - 1]) else panic("no round")
     expect second.load is :soup
     drive_now(ann, cafe, second.path.join("-"), "soup", "clean")
 
-    routes = json.decode<Report>(ann.get("{cafe}/report").body).approved_routes
+    routes = report_of(ann, cafe).approved_routes
     expect routes.map(route => route.length_cm) == [400, 400, 400, 400]
     expect ann.get("{cafe}/next-drive?at=K").body == `{"revision":3,"drive":null}`
   })
@@ -557,9 +523,9 @@ test "a robot that's shut in is moved by hand" with scenarios {
     ann = sign_up("ann")
     cafe = open_with_plan(ann, "K-T1 K-T2")
     for _ in 0..2 { drive_now(ann, cafe, "T1-K", "empty", "blocked") }
-    expect next_at(ann, cafe, "T1") == "K-T2-K empty prove_route by hand"
+    expect next_for(ann, cafe, "T1") == "K-T2-K empty prove_route by hand"
     expect ann.get("{cafe}/next-drive?at=T1").contains(`"approach":null`)
-    expect next_at(ann, cafe, "T2") == "T2-K-T2-K empty prove_route by T2"
+    expect next_for(ann, cafe, "T2") == "T2-K-T2-K empty prove_route by T2"
 
     drive_now(ann, cafe, "T2-K-T2-K", "empty", "clean")
     expect ann.get("{cafe}/report").json_at("approved_routes")
@@ -597,7 +563,7 @@ test "a detour is only shortened on request" with scenarios {
     }
 
     expect ann.get("{cafe}/next-drive?shorten=true").body == `{"revision":6,"drive":null}`
-    routes = json.decode<Report>(ann.get("{cafe}/report").body).approved_routes
+    routes = report_of(ann, cafe).approved_routes
     expect routes.map(route => route.length_cm) == [200, 400, 600, 200, 400, 600]
   })
 }
@@ -613,8 +579,7 @@ test "a drive that shortens has its approach, and asking for it saves nothing" w
       + `"approach":["T3","T2","T1","K"]}}`
     expect ann.get(url).body == expected and max.get(url).body == expected
 
-    scenarios.power_loss()
-    scenarios.start([])
+    cut_power()
     expect max.get(url).body == expected
     refused = ann.get("{cafe}/next-drive?at=zz&shorten=true")
     expect refused.status() == 422 and refused.text_at("error") == "bad_place"
@@ -650,15 +615,6 @@ test "shorten changes nothing while a table waits" with scenarios {
       expect ann.get("{cafe}/next-drive?shorten=true&{query}").body == usual.body
     }
   })
-}
-
-fn report_of(reader: scenarios.TestClient, cafe: Str) -> Report {
-  json.decode<Report>(reader.get("{cafe}/report").body)
-}
-
-// Each approved route, as in "K-T1-K".
-fn routes_in(shown: Report) -> List<Text> {
-  shown.approved_routes.map(route => (route.out + route.back[1..]).join("-"))
 }
 
 // Two tables on a ring that soup has passed both ways round, at revision 3.
@@ -699,8 +655,7 @@ test "only a drive that began after the blame passes the other way" with scenari
   with_server(() => {
     ann = sign_up("ann")
     cafe = open_blocked_ring(ann)
-    scenarios.power_loss()
-    scenarios.start([])
+    cut_power()
 
     refused = post_drive(ann, cafe, "T1-K", "soup", "clean", 4)
     expect refused.status() == 409 and refused.text_at("error") == "stale_drive"
@@ -727,7 +682,7 @@ test "the other way's first block gets its repeat, and the routes then avoid bot
     expect report_of(ann, cafe).trouble.map(it => it.part)
       == [Part.aisle("K", "T1"), Part.aisle("T1", "K")]
 
-    while json.decode<NextDrive>(ann.get("{cafe}/next-drive").body).drive is some(next) {
+    while proposal_for(ann, cafe) is some(next) {
       drive_now(ann, cafe, next.path.join("-"), next.load.name, "clean")
     }
 
@@ -767,46 +722,28 @@ test "a clean drive that races with a blame never leaves the other way approved"
   })
 }
 
-// Puts a `sketch` of these aisles, and quotes this revision.
-fn put_plan(
-  installer: scenarios.TestClient,
-  cafe: Str,
-  aisles: Str,
-  revision: Int?,
-) -> scenarios.Reply {
-  Plan { kitchen, tables, waiting_spots, aisles: drawn } = sketch(aisles)
-  var body = json.object()
-    .put("kitchen", kitchen)
-    .put("tables", tables)
-    .put("waiting_spots", waiting_spots)
-    .put("aisles", drawn)
-  if revision is some(seen) { body = body.put("revision", seen) }
-  installer.put("{cafe}/plan", body.finish())
-}
-
 test "a plan that was read before another was accepted is refused" with scenarios {
   with_server(() => {
     (ann, bob) = (sign_up("ann"), sign_up("bob"))
     cafe = open_with_plan(ann, "K-T1")
     _ = hire(ann, cafe, bob, "installer")
-    expect put_plan(ann, cafe, "K-T1 K-T2", 1).status() == 200
+    expect put_plan(ann, cafe, sketch("K-T1 K-T2"), 1).status() == 200
     drive_now(ann, cafe, "K-T2-K", "soup", "clean")
     for _ in 0..2 {
-      stale = put_plan(bob, cafe, "K-T1 K-a", 1)
+      stale = put_plan(bob, cafe, sketch("K-T1 K-a"), 1)
       expect stale.status() == 409 and stale.text_at("error") == "stale_plan"
-      scenarios.power_loss()
-      scenarios.start([])
+      cut_power()
     }
 
     for revision in [4, Int.max_value()] {
-      early = put_plan(bob, cafe, "K-T1 K-a", revision)
+      early = put_plan(bob, cafe, sketch("K-T1 K-a"), revision)
       expect early.status() == 422 and early.text_at("error") == "bad_revision"
     }
 
-    expect put_plan(bob, cafe, "K-T1 K-a", -1).status() == 400
+    expect put_plan(bob, cafe, sketch("K-T1 K-a"), -1).status() == 400
     expect bob.get("{cafe}/plan").int_at("revision") == 3
 
-    expect put_plan(bob, cafe, "K-T1 K-T2 K-a", 2).int_at("revision") == 4
+    expect put_plan(bob, cafe, sketch("K-T1 K-T2 K-a"), 2).int_at("revision") == 4
     expect routes_in(report_of(ann, cafe)) == ["K-T2-K", "K-T2-K"]
   })
 }
@@ -815,10 +752,10 @@ test "a first plan quotes revision 0, or none" with scenarios {
   with_server(() => {
     ann = sign_up("ann")
     cafe = open_restaurant(ann)
-    expect put_plan(ann, cafe, "K-T1", 1).text_at("error") == "bad_revision"
-    expect put_plan(ann, cafe, "K-T1", 0).status() == 200
-    expect put_plan(ann, cafe, "K-T1", 0).text_at("error") == "stale_plan"
-    expect put_plan(ann, cafe, "K-T1", none).status() == 200
+    expect put_plan(ann, cafe, sketch("K-T1"), 1).text_at("error") == "bad_revision"
+    expect put_plan(ann, cafe, sketch("K-T1"), 0).status() == 200
+    expect put_plan(ann, cafe, sketch("K-T1"), 0).text_at("error") == "stale_plan"
+    expect put_plan(ann, cafe, sketch("K-T1")).status() == 200
   })
 }
 
@@ -846,7 +783,7 @@ test "a plan that quotes a revision is taken just when no plan is newer" (
 
       sent = if errand is :new_plan { "K-T0 K-T{at + 1}" } else { copy aisles }
       quoted = choice.map(it => Int(it) % (revision + 3))
-      reply = put_plan(ann, cafe, sent, quoted)
+      reply = put_plan(ann, cafe, sketch(sent), quoted)
       match quoted {
         some(seen) if seen > revision => expect reply.text_at("error") == "bad_revision"
         some(seen) if seen < planned_at => expect reply.text_at("error") == "stale_plan"
@@ -868,7 +805,7 @@ test "of the plans that race from one revision, just one is taken" with scenario
     cafe = open_with_plan(installers[0], "K-T0")
     for other in installers[1..] { _ = hire(installers[0], cafe, other, "installer") }
     statuses = simulate(only: [], () => tasks.map_index(3, i => {
-      put_plan(installers[i], cafe, "K-T0 K-T{i + 1}", 1).status()
+      put_plan(installers[i], cafe, sketch("K-T0 K-T{i + 1}"), 1).status()
     }))
 
     expect statuses.sorted() == [200, 409, 409]
@@ -889,11 +826,11 @@ fn patio() -> Text {
 
 // The patio, and an aisle from K to each of these places, such as "T1-a". Those that aren't the
 // kitchen or a table are waiting spots.
-fn star_plan(places: Str, kitchen: Place, tables: Str) -> Text {
+fn star_plan(places: Str, kitchen: Place, tables: Str) -> Plan {
   drawn = sketch(samples.path(places).map(name => "K-{name}").join(" ") + " {patio()}")
   served = samples.path(tables)
   waiting_spots = drawn.place_set().keys().filter(name => name != kitchen and not served.has(name))
-  json.encode(Plan { ..drawn, kitchen, tables: served, waiting_spots })
+  Plan { ..drawn, kitchen, tables: served, waiting_spots }
 }
 
 fn open_star(owner: scenarios.TestClient) -> Text {
@@ -908,17 +845,17 @@ test "once the history is full, a place that changes its kind only loses approva
     ann = sign_up("ann")
     cafe = open_star(ann)
     fill_history(ann, cafe)
-    expect ann.put("{cafe}/plan", star_plan("T1-T2-a-b", "K", "T1")).status() == 200
+    expect put_plan(ann, cafe, star_plan("T1-T2-a-b", "K", "T1")).status() == 200
     expect routes_in(report_of(ann, cafe)) == ["K-T1-K", "K-T1-K"]
 
-    expect ann.put("{cafe}/plan", star_plan("T1-a-b", "K", "T1-a")).status() == 200
+    expect put_plan(ann, cafe, star_plan("T1-a-b", "K", "T1-a")).status() == 200
     shown = report_of(ann, cafe)
     expect routes_in(shown) == ["K-T1-K", "K-T1-K"]
     expect shown.waiting.map(it => "{it.table} {it.load}") == ["a empty", "a soup"]
 
-    expect ann.put("{cafe}/plan", star_plan("T1-a-b", "b", "T1-a")).status() == 200
+    expect put_plan(ann, cafe, star_plan("T1-a-b", "b", "T1-a")).status() == 200
     expect report_of(ann, cafe).approved_routes.is_empty()
-    refused = ann.put("{cafe}/plan", star_plan("T1-T2-a-b", "K", "T1-T2"))
+    refused = put_plan(ann, cafe, star_plan("T1-T2-a-b", "K", "T1-T2"))
     expect refused.status() == 409 and refused.contains("history is full")
   })
 }
@@ -927,7 +864,7 @@ test "until the history is full, a place keeps its passes as it changes its kind
   with_server(() => {
     ann = sign_up("ann")
     cafe = open_star(ann)
-    expect ann.put("{cafe}/plan", star_plan("T1-a-b", "K", "T1-a")).status() == 200
+    expect put_plan(ann, cafe, star_plan("T1-a-b", "K", "T1-a")).status() == 200
     expect routes_in(report_of(ann, cafe)) == ["K-T1-K", "K-a-K", "K-T1-K", "K-a-K"]
   })
 }
@@ -982,7 +919,7 @@ test "a plan's revision is judged before its flaws, and null is the same as none
       (3, 422, "bad_revision"),
       (2, 422, "bad_plan"),
     ] {
-      refused = put_plan(ann, cafe, "K-T1 T1-K", revision)
+      refused = put_plan(ann, cafe, sketch("K-T1 T1-K"), revision)
       expect refused.status() == status and refused.text_at("error") == code
     }
 
@@ -1010,8 +947,7 @@ test "a blame renews the other way's retest, but only for a load that had a resu
     ann = sign_up("ann")
     var drawn = sketch("K-T1 T1-T2 T2-K")
     drawn.aisles[1].length_cm = 1_000
-    cafe = open_restaurant(ann)
-    expect ann.put("{cafe}/plan", json.encode(drawn)).status() == 200
+    cafe = open_with(ann, drawn)
     for places in ["K-T1-T2-K", "K-T2-T1-K"] { drive_now(ann, cafe, places, "empty", "clean") }
     expect ann.post("{cafe}/moves", json.encode(samples.move_in("K-T1"))).status() == 201
     for _ in 0..2 { drive_now(ann, cafe, "K-T1", "empty", "blocked") }
@@ -1068,8 +1004,7 @@ test "soup prefers a way that an empty tray has passed, by 3 m for each test" wi
     for (length_cm, way) in [(1_149, "K-b-T1-b-K"), (1_151, "K-a-T1-a-K")] {
       var drawn = sketch("K-a a-T1 K-b b-T1")
       drawn.aisles[2].length_cm = length_cm
-      cafe = open_restaurant(ann)
-      expect ann.put("{cafe}/plan", json.encode(drawn)).status() == 200
+      cafe = open_with(ann, drawn)
       drive_now(ann, cafe, "K-b-T1-b-K", "empty", "clean")
       expect next_for(ann, cafe) == "{way} soup prove_route"
     }
@@ -1082,7 +1017,7 @@ test "a renamed table is a new one, even when it gets its old name back" with sc
     cafe = open_with_plan(ann, "K-T1 K-T2")
     drive_now(ann, cafe, "K-T1-K-T2-K", "soup", "clean")
     for name in ["T3", "T2"] {
-      expect put_plan(ann, cafe, "K-T1 K-{name}", none).status() == 200
+      expect put_plan(ann, cafe, sketch("K-T1 K-{name}")).status() == 200
       shown = report_of(ann, cafe)
       expect shown.approved_routes.map(it => "{it.table} {it.load}") == ["T1 empty", "T1 soup"]
       expect shown.waiting.map(it => "{it.table} {it.load} {it.tests_left}")
