@@ -1,4 +1,5 @@
-// Helpers for the tests that run the real server on a simulated network, disk and clock.
+// Helpers for the tests that run the real server on a simulated network, disk and clock. Those of a
+// floor's setup are in scenes/, by topic.
 import json
 import server/scenarios { Reply, TestClient, anonymous, as_user }
 import ./main
@@ -45,6 +46,13 @@ pub fn open_with(owner: TestClient, drawn: Plan) -> Text {
 
 // The same for a `sketch` of these aisles.
 pub fn open_with_plan(owner: TestClient, aisles: Str) -> Text { open_with(owner, sketch(aisles)) }
+
+// Two tables on a ring that soup has passed both ways round, at revision 3.
+pub fn open_ring(owner: TestClient) -> Text {
+  restaurant = open_with_plan(owner, "K-T1 T1-T2 T2-K")
+  for places in ["K-T1-T2-K", "K-T2-T1-K"] { drive_now(owner, restaurant, places, "soup", "clean") }
+  restaurant
+}
 
 pub fn put_plan(
   installer: TestClient,
