@@ -29,29 +29,29 @@ fn reverse_of(part: Str) -> Text { part.split('-').list().reversed().join("-") }
 
 fn contains(places: Str, part: Str) -> Bool { "-{places}-".contains("-{part}-") }
 
-fn ends_of(part: Str) -> List<Text> { part.split('-').map(name => "{name}") }
+fn places_in(part: Str) -> List<Text> { part.split('-').map(name => "{name}") }
 
 // Each way to drive one more aisle after these places.
 fn onward(aisles: [Text], from: Str) -> List<Text> {
   aisles
     .flat_map(aisle => [aisle, reverse_of(aisle)])
-    .filter(leg => ends_of(leg)[0] == from)
-    .map(leg => ends_of(leg)[1])
+    .filter(leg => places_in(leg)[0] == from)
+    .map(leg => places_in(leg)[1])
 }
 
 fn all_parts(aisles: [Text]) -> List<Text> {
   legs = aisles.flat_map(aisle => [aisle, reverse_of(aisle)])
-  legs + legs.flat_map(leg => onward(aisles, ends_of(leg)[1]).map(to => "{leg}-{to}"))
+  legs + legs.flat_map(leg => onward(aisles, places_in(leg)[1]).map(to => "{leg}-{to}"))
 }
 
 // The aisles and turns of a drive such as "K-a-b", in order, and as often as it drives them.
 fn parts_along(places: Str) -> List<Text> {
-  names = ends_of(places)
+  names = places_in(places)
   List.filled_by(2 * names.size - 3, i => names[i / 2..].first_items(2 + i % 2).join("-"))
 }
 
 fn aisles_along(places: Str) -> List<Text> {
-  parts_along(places).filter(part => ends_of(part).size == 2)
+  parts_along(places).filter(part => places_in(part).size == 2)
 }
 
 fn is_on_any(part: Str, aisles: [Text]) -> Bool {
@@ -80,85 +80,79 @@ fn least_cost(costs: Map<Text, Int>, kitchen: Text, name: Str) -> Int? {
   places.filter_map(from => best.get((from, kitchen, true))).min()
 }
 
-// There's one for each revision. A change lists the aisles that it touched, and then those of them
-// that left the plan. A late failure lists the aisles that had changed under it. A stop
-// lists the pieces that counted, and `stopped_at` has a turn that failed with its second aisle.
-// `blamed` is a block of just one aisle that got that aisle newly blamed.
-type Happening =
-  | drove(Text, Load, Outcome)
-  | blamed(Text, Load)
-  | failed_late(Text, Outcome, List<Text>)
-  | changed(List<Text>, List<Text>)
-  | in_pieces(List<Happening>)
-  | stopped_at(Text, Load, Outcome)
+// `parts` is what the failure counts against. `hunted` is the drive in which its trouble is to be
+// located, or none if some of that had changed before it was reported.
+data Failure { parts: List<Text>, load: Load, outcome: Outcome, hunted: Text? }
 
-fn pieces_of(log: [Happening]) -> List<Happening> {
-  log.flat_map(it => if it is :in_pieces(pieces) { copy pieces } else { List.filled(1, it) })
+// A change lists the aisles that it touched, and then those of them that left the plan.
+type Happening =
+  | passed(Text, Load)
+  | failed(Failure)
+  | recalled(Text)
+  | changed(List<Text>, List<Text>)
+
+// Each revision has at least one entry, and a failure is the last of its revision.
+data Entry { revision: Int, happening: Happening }
+
+// The places and the load of a failed drive whose trouble is to be located.
+fn Entry.hunted(self) -> (Text, Load)? {
+  :failed(failure) = @happening else return none
+  (try failure.hunted, failure.load)
 }
 
-// The places and the load of a failed drive that can be searched.
-fn Happening.failure(self) -> (Text, Load)? {
-  match self {
-    :drove(places, load, :blocked | :spilled) | :stopped_at(places, load, _) => (places, load)
-    :blamed(aisle, load) => (aisle, load)
-    else => none
-  }
+// The same, or those of a clean drive.
+fn Entry.drive(self) -> (Text, Load)? {
+  if @happening is :passed(places, load) { (places, load) } else { @hunted() }
+}
+
+fn latest_revision(log: [Entry]) -> Int { log.last()?.revision else 0 }
+
+fn has_since(log: [Entry], seen: Int, is_wanted: fn(Happening) -> Bool) -> Bool {
+  log.any(entry => entry.revision > seen and is_wanted(entry.happening))
 }
 
 // What the log says about a part, with the revision that decided it.
 type Verdict = unknown | passed | failed(Int) | changed(Int)
 
 // The latest thing that bears on the part decides.
-fn verdict(log: [Happening], load: Load, part: Str) -> Verdict {
-  for at, happening in reverse log {
-    match happening {
-      :changed(aisles, _) => if is_on_any(part, aisles) { return :changed(at + 1) }
-      :failed_late(places, outcome, stale) => if contains(places, part)
-          and not is_on_any(part, stale) {
-        if outcome is :blocked or load is :soup { return :failed(at + 1) }
+fn verdict(log: [Entry], load: Load, part: Str) -> Verdict {
+  for at, entry in reverse log {
+    match entry.happening {
+      :passed(places, carried) => if contains(places, part)
+          and (carried is :soup or load is :empty) {
+        return :passed
       }
-      :drove(places, carried, outcome) => if contains(places, part) {
-        if outcome is :blocked or (outcome is :spilled and load is :soup) { return :failed(at + 1) }
-        if outcome is :clean and (carried is :soup or load is :empty) { return :passed }
+      :failed(failure) => if failure.parts.has(part)
+          and (failure.outcome is :blocked or load is :soup) {
+        return :failed(entry.revision)
       }
-      :blamed(aisle, _) => {
-        if part == aisle { return :failed(at + 1) }
-        if part == reverse_of(aisle) and verdict(log[..at], load, part) is :passed | :changed(_) {
-          return :changed(at + 1)
-        }
+      :recalled(aisle) => if part == aisle
+          and verdict(log[..at], load, part) is :passed | :changed(_) {
+        return :changed(entry.revision)
       }
-      :stopped_at(turn, _, outcome) => if parts_along(turn)[1..].has(part) {
-        if outcome is :blocked or load is :soup { return :failed(at + 1) }
-      }
-      :in_pieces(pieces) => match verdict(pieces, load, part) {
-        :failed(_) => return :failed(at + 1)
-        :passed => return :passed
-        else => {}
-      }
+      :changed(aisles, _) => if is_on_any(part, aisles) { return :changed(entry.revision) }
     }
   }
 
   :unknown
 }
 
-fn has_passed(log: [Happening], load: Load, part: Str) -> Bool {
-  verdict(log, load, part) is :passed
-}
+fn has_passed(log: [Entry], load: Load, part: Str) -> Bool { verdict(log, load, part) is :passed }
 
 // Whether this entry is a failed drive of just one aisle or one turn, and no earlier failure
 // counted against that.
-fn is_lone_failure(log: [Happening], at: Int) -> Bool {
-  log[at].failure() is some((places, load))
-    and ends_of(places).size <= 3
+fn is_lone_failure(log: [Entry], at: Int) -> Bool {
+  log[at].hunted() is some((places, load))
+    and places_in(places).size <= 3
     and verdict(log[..at], load, places) is not :failed(_)
 }
 
 // Whether the aisle's own drive has failed with this load after an earlier failure, and that still
 // stands. Soup isn't blamed where an empty tray already is.
-fn is_blamed(log: [Happening], load: Load, aisle: Str) -> Bool {
-  for at, happening in reverse log {
+fn is_blamed(log: [Entry], load: Load, aisle: Str) -> Bool {
+  for at, entry in reverse log {
     if verdict(log[..at + 1], load, aisle) is not :failed(_) { return false }
-    if happening.failure() is some((places, carried))
+    if entry.hunted() is some((places, carried))
         and places == aisle
         and carried == load
         and not is_lone_failure(log, at)
@@ -170,21 +164,23 @@ fn is_blamed(log: [Happening], load: Load, aisle: Str) -> Bool {
   false
 }
 
-// The entry for a drive that counts in full, and comes after these.
-fn entry_for(log: [Happening], places: Str, load: Load, outcome: Outcome) -> Happening {
-  earlier = pieces_of(log)
+// What happens when a drive counts in full, and comes after these entries.
+fn whole_drive(log: [Entry], places: Str, load: Load, outcome: Outcome) -> List<Happening> {
+  if outcome is :clean { return [:passed(places, load)] }
+  failed: Happening = :failed(Failure { parts: parts_along(places), load, outcome, hunted: places })
   is_new_blame = outcome is :blocked
-    and ends_of(places).size == 2
-    and verdict(earlier, load, places) is :failed(_)
-    and not is_blamed(earlier, load, places)
-    and not is_blamed(earlier, :empty, places)
-  if is_new_blame { :blamed(places, load) } else { :drove(places, load, outcome) }
+    and places_in(places).size == 2
+    and verdict(log, load, places) is :failed(_)
+    and not is_blamed(log, load, places)
+    and not is_blamed(log, :empty, places)
+  if is_new_blame { [:recalled(reverse_of(places)), failed] } else { [failed] }
 }
 
 // Whether a drive has said anything about the part since its aisles were put in the plan.
-fn has_had_result(log: [Happening], load: Load, part: Str) -> Bool {
-  removal = log.find_last_where(it => it is :changed(_, removed) and is_on_any(part, removed))
-  drives = log[removal else 0..].filter(it => it is not :changed(..))
+fn has_had_result(log: [Entry], load: Load, part: Str) -> Bool {
+  removal =
+    log.find_last_where(it => it.happening is :changed(_, removed) and is_on_any(part, removed))
+  drives = log[removal else 0..].filter(it => it.happening is not :changed(..))
   verdict(drives, load, part) is not :unknown
 }
 
@@ -240,7 +236,7 @@ data Opening {
 type Setup {
   cafe: Floor,
   layout: Layout,
-  log: List<Happening>,
+  log: List<Entry>,
   says_where: Bool = false,
   robot: Place? = none,
   shortens: Bool = false,
@@ -255,28 +251,37 @@ fn Setup.new(opening: Opening) -> Setup {
 }
 
 fn Setup.on(layout: Layout) -> Setup {
-  Setup { cafe: Floor(layout.plan()), layout, log: [:changed(layout.aisles(), [])] }
+  first = Entry { revision: 1, happening: :changed(layout.aisles(), []) }
+  Setup { cafe: Floor(layout.plan()), layout, log: [first] }
+}
+
+fn Setup.revision(self) -> Int { latest_revision(@log) }
+
+// Adds a revision to the log.
+fn Setup.note(edit self, happenings: [Happening]) {
+  revision = @revision() + 1
+  for happening in happenings { @log.push(Entry { revision, happening }) }
 }
 
 fn Setup.aisles(self) -> List<Text> { @layout.aisles() }
 
 fn Setup.drive(edit self, places: Str, load: Load, outcome: Outcome) {
   @cafe.record(Drive { path: path(places), load, outcome, seen: @cafe.revision }, :has_room)
-  @log.push(entry_for(@log, places, load, outcome))
+  @note(whole_drive(@log, places, load, outcome))
 }
 
 fn Setup.stale_aisles(self, places: Str, seen: Int) -> List<Text> {
   possible_parts = all_parts(@aisles())
   aisles_along(places).filter(leg => {
     not possible_parts.has(leg)
-      or @log[seen..].any(it => it is :changed(aisles, _) and is_on_any(leg, aisles))
+      or has_since(@log, seen, it => it is :changed(aisles, _) and is_on_any(leg, aisles))
   })
 }
 
 fn Setup.has_failed_since(self, places: Str, load: Load, seen: Int) -> Bool {
   parts = parts_along(places)
   parts.any(part => verdict(@log, load, part) is :failed(at) and at > seen)
-    or @log[seen..].any(it => it is :blamed(aisle, _) and parts.has(reverse_of(aisle)))
+    or has_since(@log, seen, it => it is :recalled(aisle) and parts.has(aisle))
     or overview.of(@cafe).trouble.any(found => {
       found.load == load and parts.has(name_of(found.part)) and found.revision > seen
     })
@@ -289,7 +294,7 @@ fn Setup.has_failed_since(self, places: Str, load: Load, seen: Int) -> Bool {
 fn Setup.drive_late(edit self, places: Str, load: Load, outcome: Outcome, seen: Int) {
   (legs, possible_parts) = (aisles_along(places), all_parts(@aisles()))
   is_off_plan = legs.any(leg => not possible_parts.has(leg))
-    and not @log[seen..].any(it => it is :changed(_, removed) and not removed.is_empty())
+    and not has_since(@log, seen, it => it is :changed(_, removed) and not removed.is_empty())
   (stale, has_failed) = (@stale_aisles(places, seen), @has_failed_since(places, load, seen))
   late = Drive { path: path(places), load, outcome, seen }
   if is_off_plan and outcome is :clean {
@@ -302,34 +307,31 @@ fn Setup.drive_late(edit self, places: Str, load: Load, outcome: Outcome, seen: 
     expect @cafe.record(late, :has_room) fails :failed_since
   } else {
     @cafe.record(late, :has_room)
-    @log.push(
-      if stale.is_empty() {
-        entry_for(@log, places, load, outcome)
-      } else {
-        :failed_late(places, outcome, stale)
-      }
-    )
+    if stale.is_empty() { return @note(whole_drive(@log, places, load, outcome)) }
+    parts = parts_along(places).filter(part => not is_on_any(part, stale))
+    @note([:failed(Failure { parts, load, outcome, hunted: none })])
   }
 }
 
 // Reports a drive that stopped. Its two pieces are judged apart, and it has to be taken if either
 // counts.
 fn Setup.stop(edit self, places: Str, load: Load, outcome: Outcome, reached: Size, seen: Int) {
-  (names, parts) = (ends_of(places), parts_along(places))
+  (names, parts) = (places_in(places), parts_along(places))
   (before, next_aisle) = (names[..reached + 1].join("-"), parts[2 * reached])
   var pieces = List<Happening>()
   if reached > 0
       and @stale_aisles(before, seen).is_empty()
       and not @has_failed_since(before, load, seen) {
-    pieces.push(:drove(before, load, :clean))
+    pieces.push(:passed(before, load))
   }
 
   if @stale_aisles(next_aisle, seen).is_empty() {
-    pieces.push(match parts.get(2 * reached - 1) {
-      none => entry_for(@log, next_aisle, load, outcome)
-      some(turn) if @stale_aisles(turn, seen).is_empty() => :stopped_at(turn, load, outcome)
-      else => :failed_late(next_aisle, outcome, [])
-    })
+    match parts.get(2 * reached - 1) {
+      none => pieces += whole_drive(@log, next_aisle, load, outcome)
+      some(turn) if @stale_aisles(turn, seen).is_empty() =>
+        pieces.push(:failed(Failure { parts: [turn, next_aisle], load, outcome, hunted: turn }))
+      else => pieces.push(:failed(Failure { parts: [next_aisle], load, outcome, hunted: none }))
+    }
   }
 
   stopped = Drive { path: path(places), load, outcome, seen, reached }
@@ -337,7 +339,7 @@ fn Setup.stop(edit self, places: Str, load: Load, outcome: Outcome, reached: Siz
     expect @cafe.record(stopped, :has_room) fails :changed_after(_)
   } else {
     @cafe.record(stopped, :has_room)
-    @log.push(if pieces is [only] { only } else { :in_pieces(pieces) })
+    @note(pieces)
   }
 }
 
@@ -356,7 +358,7 @@ fn possible(load: Load, outcome: Outcome) -> Outcome {
 }
 
 fn Setup.walk(self, start: Choice, turns: [Choice]) -> Text {
-  var places = ends_of(pick(@aisles(), start))
+  var places = places_in(pick(@aisles(), start))
   for choice in turns.first_items(8) {
     places.push(pick(onward(@aisles(), places[places.size - 1]), choice))
   }
@@ -373,31 +375,31 @@ fn Setup.take_step(edit self, step: Step) {
     :wander(start, turns, load, outcome) =>
       @drive(@walk(start, turns), load, possible(load, outcome))
     :drive_again_late(choice, delay, load, outcome) => {
-      driven = @log.filter_map(it => if it is :drove(places, ..) { copy places } else { none })
+      driven = @log.filter_map(it => it.drive()?.0)
       places = pick(driven.last_items(4) + [pick(@aisles(), choice)], choice)
-      @drive_late(places, load, possible(load, outcome), max(@log.size - delay % 6, 0))
+      @drive_late(places, load, possible(load, outcome), max(@revision() - delay % 6, 0))
     }
     :stop(start, turns, choice, delay, load, is_spill) => {
       places = @walk(start, turns)
       outcome: Outcome = if is_spill and load is :soup { :spilled } else { :blocked }
-      seen = max(@log.size - (delay else 0) % 6, 0)
+      seen = max(@revision() - (delay else 0) % 6, 0)
       @stop(places, load, outcome, choice % places.count("-"), seen)
     }
     :move_aisle(choice) => {
       @cafe.move_furniture(move_in(pick(@aisles(), choice)))
-      @log.push(:changed([pick(@aisles(), choice)], []))
+      @note([:changed([pick(@aisles(), choice)], [])])
     }
     :move_place(choice) => {
       name = pick(other_places + tables, choice)
       @cafe.move_furniture(Move { places: [name] })
-      @log.push(:changed(onward(@aisles(), name).map(to => "{name}-{to}"), []))
+      @note([:changed(onward(@aisles(), name).map(to => "{name}-{to}"), [])])
     }
     :redraw(edits, is_backward) => {
       before = copy @layout.lengths
       for change in edits.first_items(3) { @layout.apply(change) }
       @cafe.replan(@layout.plan(is_backward), :has_room)
       touched = possible_aisles.filter(aisle => before.get(aisle) != @layout.lengths.get(aisle))
-      @log.push(:changed(touched, touched.filter(aisle => not @layout.lengths.has(aisle))))
+      @note([:changed(touched, touched.filter(aisle => not @layout.lengths.has(aisle)))])
     }
   }
 }
@@ -462,7 +464,7 @@ test "a table is approved just when the log shows a way that has passed" (
   var setup = Setup(opening)
   for step in steps.first_items(30) {
     setup.take_step(step)
-    expect setup.cafe.revision == setup.log.size
+    expect setup.cafe.revision == setup.revision()
     for load in Load.all {
       passed = setup.passed(load)
       expect passes_in(setup.cafe, load).sorted() == passed.sorted()
@@ -493,7 +495,7 @@ test "a failure takes back the same passes, whether it's reported before a move 
   var early = Setup(opening)
   for part in all_parts(early.aisles()) { early.drive(part, :soup, :clean) }
   var late = copy early
-  (places, seen) = (early.walk(start, turns), early.log.size)
+  (places, seen) = (early.walk(start, turns), early.revision())
   outcome: Outcome = if is_spill { :spilled } else { :blocked }
 
   early.drive(places, :soup, outcome)
@@ -569,12 +571,12 @@ fn Setup.expect_deserved(self, trouble: Trouble) {
   (part, load) = (name_of(trouble.part), trouble.load)
   aisles = parts_along(part).filter(other => other != part)
   var has_failed_again = false, is_deserved = false
-  log = pieces_of(@log)
-  for at, happening in log {
+  log = @log
+  for at, entry in log {
     so_far = log[..at + 1]
     if verdict(so_far, load, part) is not :failed(_) {
       (has_failed_again, is_deserved) = (false, false)
-    } else if happening.failure() == (part, load) {
+    } else if entry.hunted() == (part, load) {
       has_failed_again = not is_lone_failure(log, at)
     }
 
@@ -602,7 +604,7 @@ test "while tables wait, the report and the next drive follow from the log" (
     setup.take_step(step)
     (shown, next) = (overview.of(setup.cafe), proposals.next(setup.cafe))
     for trouble in shown.trouble { setup.expect_deserved(trouble) }
-    setup.expect_search()
+    setup.expect_hunt()
     (empty, soup) = (setup.expect_outlook(shown, :empty), setup.expect_outlook(shown, :soup))
     expect shown.is_finished == (next is none)
     if shown.is_finished { expect shown.waiting.is_empty() }
@@ -630,7 +632,7 @@ fn Setup.distances(self, from: Str, usable: [Text]) -> Map<Text, Int> {
     length = before + @layout.length_of(leg)
     if not usable.has(leg) or (best.get(leg) is some(known) and known <= length) { continue }
     best[leg] = length
-    here = copy ends_of(leg)[1]
+    here = copy places_in(leg)[1]
     for to in onward(@aisles(), here) {
       if usable.has("{leg}-{to}") { queue.push_back(("{here}-{to}", length)) }
     }
@@ -648,7 +650,7 @@ fn Setup.expect_approach(self, at: Place, proposal: Proposal) {
   }
 
   least = @distances(at, usable)
-    .filter_map((leg, length) => if ends_of(leg)[1] == start { length } else { none })
+    .filter_map((leg, length) => if places_in(leg)[1] == start { length } else { none })
     .min()
   expect (approach is none) == (least is none)
   way = approach else return
@@ -701,15 +703,15 @@ test "wherever the robot stands, its drive and its approach follow from the log"
 
 // Expects that the failure that was just reported leads to a repeat if it stands alone, and
 // otherwise to a shorter drive, unless trouble on its path explains it.
-fn Setup.expect_search(self) {
-  log = pieces_of(@log)
-  (places, load) = log[log.size - 1].failure() else return
+fn Setup.expect_hunt(self) {
+  log = @log
+  (places, load) = log[log.size - 1].hunted() else return
   is_explained = overview.of(@cafe).trouble.any(it => {
     (it.load == load or it.load is :empty) and contains(places, name_of(it.part))
   })
 
   if is_explained { return }
-  next = proposals.next(@cafe) else panic("the failure started no search")
+  next = proposals.next(@cafe) else panic("the failure started no hunt")
   piece = next.path.join("-")
   expect next.purpose is :locate_trouble and next.load == load and contains(places, piece)
   expect (piece == places) == is_lone_failure(log, log.size - 1)
@@ -732,7 +734,7 @@ test "a lone failure is repeated, and only a second one gets anything blamed" (
     for step in steps + [after else :follow(outcome)] {
       setup.take_step(step)
       for trouble in overview.of(setup.cafe).trouble { setup.expect_deserved(trouble) }
-      setup.expect_search()
+      setup.expect_hunt()
     }
   }
 }
@@ -748,7 +750,7 @@ test "around a blamed aisle, the passes, retests and stale drives follow from th
   paths = all_parts(setup.aisles()).filter(part => part.contains("K"))
   for (choice, delay, load, outcome, after) in drives.first_items(12) {
     for _ in 0..2 {
-      seen = max(setup.log.size - delay % 4, 1)
+      seen = max(setup.revision() - delay % 4, 1)
       setup.drive_late(pick(paths, choice % 9), load, possible(load, outcome), seen)
     }
 
@@ -763,7 +765,7 @@ test "around a blamed aisle, the passes, retests and stale drives follow from th
 // Generated steps seldom prove two ways to one table, so here nearly every turn is driven.
 test "the shortest of many proven ways is approved" (opening: Opening, skipped: List<Choice>) {
   var setup = Setup(opening)
-  turns = all_parts(setup.aisles()).filter(part => ends_of(part).size == 3)
+  turns = all_parts(setup.aisles()).filter(part => places_in(part).size == 3)
   left_out = skipped.first_items(20).map(choice => pick(turns, choice))
   for turn in turns {
     if not left_out.has(turn) { setup.drive(turn, :empty, :clean) }
@@ -785,8 +787,8 @@ fn true_outcome(hazards: [(Text, Hazard)], places: Str, load: Load) -> Outcome {
 fn Setup.try_drive(edit self, hazards: [(Text, Hazard)], places: Str, load: Load) {
   if @says_where {
     for reached in 0..places.count("-") {
-      outcome = true_outcome(hazards, ends_of(places)[..reached + 2].join("-"), load)
-      if outcome is not :clean { return @stop(places, load, outcome, reached, @log.size) }
+      outcome = true_outcome(hazards, places_in(places)[..reached + 2].join("-"), load)
+      if outcome is not :clean { return @stop(places, load, outcome, reached, @revision()) }
     }
   }
 
@@ -801,24 +803,18 @@ fn Setup.finish(edit self, hazards: [(Text, Hazard)]) {
     places = next.path.join("-")
     expect not next.tests.is_empty()
     if next.purpose is :locate_trouble {
-      earlier = pieces_of(@log)
-      last_try = earlier.find_last_where(it => {
-        it is :drove(same, load, _) | :stopped_at(same, load, _) | :blamed(same, load)
-          and same == places
-          and load == next.load
-      })
-
-      expect (last_try is some(at) and is_lone_failure(earlier, at)) or earlier.any(happening => {
-        happening.failure() is some((longer, _)) and longer != places and contains(longer, places)
+      last_try = @log.find_last_where(it => it.drive() == (places, next.load))
+      expect (last_try is some(at) and is_lone_failure(@log, at)) or @log.any(entry => {
+        entry.hunted() is some((longer, _)) and longer != places and contains(longer, places)
       })
     }
 
     @try_drive(hazards, places, next.load)
 
     // She may leave the robot anywhere along the drive.
-    if @robot is not none { @robot = next.path[@log.size % next.path.size] }
-    log = pieces_of(@log)
-    (failed, _) = log[log.size - 1].failure() else continue
+    if @robot is not none { @robot = next.path[@revision() % next.path.size] }
+    log = @log
+    (failed, _) = log[log.size - 1].hunted() else continue
     if next.purpose is not :locate_trouble and path(failed).size > 2 {
       expect proposals.next(@cafe) is some(after)
         and after.purpose is :locate_trouble
@@ -886,7 +882,7 @@ test "a cart that turns up after the setup is on no route, once it's been blamed
   for (start, turns) in strolls { setup.drive(setup.walk(start, turns), :soup, :clean) }
   setup.finish([])
 
-  met = pick(all_parts(setup.aisles()).filter(part => ends_of(part).size == 2), choice)
+  met = pick(all_parts(setup.aisles()).filter(part => places_in(part).size == 2), choice)
   cart: List<(Text, Hazard)> = [(met, :blocks), (reverse_of(met), :blocks)]
   for _ in 0..2 { setup.try_drive(cart, met, load) }
   for is_finished in [false, true] {
