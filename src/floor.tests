@@ -1,8 +1,8 @@
-import ./samples { driven, move_in, report, sketch }
+import ./samples { driven, move_in, record, sketch }
 
 fn proven_cafe() -> Floor {
   var cafe = Floor(sketch("K-a a-b b-T1"))
-  report(edit cafe, "K-a-b-T1-b-a-K", :soup, :clean)
+  record(edit cafe, "K-a-b-T1-b-a-K", :soup, :clean)
   cafe
 }
 
@@ -41,7 +41,7 @@ test "a drive from before a move is refused only if the move touched it" {
     driven("a-b", :soup, :clean, cafe.revision + 1),
     :has_room,
   ) fails :future_revision
-  expect report(edit cafe, "K-a-T1", :soup, :clean) fails :no_aisle_after(1)
+  expect record(edit cafe, "K-a-T1", :soup, :clean) fails :no_aisle_after(1)
 }
 
 test "a new plan keeps the results of the aisles that it leaves alone" {
@@ -58,7 +58,7 @@ test "an aisle that's taken out and put back starts untested" {
   var cafe = proven_cafe()
   seen = cafe.revision
   cafe.replan(sketch("K-a b-T1"), :has_room)
-  expect report(edit cafe, "a-b", :soup, :clean) fails :no_aisle_after(0)
+  expect record(edit cafe, "a-b", :soup, :clean) fails :no_aisle_after(0)
 
   cafe.replan(sketch("K-a a-b b-T1"), :has_room)
   expect passes(cafe, each(Load.all)) == "+---+++---+"
@@ -67,16 +67,16 @@ test "an aisle that's taken out and put back starts untested" {
 
 test "a clean drive that's reported late doesn't undo a failure" {
   var cafe = proven_cafe()
-  if each(false, true) { report(edit cafe, "a-b", :soup, :spilled) }  // It may be known already.
+  if each(false, true) { record(edit cafe, "a-b", :soup, :spilled) }  // It may be known already.
   seen = cafe.revision
-  report(edit cafe, "a-b-T1", :soup, :spilled)
+  record(edit cafe, "a-b-T1", :soup, :spilled)
   expect cafe.record(driven("a-b", :soup, :clean, seen), :has_room) fails :failed_since
 
   // A spill says nothing against an empty tray, and a late failure is still taken.
   cafe.record(driven("a-b", :empty, :clean, seen), :has_room)
   cafe.record(driven("a-b", :empty, :blocked, seen), :has_room)
   expect cafe.record(driven("a-b", :empty, :clean, seen), :has_room) fails :failed_since
-  report(edit cafe, "a-b", :soup, :clean)
+  record(edit cafe, "a-b", :soup, :clean)
   expect cafe.results.has_passed(:soup, :aisle("a", "b"))
 }
 
@@ -84,7 +84,7 @@ test "a late failure leaves a moved aisle's new passes alone, and starts no hunt
   var cafe = proven_cafe()
   seen = cafe.revision
   cafe.move_furniture(move_in("b-T1"))
-  report(edit cafe, "a-b-T1-b-a", :soup, :clean)
+  record(edit cafe, "a-b-T1-b-a", :soup, :clean)
   expect cafe.record(driven("b-T1-b", :soup, :spilled, seen), :has_room) fails :changed_after(0)
 
   cafe.record(driven("K-a-b-T1-b-a-K", :soup, :spilled, seen), :has_room)

@@ -1,11 +1,11 @@
 import ./drive { Outcome }
 import ./floor { Floor }
 import ./proposals { Proposal }
-import ./samples { move_in, report, report_stop, sketch }
+import ./samples { move_in, record, record_stop, sketch }
 
 fn failed_cafe(load: drive.Load, outcome: Outcome) -> Floor {
   var cafe = Floor(sketch("K-a a-b b-c c-T1"))
-  report(edit cafe, "K-a-b-c-T1-c-b-a-K", load, outcome)
+  record(edit cafe, "K-a-b-c-T1-c-b-a-K", load, outcome)
   cafe
 }
 
@@ -15,7 +15,7 @@ fn hunt(edit cafe: Floor, trouble: Str, outcome: Outcome) -> List<Text> {
   var done = List<Text>()
   while proposals.next(cafe) is some(Proposal { path, load, purpose: :locate_trouble, .. }) {
     places = path.join("-")
-    report(edit cafe, places, load, if places.contains(trouble) { outcome } else { :clean })
+    record(edit cafe, places, load, if places.contains(trouble) { outcome } else { :clean })
     done.push(places)
   }
 
@@ -43,7 +43,7 @@ test "a turn that spills is blamed once both of its aisles have passed" {
 test "a turn that a longer drive has failed over needs no repeat" {
   var cafe = Floor(sketch("K-a a-T1"))
   expect proposals.next(cafe)?.path == samples.path("K-a-T1-a-K")
-  report(edit cafe, "K-a-T1-a-K", :empty, :blocked)
+  record(edit cafe, "K-a-T1-a-K", :empty, :blocked)
   expect hunt(edit cafe, "a-T1-a", :blocked) == ["K-a-T1-a", "K-a-T1", "a-T1-a", "a-T1", "T1-a"]
   expect cafe.results.standing(:empty, :turn("a", "T1", "a")) == :failed(7, :blocked)
   expect proposals.next(cafe) is none
@@ -58,11 +58,11 @@ test "a failure that doesn't happen again blames nothing" {
 
 test "a failure over known trouble starts no hunt, and a clean drive clears the trouble" {
   var cafe = Floor(sketch("K-a a-T1"))
-  for _ in 0..2 { report(edit cafe, "K-a", :empty, :blocked) }
-  report(edit cafe, "K-a-T1", each(drive.Load.all), :blocked)
+  for _ in 0..2 { record(edit cafe, "K-a", :empty, :blocked) }
+  record(edit cafe, "K-a-T1", each(drive.Load.all), :blocked)
   expect proposals.next(cafe) is none
 
-  report(edit cafe, "K-a", :empty, :clean)
+  record(edit cafe, "K-a", :empty, :clean)
   expect proposals.next(cafe)?.purpose == :prove_route
 }
 
@@ -79,7 +79,7 @@ test "a hunt ends when its drive is touched by a move or leaves the plan, and no
 
 test "the same failure, reported again and again, takes limited room" {
   var cafe = Floor(sketch("K-a a-T1"))
-  for _ in 0..100 { report(edit cafe, "K-a-T1", :empty, :blocked) }
+  for _ in 0..100 { record(edit cafe, "K-a-T1", :empty, :blocked) }
   expect cafe.open_hunts.size == 64
   expect hunt(edit cafe, "a-T1", :blocked) == ["K-a", "a-T1"]
 }
@@ -93,8 +93,8 @@ test "an earlier block counts against both loads, and a spill against soup" {
     each((drive.Load.empty, Outcome.blocked), (:soup, :blocked), (:soup, :spilled))
   load = each(drive.Load.all)
   var cafe = Floor(sketch("K-T1"))
-  report(edit cafe, each("K-T1", "K-T1-K", "T1-K-T1-K"), first_load, outcome)
-  report(edit cafe, "K-T1", load, :blocked)
+  record(edit cafe, each("K-T1", "K-T1-K", "T1-K-T1-K"), first_load, outcome)
+  record(edit cafe, "K-T1", load, :blocked)
   expect is_blamed(cafe, load) == (outcome is :blocked or load is :soup)
 }
 
@@ -104,24 +104,24 @@ test "a failure stops counting once its part passes for that load, or is touched
   (meanwhile, load) = (each(Meanwhile.all), each(drive.Load.all))
   var cafe = Floor(sketch("K-T1")), longer = sketch("K-T1")
   longer.aisles[0].length_cm = 150
-  report(edit cafe, "K-T1", :empty, :blocked)
+  record(edit cafe, "K-T1", :empty, :blocked)
   match meanwhile {
-    :empty_pass => report(edit cafe, "K-T1", :empty, :clean)
-    :soup_pass => report(edit cafe, "K-T1", :soup, :clean)
+    :empty_pass => record(edit cafe, "K-T1", :empty, :clean)
+    :soup_pass => record(edit cafe, "K-T1", :soup, :clean)
     :move => cafe.move_furniture(move_in("K-T1"))
     :longer_aisle => cafe.replan(longer, :has_room)
   }
 
   expect proposals.next(cafe)?.purpose == :prove_route
-  report(edit cafe, "K-T1", load, :blocked)
+  record(edit cafe, "K-T1", load, :blocked)
   expect is_blamed(cafe, load) == (meanwhile is :empty_pass and load is :soup)
 }
 
 test "a repeat is given up once 64 newer hunts are open" {
   newer = each(63, 64)
   var cafe = Floor(sketch("K-a a-T1 K-b"))
-  report(edit cafe, "K-b", :empty, :blocked)
-  for _ in 0..newer { report(edit cafe, "K-a-T1-a", :empty, :blocked) }
+  record(edit cafe, "K-b", :empty, :blocked)
+  for _ in 0..newer { record(edit cafe, "K-a-T1-a", :empty, :blocked) }
   expect hunt(edit cafe, "nowhere", :blocked).has("K-b") == (newer < 64)
 }
 
@@ -133,8 +133,8 @@ test "a short drive that an older release saved as a hunt gets its repeat" {
 
 test "a stop at a turn that its drive had just passed stands alone, whatever failed before" {
   var cafe = Floor(sketch("K-a a-T1"))
-  for _ in 0..2 { report(edit cafe, "K-a-T1", :empty, :blocked) }
-  report_stop(edit cafe, "K-a-T1-a-K-a-T1", :empty, :blocked, 5)
-  report(edit cafe, "a-T1", :empty, :clean)
+  for _ in 0..2 { record(edit cafe, "K-a-T1", :empty, :blocked) }
+  record_stop(edit cafe, "K-a-T1-a-K-a-T1", :empty, :blocked, 5)
+  record(edit cafe, "a-T1", :empty, :clean)
   expect hunt(edit cafe, "nowhere", :blocked) == ["K-a-T1"]
 }

@@ -1,5 +1,5 @@
 import ./proposals
-import ./samples { move_in, report, sketch }
+import ./samples { move_in, record, sketch }
 
 fn approved(cafe: Floor) -> List<Text> {
   of(cafe).approved_routes.map(route => "{route.table} {route.load}")
@@ -7,7 +7,7 @@ fn approved(cafe: Floor) -> List<Text> {
 
 fn proven_cafe() -> Floor {
   var cafe = Floor(sketch("K-a a-T1 a-T2"))
-  for places in ["K-a-T1-a-K", "K-a-T2-a-K"] { report(edit cafe, places, :soup, :clean) }
+  for places in ["K-a-T1-a-K", "K-a-T2-a-K"] { record(edit cafe, places, :soup, :clean) }
   cafe
 }
 
@@ -22,7 +22,7 @@ test "a new floor has nothing approved, ruled out or to retest" {
 
 test "a table whose only way spills is unsuitable for soup, until the furniture there moves" {
   var cafe = proven_cafe()
-  for _ in 0..2 { report(edit cafe, "a-T2", :soup, :spilled) }
+  for _ in 0..2 { record(edit cafe, "a-T2", :soup, :spilled) }
   shown = of(cafe)
   expect approved(cafe) == ["T1 empty", "T2 empty", "T1 soup"]
   expect shown.is_finished and shown.unsuitable_for_soup == ["T2"] and shown.unreachable.is_empty()
@@ -35,7 +35,7 @@ test "a table whose only way spills is unsuitable for soup, until the furniture 
 
 test "a table with no way back is unreachable" {
   var cafe = proven_cafe()
-  for _ in 0..2 { report(edit cafe, "T1-a", :empty, :blocked) }
+  for _ in 0..2 { record(edit cafe, "T1-a", :empty, :blocked) }
   expect of(cafe).unreachable == ["T1"] and of(cafe).unsuitable_for_soup == ["T1"]
 }
 
@@ -46,7 +46,7 @@ test "a move lists its retests, which go as they pass" {
   expect of(cafe).retests[0]
     == Retest { part: :aisle("K", "a"), load: :empty, revision: 4, tables_waiting: 2 }
 
-  report(edit cafe, "K-a-T1-a-K", :soup, :clean)
+  record(edit cafe, "K-a-T1-a-K", :soup, :clean)
   left: List<Part> = [:turn("K", "a", "T2"), :turn("T2", "a", "K")]
   expect approved(cafe) == ["T1 empty", "T1 soup"]
   expect of(cafe).retests.map(retest => retest.part) == left + left
@@ -54,7 +54,7 @@ test "a move lists its retests, which go as they pass" {
 
 test "a table that has another proven way needs no retest" {
   var cafe = Floor(sketch("K-T1 K-a a-T1"))
-  for places in ["K-T1-K", "K-a-T1-a-K"] { report(edit cafe, places, :soup, :clean) }
+  for places in ["K-T1-K", "K-a-T1-a-K"] { record(edit cafe, places, :soup, :clean) }
   cafe.move_furniture(move_in("K-T1"))
   expect of(cafe).is_finished and of(cafe).retests.is_empty()
   expect of(cafe).approved_routes.all(route => route.out == ["K", "a", "T1"])
@@ -68,7 +68,7 @@ test "other tests are listed before any move, and a withdrawn result is only a r
   expect shown.other_tests.all(it => it.tables_waiting == if common.has(it.part) { 2 } else { 1 })
 
   while proposals.next(cafe) is some(next) {
-    report(edit cafe, next.path.join("-"), next.load, :clean)
+    record(edit cafe, next.path.join("-"), next.load, :clean)
   }
 
   expect of(cafe).retests.is_empty() and of(cafe).other_tests.is_empty()

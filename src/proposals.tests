@@ -1,5 +1,5 @@
 import ./drive { Drive }
-import ./samples { move_in, report, sketch }
+import ./samples { move_in, record, sketch }
 
 // Does each proposed drive cleanly until there are none, and returns them.
 fn finish(edit cafe: Floor) -> List<Text> {
@@ -27,7 +27,7 @@ test "an aisle that many tables need beats a longer way to one" {
 
 test "a drive leaves out what has passed at its ends, and says what it tests" {
   var cafe = Floor(sketch("K-a a-b b-T1"))
-  for places in ["K-a-b-T1", "T1-b-a-K"] { report(edit cafe, places, :empty, :clean) }
+  for places in ["K-a-b-T1", "T1-b-a-K"] { record(edit cafe, places, :empty, :clean) }
   expect next(cafe) == Proposal {
     path: ["b", "T1", "b"],
     load: :empty,

@@ -3,7 +3,7 @@ import ./drive { Outcome }
 import ./overview
 import ./plan { Aisle, Plan }
 import ./proposals { Proposal }
-import ./samples { move_in, report, report_stop, sketch }
+import ./samples { move_in, record, record_stop, sketch }
 
 // Four rows of five crossings, with two tables at each but the first two.
 fn dining_room() -> Plan {
@@ -51,8 +51,8 @@ fn finish(edit cafe: Floor, take start: Place, hazards: Hazards = Hazards {}) ->
       List.filled_by(path.size - 1, i => hazards.outcome(load, :aisle(path[i], path[i + 1])))
     stop = outcomes.find_where(outcome => outcome is not :clean)
     match stop {
-      some(reached) => report_stop(edit cafe, path.join("-"), load, outcomes[reached], reached)
-      none => report(edit cafe, path.join("-"), load, :clean)
+      some(reached) => record_stop(edit cafe, path.join("-"), load, outcomes[reached], reached)
+      none => record(edit cafe, path.join("-"), load, :clean)
     }
 
     end = stop else outcomes.size
@@ -88,7 +88,8 @@ fn expect_short_routes(cafe: Floor, hazards: Hazards = Hazards {}) -> Int {
   routes.size
 }
 
-// Ties go by the plan's order, which the ticket's bounds don't depend on.
+// Ties go by the plan's order, and the limits on drives and lengths below have to hold in any
+// order.
 fn shuffled(take drawn: Plan, seed: Int) -> Plan {
   if seed == 0 { return drawn }
   var rng = random.new(u64(seed))
@@ -144,7 +145,7 @@ test "an approach may have over 50 aisles, and a round takes a longer way with f
   var cafe = Floor(drawn)
   expect proposals.next(cafe, "a60")?.path == samples.path("a60-K-T1-K")
 
-  report(edit cafe, "K-T1", :empty, :blocked)
+  record(edit cafe, "K-T1", :empty, :blocked)
   expect proposals.next(cafe, "a60") is some(next)
     and next.approach is some(some(way))
     and way.size == 61
@@ -152,7 +153,7 @@ test "an approach may have over 50 aisles, and a round takes a longer way with f
 
 test "a round drives a listed test, even if the shortest way has none" {
   var cafe = Floor(sketch("K-T1 K-a a-T1"))
-  for places in ["K-a-T1", "T1-a-K"] { report(edit cafe, places, :empty, :clean) }
+  for places in ["K-a-T1", "T1-a-K"] { record(edit cafe, places, :empty, :clean) }
   expect proposals.next(cafe, "K")?.path == samples.path("K-a-T1-a-K-T1-K")
 }
 

@@ -32,12 +32,12 @@ pub fn driven(places: Str, load: Load, outcome: Outcome, seen: Int = 1) -> Drive
 }
 
 // Records a drive that began at the floor's latest revision.
-pub fn report(edit current: Floor, places: Str, load: Load, outcome: Outcome) {
+pub fn record(edit current: Floor, places: Str, load: Load, outcome: Outcome) {
   current.record(driven(places, load, outcome, current.revision), :has_room)
 }
 
 // The same for a drive that stopped at `path[reached]`.
-pub fn report_stop(edit current: Floor, places: Str, load: Load, outcome: Outcome, reached: Size) {
+pub fn record_stop(edit current: Floor, places: Str, load: Load, outcome: Outcome, reached: Size) {
   current.record(Drive { ..driven(places, load, outcome, current.revision), reached }, :has_room)
 }
 

@@ -1,12 +1,12 @@
 import ./overview
 import ./plan { Length, Plan }
 import ./proposals
-import ./samples { move_in, report, sketch }
+import ./samples { move_in, record, sketch }
 
 // A floor where each of these drives has carried soup cleanly.
 fn after_soup(take drawn: Plan, drives: Str) -> Floor {
   var cafe = Floor(drawn)
-  for places in drives.words() { report(edit cafe, places, :soup, :clean) }
+  for places in drives.words() { record(edit cafe, places, :soup, :clean) }
   cafe
 }
 
@@ -16,7 +16,7 @@ fn shorten_all(edit cafe: Floor) -> List<Text> {
   var done = List<Text>()
   while proposals.next(cafe, shorten: true) is some(next) {
     expect next.purpose is :shorten_route and not next.tests.is_empty()
-    report(edit cafe, next.path.join("-"), next.load, :clean)
+    record(edit cafe, next.path.join("-"), next.load, :clean)
     done.push("{next.load} {next.path.join("-")}")
   }
 
@@ -67,7 +67,7 @@ test "a move leaves a detour that the report doesn't list, and soup shortens it 
   next = proposals.next(cafe, shorten: true) else panic("T1 has a detour")
   expect next.path == samples.path("K-T1-K") and next.load is :empty and next.tests.size == 3
 
-  report(edit cafe, "K-T1-K", :soup, :clean)
+  record(edit cafe, "K-T1-K", :soup, :clean)
   expect route_lengths(cafe) == [200, 200] and proposals.next(cafe, shorten: true) is none
 }
 
@@ -90,7 +90,7 @@ test "a short way of over 50 aisles is proven in pieces" {
     for places in [first, second] {
       expect proposals.next(cafe, shorten: true) is some(next)
         and (next.path.join("-"), next.load, next.purpose) == (places, load, :shorten_route)
-      report(edit cafe, places, load, :clean)
+      record(edit cafe, places, load, :clean)
     }
 
     expect route_lengths(cafe) == [6_000, if load is :soup { 6_000 } else { 20_000 }]
@@ -101,7 +101,7 @@ test "a short way of over 50 aisles is proven in pieces" {
 
 test "the first 50 aisles lose any at their end that test nothing" {
   var cafe = beside_chain()
-  report(edit cafe, chain()[5..].reversed().join("-"), :empty, :clean)
+  record(edit cafe, chain()[5..].reversed().join("-"), :empty, :clean)
   expect shorten_all(edit cafe)[..2]
     == ["empty {chain().join("-")}-w29", "empty w6-w5-w4-w3-w2-w1-K"]
 }
@@ -109,14 +109,14 @@ test "the first 50 aisles lose any at their end that test nothing" {
 test "nothing is shortened while a table waits or trouble is being located" {
   var cafe = Floor(sketch("K-T1 T1-T2 T2-T3 K-a"))
   at: Place? = each(none, some("K"))
-  report(edit cafe, "K-T1-T2-T3-T2-T1-K", :empty, :clean)
+  record(edit cafe, "K-T1-T2-T3-T2-T1-K", :empty, :clean)
   expect proposals.next(cafe, at, shorten: true) == proposals.next(cafe, at)
   expect proposals.next(cafe, at) is some(next)
     and next.load is :soup
     and next.purpose is :prove_route
 
-  report(edit cafe, "K-T1-T2-T3-T2-T1-K", :soup, :clean)
-  report(edit cafe, "K-a", :empty, :blocked)
+  record(edit cafe, "K-T1-T2-T3-T2-T1-K", :soup, :clean)
+  record(edit cafe, "K-a", :empty, :blocked)
   expect proposals.next(cafe, at, shorten: true) == proposals.next(cafe, at)
   expect proposals.next(cafe, at)?.purpose == :locate_trouble
 }
@@ -128,9 +128,9 @@ test "a way that's blamed for the load or an empty tray is passed over for the n
   is_spill = each(false, true)
   for places in ["K-T1", "K-T1", "T1-K", "T1-K"] {
     if is_spill {
-      report(edit cafe, places, :soup, :spilled)
+      record(edit cafe, places, :soup, :spilled)
     } else {
-      report(edit cafe, places, :empty, :blocked)
+      record(edit cafe, places, :empty, :blocked)
     }
   }
 
@@ -142,15 +142,15 @@ test "a route that's only long because it goes round trouble is left until the b
   var cafe = after_soup(sketch("K-T1 T1-a"), "K-T1-a-T1-K")
   for _ in 0..2 {
     expect proposals.next(cafe, shorten: true)?.path == samples.path("K-T1-K")
-    samples.report_stop(edit cafe, "K-T1-K", :empty, :blocked, 1)
+    samples.record_stop(edit cafe, "K-T1-K", :empty, :blocked, 1)
   }
 
   // The stops took back the aisle home, which the route needs too.
-  for load in Load.all { report(edit cafe, "T1-K", load, :clean) }
+  for load in Load.all { record(edit cafe, "T1-K", load, :clean) }
   expect overview.of(cafe).trouble.map(it => it.part) == [:turn("K", "T1", "K")]
   expect route_lengths(cafe) == [400, 400] and proposals.next(cafe, shorten: true) is none
 
-  report(edit cafe, "K-T1-K", :empty, :clean)
+  record(edit cafe, "K-T1-K", :empty, :clean)
   expect shorten_all(edit cafe) == ["soup K-T1-K"]
 }
 
@@ -161,8 +161,8 @@ test "a turn that the short way takes twice is only driven once" {
 
   // Each of these is only blocked one way, which leaves K-a-b-c-T1-a-b-c-K.
   for places in ["a-K", "K-c", "T1-c", "a-T1"] {
-    for _ in 0..2 { report(edit cafe, places, :empty, :blocked) }
-    report(edit cafe, samples.path(places).reversed().join("-"), :soup, :clean)
+    for _ in 0..2 { record(edit cafe, places, :empty, :blocked) }
+    record(edit cafe, samples.path(places).reversed().join("-"), :soup, :clean)
   }
 
   expect shorten_all(edit cafe) == ["empty a-b-c", "soup a-b-c"]

@@ -3,7 +3,7 @@
 import ./drive
 import ./overview
 import ./plan { Place, Plan }
-import ./samples { driven, move_in, report, sketch }
+import ./samples { driven, move_in, record, sketch }
 
 // Returns the rule that `user_id` breaks by this edit, or "" if there's none. Ann owns the
 // restaurant "cafe", which Max manages and Ida installs, and its floor is at its first plan.
@@ -140,7 +140,7 @@ test "each change to a floor is in its history" {
 // Saves a floor on which soup has passed to T1 and back, whatever the event says.
 fn broken_by_pass(user_id: Str, event: Event) -> Text {
   var changed = first_floor()
-  report(edit changed, "K-T1-K", :soup, :clean)
+  record(edit changed, "K-T1-K", :soup, :clean)
   broken_by(user_id, state => save(edit state, changed, user_id, event))
 }
 
