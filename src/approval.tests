@@ -1,4 +1,4 @@
-import ./samples { path, record, sketch }
+import ./samples { after_soup, path, record, sketch }
 
 fn approved(cafe: Floor, load: Load) -> List<Text> {
   survey(cafe, load).approved.map(route => "{route.out.join("-")} {route.back.join("-")}")
@@ -16,21 +16,18 @@ test "a table needs the way out, the turn at the table and the way back" {
 }
 
 test "aisles that have passed don't make a route without the turn between them" {
-  var cafe = Floor(sketch("K-a a-T1"))
-  for places in ["K-a", "a-T1-a-K"] { record(edit cafe, places, :soup, :clean) }
+  cafe = after_soup(sketch("K-a a-T1"), "K-a a-T1-a-K")
   expect approved(cafe, each(Load.all)).is_empty()
 }
 
 test "one drive round a loop approves each table on it, in that direction" {
-  var cafe = Floor(sketch("K-T1 T1-T2 T2-K"))
-  record(edit cafe, "K-T1-T2-K", :soup, :clean)
+  cafe = after_soup(sketch("K-T1 T1-T2 T2-K"), "K-T1-T2-K")
   expect approved(cafe, :soup) == ["K-T1 T1-T2-K", "K-T1-T2 T2-K"]
   expect survey(cafe, :soup).approved.map(route => route.length_cm) == [300, 300]
 }
 
 test "a table is served when the robot first gets there, however the aisles are listed" {
-  var cafe = Floor(sketch(each("K-T1 T1-T2", "T1-T2 K-T1")))
-  record(edit cafe, "K-T1-T2-T1-K", :soup, :clean)
+  cafe = after_soup(sketch(each("K-T1 T1-T2", "T1-T2 K-T1")), "K-T1-T2-T1-K")
   expect approved(cafe, :soup) == ["K-T1 T1-T2-T1-K", "K-T1-T2 T2-T1-K"]
 }
 

@@ -1,7 +1,7 @@
 import ./drive { Outcome }
 import ./floor { Floor }
-import ./proposals { Proposal }
-import ./samples { move_in, record, record_stop, sketch }
+import ./proposals
+import ./samples { follow, move_in, record, record_stop, sketch }
 
 fn failed_cafe(load: drive.Load, outcome: Outcome) -> Floor {
   var cafe = Floor(sketch("K-a a-b b-c c-T1"))
@@ -12,14 +12,12 @@ fn failed_cafe(load: drive.Load, outcome: Outcome) -> Floor {
 // Does the drives that locate trouble, where those over `trouble` end in `outcome`, and returns
 // them.
 fn hunt(edit cafe: Floor, trouble: Str, outcome: Outcome) -> List<Text> {
-  var done = List<Text>()
-  while proposals.next(cafe) is some(Proposal { path, load, purpose: :locate_trouble, .. }) {
-    places = path.join("-")
-    record(edit cafe, places, load, if places.contains(trouble) { outcome } else { :clean })
-    done.push(places)
-  }
+  done = follow(edit cafe, shorten: false, next => {
+    if next.purpose is not :locate_trouble { return none }
+    if next.path.join("-").contains(trouble) { outcome } else { :clean }
+  })
 
-  done
+  done.map(it => it.path.join("-"))
 }
 
 test "a blocked aisle is found by halves, in its own direction" {

@@ -1,14 +1,9 @@
-import ./proposals
-import ./samples { move_in, record, sketch }
+import ./samples { after_soup, finish, move_in, record, sketch }
+
+const fork = "K-a a-T1 a-T2"
 
 fn approved(cafe: Floor) -> List<Text> {
   of(cafe).approved_routes.map(route => "{route.table} {route.load}")
-}
-
-fn proven_cafe() -> Floor {
-  var cafe = Floor(sketch("K-a a-T1 a-T2"))
-  for places in ["K-a-T1-a-K", "K-a-T2-a-K"] { record(edit cafe, places, :soup, :clean) }
-  cafe
 }
 
 test "a new floor has nothing approved, ruled out or to retest" {
@@ -21,7 +16,7 @@ test "a new floor has nothing approved, ruled out or to retest" {
 }
 
 test "a table whose only way spills is unsuitable for soup, until the furniture there moves" {
-  var cafe = proven_cafe()
+  var cafe = after_soup(sketch(fork), "K-a-T1-a-K K-a-T2-a-K")
   for _ in 0..2 { record(edit cafe, "a-T2", :soup, :spilled) }
   shown = of(cafe)
   expect approved(cafe) == ["T1 empty", "T2 empty", "T1 soup"]
@@ -34,13 +29,13 @@ test "a table whose only way spills is unsuitable for soup, until the furniture 
 }
 
 test "a table with no way back is unreachable" {
-  var cafe = proven_cafe()
+  var cafe = after_soup(sketch(fork), "K-a-T1-a-K K-a-T2-a-K")
   for _ in 0..2 { record(edit cafe, "T1-a", :empty, :blocked) }
   expect of(cafe).unreachable == ["T1"] and of(cafe).unsuitable_for_soup == ["T1"]
 }
 
 test "a move lists its retests, which go as they pass" {
-  var cafe = proven_cafe()
+  var cafe = after_soup(sketch(fork), "K-a-T1-a-K K-a-T2-a-K")
   cafe.move_furniture(move_in("K-a"))
   expect approved(cafe).is_empty() and of(cafe).retests.size == 12
   expect of(cafe).retests[0]
@@ -53,24 +48,20 @@ test "a move lists its retests, which go as they pass" {
 }
 
 test "a table that has another proven way needs no retest" {
-  var cafe = Floor(sketch("K-T1 K-a a-T1"))
-  for places in ["K-T1-K", "K-a-T1-a-K"] { record(edit cafe, places, :soup, :clean) }
+  var cafe = after_soup(sketch("K-T1 K-a a-T1"), "K-T1-K K-a-T1-a-K")
   cafe.move_furniture(move_in("K-T1"))
   expect of(cafe).is_finished and of(cafe).retests.is_empty()
   expect of(cafe).approved_routes.all(route => route.out == ["K", "a", "T1"])
 }
 
 test "other tests are listed before any move, and a withdrawn result is only a retest" {
-  var cafe = Floor(sketch("K-a a-T1 a-T2"))
+  var cafe = Floor(sketch(fork))
   (shown, load) = (of(cafe), each(Load.all))
   common: List<Part> = [:aisle("K", "a"), :aisle("a", "K")]
   expect shown.retests.is_empty() and shown.other_tests.count(it => it.load == load) == 12
   expect shown.other_tests.all(it => it.tables_waiting == if common.has(it.part) { 2 } else { 1 })
 
-  while proposals.next(cafe) is some(next) {
-    record(edit cafe, next.path.join("-"), next.load, :clean)
-  }
-
+  _ = finish(edit cafe)
   expect of(cafe).retests.is_empty() and of(cafe).other_tests.is_empty()
 
   cafe.move_furniture(floor.Move { places: ["T1"] })

@@ -1,4 +1,4 @@
-import ./samples { sketch }
+import ./samples { row, sketch }
 
 test "places have different names, and an aisle joins two of them once" {
   cafe = sketch("K-a a-T1")
@@ -10,15 +10,11 @@ test "places have different names, and an aisle joins two of them once" {
   expect sketch("K-a a-K").validate() fails :repeated_aisle(1)
 }
 
-fn row(place_count: Int) -> Text {
-  "K-1 " + List.filled_by(place_count - 2, i => "{i + 1}-{i + 2}").join(" ")
-}
-
 fn star(table_count: Size) -> Text { List.filled_by(table_count, i => "K-T{i}").join(" ") }
 
 test "a plan's size is limited" {
-  sketch(row(400)).validate()
-  expect sketch(row(401)).validate() fails :too_many_places
+  sketch("K-{row("a", 399)}").validate()
+  expect sketch("K-{row("a", 400)}").validate() fails :too_many_places
   expect sketch("K-a ".repeat(801)).validate() fails :too_many_aisles
   sketch(star(140)).validate()
   expect sketch(star(141)).validate() fails :too_many_turns

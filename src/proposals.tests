@@ -1,16 +1,4 @@
-import ./drive { Drive }
-import ./samples { move_in, record, sketch }
-
-// Does each proposed drive cleanly until there are none, and returns them.
-fn finish(edit cafe: Floor) -> List<Text> {
-  var done = List<Text>()
-  while next(cafe) is some(Proposal { path, load, .. }) {
-    cafe.record(Drive { path, load, outcome: :clean, seen: cafe.revision }, :has_room)
-    done.push("{load} {path.join("-")}")
-  }
-
-  done
-}
+import ./samples { finish, move_in, record, row, sketch }
 
 test "the drive that helps the most tables comes first, and soup comes last" {
   var cafe = Floor(sketch("K-T1 K-T2 T2-T3"))
@@ -44,8 +32,7 @@ test "after a move, only the ways that it touched are driven again" {
 }
 
 test "a way that's too long for one drive is proven in pieces" {
-  row = List.filled_by(58, i => "{i + 1}-{i + 2}").join(" ")
-  var cafe = Floor(sketch("K-1 {row} 59-T1"))
+  var cafe = Floor(sketch("K-{row("", 59)}-T1"))
   aisle_counts = finish(edit cafe).map(line => line.count("-"))
   expect aisle_counts == [50, 50, 22, 50, 50, 22]
 }

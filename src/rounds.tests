@@ -3,7 +3,7 @@ import ./drive { Outcome }
 import ./overview
 import ./plan { Aisle, Plan }
 import ./proposals { Proposal }
-import ./samples { move_in, record, record_stop, sketch }
+import ./samples { move_in, record, record_stop, row, sketch }
 
 // Four rows of five crossings, with two tables at each but the first two.
 fn dining_room() -> Plan {
@@ -41,7 +41,7 @@ fn Hazards.outcome(self, load: Load, part: Part) -> Outcome {
 data Tally { drives: Int = 0, length_cm: Int = 0, approaches: Int = 0 }
 
 // Does each proposed drive as far as it goes, and asks again from there.
-fn finish(edit cafe: Floor, take start: Place, hazards: Hazards = Hazards {}) -> Tally {
+fn do_rounds(edit cafe: Floor, take start: Place, hazards: Hazards = Hazards {}) -> Tally {
   lengths = cafe.plan.lengths()
   var tally = Tally {}, at = start
   while proposals.next(cafe, at) is some(Proposal { path, load, .. }) {
@@ -100,7 +100,7 @@ fn shuffled(take drawn: Plan, seed: Int) -> Plan {
 
 test "a sound room of 36 tables takes at most 12 rounds" {
   var cafe = Floor(shuffled(dining_room(), each(0..20)))
-  tally = finish(edit cafe, "K")
+  tally = do_rounds(edit cafe, "K")
   expect tally.drives <= 12 and tally.length_cm <= 110_000 and tally.approaches == 0
   expect expect_short_routes(cafe) == 72
 }
@@ -108,30 +108,25 @@ test "a sound room of 36 tables takes at most 12 rounds" {
 test "with three bad aisles, it takes at most 28 drives" {
   hazards = Hazards { blocks: ["c02-c12"], spills: ["c22-c32", "c33-c34"] }
   var cafe = Floor(shuffled(dining_room(), each(0..20)))
-  expect finish(edit cafe, "K", hazards).drives <= 28
+  expect do_rounds(edit cafe, "K", hazards).drives <= 28
   expect expect_short_routes(cafe, hazards) == 72
   expect overview.of(cafe).trouble.all(it => hazards.outcome(it.load, it.part) == it.outcome)
 }
 
-// Aisles from K through these many places, each of whose names is the prefix and a number from 1.
-fn row_of(prefix: Str, count: Size) -> Text {
-  "K-{prefix}1 " + List.filled_by(count - 1, i => "{prefix}{i + 1}-{prefix}{i + 2}").join(" ")
-}
-
 test "tables that rounds drive past aren't left with detours" {
   rungs = List.filled_by(14, i => "T{i + 1}-T{30 - i}").join(" ")
-  var cafe = Floor(sketch("{row_of("T", 30)} {each("", "T30-K", rungs)}"))
-  expect finish(edit cafe, each("K", "T12", "T30")).approaches == 0
+  var cafe = Floor(sketch("K-{row("T", 30)} {each("", "T30-K", rungs)}"))
+  expect do_rounds(edit cafe, each("K", "T12", "T30")).approaches == 0
   expect expect_short_routes(cafe) == 60
 }
 
 test "a way that's too long for one round is proven in pieces" {
-  var cafe = Floor(sketch("{row_of("a", 59)} a59-T1"))
-  expect finish(edit cafe, "K") == Tally { drives: 6, length_cm: 24_800 }
+  var cafe = Floor(sketch("K-{row("a", 59)}-T1"))
+  expect do_rounds(edit cafe, "K") == Tally { drives: 6, length_cm: 24_800 }
 }
 
 test "a test is in reach at 50 aisles, and not at 51" {
-  var cafe = Floor(sketch("K-T1 {row_of("a", 50)}"))
+  var cafe = Floor(sketch("K-T1 K-{row("a", 50)}"))
   near = proposals.next(cafe, "a49") else panic("a table is waiting")
   expect near.path.size == 51 and near.path[0] == "a49" and near.path[50] == "T1"
 
@@ -140,7 +135,7 @@ test "a test is in reach at 50 aisles, and not at 51" {
 }
 
 test "an approach may have over 50 aisles, and a round takes a longer way with fewer" {
-  var drawn = sketch("a60-K K-T1 {row_of("a", 60)}")
+  var drawn = sketch("a60-K K-T1 K-{row("a", 60)}")
   drawn.aisles[0].length_cm = 100_000
   var cafe = Floor(drawn)
   expect proposals.next(cafe, "a60")?.path == samples.path("a60-K-T1-K")
@@ -159,7 +154,7 @@ test "a round drives a listed test, even if the shortest way has none" {
 
 test "after a move, a round leaves the other tables alone" {
   var cafe = Floor(dining_room())
-  _ = finish(edit cafe, "K")
+  _ = do_rounds(edit cafe, "K")
   cafe.move_furniture(move_in("c03-T3"))
   expect proposals.next(cafe, "c01")?.path == samples.path("c01-c02-c03-T3-c03-c02")
 }
@@ -181,6 +176,6 @@ fn two_columns(place_count: Size) -> Plan {
 
 test "a full round doesn't approve the last tables by driving past them" {
   var cafe = Floor(two_columns(17))
-  _ = finish(edit cafe, "T15")
+  _ = do_rounds(edit cafe, "T15")
   expect expect_short_routes(cafe) == 32
 }

@@ -1,26 +1,14 @@
 import ./overview
-import ./plan { Length, Plan }
+import ./plan { Length }
 import ./proposals
-import ./samples { move_in, record, sketch }
+import ./samples { after_soup, describe, follow, move_in, path, record, record_stop, row, sketch }
 
-// A floor where each of these drives has carried soup cleanly.
-fn after_soup(take drawn: Plan, drives: Str) -> Floor {
-  var cafe = Floor(drawn)
-  for places in drives.words() { record(edit cafe, places, :soup, :clean) }
-  cafe
-}
-
-// Does each drive cleanly until there are none, and returns them.
+// Does each drive that shortens a route cleanly, on a floor that has no other drive left.
 fn shorten_all(edit cafe: Floor) -> List<Text> {
   expect proposals.next(cafe) is none
-  var done = List<Text>()
-  while proposals.next(cafe, shorten: true) is some(next) {
-    expect next.purpose is :shorten_route and not next.tests.is_empty()
-    record(edit cafe, next.path.join("-"), next.load, :clean)
-    done.push("{next.load} {next.path.join("-")}")
-  }
-
-  done
+  done = follow(edit cafe, shorten: true, _ => :clean)
+  expect done.all(it => it.purpose is :shorten_route and not it.tests.is_empty())
+  done.map(it => describe(it))
 }
 
 fn route_lengths(cafe: Floor) -> List<Int> {
@@ -65,26 +53,25 @@ test "a move leaves a detour that the report doesn't list, and soup shortens it 
   shown = overview.of(cafe)
   expect route_lengths(cafe) == [400, 400] and shown.is_finished and shown.retests.is_empty()
   next = proposals.next(cafe, shorten: true) else panic("T1 has a detour")
-  expect next.path == samples.path("K-T1-K") and next.load is :empty and next.tests.size == 3
+  expect next.path == path("K-T1-K") and next.load is :empty and next.tests.size == 3
 
   record(edit cafe, "K-T1-K", :soup, :clean)
   expect route_lengths(cafe) == [200, 200] and proposals.next(cafe, shorten: true) is none
 }
 
-// 30 aisles from K to T1, through w1 to w29.
-fn chain() -> List<Text> { ["K"] + List.filled_by(29, i => "w{i + 1}") + ["T1"] }
+// 30 aisles, which are shorter in all than the one from K to T1.
+fn short_way() -> List<Place> { path("K-{row("w", 29)}-T1") }
 
-fn beside_chain() -> Floor {
-  out = chain()
-  var drawn = sketch("K-T1 " + List.filled_by(30, i => out[i..i + 2].join("-")).join(" "))
+fn beside_short_way() -> Floor {
+  var drawn = sketch("K-T1 {short_way().join("-")}")
   drawn.aisles[0].length_cm = 10_000
   after_soup(drawn, "K-T1-K")
 }
 
 test "a short way of over 50 aisles is proven in pieces" {
-  var cafe = beside_chain()
-  first = (chain() + chain()[10..30].reversed()).join("-")
-  second = chain()[..12].reversed().join("-")
+  var cafe = beside_short_way()
+  first = (short_way() + short_way()[10..30].reversed()).join("-")
+  second = short_way()[..12].reversed().join("-")
   expect first.count("-") == 50 and first.ends_with("w10") and second.starts_with("w11")
   for load in Load.all {
     for places in [first, second] {
@@ -100,10 +87,10 @@ test "a short way of over 50 aisles is proven in pieces" {
 }
 
 test "the first 50 aisles lose any at their end that test nothing" {
-  var cafe = beside_chain()
-  record(edit cafe, chain()[5..].reversed().join("-"), :empty, :clean)
+  var cafe = beside_short_way()
+  record(edit cafe, short_way()[5..].reversed().join("-"), :empty, :clean)
   expect shorten_all(edit cafe)[..2]
-    == ["empty {chain().join("-")}-w29", "empty w6-w5-w4-w3-w2-w1-K"]
+    == ["empty {short_way().join("-")}-w29", "empty w6-w5-w4-w3-w2-w1-K"]
 }
 
 test "nothing is shortened while a table waits or trouble is being located" {
@@ -141,8 +128,8 @@ test "a way that's blamed for the load or an empty tray is passed over for the n
 test "a route that's only long because it goes round trouble is left until the blame is cleared" {
   var cafe = after_soup(sketch("K-T1 T1-a"), "K-T1-a-T1-K")
   for _ in 0..2 {
-    expect proposals.next(cafe, shorten: true)?.path == samples.path("K-T1-K")
-    samples.record_stop(edit cafe, "K-T1-K", :empty, :blocked, 1)
+    expect proposals.next(cafe, shorten: true)?.path == path("K-T1-K")
+    record_stop(edit cafe, "K-T1-K", :empty, :blocked, 1)
   }
 
   // The stops took back the aisle home, which the route needs too.
@@ -162,7 +149,7 @@ test "a turn that the short way takes twice is only driven once" {
   // Each of these is only blocked one way, which leaves K-a-b-c-T1-a-b-c-K.
   for places in ["a-K", "K-c", "T1-c", "a-T1"] {
     for _ in 0..2 { record(edit cafe, places, :empty, :blocked) }
-    record(edit cafe, samples.path(places).reversed().join("-"), :soup, :clean)
+    record(edit cafe, path(places).reversed().join("-"), :soup, :clean)
   }
 
   expect shorten_all(edit cafe) == ["empty a-b-c", "soup a-b-c"]

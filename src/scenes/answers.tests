@@ -2,7 +2,7 @@
 import json
 import server/scenarios { Reply }
 import ../drive { Part }
-import ../samples { sketch }
+import ../samples { path, row, sketch }
 import ../scenes {
   cut_power, drive_now, hire, next_for, open_with, open_with_plan, post_drive, sign_up, with_server,
 }
@@ -80,10 +80,10 @@ test "a report with very long routes isn't cut off by the CPU limit" with scenar
   with_server(() => {
     // Quotes make the JSON slower to write.
     quotes = `"`.repeat(60)
-    row = List.filled_by(400, i => if i == 0 { "K" } else { "T{i}{quotes}" })
+    places = "K-{row("T{quotes}", 399)}"
     ann = sign_up("ann")
-    cafe = open_with_plan(ann, List.filled_by(399, i => row[i..i + 2].join("-")).join(" "))
-    way = row + row.reversed()[1..]
+    cafe = open_with_plan(ann, places)
+    way = path(places) + path(places).reversed()[1..]
     for at in 0..way.size - 2 by 49 {
       piece = way[at..].first_items(51).join("-")
       expect post_drive(ann, cafe, piece, "soup", "clean", 1).status() == 201
