@@ -59,7 +59,7 @@ pub fn Drive.clean_piece(self) -> Drive? {
   }
 }
 
-// What counts as the failed drive for searches, repeats and blame.
+// What counts as the failed drive for hunts, repeats and blame.
 pub fn Drive.failed_piece(self) -> Drive {
   claim match @reached {
     none => result.path == @path
